@@ -1,0 +1,45 @@
+// The operators, and what they mean. Values are 32-bit integers that wrap, as Java's int does.
+
+// `word` is how an operator is listed in a language, where negation and subtraction have to differ.
+// A higher precedence binds tighter, as in C and Java.
+pub table Operator | word: Str | symbol: Str | precedence: Int | is_unary: Bool | commutes: Bool {
+  add              | "+"       | "+"         | 5               | false          | true
+  subtract         | "-"       | "-"         | 5               | false          | false
+  multiply         | "*"       | "*"         | 6               | false          | true
+  negate           | "neg"     | "-"         | 7               | true           | false
+  divide           | "/"       | "/"         | 6               | false          | false
+  remainder        | "%"       | "%"         | 6               | false          | false
+  bit_and          | "&"       | "&"         | 3               | false          | true
+  bit_or           | "|"       | "|"         | 1               | false          | true
+  bit_xor          | "^"       | "^"         | 2               | false          | true
+  bit_not          | "~"       | "~"         | 7               | true           | false
+  shift_left       | "<<"      | "<<"        | 4               | false          | false
+  shift_right      | ">>"      | ">>"        | 4               | false          | false
+}
+
+// Returns none for a division by zero, or a shift by a count outside 0 to 31. A unary operator
+// ignores `right`.
+pub fn Operator.apply(self, left: i32, right: i32) -> i32? {
+  match self {
+    :add => left +% right
+    :subtract => left -% right
+    :multiply => left *% right
+    :negate => 0 -% left
+    :divide | :remainder if right == 0 => none
+    :divide => i32.wrap(Int(left) / Int(right))
+    :remainder => i32(Int(left) % Int(right))
+    :bit_and => left & right
+    :bit_or => left | right
+    :bit_xor => left ^ right
+    :bit_not => ~left
+    :shift_left | :shift_right if not 0 <= right < 32 => none
+    :shift_left => left <<% Int(right)
+    :shift_right => left >> Int(right)
+  }
+}
+
+// The search tries only one order of a commuting operator's operands, so this is what keeps it from
+// missing a behavior.
+pub proof fn order_is_irrelevant(operator: Operator, left: i32, right: i32) {
+  claim if operator.commutes { operator.apply(left, right) == operator.apply(right, left) }
+}

@@ -9,7 +9,7 @@ pub type Step = variable(Size) | constant(i32) | apply(Operator)
 pub type Sample = List<i32>
 
 // Each operator comes after its operands, and the steps leave exactly one value.
-pub type Formula { steps: List<Step> }
+pub type Formula { pub readonly steps: List<Step> }
 
 pub fn Formula.variable(position: Size) -> Formula { Formula { steps: [:variable(position)] } }
 

@@ -1,0 +1,53 @@
+const names: List<Text> = ["x", "y"]
+
+fn reprinted(text: Str) -> Text { parse(text, names).text(names) }
+
+fn problem(text: Str) -> Text {
+  _ = parse(text, names) catch e { return "{e.column}: {e.message}" }
+  "none"
+}
+
+test "operators bind as they do in C" {
+  expect reprinted("x|y^1&2<<3+4*-x") == "x | (y ^ (1 & (2 << (3 + 4 * -x))))"
+  expect reprinted("~x%4-3>>2&1^y|x") == "((((~x % 4 - 3) >> 2) & 1) ^ y) | x"
+  expect reprinted("x / y * 2") == "(x / y) * 2"
+  expect parse("x - y - 1", names).evaluate([10, 3]) == 6
+  expect reprinted(" ( ( x ) - -y ) ") == "x - -y"
+}
+
+test "a mistake is reported with its column" {
+  expect problem("") == "1: expected a variable or a number"
+  expect problem("x ** 2") == "4: expected a variable or a number"
+  expect problem("x y") == "3: expected an operator"
+  expect problem("x × y") == "3: expected an operator"
+  expect problem("(x + 1") == "7: expected a closing parenthesis"
+  expect problem("x + 1)") == "6: this parenthesis was never opened"
+  expect problem("x + z") == "5: z isn't one of the variables: x y"
+  expect problem(each("2147483648", "2x")) == "1: expected a number from 0 to 2147483647"
+}
+
+test "nesting has no limit" {
+  deep = "-(".repeat(20_000) + "x" + ")".repeat(20_000)
+  expect parse(deep, names).evaluate([7, 0]) == 7
+}
+
+// Grows the formula by one operator, on the given side of what's there.
+type Growth { operator: Operator, is_on_left: Bool, constant: u8 }
+
+test "what's printed reads back as the same formula" (growths: List<Growth>) {
+  var formula = Formula.variable(0)
+  for growth in growths {
+    other = Formula.binary(:subtract, Formula.variable(1), Formula.constant(growth.constant))
+    formula = if growth.operator.is_unary {
+      Formula.unary(growth.operator, formula)
+    } else if growth.is_on_left {
+      Formula.binary(growth.operator, other, formula)
+    } else {
+      Formula.binary(growth.operator, formula, other)
+    }
+  }
+
+  expect parse(formula.text(names), names).steps == formula.steps
+}
+
+test "any text is either read or refused" (text: Text) { _ = problem(text) }

@@ -1,0 +1,126 @@
+// What a bank is built from: its sample inputs, and the pieces that its expressions may use.
+import system
+import ./formulas { Formula, Sample }
+import ./operators { Operator }
+import ./parser
+
+pub type Constant = i32 where it >= 0
+
+pub data Language {
+  names: List<Text>,
+  samples: List<Sample>,
+  constants: List<Constant>,
+  operators: List<Operator>,
+} where names.size > 0, samples.size > 0, every sample in samples { sample.size == names.size }
+
+// Something that the user wrote can't be used.
+pub data Invalid { message: Text }
+
+pub Invalid is Shown {
+  fn text(self) -> LogLine { system.unquoted_line(@message) }
+}
+
+const separators = ascii_set(", \t\r\n")
+
+// `samples_text` has a line of variable names, and then a line of their values for each sample.
+pub fn Language.parse(samples_text: Str, constants_text: Str, operators_text: Str) -> Language {
+  var names = List<Text>(), samples = List<Sample>()
+  for index, line in samples_text.trim_prefix("\u{feff}").lines() {
+    content = line.cut('#').0
+    if words(content).is_empty() { continue }
+    {
+      if names.is_empty() {
+        names = parse_names(content)
+      } else {
+        samples.push(parse_values(content, names.size))
+      }
+    } catch problem {
+      fail Invalid { message: "line {index + 1} of the samples: {problem.message}" }
+    }
+  }
+
+  if samples.is_empty() {
+    fail Invalid { message: "the samples need a line of names and at least one line of values" }
+  }
+
+  Language {
+    names,
+    samples,
+    constants: parse_constants(constants_text),
+    operators: parse_operators(operators_text),
+  }
+}
+
+// Reads exactly `count` numbers.
+pub fn parse_values(text: Str, count: Size) -> List<i32> {
+  claim if succeeds { result.size == count }
+
+  values = words(text).map(word => parse_value(word))
+  if values.size != count {
+    fail Invalid { message: "expected {count.with_noun("value", "values")}, but got {values.size}" }
+  }
+
+  values
+}
+
+// The expressions of size 1 are the leaves: first the variables, and then the constants.
+pub fn Language.leaf_count(self) -> Size { @names.size + @constants.size }
+
+pub fn Language.leaf(self, position: Size) -> Formula {
+  require position < @leaf_count()
+
+  if position < @names.size { return Formula.variable(position) }
+  Formula.constant(@constants[position - @names.size])
+}
+
+// Such as "x = 3, y = 5".
+pub fn Language.describe_sample(self, position: Size) -> Text {
+  List.filled_by(@names.size, i => "{@names[i]} = {@samples[position][i]}").join(", ")
+}
+
+fn words(text: Str) -> List<Str> {
+  text.split_in(separators).filter(word => not word.is_empty())
+}
+
+fn parse_names(text: Str) -> List<Text> {
+  var names = Set<Text>()
+  for word in words(text) {
+    if not parser.is_name(word) {
+      fail Invalid { message: "{word} can't be a variable's name" }
+    }
+
+    if names.has(word) { fail Invalid { message: "{word} is named twice" } }
+    names.add(word)
+  }
+
+  names.keys()
+}
+
+fn parse_value(word: Str) -> i32 {
+  if word.to_int() is some(number) and i32.of(number) is some(value) { return value }
+  fail Invalid { message: "{word} isn't a 32-bit integer" }
+}
+
+fn parse_constants(text: Str) -> List<Constant> {
+  var constants = Set<Constant>()
+  for word in words(text) {
+    value = parser.parse_constant(word)
+      else fail Invalid { message: "the constant {word} isn't from 0 to {i32.max_value()}" }
+    constants.add(value)
+  }
+
+  constants.keys()
+}
+
+fn parse_operators(text: Str) -> List<Operator> {
+  var operators = List<Operator>()
+  for word in words(text) {
+    operator = Operator.all.first_where(known => known.word == word)
+      else fail Invalid { message: "{word} isn't one of the operators: {list_of(Operator.all)}" }
+    operators.push_unique(operator)
+  }
+
+  operators
+}
+
+pub fn list_of(operators: [Operator]) -> Text { operators.map(operator => operator.word).join(" ") }

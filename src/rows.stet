@@ -1,0 +1,92 @@
+// Behaviors as vectors: the search applies an operator to eight samples at once.
+import splitmix
+import ./operators { Operator }
+
+const lanes = 8
+
+pub type Row = [i32; lanes]
+
+// The number of rows in one behavior.
+pub fn width(sample_count: Size) -> Size { sample_count.ceil_div(lanes) }
+
+// Spare lanes repeat the first result, so they never divide by zero unless a real sample does.
+pub fn pack(results: [i32]) -> List<Row> {
+  require results.size > 0
+
+  var rows = List.filled(width(results.size), [results[0]; lanes])
+  for i, value in results { rows[i / lanes][i % lanes] = value }
+  rows
+}
+
+// Whether the operator has a result in every lane.
+pub inline fn is_defined(operator: Operator, right: Row) -> Bool {
+  var faults: i32 = 0
+  match operator {
+    :divide | :remainder => for k in 0..lanes {
+      faults |= if right[k] == 0 { 1 } else { 0 }
+    }
+    :shift_left | :shift_right => for k in 0..lanes { faults |= right[k] & ~31 }
+    else => {}
+  }
+
+  faults == 0
+}
+
+// Does what Operator.apply does in each lane, provided that `is_defined`.
+pub inline fn apply(operator: Operator, left: Row, right: Row) -> Row {
+  var row = [i32(0); lanes]
+  match operator {
+    :add => for k in 0..lanes { row[k] = left[k] +% right[k] }
+    :subtract => for k in 0..lanes { row[k] = left[k] -% right[k] }
+    :multiply => for k in 0..lanes { row[k] = left[k] *% right[k] }
+    :negate => for k in 0..lanes { row[k] = 0 -% left[k] }
+    :divide => for k in 0..lanes { row[k] = quotient(left[k], right[k]) }
+    :remainder => for k in 0..lanes { row[k] = left[k] -% quotient(left[k], right[k]) *% right[k] }
+    :bit_and => for k in 0..lanes { row[k] = left[k] & right[k] }
+    :bit_or => for k in 0..lanes { row[k] = left[k] | right[k] }
+    :bit_xor => for k in 0..lanes { row[k] = left[k] ^ right[k] }
+    :bit_not => for k in 0..lanes { row[k] = ~left[k] }
+    :shift_left => for k in 0..lanes { row[k] = left[k] <<% Int(right[k] & 31) }
+    :shift_right => for k in 0..lanes { row[k] = left[k] >> Int(right[k] & 31) }
+  }
+
+  row
+}
+
+// Vectors can only divide floats. An F64 has enough spare bits that rounding never carries a
+// quotient of 32-bit integers past a whole number. Adding 1.5 * 2^52 then leaves that whole number
+// in the float's low bits.
+inline fn quotient(left: i32, right: i32) -> i32 {
+  i32.wrap(((F64(left) / F64(right)).trunc() + 6_755_399_441_055_744.0).bits())
+}
+
+pub inline fn are_equal(a: Row, b: Row) -> Bool {
+  var differences: i32 = 0
+  for k in 0..lanes { differences |= a[k] ^ b[k] }
+  differences == 0
+}
+
+// Hashes behaviors to 64 bits. Two that collide under one seed are unlikely to under the next.
+pub type Hasher { keys: [u64; 3] }
+
+pub fn Hasher.new(seed: u64) -> Hasher {
+  var state = seed
+  Hasher { keys: [splitmix.next(edit state), splitmix.next(edit state), splitmix.next(edit state)] }
+}
+
+// It's never 0, which marks an empty slot in a table.
+pub inline fn Hasher.fingerprint(self, behavior: [Row]) -> u64 {
+  claim result != 0
+
+  var state = @keys[2]
+  for row in behavior {
+    state = fold_product(join(row[0], row[1]) ^ @keys[0], join(row[2], row[3]) ^ state)
+    state = fold_product(join(row[4], row[5]) ^ @keys[1], join(row[6], row[7]) ^ state)
+  }
+
+  state | 1
+}
+
+inline fn join(low: i32, high: i32) -> u64 { u64(u32.wrap(low)) | (u64(u32.wrap(high)) << 32) }
+
+inline fn fold_product(a: u64, b: u64) -> u64 { (a *% b) ^ a.mul_high(b) }

@@ -6,6 +6,8 @@ const lanes = 8
 
 pub type Row = [i32; lanes]
 
+pub const zeros: Row = [0; lanes]
+
 // The number of rows in one behavior.
 pub fn width(sample_count: Size) -> Size { sample_count.ceil_div(lanes) }
 
@@ -34,7 +36,7 @@ pub inline fn is_defined(operator: Operator, right: Row) -> Bool {
 
 // Does what Operator.apply does in each lane, provided that `is_defined`.
 pub inline fn apply(operator: Operator, left: Row, right: Row) -> Row {
-  var row = [i32(0); lanes]
+  var row = zeros
   match operator {
     :add => for k in 0..lanes { row[k] = left[k] +% right[k] }
     :subtract => for k in 0..lanes { row[k] = left[k] -% right[k] }

@@ -1,0 +1,78 @@
+// A file with a checksum on each page, so that a lookup can trust the few pages that it reads
+// without reading the rest.
+//
+// It starts with the magic bytes, the size of the content, and a checksum of all the content. Each
+// page's checksum starts from that one and the page's number, so a page that's out of place, or
+// left over from another bank, counts as damaged too.
+must only panic explicitly
+
+import crc
+import io
+
+const magic = "ANSWERS1"
+const prefix_size = 20
+const page_size = 4096
+const checksum_size = 4
+
+pub table BadFile | message: LogLine {
+  not_a_bank      | "this isn't a bank"
+  damaged         | "the bank is damaged, so build it again"
+}
+
+pub fn save(path: Path, content: [u8]) {
+  identity = crc.crc32(0, content)
+  io.save_with(path, add => {
+    add(concat([magic, u64(content.size).le_bytes(), identity.le_bytes()]))
+    for number in 0..content.size.ceil_div(page_size) {
+      page = content.chunk_up_to(number, page_size)
+      add(page)
+      add(checksum(identity, number, page).le_bytes())
+    }
+  })
+}
+
+pub type Reader { file: io.File, identity: u32, pub readonly size: Size }
+
+pub fn open(path: Path) -> Reader {
+  file = io.open(path)
+  prefix = file.read_exact(0, prefix_size) else fail BadFile.not_a_bank
+  if not prefix.starts_with(magic) { fail BadFile.not_a_bank }
+  size = Size.of(prefix.load_le64(8)) else fail BadFile.damaged
+  if file.size() != prefix_size + size + checksum_size * size.ceil_div(page_size) {
+    fail BadFile.damaged
+  }
+
+  Reader { file, identity: prefix.load_le32(16), size }
+}
+
+// Returns the content from `start` up to `end`. Positions come from the file itself, so one that's
+// out of range means damage.
+pub fn Reader.read(self, start: Int, end: Int) -> List<u8> {
+  claim if succeeds { result.size == end - start }
+
+  if not 0 <= start <= end <= @size { fail BadFile.damaged }
+  var content = List<u8>()
+  while content.size < end - start {
+    at = start + content.size
+    page = @read_page(at / page_size)
+    content.extend(page[at % page_size..].first_items(end - at))
+  }
+
+  content
+}
+
+fn Reader.read_page(self, number: Size) -> List<u8> {
+  require number * page_size < @size
+  claim if succeeds { result.size == min(page_size, @size - number * page_size) }
+
+  size = min(page_size, @size - number * page_size)
+  at = prefix_size + number * (page_size + checksum_size)
+  var page = @file.read_exact(at, size + checksum_size) else fail BadFile.damaged
+  if page.load_le32(size) != checksum(@identity, number, page[..size]) { fail BadFile.damaged }
+  page.truncate(size)
+  page
+}
+
+fn checksum(identity: u32, number: Size, page: [u8]) -> u32 {
+  crc.crc32(identity ^ u32.wrap(number), page)
+}

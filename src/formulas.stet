@@ -78,6 +78,12 @@ pub fn Formula.first_mismatch(self, samples: [Sample], outputs: [i32]) -> Size? 
   none
 }
 
+// Of two lone operands, a variable goes before a constant or a later variable.
+pub fn Formula.reads_better_before(self, other: Formula) -> Bool {
+  ([:variable(position)], [step]) = (@steps[..], other.steps[..]) else return false
+  if step is :variable(other_position) { position < other_position } else { true }
+}
+
 // Some text, and the operator that it applies last, if there is one.
 type Printed { text: Text, operator: Operator? = none }
 

@@ -8,8 +8,8 @@ import ./operators { Operator }
 pub const entry_bits = 30
 pub const max_entries = 1 << entry_bits
 
-// A code this small can be read from any bit position by one 8-byte load.
-pub const max_codes = 1 << 56
+// A code this small can be written at any bit position by one 8-byte store.
+pub const max_codes = (1 << 56) - 1
 
 pub type Entry = Int where 0 <= it < max_entries
 pub type EntryCount = Int where 0 <= it <= max_entries

@@ -1,0 +1,107 @@
+// Looks behaviors up in a saved bank, reading only the pages that it needs.
+import bytes
+import ./formulas { Formula }
+import ./languages { Language }
+import ./layout { Header, Section, directory_pair_size, trailer_size, word_size }
+import ./numbering { Code, Entry, EntryCount, Numbering, Span, TooLarge }
+import ./pages { BadFile }
+import ./perfect_hash
+import ./rows { Hasher }
+
+// The entries of one size. Leaves have no numbering, since a leaf's code is its position.
+type Level { section: Section, span: Span, numbering: Numbering? }
+
+pub type Bank {
+  file: pages.Reader,
+  pub readonly language: Language,
+  hasher: Hasher,
+  levels: List<Level>,
+}
+
+pub fn open(path: Path) -> Bank {
+  file = pages.open(path)
+  header_end = file.size - trailer_size
+  header_start = Size.of(file.read(header_end, file.size).load_le64(0)) else fail BadFile.damaged
+  header = bytes.try_decode<Header>(file.read(header_start, header_end)) else fail BadFile.damaged
+  levels = levels_of(header) catch TooLarge(_) { fail BadFile.damaged }
+  Bank { file, language: header.language, hasher: Hasher.new(header.seed), levels }
+}
+
+fn levels_of(header: Header) -> List<Level> {
+  var levels = List<Level>(), spans = List<Span>()
+  for section in header.sections {
+    start = spans.last()?.end else 0
+    span = Span { start, end: EntryCount.of(start + section.entry_count) else fail TooLarge {} }
+    codes = if spans.is_empty() { none } else { Numbering.new(header.language.operators, spans) }
+    levels.push(Level { section, span, numbering: codes })
+    spans.push(span)
+  }
+
+  levels
+}
+
+pub fn Bank.size_limit(self) -> Size { @levels.size }
+
+// The number of behaviors of each size, starting with size 1.
+pub fn Bank.counts(self) -> List<Size> { @levels.map(level => level.span.count()) }
+
+// Returns a smallest expression that gives these outputs, or none if nothing up to the size limit
+// does.
+pub fn Bank.shortest(self, outputs: [i32]) -> Formula? {
+  require outputs.size == @language.samples.size
+  claim if succeeds and result is some(formula) { formula.gives(@language.samples, outputs) }
+
+  fingerprint = @hasher.fingerprint(rows.pack(outputs))
+  for level in @levels {
+    // A perfect hash has slots for strangers too, and only evaluating the entry can tell.
+    slot = @find_slot(level.section, fingerprint) else continue
+    formula = @formula(level.span.start + slot)
+    if formula.gives(@language.samples, outputs) { return formula }
+  }
+
+  none
+}
+
+fn Bank.find_slot(self, section: Section, fingerprint: u64) -> Size? {
+  at = section.start + directory_pair_size * perfect_hash.part_of(fingerprint, section.part_count())
+  pairs = @file.read(at, at + 2 * directory_pair_size).load_le32s(number => Int(number))
+  [first_slot, first_word, end_slot, end_word] = pairs else panic("two pairs were read")
+  if not first_slot <= end_slot <= section.entry_count { fail BadFile.damaged }
+
+  words_start = section.words_start()
+  words = @file.read(words_start + word_size * first_word, words_start + word_size * end_word)
+    .load_le64s(word => word)
+  first_slot + (try perfect_hash.slot_of(words, end_slot - first_slot, fingerprint))
+}
+
+// A code can only name operands of smaller sizes, so this ends whatever the file holds.
+fn Bank.formula(self, entry: Entry) -> Formula {
+  level = @levels[@levels.partition_point(earlier => earlier.span.end <= entry)]
+  slot = entry - level.span.start
+  codes = level.numbering else {
+    position = @read_code(level.section, slot, @language.leaf_count().bit_width())
+    if position >= @language.leaf_count() { fail BadFile.damaged }
+    return @language.leaf(position)
+  }
+
+  recipe =
+    codes.recipe(@read_code(level.section, slot, codes.code_bits())) else fail BadFile.damaged
+  left = @formula(recipe.left)
+  if recipe.operator.is_unary { return Formula.unary(recipe.operator, left) }
+  right = @formula(recipe.right)
+
+  // Entries of one size are in the hash's order, but a reader expects x + 1 and not 1 + x.
+  if recipe.operator.commutes and right.reads_better_before(left) {
+    return Formula.binary(recipe.operator, right, left)
+  }
+
+  Formula.binary(recipe.operator, left, right)
+}
+
+fn Bank.read_code(self, section: Section, slot: Entry, code_bits: Int) -> Code {
+  require 0 <= code_bits <= 56
+
+  (start, first_bit) = (section.codes_start(), slot * code_bits)
+  covering = @file.read(start + first_bit / 8, start + (first_bit + code_bits).ceil_div(8))
+  Int((covering.load_le64_padded() >> (first_bit % 8)) & ((u64(1) << code_bits) - 1))
+}

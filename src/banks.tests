@@ -1,0 +1,110 @@
+import io
+import splitmix
+import system { FakeDisk }
+import ./builder
+import ./model { Setting }
+
+with Fs, Disk, FileInfo, FileControl = FakeDisk.new()
+
+const samples = "x y\n3 5\n-7 2\n12 0\n100 31"
+
+fn content_of(language: Language, size_limit: Size) -> List<u8> {
+  builder.build(language, size_limit, (_, _) => {})
+}
+
+fn bank_of(language: Language, size_limit: Size) -> Bank {
+  pages.save("bank", content_of(language, size_limit))
+  open("bank")
+}
+
+fn is_in_language(formula: Formula, language: Language) -> Bool {
+  formula.steps.all(step => match step {
+    :variable(position) => position < language.names.size
+    :constant(value) => language.constants.any(constant => constant == value)
+    :apply(operator) => language.operators.has(operator)
+  })
+}
+
+// The model goes one size further, to supply behaviors that the bank mustn't have.
+fn check_against_model(language: Language, size_limit: Size) {
+  bank = bank_of(language, size_limit)
+  var count = 0
+  for behavior, size in model.smallest_sizes(language, size_limit + 1) {
+    found = bank.shortest(behavior)
+    if size > size_limit {
+      expect found is none
+    } else {
+      expect found is some(formula)
+        and formula.size() == size
+        and formula.results(language.samples) == behavior
+        and is_in_language(formula, language)
+      count += 1
+    }
+  }
+
+  expect bank.counts().sum() == count
+}
+
+test "a bank has a smallest expression for just the model's behaviors" (setting: Setting) {
+  check_against_model(setting.language(), 3)
+}
+
+test "every operator, up to size 5" { check_against_model(model.full_language(samples), 5) }
+
+test "a level whose perfect hash has several parts" {
+  language = model.full_language(samples)
+  bank = bank_of(language, 7)
+  expect bank.levels[6].section.part_count() > 1
+  var checked = 0
+  for behavior, size in model.smallest_sizes(language, 7) {
+    checked += 1
+    if checked % 20 == 0 { expect bank.shortest(behavior)?.size() == size }
+  }
+
+  expect bank.counts().sum() == checked
+}
+
+test "a leaf that behaves like an earlier one isn't kept" {
+  bank = bank_of(Language.parse("x y\n1 1", "1 2", ""), 2)
+  expect bank.counts() == [2, 0]
+  expect bank.shortest([1])?.text(bank.language.names) == "x"
+}
+
+test "a variable is written before a constant or a later variable" {
+  bank = bank_of(Language.parse("x y\n10 300", "1", "+"), 3)
+  texts = [11, 301, 310].map(output => bank.shortest([i32(output)])?.text(bank.language.names))
+  expect texts == ["x + 1", "y + 1", "x + y"]
+}
+
+test "the largest size limit works" {
+  bank = bank_of(Language.parse("x\n1", "", "+"), layout.max_size)
+  expect bank.shortest([128])?.size() == 255 and bank.shortest([129]) is none
+}
+
+test "after a collision, the build starts over and loses nothing" {
+  var state: u64 = 0
+  key = splitmix.next(edit state)
+  language = Language.parse("x y\n{i32.wrap(key)} 0\n{i32.wrap(key >> 32)} 0\n1 2\n3 4", "", "+")
+  check_against_model(language, 5)
+  expect open("bank").hasher.fingerprint([rows.zeros]) == Hasher.new(1).fingerprint([rows.zeros])
+}
+
+test "a behavior takes under 3 bytes, and more samples don't change that" {
+  language = model.full_language(each(samples, samples + "\n9 4".repeat(30)))
+  count = bank_of(language, 7).counts().sum()
+  expect io.read("bank").size < 3 * count
+}
+
+// The checksums are made to fit, so only the reader's own checks stand in the way.
+test "forged content never causes a panic or a wrong answer" (changes: List<(u16, u8)>) {
+  language = Language.parse("x y\n3 5\n-7 2", "1", "+ neg /")
+  var content = content_of(language, 4)
+  for (position, byte) in changes { content[Int(position) % content.size] = byte }
+  pages.save("bank", content)
+  bank = open("bank") catch BadFile(_) { return }
+  if bank.language.samples.size != 2 { return }
+  for outputs, _ in model.smallest_sizes(language, 4) {
+    found = bank.shortest(outputs) catch BadFile(_) { continue }
+    if found is some(formula) { expect formula.results(bank.language.samples) == outputs }
+  }
+}

@@ -42,6 +42,8 @@ fn levels_of(header: Header) -> List<Level> {
 
 pub fn Bank.size_limit(self) -> Size { @levels.size }
 
+pub fn Bank.file_size(self) -> Int { @file.stored_size() }
+
 // The number of behaviors of each size, starting with size 1.
 pub fn Bank.counts(self) -> List<Size> { @levels.map(level => level.span.count()) }
 

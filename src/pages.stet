@@ -38,11 +38,14 @@ pub fn open(path: Path) -> Reader {
   prefix = file.read_exact(0, prefix_size) else fail BadFile.not_a_bank
   if not prefix.starts_with(magic) { fail BadFile.not_a_bank }
   size = Size.of(prefix.load_le64(8)) else fail BadFile.damaged
-  if file.size() != prefix_size + size + checksum_size * size.ceil_div(page_size) {
-    fail BadFile.damaged
-  }
+  reader = Reader { file, identity: prefix.load_le32(16), size }
+  if reader.file.size() != reader.stored_size() { fail BadFile.damaged }
+  reader
+}
 
-  Reader { file, identity: prefix.load_le32(16), size }
+// The size of the whole file, with its checksums.
+pub fn Reader.stored_size(self) -> Int {
+  prefix_size + @size + checksum_size * @size.ceil_div(page_size)
 }
 
 // Returns the content from `start` up to `end`. Positions come from the file itself, so one that's

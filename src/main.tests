@@ -1,0 +1,82 @@
+// These tests run the real main on a simulated machine.
+import server/scenarios { CommandResult, check_all_or_nothing, check_concurrent, run_command }
+
+const samples = "x y\n3 5\n12 4\n7 7\n0 9\n"
+
+// Starts with a bank of size 5 in the file b.
+fn with_bank(scene: fn()) {
+  scenarios.run(main, autostart: false, files: [("samples", samples), ("bad", "x\n1 2")], () => {
+    expect run_command("build samples b --size 5").exit_code == 0
+    scene()
+  })
+}
+
+fn printed(lines: [Str], exit_code: u8 = 0) -> CommandResult {
+  CommandResult { exit_code, stdout: "{lines.join("\n")}\n" }
+}
+
+fn refused(message: Str) -> CommandResult {
+  CommandResult { exit_code: 2, stderr: "bank: {message}\n" }
+}
+
+const caveat = "Other inputs weren't tried, and may give other results."
+
+test "build reports each size, and info shows what it saved" with scenarios {
+  with_bank(() => {
+    built = run_command("build samples small --size 3 --constants 7 --operators 'neg +'")
+    counts = "size 1: 3 behaviors\nsize 2: 3 behaviors\nsize 3: 6 behaviors\n"
+    size = scenarios.read_file_bytes("small")?.size else 0
+    summary = "12 behaviors up to size 3, in {size} bytes ({(F64(size) / 12.0).to_fixed(2)} each)\n"
+    expect built == CommandResult { stdout: summary, stderr: counts }
+    expect run_command("info small").stdout
+      == "variables: x y\nconstants: 7\noperators: neg +\n"
+        + "sample 1: x = 3, y = 5\nsample 2: x = 12, y = 4\n"
+        + "sample 3: x = 7, y = 7\nsample 4: x = 0, y = 9\n"
+        + counts
+        + summary
+  })
+}
+
+test "solve prints a shortest expression, or says that there's none" with scenarios {
+  with_bank(() => {
+    expect run_command("solve b --outputs 14,148,56,9") == printed([
+      "x * x + y   (size 5)",
+      "It gives these outputs on the 4 samples, and nothing shorter in the bank's language does.",
+      caveat,
+    ])
+    expect run_command("solve b --outputs -3,-12,-7,0").stdout.starts_with("-x   (size 2)\n")
+    expect run_command("solve b --outputs '1000 1 2 3'")
+      == printed(["Nothing of size 5 or less in the bank's language gives these outputs."], 1)
+  })
+}
+
+test "mistakes exit with 2" with scenarios {
+  with_bank(() => {
+    expect run_command("solve b --outputs 1,2")
+      == refused("--outputs: expected 4 values, but got 2")
+    expect run_command("info samples") == refused("this isn't a bank")
+    expect run_command("info missing") == refused("\"missing\": no such file or folder")
+    expect run_command("build bad b")
+      == refused("line 2 of the samples: expected 1 value, but got 2")
+    expect run_command("build samples ./samples") == refused("the bank would replace the samples")
+    expect run_command("build samples b --size {each(0, 256)}").exit_code == 2
+  })
+}
+
+test "a damaged bank is refused" with scenarios {
+  with_bank(() => {
+    var file = scenarios.read_file_bytes("b") else []
+    file[100] ^= 1
+    scenarios.write_file("b", file)
+    expect run_command("solve b --outputs 14,148,56,9")
+      == refused("the bank is damaged, so build it again")
+  })
+}
+
+test "whatever fails during a build, the bank is the old one or the new one" with scenarios {
+  with_bank(() => check_all_or_nothing("build samples b --size 2", reads: ["info b"]))
+}
+
+test "a lookup during a build sees the old bank or the new one" with scenarios {
+  with_bank(() => check_concurrent("solve b --outputs 14,148,56,9", "build samples b --size 2"))
+}

@@ -1,0 +1,53 @@
+// What the commands print. Whatever says that an expression gives some results also says that this
+// is only known for the samples.
+import ./banks { Bank }
+import ./formulas { Formula }
+import ./languages
+
+pub fn level_line(size: Size, count: Size) -> Text { "size {size}: {behaviors(count)}" }
+
+pub fn summary(bank: Bank) -> Text {
+  (count, size) = (bank.counts().sum(), bank.file_size())
+  each_takes = (F64(size) / F64(count)).to_fixed(2)
+  "{behaviors(count)} up to size {bank.size_limit()}, in {size.with_commas()} bytes ({each_takes} each)"
+}
+
+pub fn description(bank: Bank) -> Text {
+  language = bank.language
+  var lines: List<Text> = [
+    "variables: {language.names.join(" ")}",
+    "constants: {language.constants.map(constant => "{constant}").join(" ")}",
+    "operators: {languages.list_of(language.operators)}",
+  ]
+
+  for i in 0..language.samples.size { lines.push("sample {i + 1}: {language.describe_sample(i)}") }
+  for i, count in bank.counts() { lines.push(level_line(i + 1, count)) }
+  lines.push(summary(bank))
+  lines.join("\n")
+}
+
+pub fn solution(bank: Bank, answer: Formula) -> Text {
+  "{sized(bank, answer)}\n{nothing_shorter(bank, "these outputs")}\n{caveat}"
+}
+
+pub fn out_of_reach(bank: Bank) -> Text {
+  "Nothing of size {bank.size_limit()} or less in the bank's language gives these outputs."
+}
+
+const caveat = "Other inputs weren't tried, and may give other results."
+
+fn nothing_shorter(bank: Bank, results: Str) -> Text {
+  "It gives {results} on {the_samples(bank)}, and nothing shorter in the bank's language does."
+}
+
+fn the_samples(bank: Bank) -> Text {
+  "the {bank.language.samples.size.with_noun("sample", "samples")}"
+}
+
+fn sized(bank: Bank, formula: Formula) -> Text {
+  "{formula.text(bank.language.names)}   (size {formula.size()})"
+}
+
+fn behaviors(count: Size) -> Text {
+  "{count.with_commas()} {if count == 1 { "behavior" } else { "behaviors" }}"
+}

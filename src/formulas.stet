@@ -78,6 +78,39 @@ pub fn Formula.first_mismatch(self, samples: [Sample], outputs: [i32]) -> Size? 
   none
 }
 
+// The steps from `start` up to `end` make a whole expression, with these results.
+pub data Part { start: Size, end: Size, results: List<i32>? }
+
+// Returns the part that ends at each step, so the last is the whole formula.
+pub fn Formula.parts(self, samples: [Sample]) -> List<Part> {
+  var parts = List<Part>()
+  for at, step in @steps {
+    part = if step is :apply(operator) {
+      right = parts[at - 1]
+      left = if operator.is_unary { right } else { parts[right.start - 1] }
+      Part { start: left.start, end: at + 1, results: apply_to_parts(operator, left, right) }
+    } else {
+      Part { start: at, end: at + 1, results: Formula { steps: [step] }.results(samples) }
+    }
+
+    parts.push(part)
+  }
+
+  parts
+}
+
+fn apply_to_parts(operator: Operator, left: Part, right: Part) -> List<i32>? {
+  (lefts, rights) = (try left.results, try right.results)
+  var results = List<i32>()
+  for i, value in lefts { results.push(try operator.apply(value, rights[i])) }
+  results
+}
+
+pub fn Part.size(self) -> Int { @end - @start }
+
+// The part has to be one of this formula's.
+pub fn Formula.part(self, part: Part) -> Formula { Formula { steps: @steps[part.start..part.end] } }
+
 // Of two lone operands, a variable goes before a constant or a later variable.
 pub fn Formula.reads_better_before(self, other: Formula) -> Bool {
   ([:variable(position)], [step]) = (@steps[..], other.steps[..]) else return false

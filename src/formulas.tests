@@ -31,3 +31,12 @@ test "parentheses are left out only where a student wouldn't need them" {
   expect Formula.binary(:bit_and, sum, Formula.unary(:negate, x())).text(names) == "(x + y) & -x"
   expect Formula.unary(:negate, Formula.unary(:negate, x())).text(names) == "-(-x)"
 }
+
+test "each part has its own results, even if another has none" {
+  formula = Formula.binary(:add, Formula.unary(:negate, x()), Formula.binary(:divide, x(), y()))
+  samples: List<Sample> = [[6, 3], [6, each(2, 0)]]
+  parts = formula.parts(samples)
+  expect parts.map(part => formula.part(part).text(names))
+    == ["x", "-x", "x", "y", "x / y", "-x + x / y"]
+  for part in parts { expect part.results == formula.part(part).results(samples) }
+}

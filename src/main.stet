@@ -3,17 +3,21 @@ import cli
 import io
 import ./banks
 import ./builder
+import ./formulas { Formula }
+import ./hints
 import ./languages { Invalid, Language }
 import ./layout { SizeLimit }
 import ./messages
 import ./numbering { TooLarge }
 import ./operators { Operator }
 import ./pages { BadFile }
+import ./parser
 import ./search { Collision }
 
 // Stores the shortest expression for each behavior on some sample inputs, and offers hints from it.
 type Command =
   | build(samples: cli.File, bank: cli.File, BuildOptions)  // build a bank for a file of samples
+  | hint(bank: cli.File, HintOptions)  // help with a student's attempt
   | info(bank: cli.File)  // show a bank's language, samples and contents
   | solve(bank: cli.File, SolveOptions)  // print a shortest expression for some outputs
 
@@ -28,6 +32,12 @@ data BuildOptions {
 BuildOptions is cli.Cli {
   constants as "--constants LIST", operators as "--operators LIST"
 }
+
+data HintOptions {
+  attempt: cli.AnyText,  // the student's expression
+}
+
+HintOptions is cli.Cli { attempt as "--attempt EXPRESSION" }
 
 data SolveOptions {
   outputs: Text,  // one number for each sample
@@ -74,6 +84,24 @@ fn solve(path: Path, options: SolveOptions) -> u8 {
   0
 }
 
+fn hint(path: Path, options: HintOptions) -> u8 {
+  claim never uses files except [files.read]
+
+  bank = banks.open(path)
+  attempt = parse_attempt(bank.language, options.attempt.text())
+  outputs = attempt.results(bank.language.samples)
+    else fail Invalid { message: "the attempt divides by zero or shifts out of range on a sample" }
+  review = hints.review(bank, attempt, outputs)
+  Console.print(messages.review(bank, attempt, review))
+  if review is :beyond_bank { 1 } else { 0 }
+}
+
+fn parse_attempt(language: Language, text: Str) -> Formula {
+  parser.parse(text, language.names) catch problem {
+    fail Invalid { message: "--attempt, at column {problem.column}: {problem.message}" }
+  }
+}
+
 fn parse_outputs(language: Language, text: Str) -> List<i32> {
   languages.parse_values(text, language.samples.size) catch problem {
     fail Invalid { message: "--outputs: {problem.message}" }
@@ -83,6 +111,7 @@ fn parse_outputs(language: Language, text: Str) -> List<i32> {
 fn run(command: Command) -> u8 {
   match command {
     :build(samples, bank, options) => build(samples.path(), bank.path(), options)
+    :hint(bank, options) => hint(bank.path(), options)
     :info(bank) => info(bank.path())
     :solve(bank, options) => solve(bank.path(), options)
   }

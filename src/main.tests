@@ -50,10 +50,44 @@ test "solve prints a shortest expression, or says that there's none" with scenar
   })
 }
 
+test "hint shortens an attempt, or a part of one, or says that it can't" with scenarios {
+  with_bank(() => {
+    expect run_command("hint b --attempt '(x | y) - (x & y)'") == printed([
+      "Your attempt has size 7, and this is shorter:",
+      "  x ^ y   (size 3)",
+      "It gives the same results on the 4 samples, and nothing shorter in the bank's language does.",
+      caveat,
+    ])
+    expect run_command("hint b --attempt -x") == printed([
+      "Your attempt has size 2. Nothing shorter in the bank's language gives the same results.",
+    ])
+    expect run_command("hint b --attempt '(~x + 1) * 1000 + y'") == printed([
+      "Your attempt has size 8. Nothing of size 5 or less in the bank's language gives the same results.",
+      "But this part of it:",
+      "  ~x + 1   (size 4)",
+      "can be written as:",
+      "  -x   (size 2)",
+      "It gives the part's results on the 4 samples, and nothing shorter in the bank's language does.",
+      caveat,
+    ])
+    expect run_command("hint b --attempt 'x * 1000 + y * 77'") == printed(
+      [
+        "Your attempt has size 7. Nothing of size 5 or less in the bank's language gives the same results.",
+        "A larger bank might have something shorter than yours.",
+      ],
+      1,
+    )
+  })
+}
+
 test "mistakes exit with 2" with scenarios {
   with_bank(() => {
     expect run_command("solve b --outputs 1,2")
       == refused("--outputs: expected 4 values, but got 2")
+    expect run_command("hint b --attempt 'x +'")
+      == refused("--attempt, at column 4: expected a variable or a number")
+    expect run_command("hint b --attempt y/x")
+      == refused("the attempt divides by zero or shifts out of range on a sample")
     expect run_command("info samples") == refused("this isn't a bank")
     expect run_command("info missing") == refused("\"missing\": no such file or folder")
     expect run_command("build bad b")

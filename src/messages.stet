@@ -2,6 +2,7 @@
 // is only known for the samples.
 import ./banks { Bank }
 import ./formulas { Formula }
+import ./hints { Review }
 import ./languages
 
 pub fn level_line(size: Size, count: Size) -> Text { "size {size}: {behaviors(count)}" }
@@ -30,8 +31,26 @@ pub fn solution(bank: Bank, answer: Formula) -> Text {
   "{sized(bank, answer)}\n{nothing_shorter(bank, "these outputs")}\n{caveat}"
 }
 
-pub fn out_of_reach(bank: Bank) -> Text {
-  "Nothing of size {bank.size_limit()} or less in the bank's language gives these outputs."
+pub fn out_of_reach(bank: Bank) -> Text { nothing_up_to_limit(bank, "these outputs") }
+
+pub fn review(bank: Bank, attempt: Formula, verdict: Review) -> Text {
+  size = attempt.size()
+  beyond = "Your attempt has size {size}. {nothing_up_to_limit(bank, "the same results")}"
+  match verdict {
+    :shorter(offer) =>
+      "Your attempt has size {size}, and this is shorter:\n  {sized(bank, offer)}\n"
+        + "{nothing_shorter(bank, "the same results")}\n{caveat}"
+    :already_shortest =>
+      "Your attempt has size {size}. Nothing shorter in the bank's language gives the same results."
+    :shorter_part(part, replacement) => "{beyond}\nBut this part of it:\n  {sized(bank, part)}\n"
+      + "can be written as:\n  {sized(bank, replacement)}\n"
+      + "{nothing_shorter(bank, "the part's results")}\n{caveat}"
+    :beyond_bank => "{beyond}\nA larger bank might have something shorter than yours."
+  }
+}
+
+fn nothing_up_to_limit(bank: Bank, results: Str) -> Text {
+  "Nothing of size {bank.size_limit()} or less in the bank's language gives {results}."
 }
 
 const caveat = "Other inputs weren't tried, and may give other results."

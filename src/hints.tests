@@ -1,0 +1,49 @@
+import system { FakeDisk }
+import ./builder
+import ./model
+import ./pages
+import ./parser
+
+with Fs, Disk, FileInfo, FileControl = FakeDisk.new()
+
+const names: List<Text> = ["x", "y"]
+
+fn bank_of_size(size_limit: Size) -> Bank {
+  language = model.full_language("x y\n3 5\n12 4\n7 7\n0 9\n-6 2\n40 3")
+  pages.save("bank", builder.build(language, size_limit, (_, _) => {}))
+  banks.open("bank")
+}
+
+fn outputs_of(bank: Bank, text: Str) -> List<i32> {
+  parser.parse(text, names).results(bank.language.samples) else panic("it has results")
+}
+
+fn reviewed(bank: Bank, attempt: Str) -> Text {
+  match review(bank, parser.parse(attempt, names), outputs_of(bank, attempt)) {
+    :shorter(offer) => offer.text(names)
+    :already_shortest => "already shortest"
+    :shorter_part(part, replacement) => "{part.text(names)} becomes {replacement.text(names)}"
+    :beyond_bank => "beyond the bank"
+  }
+}
+
+test "a long attempt gets a shortest equivalent" {
+  bank = bank_of_size(5)
+  expect reviewed(bank, "(x | y) - (x & y)") == "x ^ y"
+  expect reviewed(bank, "~x + 1") == "-x"
+}
+
+test "an attempt is shortest if nothing in the language is smaller" {
+  bank = bank_of_size(5)
+  expect reviewed(bank, "y ^ x") == "already shortest"
+  expect reviewed(bank, each("x * 3", "x * 1000")) == "already shortest"
+
+  // The bank doesn't reach size 6, but has ruled out every size below it. It can't vouch for 7.
+  expect reviewed(bank, "~(x * x * y)") == "already shortest"
+  expect reviewed(bank, "x * x * y * y") == "beyond the bank"
+}
+
+test "an attempt that's beyond the bank has its largest wasteful part shortened" {
+  expect reviewed(bank_of_size(5), "(y + 0) * 1000 + ((x | y) - (x & y))")
+    == "(x | y) - (x & y) becomes x ^ y"
+}

@@ -111,6 +111,15 @@ pub fn Part.size(self) -> Int { @end - @start }
 // The part has to be one of this formula's.
 pub fn Formula.part(self, part: Part) -> Formula { Formula { steps: @steps[part.start..part.end] } }
 
+// The operator that's applied last, and its operands. A leaf has none.
+pub fn Formula.split(self) -> (Operator, List<Formula>)? {
+  some(:apply(operator)) = @steps.last() else return none
+  parts = @parts([])
+  right = parts[parts.size - 2]
+  if operator.is_unary { return (operator, [@part(right)]) }
+  (operator, [@part(parts[right.start - 1]), @part(right)])
+}
+
 // Of two lone operands, a variable goes before a constant or a later variable.
 pub fn Formula.reads_better_before(self, other: Formula) -> Bool {
   ([:variable(position)], [step]) = (@steps[..], other.steps[..]) else return false

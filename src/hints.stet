@@ -1,6 +1,7 @@
 // Decides what to tell a student.
 import ./banks { Bank }
-import ./formulas { Formula }
+import ./formulas { Formula, Sample }
+import ./operators { Operator }
 
 // What can be said of an attempt that gives the outputs.
 pub type Review =
@@ -36,4 +37,47 @@ fn shorten_largest_part(bank: Bank, attempt: Formula) -> Review {
   }
 
   :beyond_bank
+}
+
+// A step toward an answer that never gives all of it away.
+pub type Piece =
+  // Work this out next.
+  | part(Formula)
+  // The student has all the parts. This is the last step, with a blank for its last operand.
+  | last_step(operator: Operator, left: Formula?)
+  // The answer is one variable or constant.
+  | leaf
+
+pub data Lead { answer: Formula, piece: Piece }
+
+// Finds a shortest answer, and the first piece of it that the attempt doesn't work out yet.
+pub fn lead(bank: Bank, attempt: Formula?, outputs: [i32]) -> Lead? {
+  require outputs.size == bank.language.samples.size
+  claim if succeeds and result is some(found) { found.answer.gives(bank.language.samples, outputs) }
+
+  answer = try bank.shortest(outputs)
+  samples = bank.language.samples
+
+  // Parts are compared by their results, so a student who wrote one another way has it too.
+  known = Set.of((attempt?.parts(samples) else []).filter_map(part => part.results))
+  Lead { piece: next_piece(answer, samples, known), answer }
+}
+
+fn next_piece(answer: Formula, samples: [Sample], known: Set<List<i32>>) -> Piece {
+  if first_missing_part(answer, samples, known) is some(part) { return :part(part) }
+  (operator, operands) = answer.split() else return :leaf
+  :last_step(operator, if operator.is_unary { none } else { operands[0] })
+}
+
+// Returns the first part inside the formula that isn't known, but whose own operands all are.
+fn first_missing_part(formula: Formula, samples: [Sample], known: Set<List<i32>>) -> Formula? {
+  (_, operands) = try formula.split()
+  for operand in operands {
+    results = operand.results(samples) else panic("an answer has results in every part")
+    if operand.size() > 1 and not known.has(results) {
+      return first_missing_part(operand, samples, known) else operand
+    }
+  }
+
+  none
 }

@@ -47,3 +47,47 @@ test "an attempt that's beyond the bank has its largest wasteful part shortened"
   expect reviewed(bank_of_size(5), "(y + 0) * 1000 + ((x | y) - (x & y))")
     == "(x | y) - (x & y) becomes x ^ y"
 }
+
+fn piece_for(bank: Bank, goal: Str, attempt: Str?) -> Text {
+  formula = attempt.map(text => parser.parse(text, names))
+  found = lead(bank, formula, outputs_of(bank, goal)) else return "none"
+  match found.piece {
+    :part(part) => part.text(names)
+    :last_step(operator, left) => "{left?.text(names) else ""} {operator.word} ?"
+    :leaf => "a leaf"
+  }
+}
+
+test "each hint builds on what the attempt already has" {
+  bank = bank_of_size(7)
+  goal = "(x * x + y) / 2"
+  expect piece_for(bank, goal, each(none, "y + 1", "y / 0")) == "x * x"
+  expect piece_for(bank, goal, each("x * x", "-x * -x + 1", "x * x / 0")) == "x * x + y"
+  expect piece_for(bank, goal, each("x * x + y", "x * (x + 1) + (y - x)")) == "x * x + y / ?"
+}
+
+test "a tiny answer isn't given away, and one beyond the bank gets no piece" {
+  bank = bank_of_size(5)
+  expect piece_for(bank, "y", none) == "a leaf"
+  expect piece_for(bank, "-y", none) == " neg ?"
+  expect piece_for(bank, "x - y", none) == "x - ?"
+  expect piece_for(bank, "x * 1000", none) == "none"
+}
+
+test "a student who follows the pieces reaches the last step of any answer" {
+  bank = bank_of_size(6)
+  samples = bank.language.samples
+  for outputs, size in model.smallest_sizes(bank.language, 6) {
+    var attempt = Formula.constant(1), hint_count = 0
+    while lead(bank, attempt, outputs) is some(Lead { answer, piece: :part(part) }) {
+      expect answer.size() == size and answer.results(samples) == outputs
+      expect 1 < part.size() < size
+      expect answer.parts(samples).any(inside => answer.part(inside).steps == part.steps)
+      attempt = Formula.binary(:add, attempt, part)
+      hint_count += 1
+      expect hint_count < size
+    }
+
+    expect lead(bank, attempt, outputs) is some(found) and (found.piece is :leaf) == (size == 1)
+  }
+}

@@ -34,10 +34,13 @@ BuildOptions is cli.Cli {
 }
 
 data HintOptions {
-  attempt: cli.AnyText,  // the student's expression
+  attempt: cli.AnyText?,  // the student's expression
+  outputs: Text?,         // one number for each sample, and by default the attempt's own results
 }
 
-HintOptions is cli.Cli { attempt as "--attempt EXPRESSION" }
+HintOptions is cli.Cli {
+  attempt as "--attempt EXPRESSION", outputs as "--outputs LIST"
+}
 
 data SolveOptions {
   outputs: Text,  // one number for each sample
@@ -88,12 +91,34 @@ fn hint(path: Path, options: HintOptions) -> u8 {
   claim never uses files except [files.read]
 
   bank = banks.open(path)
-  attempt = parse_attempt(bank.language, options.attempt.text())
-  outputs = attempt.results(bank.language.samples)
+  samples = bank.language.samples
+  attempt = options.attempt.map(given => parse_attempt(bank.language, given.text()))
+  outputs = wanted_outputs(bank.language, attempt, options.outputs)
+  if attempt is some(formula) {
+    if formula.first_mismatch(samples, outputs) is some(position) {
+      Console.print(messages.mismatch(bank.language, formula, position, outputs[position]))
+    } else {
+      if options.outputs is not none { Console.print(messages.correct(bank)) }
+      review = hints.review(bank, formula, outputs)
+      Console.print(messages.review(bank, formula, review))
+      return if review is :beyond_bank { 1 } else { 0 }
+    }
+  }
+
+  lead = hints.lead(bank, attempt, outputs) else {
+    Console.print(messages.out_of_reach(bank))
+    return 1
+  }
+
+  Console.print(messages.lead(bank, lead))
+  0
+}
+
+fn wanted_outputs(language: Language, attempt: Formula?, given: Text?) -> List<i32> {
+  if given is some(text) { return parse_outputs(language, text) }
+  formula = attempt else fail Invalid { message: "a hint needs --attempt, --outputs or both" }
+  formula.results(language.samples)
     else fail Invalid { message: "the attempt divides by zero or shifts out of range on a sample" }
-  review = hints.review(bank, attempt, outputs)
-  Console.print(messages.review(bank, attempt, review))
-  if review is :beyond_bank { 1 } else { 0 }
 }
 
 fn parse_attempt(language: Language, text: Str) -> Formula {

@@ -80,6 +80,43 @@ test "hint shortens an attempt, or a part of one, or says that it can't" with sc
   })
 }
 
+test "hint leads from no attempt, through wrong ones, to a right one" with scenarios {
+  with_bank(() => {
+    hint = "hint b --outputs 14,148,56,9"
+    piece = [
+      "A shortest answer for the 4 samples has size 5. Here's a piece of it:",
+      "  x * x",
+      "That piece gives 9, 144, 49, 0.",
+    ]
+
+    expect run_command(hint) == printed(piece)
+    expect run_command("{hint} --attempt 'y / (x - 3)'").stdout
+      == "For x = 3, y = 5, your attempt divides by zero or shifts out of range, but the output is 14.\n"
+        + printed(piece).stdout
+    expect run_command("{hint} --attempt 'x * x + 5'") == printed([
+      "For x = 12, y = 4, your attempt gives 149, but the output is 148.",
+      "A shortest answer for the 4 samples has size 5. Fill in the blank:",
+      "  x * x + ?",
+    ])
+    expect run_command("{hint} --attempt 'y + x * x'") == printed([
+      "Your attempt gives the outputs on the 4 samples.",
+      "Your attempt has size 5. Nothing shorter in the bank's language gives the same results.",
+    ])
+  })
+}
+
+test "hint for outputs that are tiny, or beyond the bank" with scenarios {
+  with_bank(() => {
+    expect run_command("hint b --outputs 5,4,7,9") == printed([
+      "A shortest answer for the 4 samples has size 1. One variable or constant is enough.",
+    ])
+    expect run_command("hint b --outputs -3,-12,-7,0")
+      == printed(["A shortest answer for the 4 samples has size 2. Fill in the blank:", "  -?"])
+    expect run_command("hint b --outputs 1000,1,2,3")
+      == printed(["Nothing of size 5 or less in the bank's language gives these outputs."], 1)
+  })
+}
+
 test "mistakes exit with 2" with scenarios {
   with_bank(() => {
     expect run_command("solve b --outputs 1,2")
@@ -88,6 +125,7 @@ test "mistakes exit with 2" with scenarios {
       == refused("--attempt, at column 4: expected a variable or a number")
     expect run_command("hint b --attempt y/x")
       == refused("the attempt divides by zero or shifts out of range on a sample")
+    expect run_command("hint b") == refused("a hint needs --attempt, --outputs or both")
     expect run_command("info samples") == refused("this isn't a bank")
     expect run_command("info missing") == refused("\"missing\": no such file or folder")
     expect run_command("build bad b")

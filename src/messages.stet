@@ -2,8 +2,8 @@
 // is only known for the samples.
 import ./banks { Bank }
 import ./formulas { Formula }
-import ./hints { Review }
-import ./languages
+import ./hints { Lead, Review }
+import ./languages { Language }
 
 pub fn level_line(size: Size, count: Size) -> Text { "size {size}: {behaviors(count)}" }
 
@@ -46,6 +46,39 @@ pub fn review(bank: Bank, attempt: Formula, verdict: Review) -> Text {
       + "can be written as:\n  {sized(bank, replacement)}\n"
       + "{nothing_shorter(bank, "the part's results")}\n{caveat}"
     :beyond_bank => "{beyond}\nA larger bank might have something shorter than yours."
+  }
+}
+
+pub fn correct(bank: Bank) -> Text { "Your attempt gives the outputs on {the_samples(bank)}." }
+
+pub fn mismatch(language: Language, attempt: Formula, position: Size, wanted: i32) -> Text {
+  outcome = match attempt.evaluate(language.samples[position]) {
+    some(value) => "gives {value}"
+    none => "divides by zero or shifts out of range"
+  }
+
+  "For {language.describe_sample(position)}, your attempt {outcome}, but the output is {wanted}."
+}
+
+pub fn lead(bank: Bank, found: Lead) -> Text {
+  language = bank.language
+  opening = "A shortest answer for {the_samples(bank)} has size {found.answer.size()}."
+  match found.piece {
+    :part(part) => {
+      results = part.results(language.samples) else panic("an answer has results in every part")
+      "{opening} Here's a piece of it:\n  {part.text(language.names)}\n"
+        + "That piece gives {results.map(value => "{value}").join(", ")}."
+    }
+    :last_step(operator, left) => {
+      blank = Formula.variable(language.names.size)
+      outline = match left {
+        some(operand) => Formula.binary(operator, operand, blank)
+        none => Formula.unary(operator, blank)
+      }
+
+      "{opening} Fill in the blank:\n  {outline.text(language.names + ["?"])}"
+    }
+    :leaf => "{opening} One variable or constant is enough."
   }
 }
 

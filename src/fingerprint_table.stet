@@ -29,7 +29,10 @@ pub fn FingerprintTable.reserve(edit self, more: Size) {
 }
 
 pub inline fn FingerprintTable.prefetch(self, fingerprint: u64) {
-  @slots.prefetch(home_slot(@slots, fingerprint))
+  // A probe often runs on into the next cache line, which is four slots further.
+  home = home_slot(@slots, fingerprint)
+  @slots.prefetch(home)
+  @slots.prefetch(home + 4)
 }
 
 // If the fingerprint is already there, this returns its value and changes nothing.

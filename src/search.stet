@@ -16,7 +16,7 @@ import ./rows { Hasher, Row }
 
 const shard_count = 1 << shard_bits
 const jobs_per_batch = 32
-const prefetch_distance = 16
+const prefetch_distance = 40
 
 // Two different behaviors have one fingerprint, so the search has to start over with another seed.
 pub data Collision {}

@@ -1,4 +1,6 @@
 // Looks behaviors up in a saved bank, reading only the pages that it needs.
+must only panic explicitly
+
 import bytes
 import ./formulas { Formula }
 import ./languages { Language }
@@ -57,7 +59,7 @@ pub fn Bank.shortest(self, outputs: [i32]) -> Formula? {
   for level in @levels {
     // A perfect hash has slots for strangers too, and only evaluating the entry can tell.
     slot = @find_slot(level.section, fingerprint) else continue
-    formula = @formula(level.span.start + slot)
+    formula = @formula_at(level, slot)
     if formula.gives(@language.samples, outputs) { return formula }
   }
 
@@ -76,10 +78,14 @@ fn Bank.find_slot(self, section: Section, fingerprint: u64) -> Size? {
   first_slot + (try perfect_hash.slot_of(words, end_slot - first_slot, fingerprint))
 }
 
-// A code can only name operands of smaller sizes, so this ends whatever the file holds.
 fn Bank.formula(self, entry: Entry) -> Formula {
-  level = @levels[@levels.partition_point(earlier => earlier.span.end <= entry)]
-  slot = entry - level.span.start
+  level = @levels.first_where(other => other.span.has(entry))
+    else panic("a numbering only names entries of earlier levels")
+  @formula_at(level, entry - level.span.start)
+}
+
+// A code can only name operands of smaller sizes, so this ends whatever the file holds.
+fn Bank.formula_at(self, level: Level, slot: Size) -> Formula {
   codes = level.numbering else {
     position = @read_code(level.section, slot, @language.leaf_count().bit_width())
     if position >= @language.leaf_count() { fail BadFile.damaged }
@@ -100,7 +106,7 @@ fn Bank.formula(self, entry: Entry) -> Formula {
   Formula.binary(recipe.operator, left, right)
 }
 
-fn Bank.read_code(self, section: Section, slot: Entry, code_bits: Int) -> Code {
+fn Bank.read_code(self, section: Section, slot: Size, code_bits: Int) -> Code {
   require 0 <= code_bits <= 56
 
   (start, first_bit) = (section.codes_start(), slot * code_bits)

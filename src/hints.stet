@@ -19,6 +19,10 @@ pub fn review(bank: Bank, attempt: Formula, outputs: [i32]) -> Review {
     offer.gives(bank.language.samples, outputs) and offer.size() < attempt.size()
   }
 
+  claim if succeeds and result is :shorter_part(part, replacement) {
+    replacement.size() < part.size()
+  }
+
   if bank.shortest(outputs) is some(answer) {
     return if answer.size() < attempt.size() { :shorter(answer) } else { :already_shortest }
   }
@@ -29,6 +33,11 @@ pub fn review(bank: Bank, attempt: Formula, outputs: [i32]) -> Review {
 }
 
 fn shorten_largest_part(bank: Bank, attempt: Formula) -> Review {
+  claim if succeeds { result is :shorter_part(_, _) | :beyond_bank }
+  claim if succeeds and result is :shorter_part(part, replacement) {
+    replacement.size() < part.size()
+  }
+
   for part in attempt.parts(bank.language.samples).sorted_by(part => -part.size()) {
     if part.size() == 1 { break }
     results = part.results else panic("an attempt that gives the outputs has results in every part")

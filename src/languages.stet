@@ -1,4 +1,6 @@
 // What a bank is built from: its sample inputs, and the pieces that its expressions may use.
+must only panic explicitly
+
 import system
 import ./formulas { Formula, Sample }
 import ./operators { Operator }
@@ -75,6 +77,8 @@ pub fn Language.leaf(self, position: Size) -> Formula {
 
 // Such as "x = 3, y = 5".
 pub fn Language.describe_sample(self, position: Size) -> Text {
+  require position < @samples.size
+
   List.filled_by(@names.size, i => "{@names[i]} = {@samples[position][i]}").join(", ")
 }
 

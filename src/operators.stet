@@ -20,6 +20,10 @@ pub table Operator | word: Str | symbol: Str | precedence: Int | is_unary: Bool 
 // Returns none for a division by zero, or a shift by a count outside 0 to 31. A unary operator
 // ignores `right`.
 pub fn Operator.apply(self, left: i32, right: i32) -> i32? {
+  claim (result is none)
+    == ((self is :divide | :remainder and right == 0)
+      or (self is :shift_left | :shift_right and not 0 <= right <= 31))
+
   match self {
     :add => left +% right
     :subtract => left -% right

@@ -1,4 +1,6 @@
 // Reads an expression with C's precedence, by the shunting-yard method.
+must only panic explicitly
+
 import scan
 import ./formulas { Formula }
 import ./operators { Operator }

@@ -76,6 +76,24 @@ test "a variable is written before a constant or a later variable" {
   expect texts == ["x + 1", "y + 1", "x + y"]
 }
 
+test "plain arithmetic wins a tie with a bit trick" {
+  bank = bank_of(model.full_language("x y\n3 5\n12 4\n7 7\n0 9\n-6 2\n40 3"), 7)
+  names = bank.language.names
+
+  // (~x * x) / -2 has the same size.
+  expect bank.shortest([6, 78, 28, 0, 15, 820])?.text(names) == "(x * x + x) / 2"
+  expect bank.shortest([34, 160, 98, 81, 40, 1609])?.text(names) == "x * x + y * y"
+}
+
+test "an answer is all arithmetic whenever one that short exists" {
+  bank = bank_of(model.full_language(samples), 6)
+  arithmetic = Language.parse(samples, "1 2", "+ - * / % neg")
+  for behavior, size in model.smallest_sizes(arithmetic, 6) {
+    expect bank.shortest(behavior) is some(answer)
+      and (answer.size() < size or is_in_language(answer, arithmetic))
+  }
+}
+
 test "the largest size limit works" {
   bank = bank_of(Language.parse("x\n1", "", "+"), layout.max_size)
   expect bank.shortest([128])?.size() == 255 and bank.shortest([129]) is none

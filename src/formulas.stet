@@ -120,10 +120,12 @@ pub fn Formula.split(self) -> (Operator, List<Formula>)? {
   (operator, [@part(parts[right.start - 1]), @part(right)])
 }
 
-// Of two lone operands, a variable goes before a constant or a later variable.
+// Of two operands of one size, one that starts with a variable goes before one that starts with a
+// constant or a later variable.
 pub fn Formula.reads_better_before(self, other: Formula) -> Bool {
-  ([:variable(position)], [step]) = (@steps[..], other.steps[..]) else return false
-  if step is :variable(other_position) { position < other_position } else { true }
+  if @size() != other.size() { return false }
+  :variable(position) = @steps[0] else return false
+  if other.steps[0] is :variable(other_position) { position < other_position } else { true }
 }
 
 // Some text, and the operator that it applies last, if there is one.

@@ -27,5 +27,5 @@ test "mistakes are refused" {
   expect problem("x\n2147483648") == "line 2 of the samples: 2147483648 isn't a 32-bit integer"
   expect problem("x\n1", constants: "-1") == "the constant -1 isn't from 0 to 2147483647"
   expect problem("x\n1", operators: "**")
-    == "** isn't one of the operators: + - * neg / % & | ^ ~ << >>"
+    == "** isn't one of the operators: + - * / % neg & | ^ << >> ~"
 }

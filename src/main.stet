@@ -26,7 +26,7 @@ Command is cli.Cli
 data BuildOptions {
   size: SizeLimit = 9,      // the most variables, constants and operators in one expression
   constants: Text = "1 2",  // the numbers that expressions may use
-  operators: cli.AnyText?,  // any of + - * neg / % & | ^ ~ << >>, and by default all
+  operators: cli.AnyText?,  // any of + - * / % neg & | ^ << >> ~, and by default all
 }
 
 BuildOptions is cli.Cli {

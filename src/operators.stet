@@ -6,15 +6,20 @@ pub table Operator | word: Str | symbol: Str | precedence: Int | is_unary: Bool 
   add              | "+"       | "+"         | 5               | false          | true
   subtract         | "-"       | "-"         | 5               | false          | false
   multiply         | "*"       | "*"         | 6               | false          | true
-  negate           | "neg"     | "-"         | 7               | true           | false
   divide           | "/"       | "/"         | 6               | false          | false
   remainder        | "%"       | "%"         | 6               | false          | false
+  negate           | "neg"     | "-"         | 7               | true           | false
   bit_and          | "&"       | "&"         | 3               | false          | true
   bit_or           | "|"       | "|"         | 1               | false          | true
   bit_xor          | "^"       | "^"         | 2               | false          | true
-  bit_not          | "~"       | "~"         | 7               | true           | false
   shift_left       | "<<"      | "<<"        | 4               | false          | false
   shift_right      | ">>"      | ">>"        | 4               | false          | false
+  bit_not          | "~"       | "~"         | 7               | true           | false
+}
+
+// The others work on bits, and a beginner may not know them.
+pub fn Operator.is_arithmetic(self) -> Bool {
+  self is :add | :subtract | :multiply | :divide | :remainder | :negate
 }
 
 // Returns none for a division by zero, or a shift by a count outside 0 to 31. A unary operator

@@ -75,6 +75,7 @@ fn Search.add_leaves(edit self, language: Language) -> Level {
   parts = @number_entries(edit keys)
   for entry, key in keys {
     @results.rows.extend(behaviors[Int(key.value)])
+    @results.arithmetic.push(true)
 
     // A table's value is a recipe, and a leaf behaves as `leaf | leaf` does.
     recipe = Recipe { operator: :bit_or, left: entry, right: entry }
@@ -87,7 +88,9 @@ fn Search.add_leaves(edit self, language: Language) -> Level {
 }
 
 fn Search.add_level(edit self, numbering: Numbering, is_last: Bool) -> Level {
-  @try_candidates(numbering)
+  // The first candidate for a behavior is kept, and plain arithmetic makes the better hint.
+  @try_candidates(numbering, wants_arithmetic: true)
+  @try_candidates(numbering, wants_arithmetic: false)
 
   // Nothing is built on the last level, so its results and the tables aren't kept.
   if is_last {
@@ -104,7 +107,7 @@ fn Search.add_level(edit self, numbering: Numbering, is_last: Bool) -> Level {
   Level { keys, parts, code_bits: numbering.code_bits() }
 }
 
-fn Search.try_candidates(edit self, numbering: Numbering) {
+fn Search.try_candidates(edit self, numbering: Numbering, wants_arithmetic: Bool) {
   job_count = min(jobs_per_batch, numbering.count.ceil_div(@codes_per_job))
   var outboxes = List.filled_by(job_count, _ => Outbox {})
   for batch_start in 0..numbering.count by jobs_per_batch * @codes_per_job {
@@ -112,8 +115,11 @@ fn Search.try_candidates(edit self, numbering: Numbering) {
       for edit keys in outbox.by_shard { keys.clear() }
       job_start = batch_start + job * @codes_per_job
       for block in numbering.blocks {
+        if wants_arithmetic and not block.operator.is_arithmetic() { continue }
         (start, end) = (max(job_start, block.first), min(job_start + @codes_per_job, block.end()))
-        if start < end { outbox.fill(@results, @hasher, block, start, end) }
+        if start < end {
+          outbox.fill(@results, @hasher, block, start, end, wants_arithmetic)
+        }
       }
     })
 
@@ -155,8 +161,14 @@ fn Search.number_entries(edit self, edit keys: [Key]) -> List<Part> {
   })
 }
 
-// The behavior of each entry, as `width` rows. It's only kept during the search.
-type Results { width: Size, rows: List<Row> = [] }
+// What's known of each entry only during the search: its behavior, as `width` rows, and whether its
+// expression is all arithmetic.
+type Results { width: Size, rows: List<Row> = [], arithmetic: List<Bool> = [] }
+
+// A unary recipe's right entry is a leaf, and so doesn't change the answer.
+inline fn Results.is_arithmetic(self, recipe: Recipe) -> Bool {
+  recipe.operator.is_arithmetic() and (@arithmetic[recipe.left] & @arithmetic[recipe.right])
+}
 
 inline fn Results.row_of(self, recipe: Recipe, row: Int) -> Row {
   rows.apply(recipe.operator, @rows[recipe.left * @width + row], @rows[recipe.right * @width + row])
@@ -174,6 +186,7 @@ fn Results.extend(edit self, keys: [Key]) {
   })
 
   @rows.append(added)
+  @arithmetic.append(parallel.map(keys, key => @is_arithmetic(unpack(key.value))))
 }
 
 simd fn Results.evaluate(self, keys: [Key], edit out: [Row]) {
@@ -193,12 +206,15 @@ simd fn Outbox.fill(
   block: Block,
   start: Code,
   end: Code,
+  wants_arithmetic: Bool,
 ) {
   (operator, width, first) = (block.operator, results.width, block.recipe(start))
   is_symmetric = operator.commutes and block.lefts == block.rights
   var left: Int = first.left, right: Int = first.right, behavior = List.filled(width, rows.zeros)
   for _ in start..end {
-    var is_wanted = not (is_symmetric and right < left)
+    recipe = Recipe { operator, left, right }
+    var is_wanted =
+      results.is_arithmetic(recipe) == wants_arithmetic and not (is_symmetric and right < left)
     for row in 0..width {
       operand = results.rows[right * width + row]
       is_wanted = is_wanted and rows.is_defined(operator, operand)
@@ -208,8 +224,7 @@ simd fn Outbox.fill(
 
     if is_wanted {
       fingerprint = hasher.fingerprint(behavior)
-      value = pack(Recipe { operator, left, right })
-      @by_shard[shard_of(fingerprint)].push(Key { fingerprint, value })
+      @by_shard[shard_of(fingerprint)].push(Key { fingerprint, value: pack(recipe) })
     }
 
     right += 1

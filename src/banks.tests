@@ -113,6 +113,18 @@ test "a behavior takes under 3 bytes, and more samples don't change that" {
   expect io.read("bank").size < 3 * count
 }
 
+const first_format: [u8] = embed "../test/format-1.bank"
+
+// A change to the fingerprint, the perfect hash or the numbering would make a saved bank miss
+// behaviors that it has. Such a change needs new magic bytes, so that old banks are refused.
+test "a bank that the first version saved still has every behavior" {
+  Fs.files["bank"] = first_format
+  bank = open("bank")
+  for behavior, size in model.smallest_sizes(bank.language, bank.size_limit()) {
+    expect bank.shortest(behavior)?.size() == size
+  }
+}
+
 // The checksums are made to fit, so only the reader's own checks stand in the way.
 test "forged content never causes a panic or a wrong answer" (changes: List<(u16, u8)>) {
   language = Language.parse("x y\n3 5\n-7 2", "1", "+ neg /")

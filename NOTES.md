@@ -12,3 +12,14 @@
 5. I'm never told that two expressions agree anywhere but on the samples.
 6. A damaged or half-written bank never gives me a wrong answer.
 7. A bank takes a few bytes for each behavior, however many samples there are.
+
+## Other rules
+- An attempt may use any operator, and any number up to 2147483647, even if the bank's language doesn't. "Nothing shorter" is only ever said of the bank's language.
+- If a right attempt is beyond the bank, its largest part that the bank can shorten is shown with its replacement. The whole attempt isn't called shortest then.
+- A right attempt that's beyond the bank, but at most one larger than the size limit, is called shortest, since every smaller size has been ruled out.
+- An attempt has a piece if any part of it gives that piece's results, however it's written.
+- Among the shortest expressions, one that's all arithmetic is preferred to one with bit operators. The same samples and options always give the same bank.
+- In samples and lists, commas or spaces separate the items. In a file of samples, `#` starts a comment.
+- `build` shows each size's count on standard error as it goes. It replaces the file that it's given for the bank, unless that's the file of samples.
+- A bank holds at most 2^30 behaviors, and a build that would pass that fails.
+- A lookup only reads the pages that it needs, so damage elsewhere in a bank isn't reported until a lookup reaches it.

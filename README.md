@@ -1,3 +1,80 @@
 # bank
 
-A command that stores the shortest small expression for each distinct behavior in a few bytes, so that a coding lesson can offer hints without searching.
+A command that stores the shortest small expression for each distinct behavior, in 3 or 4 bytes each, so that a coding lesson can offer hints without searching. A behavior is the list of results that an expression gives on a puzzle's sample inputs.
+
+## Try it
+`stet build` writes the command to tmp/main. A file of samples has a line of variable names, and then a line of values for each sample.
+
+    $ tmp/main build examples/samples.txt tmp/lesson.bank
+    1,321,507 behaviors up to size 9, in 4,164,140 bytes (3.15 each)
+
+An attempt that's right but long gets a shorter equivalent.
+
+    $ tmp/main hint tmp/lesson.bank --attempt '(x | y) - (x & y)'
+    Your attempt has size 7, and this is shorter:
+      x ^ y   (size 3)
+    It gives the same results on the 8 samples, and nothing shorter in the bank's language does.
+    Other inputs weren't tried, and may give other results.
+
+Given a puzzle's outputs, an attempt that's wrong or missing gets the first piece that it lacks.
+
+    $ tmp/main hint tmp/lesson.bank --outputs 6,78,28,0,15,820,231,1 --attempt 'x * 2'
+    For x = 12, y = 4, your attempt gives 24, but the output is 78.
+    A shortest answer for the 8 samples has size 7. Here's a piece of it:
+      x * x
+    That piece gives 9, 144, 49, 0, 36, 1600, 441, 1.
+
+    $ tmp/main hint tmp/lesson.bank --outputs 6,78,28,0,15,820,231,1 --attempt 'x * x + x'
+    For x = 3, y = 5, your attempt gives 12, but the output is 6.
+    A shortest answer for the 8 samples has size 7. Fill in the blank:
+      (x * x + x) / ?
+
+A teacher can ask for the whole answer, and `info BANK` shows a bank's language and samples.
+
+    $ tmp/main solve tmp/lesson.bank --outputs 6,78,28,0,15,820,231,1
+    (x * x + x) / 2   (size 7)
+    It gives these outputs on the 8 samples, and nothing shorter in the bank's language does.
+    Other inputs weren't tried, and may give other results.
+
+The exit code is 1 if the bank has nothing to offer, and 2 for a mistake or a file that can't be used.
+
+## The language
+Values are 32-bit integers that wrap, and operators work and bind as Java's do. An expression that divides by zero, or shifts by a count outside 0 to 31, on any sample has no behavior. Each variable, constant and operator counts 1 toward the size, so `-1` has size 2.
+
+| Option of `build` | Default |
+|-|-|
+| `--size`, from 1 to 255 | 9 |
+| `--constants`, none of them negative | `'1 2'` |
+| `--operators`, where `neg` is a unary minus | `'+ - * / % neg & \| ^ << >> ~'` |
+
+Each size takes about five times as much as the last, and a build has to fit in memory, so raise `--size` a step at a time. These are for the example's samples, on four cores. A lookup takes about a millisecond in any of them.
+
+| Size | Behaviors | Bank | Build time | Build memory |
+|-:|-:|-:|-:|-:|
+| 9 | 1.3 million | 4 MB | 0.1 s | 0.1 GB |
+| 10 | 7.1 million | 24 MB | 0.6 s | 0.5 GB |
+| 11 | 41 million | 155 MB | 3 s | 2.3 GB |
+| 12 | 225 million | 908 MB | 20 s | 13 GB |
+
+## How it works
+- src/search.stet applies each operator to the entries of smaller sizes, and keeps the first expression for each new behavior. Behaviors with equal fingerprints are compared in full.
+- src/numbering.stet packs an operator and two earlier entry numbers into one code.
+- src/perfect_hash.stet gives each behavior of a size its own slot, which is also its entry number. No results are saved.
+- src/banks.stet tries one slot for each size, smallest first, and evaluates the expression that it finds there.
+- src/layout.stet and src/pages.stet describe the file.
+
+## What's proved, checked and tested
+**Checked on every lookup:** an answer or a shorter equivalent is evaluated on every sample, and is only offered if it gives exactly the requested outputs. So is the answer that a piece is taken from. It's proved that no lookup skips this check. The evaluator itself, and printing what was found, are only tested. Each page that's read from a bank is checked against its checksum.
+
+**Proved:**
+- An equivalent that's offered as shorter is shorter.
+- The operators that the search treats as commuting do commute.
+- An operator has no result only for a division by zero or a shift out of range.
+- `hint`, `solve` and `info` never change a file.
+
+**Only tested:**
+- That nothing smaller gives the same outputs, and that a bank misses nothing up to its size. Banks up to size 7 are compared with a plain model. At size 10, a script checks the counts and 500 random expressions with an evaluator of its own.
+- That a piece is part of its answer and never all of it, and that a shortened part has the results of the part that it replaces.
+- That messages claim agreement only on the samples.
+- That a damaged bank is refused, and that a crash during a build leaves the old bank or the new one. The checksums catch accidents. Someone who forges a bank can make it miss an answer or offer a longer one.
+- That a behavior takes only a few bytes.

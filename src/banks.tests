@@ -9,11 +9,11 @@ with Fs, Disk, FileInfo, FileControl = FakeDisk.new()
 const samples = "x y\n3 5\n-7 2\n12 0\n100 31"
 
 fn content_of(language: Language, size_limit: Size) -> List<u8> {
-  builder.build(language, size_limit, (_, _) => {})
+  builder.build(language, size_limit, (_, _) => {}).flatten()
 }
 
 fn bank_of(language: Language, size_limit: Size) -> Bank {
-  pages.save("bank", content_of(language, size_limit))
+  pages.save("bank", [content_of(language, size_limit)])
   open("bank")
 }
 
@@ -130,7 +130,7 @@ test "forged content never causes a panic or a wrong answer" (changes: List<(u16
   language = Language.parse("x y\n3 5\n-7 2", "1", "+ neg /")
   var content = content_of(language, 4)
   for (position, byte) in changes { content[Int(position) % content.size] = byte }
-  pages.save("bank", content)
+  pages.save("bank", [content])
   bank = open("bank") catch BadFile(_) { return }
   if bank.language.samples.size != 2 { return }
   for outputs, _ in model.smallest_sizes(language, 4) {

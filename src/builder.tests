@@ -1,25 +1,9 @@
 import ./model { Setting }
 import ./plain
 
-type CodeBits = Int where 0 <= it <= 56
-
-test "codes are packed from the lowest bit up" (values: List<u64>, code_bits: CodeBits) {
-  keys = values.map(value => Key { fingerprint: 1, value: value % (u64(1) << code_bits) })
-  var expected = List.filled((keys.size * code_bits).ceil_div(8), u8(0))
-  for i, key in keys {
-    for bit in 0..code_bits {
-      at = i * code_bits + bit
-      expected[at / 8] |= u8((key.value >> bit) & 1) << (at % 8)
-    }
-  }
-
-  var content: List<u8> = [0xff]
-  append_codes(edit content, keys, code_bits)
-  expect content[0] == 0xff and content[1..] == expected
-}
-
-fn check_against_plain(language: Language, size_limit: Size) {
-  expect build(language, size_limit, (_, _) => {}) == plain.content(language, size_limit)
+fn check_against_plain(language: Language, size_limit: Size, tuning: Tuning = Tuning {}) {
+  expect build(language, size_limit, (_, _) => {}, tuning).flatten()
+    == plain.content(language, size_limit)
 }
 
 test "a build writes what the plain version does" (setting: Setting) {
@@ -31,4 +15,39 @@ test "a lesson's bank is the plain version's" {
     each(("x y\n3 5\n12 4\n7 7\n0 9\n-6 2\n40 3\n21 -8\n1 1", 7), ("x\n1\n2\n3\n4\n5", 8))
 
   check_against_plain(model.full_language(samples), size_limit)
+}
+
+type Few = Int where 1 <= it <= 100
+
+test "the same expressions are kept however the work is divided" (
+  setting: Setting,
+  job: Few,
+  bucket: Few,
+  wave: Few,
+) {
+  tuning = Tuning {
+    candidates_per_job: 20 * job,
+    candidates_per_bucket: bucket,
+    jobs_per_wave: wave % 5 + 1,
+    spare_words: 0,
+    words_per_entry: wave % 3,
+  }
+
+  check_against_plain(setting.language(), 5, tuning)
+}
+
+test "every group, with several buckets in each, and several parts" {
+  tuning = Tuning { candidates_per_job: 5000, candidates_per_bucket: each(1, 100, 100_000) }
+  check_against_plain(model.full_language("x y\n3 5\n-7 2\n12 0\n100 31"), 7, tuning)
+}
+
+test "behaviors of any width" {
+  var samples = "x y"
+  for i in 0..each(8, 9, 16, 17, 24, 25, 2100) { samples.add("\n{i * i % 23 - 9} {i % 7 + 1}") }
+  check_against_plain(model.full_language(samples), 4)
+}
+
+test "leaves whose perfect hash has several parts" {
+  constants = List.filled_by(4100, i => "{i}").join(" ")
+  check_against_plain(Language.parse("x\n3\n4", constants, "neg ~"), 3)
 }

@@ -4,6 +4,7 @@ import io
 import ./banks
 import ./builder
 import ./formulas { Formula }
+import ./groups { Collision }
 import ./hints
 import ./languages { Invalid, Language }
 import ./layout { SizeLimit }
@@ -12,7 +13,6 @@ import ./numbering { TooLarge }
 import ./operators { Operator }
 import ./pages { BadFile }
 import ./parser
-import ./search { Collision }
 
 // Stores the shortest expression for each behavior on some sample inputs, and offers hints from it.
 type Command =

@@ -93,8 +93,12 @@ pub fn Numbering.code_bits(self) -> Int { @count.bit_width() }
 
 // Returns none if there's no such code.
 pub fn Numbering.recipe(self, code: Code) -> Recipe? {
-  block = try @blocks.get(@blocks.partition_point(earlier => earlier.end() <= code))
-  block.recipe(code)
+  (try @blocks.get(@block_of(code))).recipe(code)
+}
+
+// The position of the block that has the code, or the number of blocks if none does.
+pub fn Numbering.block_of(self, code: Code) -> Size {
+  @blocks.partition_point(earlier => earlier.end() <= code)
 }
 
 // The recipe has to be one of this numbering's.

@@ -19,15 +19,40 @@ pub table BadFile | message: LogLine {
   damaged         | "the bank is damaged, so build it again"
 }
 
-pub fn save(path: Path, content: [u8]) {
-  identity = crc.crc32(0, content)
+// Pages are written this many bytes at a time.
+const write_size = 1 << 18
+
+// The content is the pieces, one after another.
+pub fn save(path: Path, pieces: [List<u8>]) {
+  var identity: u32 = 0, size: u64 = 0
+  for piece in pieces {
+    identity = crc.crc32(identity, piece)
+    size += u64(piece.size)
+  }
+
   io.save_with(path, add => {
-    add(concat([magic, u64(content.size).le_bytes(), identity.le_bytes()]))
-    for number in 0..content.size.ceil_div(page_size) {
-      page = content.chunk_up_to(number, page_size)
-      add(page)
-      add(checksum(identity, number, page).le_bytes())
+    var out = concat([magic, size.le_bytes(), identity.le_bytes()]), number = 0, filled = 0
+    for piece in pieces {
+      var rest = piece[..]
+      while not rest.is_empty() {
+        taken = rest.first_items(page_size - filled)
+        out.extend(taken)
+        (rest, filled) = (rest[taken.size..], filled + taken.size)
+        if filled < page_size { break }
+        out.put_le32(checksum(identity, number, out.last_items(page_size)))
+        (number, filled) = (number + 1, 0)
+        if out.size >= write_size {
+          add(out)
+          out.clear()
+        }
+      }
     }
+
+    if filled > 0 {
+      out.put_le32(checksum(identity, number, out.last_items(filled)))
+    }
+
+    add(out)
   })
 }
 

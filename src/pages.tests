@@ -14,7 +14,7 @@ fn read_whole() -> List<u8> {
 test "any range reads back as it was saved" {
   size = each(0, 1, 4095, 4096, 4097, 8192, 10_000)
   content = pattern(size)
-  save("bank", content)
+  save("bank", [content])
   reader = open("bank")
   edges = [0, 1, 4095, 4096, 4097, 8192, size].filter(edge => edge <= size)
   for start in edges {
@@ -28,7 +28,7 @@ test "any range reads back as it was saved" {
 }
 
 test "a changed byte is noticed" {
-  save("bank", pattern(5000))
+  save("bank", [pattern(5000)])
   var file = io.read("bank")
   at = each(0, 7, 8, 15, 16, 19, 20, 4115, 4116, 4119, 4120, file.size - 5, file.size - 1)
   file[at] ^= each(1, 0x80)
@@ -43,19 +43,40 @@ test "a changed byte is noticed" {
 }
 
 test "a file that's cut short is refused as it's opened" {
-  save("bank", pattern(5000))
+  save("bank", [pattern(5000)])
   file = io.read("bank")
   Fs.files["bank"] = file[..each(prefix_size, prefix_size + stored_page_size, file.size - 1)]
   expect open("bank") fails BadFile.damaged
 }
 
 test "a page that's out of place, or from another bank, is noticed" {
-  save("other", List.filled(2 * page_size, u8(7)))
-  save("bank", pattern(2 * page_size))
+  save("other", [List.filled(2 * page_size, u8(7))])
+  save("bank", [pattern(2 * page_size)])
   var file = io.read("bank")
   second = prefix_size + stored_page_size
   page = each(copy file[prefix_size..second], copy io.read("other")[second..])
   file[second..].copy_from(page)
   Fs.files["bank"] = file
   expect read_whole() fails BadFile.damaged
+}
+
+test "a file is the same however its content is cut into pieces" (cuts: List<u16>) {
+  content = pattern(write_size + 10_000)
+  var pieces = List<List<u8>>(), at = 0
+  for cut in cuts {
+    pieces.push(content[at..].first_items(cut).list())
+    at = min(at + cut, content.size)
+  }
+
+  pieces.push(content[at..].list())
+  save("bank", pieces)
+
+  identity = crc.crc32(0, content)
+  var expected = concat([magic, u64(content.size).le_bytes(), identity.le_bytes()])
+  for number, page in content.chunks(page_size).list() {
+    expected.extend(page)
+    expected.put_le32(checksum(identity, number, page))
+  }
+
+  expect io.read("bank") == expected
 }

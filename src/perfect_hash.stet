@@ -4,6 +4,7 @@
 // built in rounds, as BBHash is. Each round throws the keys that are left at as many bits as there
 // are keys, and sets the bits that exactly one key hit. A key's slot is the number of set bits
 // before its own.
+import masks
 import splitmix
 
 pub data Key { fingerprint: u64, value: u64 }
@@ -19,36 +20,65 @@ pub fn part_count(key_count: Size) -> Size { 1 << (key_count >> part_size_bits).
 
 pub fn part_of(fingerprint: u64, parts: Size) -> Size { Int(fingerprint.mul_high(u64(parts))) }
 
-// Moves each key of one part to its slot, and returns the words that `slot_of` needs. The
-// fingerprints have to differ.
-pub simd fn arrange(edit keys: [Key]) -> List<u64> {
-  var words = List<u64>(), waiting = copy keys, placed = 0
+// Builds one part after another, and keeps its lists between them.
+pub type Arranger {
+  // The positions of the keys that have slots, in the order of those, and of the keys that don't.
+  pub readonly order: List<u32> = [],
+  waiting: List<u32> = [],
+  // The bit that each waiting key hit in this round.
+  targets: List<u32> = [],
+  // For each bit, whether it was hit never, once or more, and the last key that hit it.
+  hits: List<u8> = [],
+  hitters: List<u32> = [],
+}
+
+pub fn Arranger.new() -> Arranger { Arranger {} }
+
+// Adds the words that `slot_of` needs to `out`, and starts `order` with the position of the key
+// that has each slot. The fingerprints have to differ.
+pub simd fn Arranger.arrange(edit self, keys: [Key], edit out: List<u8>) {
+  bit_count = keys.size.round_up(64)
+  @order.grow_to(keys.size, 0)
+  @waiting.grow_to(keys.size, 0)
+  @targets.grow_to(keys.size, 0)
+  @hits.grow_to(bit_count, 0)
+  @hitters.grow_to(bit_count, 0)
+  for i, edit position in @waiting[..keys.size] { position = u32(i) }
+
+  var placed = 0
   for round in 0..max_rounds {
-    if waiting.is_empty() { return words }
-    thrower = Thrower.new(round, waiting.size)
-    hits = single_hits(waiting, thrower)
-
-    var first_slots = List<Int>()
-    for word in hits {
-      first_slots.push(placed)
-      placed += word.count_ones()
+    if placed == keys.size { return }
+    thrower = Thrower.new(round, keys.size - placed)
+    edit waiting = @waiting[..keys.size - placed]
+    edit targets = @targets[..waiting.size]
+    edit hits = @hits[..64 * thrower.word_count]
+    edit hitters = @hitters[..hits.size]
+    edit order = @order[..]
+    hits.fill(0)
+    for i, position in waiting {
+      target = thrower.target(keys[position].fingerprint)
+      targets[i] = u32(target)
+      hitters[target] = position
+      hits[target] = 1 + u8(hits[target] != 0)
     }
 
-    // Whether a key is placed can't be predicted, so each is written to both lists with no branch.
-    // One that isn't placed goes to the last slot, which is free until a round places every key.
+    // Whether a key is placed can't be predicted, so each is kept and then counted or not.
     var kept = 0
-    for i in 0..waiting.size {
-      key = waiting[i]
-      (word, bit) = thrower.target(key.fingerprint)
-      is_placed = Int((hits[word] >> bit) & 1)
-      slot = first_slots[word] + ones_below(hits[word], bit)
-      keys[is_placed * slot + (1 - is_placed) * (keys.size - 1)] = key
-      waiting[kept] = key
-      kept += 1 - is_placed
+    for i, target in targets {
+      waiting[kept] = waiting[i]
+      kept += Int(hits[target] >> 1)
     }
 
-    waiting.truncate(kept)
-    words.extend(hits)
+    for first in 0..hits.size by 64 {
+      word_hits = hits[first..first + 64]
+      var word = masks.bitmask_x64(bit => word_hits[bit] == 1)
+      out.put_le64(word)
+      while word != 0 {
+        order[placed] = hitters[first + masks.first_set_bit(word)]
+        placed += 1
+        word = masks.clear_first_set_bit(word)
+      }
+    }
   }
 
   panic("two keys have the same fingerprint")
@@ -64,7 +94,8 @@ pub fn slot_of(words: [u64], key_count: Size, fingerprint: u64) -> Size? {
     if placed >= key_count { break }
     thrower = Thrower.new(round, key_count - placed)
     hits = try words.slice(start, start + thrower.word_count)
-    (word, bit) = thrower.target(fingerprint)
+    target = thrower.target(fingerprint)
+    (word, bit) = (target >> 6, target & 63)
     if (hits[word] >> bit) & 1 == 1 {
       slot = placed + ones(hits[..word]) + ones_below(hits[word], bit)
       return if slot < key_count { slot } else { none }
@@ -86,21 +117,8 @@ fn Thrower.new(round: Size, key_count: Size) -> Thrower {
 
 type Bit = Int where 0 <= it < 64
 
-inline fn Thrower.target(self, fingerprint: u64) -> (Size, Bit) {
-  position = (fingerprint *% @factor).mul_high(64 * u64(@word_count))
-  (Int(position >> 6), Int(position & 63))
-}
-
-inline fn single_hits(keys: [Key], thrower: Thrower) -> List<u64> {
-  var once = List.filled(thrower.word_count, u64(0)), twice = copy once
-  for key in keys {
-    (word, bit) = thrower.target(key.fingerprint)
-    twice[word] |= once[word] & (u64(1) << bit)
-    once[word] |= u64(1) << bit
-  }
-
-  for i, edit word in once { word &= ~twice[i] }
-  once
+inline fn Thrower.target(self, fingerprint: u64) -> Size {
+  Int((fingerprint *% @factor).mul_high(64 * u64(@word_count)))
 }
 
 inline fn ones_below(word: u64, bit: Bit) -> Size { (word & ((u64(1) << bit) - 1)).count_ones() }

@@ -1,13 +1,23 @@
+import ./plain
+
 // Returns the number of words that the hash took.
 fn check_slots(fingerprints: [u64]) -> Size {
-  original =
-    List.filled_by(fingerprints.size, i => Key { fingerprint: fingerprints[i], value: u64(i) })
-  var keys = copy original
-  words = arrange(edit keys)
-  for key in original {
-    expect slot_of(words, keys.size, key.fingerprint) is some(slot) and keys[slot] == key
+  keys = fingerprints.map(fingerprint => Key { fingerprint, value: 0 })
+  var arranger = Arranger.new(), out = List<u8>()
+
+  // The lists that an earlier part left mustn't matter.
+  arranger.arrange(keys[keys.size / 2..], edit out)
+  out.clear()
+  arranger.arrange(keys, edit out)
+  words = out.load_le64s(word => word)
+  for i, fingerprint in fingerprints {
+    expect slot_of(words, keys.size, fingerprint) is some(slot) and arranger.order[slot] == u32(i)
   }
 
+  var plain_words = List<u64>()
+  expect arranger.order[..keys.size].map(i => Int(i))
+    == plain.slot_order(fingerprints, edit plain_words)
+  expect words == plain_words
   words.size
 }
 

@@ -55,6 +55,49 @@ pub inline fn apply(operator: Operator, left: Row, right: Row) -> Row {
   row
 }
 
+pub simd fn apply_unary(any_operator: Operator, edit operands: [Row]) {
+  require any_operator.is_unary
+
+  if any_operator is :negate {
+    for edit row in operands { row = apply(:negate, row, zeros) }
+  } else {
+    for edit row in operands { row = apply(:bit_not, row, zeros) }
+  }
+}
+
+// These two call `run` with a literal, so that the compiler makes a copy of its loops for each.
+pub inline fn with_operator(operator: Operator, run: fn(Operator)) {
+  match operator {
+    :add => run(:add)
+    :subtract => run(:subtract)
+    :multiply => run(:multiply)
+    :divide => run(:divide)
+    :remainder => run(:remainder)
+    :negate => run(:negate)
+    :bit_and => run(:bit_and)
+    :bit_or => run(:bit_or)
+    :bit_xor => run(:bit_xor)
+    :shift_left => run(:shift_left)
+    :shift_right => run(:shift_right)
+    :bit_not => run(:bit_not)
+  }
+}
+
+pub inline fn with_width(any_width: Size, run: fn(Size)) {
+  match any_width {
+    1 => run(1)
+    2 => run(2)
+    3 => run(3)
+    else => run(any_width)
+  }
+}
+
+// Asks for the start of one of the behaviors. The processor foresees the rest of a long one.
+pub inline fn prefetch(behaviors: [Row], position: Size, any_width: Size) {
+  behaviors.prefetch(position * any_width)
+  if any_width > 2 { behaviors.prefetch(position * any_width + 2) }
+}
+
 // Vectors can only divide floats. An F64 has enough spare bits that rounding never carries a
 // quotient of 32-bit integers past a whole number. Adding 1.5 * 2^52 then leaves that whole number
 // in the float's low bits.
@@ -87,6 +130,13 @@ pub inline fn Hasher.fingerprint(self, behavior: [Row]) -> u64 {
   }
 
   state | 1
+}
+
+pub simd fn Hasher.fingerprint_each(self, behaviors: [Row], any_width: Size, edit out: [u64]) {
+  hasher = self
+  with_width(any_width, each_width => {
+    for i, edit one in out { one = hasher.fingerprint(behaviors.chunk(i, each_width)) }
+  })
 }
 
 inline fn join(low: i32, high: i32) -> u64 { u64(u32.wrap(low)) | (u64(u32.wrap(high)) << 32) }

@@ -1,39 +1,74 @@
 import splitmix
 import ./model { Setting }
 
-fn levels_of(language: Language, size_limit: Size, codes_per_job: Size = 32_768) -> List<Level> {
-  var levels = List<Level>()
-  each_level(language, size_limit, 0, level => levels.push(level), codes_per_job)
+fn levels_of(
+  language: Language,
+  size_limit: Size,
+  tuning: Tuning = Tuning {},
+) -> List<List<Segment>> {
+  var levels = List<List<Segment>>()
+  each_level(language, size_limit, 0, tuning, (take level) => levels.push(level))
   levels
 }
 
-fn check_against_model(language: Language, size_limit: Size, codes_per_job: Size) {
-  var expected = List.filled_by(size_limit, _ => List<u64>())
+fn check_against_model(language: Language, size_limit: Size, candidates_per_job: Size) {
+  var expected = List.filled_by(size_limit, _ => Set<List<i32>>())
   for behavior, size in model.smallest_sizes(language, size_limit) {
-    expected[size - 1].push(Hasher.new(0).fingerprint(rows.pack(behavior)))
+    expected[size - 1].add(behavior)
   }
 
-  for i, level in levels_of(language, size_limit, codes_per_job) {
-    expect level.keys.map(key => key.fingerprint).sorted() == expected[i].sorted()
+  var behaviors = List<List<i32>>(), spans = List<Span>()
+  for i, level in levels_of(language, size_limit, Tuning { candidates_per_job }) {
+    start = behaviors.size
+    codes = if i == 0 { none } else { Numbering.new(language.operators, spans) }
+    for segment in level {
+      for slot in 0..segment.count {
+        behaviors.push(behavior_of(segment.code(slot), codes, language, behaviors))
+      }
+    }
+
+    expect behaviors.size - start == expected[i].size and Set.of(behaviors[start..]) == expected[i]
+    spans.push(Span { start, end: behaviors.size })
   }
+}
+
+fn behavior_of(
+  code: Int,
+  codes: Numbering?,
+  language: Language,
+  earlier: [List<i32>],
+) -> List<i32> {
+  recipe = codes?.recipe(code) else {
+    return language.leaf(code).results(language.samples) else panic("a leaf has results")
+  }
+
+  (lefts, rights) = (earlier[recipe.left], earlier[recipe.right])
+  List.filled_by(
+    lefts.size,
+    i => recipe.operator.apply(lefts[i], rights[i]) else panic("an entry has results"),
+  )
 }
 
 test "each level has the behaviors that the model gives that size" (setting: Setting) {
-  check_against_model(setting.language(), 5, codes_per_job: 100)
+  check_against_model(setting.language(), 5, candidates_per_job: 100)
 }
 
 test "every operator, with jobs that end inside blocks and many batches" {
-  check_against_model(model.full_language("x y\n3 5\n-7 2\n12 0\n100 31"), 6, codes_per_job: 37)
+  check_against_model(
+    model.full_language("x y\n3 5\n-7 2\n12 0\n100 31"),
+    6,
+    candidates_per_job: 37,
+  )
 }
 
 test "the same expressions are kept however the work is divided" {
   language = model.full_language("x y\n3 5\n-7 2")
-  expect levels_of(language, 5, codes_per_job: 7) == levels_of(language, 5)
+  expect levels_of(language, 5, Tuning { candidates_per_job: 7 }) == levels_of(language, 5)
 }
 
 test "levels are empty once every behavior has been found" {
   levels = levels_of(Language.parse("x y\n12 10", "", "& |"), 9)
-  expect levels.map(level => level.keys.size) == [2, 0, 2, 0, 0, 0, 0, 0, 0]
+  expect levels.map(level => level.sum(segment => segment.count)) == [2, 0, 2, 0, 0, 0, 0, 0, 0]
 }
 
 test "different behaviors with one fingerprint are noticed" {

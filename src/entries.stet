@@ -1,0 +1,200 @@
+// What's known of the entries only during the search.
+//
+// Each size has several times the entries of the last, and those of the newest size are only the
+// operands of unary operators. So their results aren't stored, but worked out from their recipes.
+import parallel
+import ./numbering { Entry, EntryCount, Numbering, Recipe, Span, TooLarge, entry_bits }
+import ./operators { Operator }
+import ./parcels { Prefix, Sorting }
+import ./perfect_hash
+import ./rows { Row }
+import ./segments { Segment }
+
+// How many candidates ahead a loop asks for the operands that it will need.
+pub const prefetch_distance = 32
+
+// The flags of an entry. Its expression is all arithmetic, or it can be a divisor or a shift's
+// count. The last two are only known once its results are stored.
+pub const arithmetic: u16 = 1
+pub const nonzero: u16 = 2
+pub const shift_count: u16 = 4
+const flag_bits = 3
+
+// `traits` has the flags, and above them the position of the block that made the entry.
+pub data Label { prefix: Prefix, traits: u16 }
+
+pub inline fn Label.block(self) -> Size { Int(@traits >> flag_bits) }
+
+// The flags that an operator's right operand needs, for it to have a result.
+pub fn needed_on_right(operator: Operator) -> u16 {
+  match operator {
+    :divide | :remainder => nonzero
+    :shift_left | :shift_right => shift_count
+    else => 0
+  }
+}
+
+pub type Entries {
+  // The number of rows in one behavior.
+  pub readonly width: Size,
+  // The entries of each size, starting with size 1, and their labels.
+  pub readonly spans: List<Span>,
+  pub readonly labels: List<List<Label>>,
+  // The results of the leaves, and of each size but the newest.
+  pub readonly rows: List<Row>,
+  // The packed recipes of the newest size.
+  pub readonly newest: List<u64>,
+}
+
+// Takes the leaves' behaviors and fingerprints, in the order of their entry numbers.
+pub fn Entries.new(width: Size, take leaf_rows: List<Row>, fingerprints: [u64]) -> Entries {
+  Entries {
+    width,
+    spans: [Span { start: 0, end: EntryCount.of(fingerprints.size) else fail TooLarge {} }],
+    labels: [
+      fingerprints.map(fingerprint => Label {
+        prefix: parcels.prefix_of(fingerprint),
+        traits: arithmetic,
+      }),
+    ],
+    rows: leaf_rows,
+    newest: List.filled_by(fingerprints.size, leaf => itself(leaf)),
+  }
+}
+
+pub fn Entries.count(self) -> EntryCount { @spans[@spans.size - 1].end }
+
+pub fn Entries.newest_start(self) -> EntryCount { @spans[@spans.size - 1].start }
+
+// The size of an entry's expression.
+pub fn Entries.size_of(self, entry: Entry) -> Size {
+  @spans.partition_point(span => span.end <= entry) + 1
+}
+
+// The span has to be of one size, and not empty.
+pub fn Entries.labels_of(self, span: Span) -> [Label] {
+  level = @size_of(span.start) - 1
+  @labels[level][span.start - @spans[level].start..span.end - @spans[level].start]
+}
+
+// Returns a packed recipe that gives the entry's results from stored ones.
+pub inline fn Entries.recipe_for(self, entry: Entry, newest_start: EntryCount) -> u64 {
+  if entry < newest_start { itself(entry) } else { @newest[entry - newest_start] }
+}
+
+// Calls `visit` with each entry whose fingerprint is in the group, and its bucket.
+pub inline fn Entries.each_in_group(self, sorting: Sorting, group: Int, visit: fn(Entry, Int)) {
+  for i, labels in @labels {
+    // A size's entries are sorted by the top bits that choose a part of its perfect hash.
+    sorted_bits = min(perfect_hash.part_count(labels.size).trailing_zeros(), sorting.group_bits)
+    wanted = group >> (sorting.group_bits - sorted_bits)
+    shift = parcels.prefix_bits - sorted_bits
+    start = labels.partition_point(label => (Int(label.prefix) >> shift) < wanted)
+    end = labels.partition_point(label => (Int(label.prefix) >> shift) <= wanted)
+    first = @spans[i].start + start
+    for at, label in labels[start..end] {
+      if sorting.group_of(label.prefix) == group {
+        visit(first + at, sorting.bucket_of(label.prefix))
+      }
+    }
+  }
+}
+
+// Fills `out` with the results of the first recipes. The later ones are only prefetched.
+pub simd fn Entries.evaluate(self, recipes: [u64], edit out: [Row]) {
+  rows.with_width(@width, width => {
+    stored = @rows[..]
+    for i in 0..out.size / width {
+      if recipes.get(i + prefetch_distance) is some(later) {
+        rows.prefetch(stored, left_of(later), width)
+        rows.prefetch(stored, right_of(later), width)
+      }
+
+      recipe = recipes[i]
+      (left, right) = (left_of(recipe) * width, right_of(recipe) * width)
+      rows.with_operator(operator_of(recipe), operator => {
+        for row in 0..width {
+          out[i * width + row] = rows.apply(operator, stored[left + row], stored[right + row])
+        }
+      })
+    }
+  })
+}
+
+// Adds the entries of the next size, whose codes are in the segments.
+pub fn Entries.add_level(edit self, numbering: Numbering, level: [Segment], span: Span) {
+  @store_newest()
+  var bounds: List<Int> = [0]
+  for segment in level { bounds.push(bounds[bounds.size - 1] + segment.count) }
+
+  var labels = List.filled(span.count(), Label { prefix: 0, traits: 0 })
+  parallel.parts(edit labels, bounds, (i, edit part) => {
+    for slot, edit label in part {
+      mark = level[i].marks[slot]
+      block = numbering.block_of(level[i].code(slot))
+      label = Label {
+        prefix: mark.prefix(),
+        traits: u16(block << flag_bits) | (u16(mark.is_arithmetic()) * arithmetic),
+      }
+    }
+  })
+
+  @newest = List.filled(span.count(), u64(0))
+  edit newest = @newest[..]
+  parallel.parts(edit newest, bounds, (i, edit part) => {
+    for slot, edit packed in part {
+      recipe = numbering.blocks[labels[bounds[i] + slot].block()].recipe(level[i].code(slot))
+      packed = pack(recipe.operator, recipe.left, recipe.right)
+    }
+  })
+
+  @spans.push(span)
+  @labels.push(labels)
+}
+
+fn Entries.store_newest(edit self) {
+  (start, width) = (@newest_start(), @width)
+  per_pass = 8192.ceil_div(width)
+  var stored = List.filled(@count() * width, rows.zeros)
+  stored[..start * width].parallel_chunks(65_536, (at, edit chunk) => {
+    chunk.copy_from(@rows[at..at + chunk.size])
+  })
+
+  stored[start * width..].parallel_chunks(per_pass * width, (at, edit chunk) => {
+    @evaluate(@newest[at / width..], edit chunk)
+  })
+
+  @labels[@labels.size - 1].parallel_chunks(per_pass, (at, edit chunk) => {
+    add_flags(edit chunk, stored[(start + at) * width..], width)
+  })
+
+  @rows = stored
+  @newest = []
+}
+
+simd fn add_flags(edit labels: [Label], behaviors: [Row], width: Size) {
+  for i, edit label in labels {
+    var can_divide = true, can_shift = true
+    for row in behaviors.chunk(i, width) {
+      can_divide &= rows.is_defined(:divide, row)
+      can_shift &= rows.is_defined(:shift_left, row)
+    }
+
+    label.traits |= (u16(can_divide) * nonzero) | (u16(can_shift) * shift_count)
+  }
+}
+
+pub inline fn pack(operator: Operator, left: Entry, right: Entry) -> u64 {
+  (u64(Int(operator)) << (2 * entry_bits)) | (u64(left) << entry_bits) | u64(right)
+}
+
+// An entry behaves as `entry | entry` does.
+inline fn itself(entry: Entry) -> u64 { pack(:bit_or, entry, entry) }
+
+const entry_mask = (u64(1) << entry_bits) - 1
+
+inline fn operator_of(recipe: u64) -> Operator { Operator.all[Int(recipe >> (2 * entry_bits))] }
+
+inline fn left_of(recipe: u64) -> Entry { Int((recipe >> entry_bits) & entry_mask) }
+
+inline fn right_of(recipe: u64) -> Entry { Int(recipe & entry_mask) }

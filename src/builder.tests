@@ -1,7 +1,11 @@
+import random
+import ./operators { Operator }
 import ./model { Setting }
 import ./plain
 
-fn check_against_plain(language: Language, size_limit: Size, tuning: Tuning = Tuning {}) {
+const always_pruning = Tuning { pruning_cost: 0 }
+
+fn check_against_plain(language: Language, size_limit: Size, tuning: Tuning = always_pruning) {
   expect build(language, size_limit, (_, _) => {}, tuning).flatten()
     == plain.content(language, size_limit)
 }
@@ -50,4 +54,13 @@ test "behaviors of any width" {
 test "leaves whose perfect hash has several parts" {
   constants = List.filled_by(4100, i => "{i}").join(" ")
   check_against_plain(Language.parse("x\n3\n4", constants, "neg ~"), 3)
+}
+
+test "pruning drops no winner, whichever operators there are and in whatever order" (seed: u64) {
+  var rng = random.new(seed), operators = Operator.all.filter(_ => rng.below(3) > 0)
+  rng.shuffle(edit operators)
+  constants = rng.choice(["", "1", "2", "2 1"]) else ""
+  language =
+    Language.parse("x y\n3 5\n-2147483648 2\n12 1\n7 31", constants, languages.list_of(operators))
+  check_against_plain(language, if constants == "" { 7 } else { 6 })
 }

@@ -5,6 +5,7 @@
 // codes. This phase may leave out any candidate whose behavior an earlier one has, or an entry.
 import hint
 import ./entries { Entries, Label }
+import ./identities { Losers, Pruning }
 import ./numbering { Block, Code, Numbering, Span }
 import ./operators { Operator }
 import ./parcels { Packer, Parcel, Sorting }
@@ -22,6 +23,7 @@ pub fn Job.run(
   self,
   known: Entries,
   numbering: Numbering,
+  pruning: Pruning,
   hasher: Hasher,
   sorting: Sorting,
 ) -> List<Parcel> {
@@ -34,9 +36,18 @@ pub fn Job.run(
     var at = max(@start, block.first)
     end = min(@end, block.end())
     if often_repeats(block.operator) { batch.start_filtering(known, end - at) }
+    losers = pruning.losers(known.shape_of(block))
     while at < end {
       (lefts, rights) = rectangle(block, at, end)
-      sweep = Sweep { block, lefts, rights, first_number, wants_arithmetic: @wants_arithmetic }
+      sweep = Sweep {
+        block,
+        losers,
+        lefts,
+        rights,
+        first_number,
+        wants_arithmetic: @wants_arithmetic,
+      }
+
       if block.operator.is_unary {
         batch.add_unary(known, sweep)
       } else {
@@ -73,7 +84,14 @@ fn rectangle(block: Block, start: Code, end: Code) -> (Span, Span) {
 }
 
 // The candidates of one kind that have these operands.
-type Sweep { block: Block, lefts: Span, rights: Span, first_number: Int, wants_arithmetic: Bool }
+type Sweep {
+  block: Block,
+  losers: read Losers,
+  lefts: Span,
+  rights: Span,
+  first_number: Int,
+  wants_arithmetic: Bool,
+}
 
 // A candidate's number is this plus its right operand.
 inline fn Sweep.number_base(self, left: Int) -> Int {
@@ -83,13 +101,13 @@ inline fn Sweep.number_base(self, left: Int) -> Int {
     - @block.rights.start
 }
 
-// Returns the entries in the span whose flags under `mask` are `wanted`.
-simd fn select(known: Entries, span: Span, mask: u16, wanted: u16) -> List<u32> {
+// Returns the entries in the span whose flags under `mask` are `wanted`, apart from the losers.
+simd fn select(known: Entries, span: Span, losers: [Bool], mask: u16, wanted: u16) -> List<u32> {
   labels = known.labels_of(span)
   var selected = List.filled(labels.size, u32(0)), count = 0
   for i, label in labels {
     selected[count] = u32(span.start + i)
-    count += Int(label.traits & mask == wanted)
+    count += Int((label.traits & mask == wanted) & (not losers[label.shape()]))
   }
 
   selected.truncate(count)
@@ -133,7 +151,13 @@ fn Batch.start_filtering(edit self, known: Entries, code_count: Size) {
 fn Batch.add_unary(edit self, known: Entries, sweep: Sweep) {
   operator = sweep.block.operator
   mask = if operator.is_arithmetic() { entries.arithmetic } else { 0 }
-  operands = select(known, sweep.lefts, mask, if sweep.wants_arithmetic { mask } else { 0 })
+  operands = select(
+    known,
+    sweep.lefts,
+    sweep.losers.lefts,
+    mask,
+    if sweep.wants_arithmetic { mask } else { 0 },
+  )
   newest_start = known.newest_start()
   recipes = operands.map(operand => known.newest[Int(operand) - newest_start])
   for start in 0..operands.size by @numbers.size {
@@ -152,15 +176,21 @@ fn Batch.add_binary(edit self, known: Entries, sweep: Sweep) {
 
   // Which right operands make a candidate of the wanted kind depends on the left one's kind.
   if sweep.wants_arithmetic {
-    lefts = select(known, sweep.lefts, entries.arithmetic, entries.arithmetic)
+    lefts = select(known, sweep.lefts, sweep.losers.lefts, entries.arithmetic, entries.arithmetic)
     if lefts.is_empty() { return }
-    rights = select(known, sweep.rights, with_kind, with_kind)
+    rights = select(known, sweep.rights, sweep.losers.rights, with_kind, with_kind)
     @add_pairs(known, sweep, lefts, rights, rights)
   } else {
-    lefts = select(known, sweep.lefts, 0, 0)
-    rights = select(known, sweep.rights, needed, needed)
+    lefts = select(known, sweep.lefts, sweep.losers.lefts, 0, 0)
+    rights = select(known, sweep.rights, sweep.losers.rights, needed, needed)
     if operator.is_arithmetic() {
-      @add_pairs(known, sweep, lefts, rights, select(known, sweep.rights, with_kind, needed))
+      @add_pairs(
+        known,
+        sweep,
+        lefts,
+        rights,
+        select(known, sweep.rights, sweep.losers.rights, with_kind, needed),
+      )
     } else {
       @add_pairs(known, sweep, lefts, rights, rights)
     }

@@ -3,7 +3,8 @@
 // Each size has several times the entries of the last, and those of the newest size are only the
 // operands of unary operators. So their results aren't stored, but worked out from their recipes.
 import parallel
-import ./numbering { Entry, EntryCount, Numbering, Recipe, Span, TooLarge, entry_bits }
+import ./identities { Shape }
+import ./numbering { Block, Entry, EntryCount, Numbering, Recipe, Span, TooLarge, entry_bits }
 import ./operators { Operator }
 import ./parcels { Prefix, Sorting }
 import ./perfect_hash
@@ -20,10 +21,16 @@ pub const nonzero: u16 = 2
 pub const shift_count: u16 = 4
 const flag_bits = 3
 
-// `traits` has the flags, and above them the position of the block that made the entry.
+const entries_per_pass = 8192
+
+// `traits` has the flags, and above them the entry's shape.
 pub data Label { prefix: Prefix, traits: u16 }
 
-pub inline fn Label.block(self) -> Size { Int(@traits >> flag_bits) }
+inline fn Label.new(prefix: Prefix, shape: Shape, is_arithmetic: Bool) -> Label {
+  Label { prefix, traits: (shape << flag_bits) | (u16(is_arithmetic) * arithmetic) }
+}
+
+pub inline fn Label.shape(self) -> Size { Int(@traits >> flag_bits) }
 
 // The flags that an operator's right operand needs, for it to have a result.
 pub fn needed_on_right(operator: Operator) -> u16 {
@@ -46,19 +53,16 @@ pub type Entries {
   pub readonly newest: List<u64>,
 }
 
-// Takes the leaves' behaviors and fingerprints, in the order of their entry numbers.
-pub fn Entries.new(width: Size, take leaf_rows: List<Row>, fingerprints: [u64]) -> Entries {
+pub data Leaf { behavior: List<Row>, fingerprint: u64, shape: Shape }
+
+// Takes the leaves in the order of their entry numbers.
+pub fn Entries.new(width: Size, leaves: [Leaf]) -> Entries {
   Entries {
     width,
-    spans: [Span { start: 0, end: EntryCount.of(fingerprints.size) else fail TooLarge {} }],
-    labels: [
-      fingerprints.map(fingerprint => Label {
-        prefix: parcels.prefix_of(fingerprint),
-        traits: arithmetic,
-      }),
-    ],
-    rows: leaf_rows,
-    newest: List.filled_by(fingerprints.size, leaf => itself(leaf)),
+    spans: [Span { start: 0, end: EntryCount.of(leaves.size) else fail TooLarge {} }],
+    labels: [leaves.map(leaf => Label.new(parcels.prefix_of(leaf.fingerprint), leaf.shape, true))],
+    rows: leaves.flat_map(leaf => leaf.behavior),
+    newest: List.filled_by(leaves.size, leaf => itself(leaf)),
   }
 }
 
@@ -69,6 +73,11 @@ pub fn Entries.newest_start(self) -> EntryCount { @spans[@spans.size - 1].start 
 // The size of an entry's expression.
 pub fn Entries.size_of(self, entry: Entry) -> Size {
   @spans.partition_point(span => span.end <= entry) + 1
+}
+
+// The shape of a block's candidates.
+pub fn Entries.shape_of(self, block: Block) -> Shape {
+  identities.shape_of(block.operator, @size_of(block.lefts.start))
 }
 
 // The span has to be of one size, and not empty.
@@ -127,34 +136,32 @@ pub fn Entries.add_level(edit self, numbering: Numbering, level: [Segment], span
   var bounds: List<Int> = [0]
   for segment in level { bounds.push(bounds[bounds.size - 1] + segment.count) }
 
+  shapes = numbering.blocks.map(block => @shape_of(block))
   var labels = List.filled(span.count(), Label { prefix: 0, traits: 0 })
-  parallel.parts(edit labels, bounds, (i, edit part) => {
-    for slot, edit label in part {
-      mark = level[i].marks[slot]
-      block = numbering.block_of(level[i].code(slot))
-      label = Label {
-        prefix: mark.prefix(),
-        traits: u16(block << flag_bits) | (u16(mark.is_arithmetic()) * arithmetic),
-      }
+  var recipes = List.filled(span.count(), u64(0))
+  parallel.each_index(span.count().ceil_div(entries_per_pass), pass => {
+    edit some_labels = labels.chunk_up_to(pass, entries_per_pass)
+    edit some_recipes = recipes.chunk_up_to(pass, entries_per_pass)
+    var at = bounds.partition_point(bound => bound <= pass * entries_per_pass) - 1
+    for i in 0..some_labels.size {
+      while bounds[at + 1] <= pass * entries_per_pass + i { at += 1 }
+      slot = pass * entries_per_pass + i - bounds[at]
+      (code, mark) = (level[at].code(slot), level[at].marks[slot])
+      block = numbering.block_of(code)
+      recipe = numbering.blocks[block].recipe(code)
+      some_recipes[i] = pack(recipe.operator, recipe.left, recipe.right)
+      some_labels[i] = Label.new(mark.prefix(), shapes[block], mark.is_arithmetic())
     }
   })
 
-  @newest = List.filled(span.count(), u64(0))
-  edit newest = @newest[..]
-  parallel.parts(edit newest, bounds, (i, edit part) => {
-    for slot, edit packed in part {
-      recipe = numbering.blocks[labels[bounds[i] + slot].block()].recipe(level[i].code(slot))
-      packed = pack(recipe.operator, recipe.left, recipe.right)
-    }
-  })
-
+  @newest = recipes
   @spans.push(span)
   @labels.push(labels)
 }
 
 fn Entries.store_newest(edit self) {
   (start, width) = (@newest_start(), @width)
-  per_pass = 8192.ceil_div(width)
+  per_pass = entries_per_pass.ceil_div(width)
   var stored = List.filled(@count() * width, rows.zeros)
   stored[..start * width].parallel_chunks(65_536, (at, edit chunk) => {
     chunk.copy_from(@rows[at..at + chunk.size])

@@ -8,8 +8,9 @@
 // Neither phase needs a lock, and the same candidate wins on any number of cores.
 import parallel
 import ./candidates { Job }
-import ./entries { Entries }
+import ./entries { Entries, Leaf }
 import ./groups { Collision, Group, Sifter }
+import ./identities { Pruning }
 import ./languages { Language }
 import ./numbering { EntryCount, Numbering, Span, TooLarge }
 import ./parcels { Sorting }
@@ -26,6 +27,8 @@ pub data Tuning {
   // Parcels may have this many words, and `words_per_entry` more for each behavior that's known.
   spare_words: Size = 1 << 25,
   words_per_entry: Size = 32,
+  // The identities are only worth applying to this many candidates, times the square of the size.
+  pruning_cost: Size = 10_000,
   // The groups that are sifted early, to estimate the size of the level.
   sampled_groups: Size where it > 0 = 4,
 }
@@ -50,7 +53,11 @@ pub fn each_level(
   visit([leaves])
   for size in 2..=size_limit {
     numbering = Numbering.new(language.operators, known.spans)
-    level = Search { known, numbering, hasher, tuning }.find_level(keeps_marks: size < size_limit)
+    is_worth_pruning = numbering.count * known.width >= tuning.pruning_cost * size * size
+    pruning = if is_worth_pruning { Pruning.new(language, size) } else { Pruning.of_nothing(size) }
+    level = Search { known, numbering, pruning, hasher, tuning }.find_level(
+      keeps_marks: size < size_limit
+    )
     start = known.count()
     end = EntryCount.of(start + level.sum(segment => segment.count)) else fail TooLarge {}
     if size < size_limit { known.add_level(numbering, level, Span { start, end }) }
@@ -79,13 +86,26 @@ fn find_leaves(language: Language, hasher: Hasher) -> (Segment, Entries) {
   writer.close_parts()
   segment = writer.finish()
 
-  in_order = List.filled_by(segment.count, slot => behaviors[segment.code(slot)])
-  fingerprints = in_order.map(behavior => hasher.fingerprint(behavior))
-  (segment, Entries.new(rows.width(language.samples.size), in_order.flatten(), fingerprints))
+  leaves = List.filled_by(segment.count, slot => {
+    position = segment.code(slot)
+    Leaf {
+      behavior: behaviors[position],
+      fingerprint: hasher.fingerprint(behaviors[position]),
+      shape: identities.shape_of_leaf(language.leaf(position).steps[0]),
+    }
+  })
+
+  (segment, Entries.new(rows.width(language.samples.size), leaves))
 }
 
 // The search for one size.
-type Search { known: read Entries, numbering: read Numbering, hasher: Hasher, tuning: Tuning }
+type Search {
+  known: read Entries,
+  numbering: read Numbering,
+  pruning: Pruning,
+  hasher: Hasher,
+  tuning: Tuning,
+}
 
 // An entry's number is its slot in its level's perfect hash plus the number of smaller entries, so
 // a bank needs no table from slots to entries.
@@ -126,7 +146,7 @@ fn Search.sort_candidates(self) -> List<Group> {
       start = (wave + i) % jobs_per_kind * codes_per_job
       end = min(start + codes_per_job, code_count)
       Job { start, end, wants_arithmetic: wave + i < jobs_per_kind }.run(
-        @known, @numbering, @hasher, sorting,
+        @known, @numbering, @pruning, @hasher, sorting,
       )
     })
 

@@ -1,6 +1,6 @@
 // Turns the search's levels into the content of a bank's file.
 import bytes
-import ./groups { Collision }
+import ./repeats { Collision }
 import ./languages { Language }
 import ./layout { Header, Section, SizeLimit }
 import ./search { Tuning }

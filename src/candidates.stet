@@ -3,7 +3,6 @@
 // The first candidate for a behavior is kept, and plain arithmetic makes the better hint. So a
 // candidate's number is its code if it's all arithmetic, and otherwise that plus the count of
 // codes. This phase may leave out any candidate whose behavior an earlier one has, or an entry.
-import hint
 import ./entries { Entries, Label }
 import ./identities { Losers, Pruning }
 import ./numbering { Block, Code, Numbering, Span }
@@ -12,13 +11,12 @@ import ./parcels { Packer, Parcel, Sorting }
 import ./rows { Hasher, Row }
 
 // The results of this many rows fit in a core's first cache, and of this many in its second.
-pub const rows_per_batch = 256
+const rows_per_batch = 256
 const recent_rows = 4096
 
 // The candidates of one kind among some codes.
 pub data Job { start: Code, end: Code, wants_arithmetic: Bool }
 
-// Returns a parcel for each group.
 pub fn Job.run(
   self,
   known: Entries,
@@ -28,14 +26,13 @@ pub fn Job.run(
   sorting: Sorting,
 ) -> List<Parcel> {
   first_number = if @wants_arithmetic { 0 } else { numbering.count }
-  expected = if @wants_arithmetic { 0 } else { @end - @start }
-  var batch = Batch.new(known.width, hasher, Packer.new(sorting, first_number + @start, expected))
+  var batch = Batch.new(known.width, hasher, Packer.new(sorting, first_number + @start))
   for block in numbering.blocks[numbering.block_of(@start)..] {
     if block.first >= @end { break }
     if @wants_arithmetic and not block.operator.is_arithmetic() { continue }
     var at = max(@start, block.first)
     end = min(@end, block.end())
-    if often_repeats(block.operator) { batch.start_filtering(known, end - at) }
+    if often_repeats(block.operator) { batch.make_room_for_recent(known, end - at) }
     losers = pruning.losers(known.shape_of(block))
     while at < end {
       (lefts, rights) = rectangle(block, at, end)
@@ -56,9 +53,6 @@ pub fn Job.run(
 
       at += lefts.count() * rights.count()
     }
-
-    batch.flush()
-    batch.is_filtering = false
   }
 
   batch.packer.finish()
@@ -101,12 +95,25 @@ inline fn Sweep.number_base(self, left: Int) -> Int {
     - @block.rights.start
 }
 
+// An operand's entry number, and below it a bit that says whether it's all arithmetic.
+type Operand = u32
+
+inline fn entry_of(operand: Operand) -> Int { Int(operand >> 1) }
+
+inline fn is_arithmetic(operand: Operand) -> Bool { operand & 1 == 1 }
+
 // Returns the entries in the span whose flags under `mask` are `wanted`, apart from the losers.
-simd fn select(known: Entries, span: Span, losers: [Bool], mask: u16, wanted: u16) -> List<u32> {
+simd fn select(
+  known: Entries,
+  span: Span,
+  losers: [Bool],
+  mask: u16,
+  wanted: u16,
+) -> List<Operand> {
   labels = known.labels_of(span)
   var selected = List.filled(labels.size, u32(0)), count = 0
   for i, label in labels {
-    selected[count] = u32(span.start + i)
+    selected[count] = u32(2 * (span.start + i)) | u32(label.traits & entries.arithmetic)
     count += Int((label.traits & mask == wanted) & (not losers[label.shape()]))
   }
 
@@ -114,16 +121,15 @@ simd fn select(known: Entries, span: Span, losers: [Bool], mask: u16, wanted: u1
   selected
 }
 
-// Candidates that have been evaluated, and not yet packed.
+// Room for some candidates between their evaluation and their packing.
 type Batch {
   width: Size,
   hasher: Hasher,
   packer: Packer,
-  count: Size = 0,
-  results: List<Row>,
+  behaviors: List<Row>,
   numbers: List<Int>,
   fingerprints: List<u64>,
-  is_filtering: Bool = false,
+  are_fresh: List<Bool>,
   // Behaviors that this job has seen, each in a place that its fingerprint chooses.
   recent: List<Row> = [],
 }
@@ -134,14 +140,14 @@ fn Batch.new(width: Size, hasher: Hasher, take packer: Packer) -> Batch {
     width,
     hasher,
     packer,
-    results: List.filled(capacity * width, rows.zeros),
+    behaviors: List.filled(capacity * width, rows.zeros),
     numbers: List.filled(capacity, 0),
     fingerprints: List.filled(capacity, u64(0)),
+    are_fresh: List.filled(capacity, false),
   }
 }
 
-fn Batch.start_filtering(edit self, known: Entries, code_count: Size) {
-  @is_filtering = true
+fn Batch.make_room_for_recent(edit self, known: Entries, code_count: Size) {
   places = min(recent_rows.ceil_div(@width), code_count)
 
   // An empty place has the first leaf's behavior, which no candidate can win.
@@ -151,126 +157,147 @@ fn Batch.start_filtering(edit self, known: Entries, code_count: Size) {
 fn Batch.add_unary(edit self, known: Entries, sweep: Sweep) {
   operator = sweep.block.operator
   mask = if operator.is_arithmetic() { entries.arithmetic } else { 0 }
-  operands = select(
-    known,
-    sweep.lefts,
-    sweep.losers.lefts,
-    mask,
-    if sweep.wants_arithmetic { mask } else { 0 },
-  )
+  wanted = if sweep.wants_arithmetic { mask } else { 0 }
+  operands = select(known, sweep.lefts, sweep.losers.lefts, mask, wanted)
   newest_start = known.newest_start()
-  recipes = operands.map(operand => known.newest[Int(operand) - newest_start])
+  packed = operands.map(operand => known.newest[entry_of(operand) - newest_start])
   for start in 0..operands.size by @numbers.size {
-    @count = min(@numbers.size, operands.size - start)
-    known.evaluate(recipes[start..], edit @results[..@count * @width])
-    rows.apply_unary(operator, edit @results[..@count * @width])
-    for i in 0..@count { @numbers[i] = sweep.number_base(operands[start + i]) }
-    @flush()
+    count = min(@numbers.size, operands.size - start)
+    known.evaluate(packed[start..], operator, @hasher, edit @behaviors, edit @fingerprints[..count])
+    for i in 0..count {
+      @numbers[i] = sweep.number_base(entry_of(operands[start + i]))
+    }
+
+    @packer.add(@numbers[..count], @fingerprints[..count])
   }
 }
 
 fn Batch.add_binary(edit self, known: Entries, sweep: Sweep) {
   operator = sweep.block.operator
-  needed = entries.needed_on_right(operator)
-  with_kind = needed | entries.arithmetic
+  kind = if sweep.wants_arithmetic { entries.arithmetic } else { 0 }
+  lefts = select(known, sweep.lefts, sweep.losers.lefts, kind, kind)
+  if lefts.is_empty() { return }
+  needed = entries.needed_on_right(operator) | kind
+  rights = select(known, sweep.rights, sweep.losers.rights, needed, needed)
+  if rights.is_empty() { return }
 
-  // Which right operands make a candidate of the wanted kind depends on the left one's kind.
-  if sweep.wants_arithmetic {
-    lefts = select(known, sweep.lefts, sweep.losers.lefts, entries.arithmetic, entries.arithmetic)
-    if lefts.is_empty() { return }
-    rights = select(known, sweep.rights, sweep.losers.rights, with_kind, with_kind)
-    @add_pairs(known, sweep, lefts, rights, rights)
+  // An arithmetic left operand has already been tried with the arithmetic right ones.
+  if operator.is_arithmetic()
+      and not sweep.wants_arithmetic
+      and lefts.any(left => is_arithmetic(left)) {
+    @add_pairs(known, sweep, lefts, rights, rights.filter(right => not is_arithmetic(right)))
   } else {
-    lefts = select(known, sweep.lefts, sweep.losers.lefts, 0, 0)
-    rights = select(known, sweep.rights, sweep.losers.rights, needed, needed)
-    if operator.is_arithmetic() {
-      @add_pairs(
-        known,
-        sweep,
-        lefts,
-        rights,
-        select(known, sweep.rights, sweep.losers.rights, with_kind, needed),
-      )
-    } else {
-      @add_pairs(known, sweep, lefts, rights, rights)
+    @add_pairs(known, sweep, lefts, rights, rights)
+  }
+}
+
+// Pairs each left operand with `rights`, or with `fewer_rights` if it's arithmetic.
+fn Batch.add_pairs(
+  edit self,
+  known: Entries,
+  sweep: Sweep,
+  lefts: [Operand],
+  rights: [Operand],
+  fewer_rights: [Operand],
+) {
+  capacity = @numbers.size
+  is_symmetric = sweep.block.operator.commutes and sweep.block.lefts == sweep.block.rights
+  if rights.size <= capacity and not is_symmetric {
+    for some_lefts in lefts.chunks(capacity / rights.size) {
+      @add_batch(known, sweep, some_lefts, rights, fewer_rights)
+    }
+
+    return
+  }
+
+  for left in lefts {
+    partners = if is_arithmetic(left) { fewer_rights } else { rights }
+    first = if is_symmetric { partners.partition_point(right => right < left) } else { 0 }
+    for some_rights in partners[first..].chunks(capacity) {
+      @add_batch(known, sweep, [left], some_rights, some_rights)
     }
   }
 }
 
-simd fn Batch.add_pairs(
+fn Batch.add_batch(
   edit self,
   known: Entries,
   sweep: Sweep,
-  lefts: [u32],
-  rights_of_other: [u32],
-  rights_of_arithmetic: [u32],
+  lefts: [Operand],
+  rights: [Operand],
+  fewer_rights: [Operand],
 ) {
-  is_symmetric = sweep.block.operator.commutes and sweep.block.lefts == sweep.block.rights
-  labels = known.labels_of(sweep.lefts)
-  stored = known.rows[..]
-  capacity = @numbers.size
+  var count = @evaluate(known, sweep, lefts, rights, fewer_rights)
+  if often_repeats(sweep.block.operator) { count = @drop_recent(count) }
+  @packer.add(@numbers[..count], @fingerprints[..count])
+}
+
+// Returns the number of pairs.
+simd fn Batch.evaluate(
+  edit self,
+  known: Entries,
+  sweep: Sweep,
+  lefts: [Operand],
+  rights: [Operand],
+  fewer_rights: [Operand],
+) -> Size {
+  (stored, hasher) = (known.rows[..], @hasher)
+  (base, columns) = (sweep.number_base(0), sweep.block.rights.count())
+  edit numbers = @numbers[..]
+  edit fingerprints = @fingerprints[..numbers.size]
+  edit behaviors = @behaviors[..]
+  var count: Size = 0
   rows.with_width(@width, width => rows.with_operator(sweep.block.operator, operator => {
-    var count = @count
     for left in lefts {
-      is_arithmetic = labels[Int(left) - sweep.lefts.start].traits & entries.arithmetic != 0
-      var rights = if is_arithmetic { rights_of_arithmetic } else { rights_of_other }
-      if is_symmetric {
-        rights = rights[rights.partition_point(right => right < left)..]
-      }
-
-      base = sweep.number_base(left)
-      for right in rights {
+      left_rows = stored.chunk(entry_of(left), width)
+      stored.prefetch((entry_of(left) + 64) * width)
+      left_base = base + entry_of(left) * columns
+      for right in if is_arithmetic(left) { fewer_rights } else { rights } {
+        right_rows = stored.chunk(entry_of(right), width)
+        edit behavior = behaviors.chunk(count, width)
         for row in 0..width {
-          @results[count * width + row] =
-            rows.apply(operator, stored[Int(left) * width + row], stored[Int(right) * width + row])
+          behavior[row] = rows.apply(operator, left_rows[row], right_rows[row])
         }
 
-        @numbers[count] = base + right
+        fingerprints[count] = hasher.fingerprint(behavior)
+        numbers[count] = left_base + entry_of(right)
         count += 1
-        if count == capacity {
-          @count = count
-          @flush()
-          count = 0
-        }
       }
     }
-
-    @count = count
   }))
+
+  count
 }
 
-simd fn Batch.flush(edit self) {
-  hint.no_inline()
-
-  @hasher.fingerprint_each(@results, @width, edit @fingerprints[..@count])
-  if @is_filtering { @drop_recent() }
-  for i, fingerprint in @fingerprints[..@count] { @packer.add(@numbers[i], fingerprint) }
-  @count = 0
-}
-
-// Whether a candidate repeats can't be predicted, so each is kept and then counted or not.
-simd fn Batch.drop_recent(edit self) {
+// Returns how many of the first `count` candidates are left.
+simd fn Batch.drop_recent(edit self, count: Size) -> Size {
   places = u64(@recent.size / @width)
   edit recent = @recent[..]
-  edit numbers = @numbers[..@count]
-  edit fingerprints = @fingerprints[..@count]
-  results = @results[..]
-  var kept = 0
+  edit numbers = @numbers[..count]
+  edit fingerprints = @fingerprints[..count]
+  edit are_fresh = @are_fresh[..count]
+  behaviors = @behaviors[..]
   rows.with_width(@width, width => {
-    for i in 0..fingerprints.size {
-      fingerprint = fingerprints[i]
-      place = Int(fingerprint.mul_high(places))
-      var is_repeat = true
+    for i, fingerprint in fingerprints {
+      behavior = behaviors.chunk(i, width)
+      edit seen = recent.chunk(Int(fingerprint.mul_high(places)), width)
+      var differences = rows.zeros
       for row in 0..width {
-        result = results[i * width + row]
-        is_repeat &= rows.are_equal(recent[place * width + row], result)
-        recent[place * width + row] = result
+        differences =
+          rows.apply(:bit_or, differences, rows.apply(:bit_xor, seen[row], behavior[row]))
+        seen[row] = behavior[row]
       }
 
-      (numbers[kept], fingerprints[kept]) = (numbers[i], fingerprint)
-      kept += Int(not is_repeat)
+      are_fresh[i] = not rows.are_equal(differences, rows.zeros)
     }
   })
 
-  @count = kept
+  // Whether a candidate repeats can't be predicted, so each is kept and then counted or not.
+  var kept = 0
+  for i, is_fresh in are_fresh {
+    (numbers[kept], fingerprints[kept]) = (numbers[i], fingerprints[i])
+    kept += Int(is_fresh)
+  }
+
+  kept
 }

@@ -4,15 +4,16 @@
 // operands of unary operators. So their results aren't stored, but worked out from their recipes.
 import parallel
 import ./identities { Shape }
-import ./numbering { Block, Entry, EntryCount, Numbering, Recipe, Span, TooLarge, entry_bits }
+import ./numbering { Block, Entry, EntryCount, Numbering, Span, TooLarge }
 import ./operators { Operator }
 import ./parcels { Prefix, Sorting }
 import ./perfect_hash
-import ./rows { Row }
+import ./recipes { BlockFinder, Decoder, Packed }
+import ./rows { Hasher, Row, Unary }
 import ./segments { Segment }
 
 // How many candidates ahead a loop asks for the operands that it will need.
-pub const prefetch_distance = 32
+const prefetch_distance = 32
 
 // The flags of an entry. Its expression is all arithmetic, or it can be a divisor or a shift's
 // count. The last two are only known once its results are stored.
@@ -50,7 +51,7 @@ pub type Entries {
   // The results of the leaves, and of each size but the newest.
   pub readonly rows: List<Row>,
   // The packed recipes of the newest size.
-  pub readonly newest: List<u64>,
+  pub readonly newest: List<Packed>,
 }
 
 pub data Leaf { behavior: List<Row>, fingerprint: u64, shape: Shape }
@@ -62,7 +63,7 @@ pub fn Entries.new(width: Size, leaves: [Leaf]) -> Entries {
     spans: [Span { start: 0, end: EntryCount.of(leaves.size) else fail TooLarge {} }],
     labels: [leaves.map(leaf => Label.new(parcels.prefix_of(leaf.fingerprint), leaf.shape, true))],
     rows: leaves.flat_map(leaf => leaf.behavior),
-    newest: List.filled_by(leaves.size, leaf => itself(leaf)),
+    newest: List.filled_by(leaves.size, leaf => recipes.itself(leaf)),
   }
 }
 
@@ -87,8 +88,8 @@ pub fn Entries.labels_of(self, span: Span) -> [Label] {
 }
 
 // Returns a packed recipe that gives the entry's results from stored ones.
-pub inline fn Entries.recipe_for(self, entry: Entry, newest_start: EntryCount) -> u64 {
-  if entry < newest_start { itself(entry) } else { @newest[entry - newest_start] }
+pub inline fn Entries.recipe_for(self, entry: Entry, newest_start: EntryCount) -> Packed {
+  if entry < newest_start { recipes.itself(entry) } else { @newest[entry - newest_start] }
 }
 
 // Calls `visit` with each entry whose fingerprint is in the group, and its bucket.
@@ -109,21 +110,40 @@ pub inline fn Entries.each_in_group(self, sorting: Sorting, group: Int, visit: f
   }
 }
 
-// Fills `out` with the results of the first recipes. The later ones are only prefetched.
-pub simd fn Entries.evaluate(self, recipes: [u64], edit out: [Row]) {
-  rows.with_width(@width, width => {
-    stored = @rows[..]
-    for i in 0..out.size / width {
-      if recipes.get(i + prefetch_distance) is some(later) {
-        rows.prefetch(stored, left_of(later), width)
-        rows.prefetch(stored, right_of(later), width)
-      }
+// Works out a behavior and its fingerprint for as many of the recipes as there's room for, and
+// applies any unary operator `then` to each. The rest are only prefetched. It's quickest when equal
+// operators are together.
+pub simd fn Entries.evaluate(
+  self,
+  packed: [Packed],
+  then: Operator?,
+  hasher: Hasher,
+  edit behaviors: [Row],
+  edit fingerprints: [u64],
+) {
+  require fingerprints.size <= packed.size
 
-      recipe = recipes[i]
-      (left, right) = (left_of(recipe) * width, right_of(recipe) * width)
-      rows.with_operator(operator_of(recipe), operator => {
-        for row in 0..width {
-          out[i * width + row] = rows.apply(operator, stored[left + row], stored[right + row])
+  (stored, keys, finish) = (@rows[..], hasher, Unary.new(then))
+  rows.with_width(@width, width => {
+    var at: Size = 0
+    while at < fingerprints.size {
+      rows.with_operator(Operator.all[recipes.operator_number(packed[at])], operator => {
+        while at < fingerprints.size and recipes.operator_number(packed[at]) == Int(operator) {
+          if at + prefetch_distance < packed.size {
+            // The smaller operand is usually in the cache.
+            later = packed[at + prefetch_distance]
+            rows.prefetch(stored, max(recipes.left_of(later), recipes.right_of(later)), width)
+          }
+
+          lefts = stored.chunk(recipes.left_of(packed[at]), width)
+          rights = stored.chunk(recipes.right_of(packed[at]), width)
+          edit behavior = behaviors.chunk(at, width)
+          for row in 0..width {
+            behavior[row] = finish.apply(rows.apply(operator, lefts[row], rights[row]))
+          }
+
+          fingerprints[at] = keys.fingerprint(behavior)
+          at += 1
         }
       })
     }
@@ -131,35 +151,42 @@ pub simd fn Entries.evaluate(self, recipes: [u64], edit out: [Row]) {
 }
 
 // Adds the entries of the next size, whose codes are in the segments.
-pub fn Entries.add_level(edit self, numbering: Numbering, level: [Segment], span: Span) {
-  @store_newest()
+pub fn Entries.add_level(
+  edit self,
+  numbering: Numbering,
+  level: [Segment],
+  span: Span,
+  hasher: Hasher,
+) {
+  @store_newest(hasher)
   var bounds: List<Int> = [0]
   for segment in level { bounds.push(bounds[bounds.size - 1] + segment.count) }
 
   shapes = numbering.blocks.map(block => @shape_of(block))
+  (finder, decoders) =
+    (BlockFinder.new(numbering), numbering.blocks.map(block => Decoder.new(block)))
   var labels = List.filled(span.count(), Label { prefix: 0, traits: 0 })
-  var recipes = List.filled(span.count(), u64(0))
+  var packed = List.filled(span.count(), u64(0))
   parallel.each_index(span.count().ceil_div(entries_per_pass), pass => {
     edit some_labels = labels.chunk_up_to(pass, entries_per_pass)
-    edit some_recipes = recipes.chunk_up_to(pass, entries_per_pass)
+    edit some_recipes = packed.chunk_up_to(pass, entries_per_pass)
     var at = bounds.partition_point(bound => bound <= pass * entries_per_pass) - 1
     for i in 0..some_labels.size {
       while bounds[at + 1] <= pass * entries_per_pass + i { at += 1 }
       slot = pass * entries_per_pass + i - bounds[at]
       (code, mark) = (level[at].code(slot), level[at].marks[slot])
-      block = numbering.block_of(code)
-      recipe = numbering.blocks[block].recipe(code)
-      some_recipes[i] = pack(recipe.operator, recipe.left, recipe.right)
+      block = finder.block_of(code)
+      some_recipes[i] = decoders[block].recipe(code - numbering.blocks[block].first)
       some_labels[i] = Label.new(mark.prefix(), shapes[block], mark.is_arithmetic())
     }
   })
 
-  @newest = recipes
+  @newest = packed
   @spans.push(span)
   @labels.push(labels)
 }
 
-fn Entries.store_newest(edit self) {
+fn Entries.store_newest(edit self, hasher: Hasher) {
   (start, width) = (@newest_start(), @width)
   per_pass = entries_per_pass.ceil_div(width)
   var stored = List.filled(@count() * width, rows.zeros)
@@ -168,7 +195,8 @@ fn Entries.store_newest(edit self) {
   })
 
   stored[start * width..].parallel_chunks(per_pass * width, (at, edit chunk) => {
-    @evaluate(@newest[at / width..], edit chunk)
+    var fingerprints = List.filled(chunk.size / width, u64(0))
+    @evaluate(@newest[at / width..], none, hasher, edit chunk, edit fingerprints)
   })
 
   @labels[@labels.size - 1].parallel_chunks(per_pass, (at, edit chunk) => {
@@ -190,18 +218,3 @@ simd fn add_flags(edit labels: [Label], behaviors: [Row], width: Size) {
     label.traits |= (u16(can_divide) * nonzero) | (u16(can_shift) * shift_count)
   }
 }
-
-pub inline fn pack(operator: Operator, left: Entry, right: Entry) -> u64 {
-  (u64(Int(operator)) << (2 * entry_bits)) | (u64(left) << entry_bits) | u64(right)
-}
-
-// An entry behaves as `entry | entry` does.
-inline fn itself(entry: Entry) -> u64 { pack(:bit_or, entry, entry) }
-
-const entry_mask = (u64(1) << entry_bits) - 1
-
-inline fn operator_of(recipe: u64) -> Operator { Operator.all[Int(recipe >> (2 * entry_bits))] }
-
-inline fn left_of(recipe: u64) -> Entry { Int((recipe >> entry_bits) & entry_mask) }
-
-inline fn right_of(recipe: u64) -> Entry { Int(recipe & entry_mask) }

@@ -4,7 +4,7 @@ import io
 import ./banks
 import ./builder
 import ./formulas { Formula }
-import ./groups { Collision }
+import ./repeats { Collision }
 import ./hints
 import ./languages { Invalid, Language }
 import ./layout { SizeLimit }

@@ -1,19 +1,25 @@
-// Sorts candidates by the top bits of their fingerprints, in about two bytes each.
+// Sorts candidates by the top bits of their fingerprints, in three bytes each.
 //
-// The top bits choose a group, and the next few a bucket in that group. A parcel has what one job
-// found for one group, as ascending numbers. Each u16 in it has the gap since the last number, and
-// then the bucket. A gap of 0 is no candidate, but skips `max_gap` once more than its bucket says.
-
+// The top bits choose a group, and the next few a bucket in that group. A parcel has some of one
+// group's candidates, as ascending numbers. Those are divided into laps, and a candidate's word has
+// its place in its lap, and then its bucket. A word of all ones starts the next lap.
 import hint
+import ./numbering { max_codes }
 
 const max_group_bits = 8
-const max_bucket_bits = 4
-const max_gap = (1 << (16 - max_bucket_bits)) - 1
+const max_bucket_bits = 6
 const bucket_mask = (1 << max_bucket_bits) - 1
+
+const word_size = 3
+const next_lap: u32 = (1 << (8 * word_size)) - 1
+const lap_size = Int(next_lap) >> max_bucket_bits
 
 pub const max_groups = 1 << max_group_bits
 pub const max_buckets = 1 << max_bucket_bits
 pub const prefix_bits = max_group_bits + max_bucket_bits
+
+// A candidate's place in the order of its level, which has two for each code.
+pub type Number = Int where 0 <= it <= 2 * max_codes
 
 // As many of a fingerprint's top bits as any sorting uses.
 pub type Prefix = u16 where it < 1 << prefix_bits
@@ -45,67 +51,145 @@ pub inline fn Sorting.bucket_of(self, prefix: Prefix) -> Int {
   (Int(prefix) & bucket_mask) >> (max_bucket_bits - @bucket_bits)
 }
 
-pub type Parcel { start: Int, words: List<u16> }
+// A word is read and written as four bytes, so there's a spare one after the last.
+pub type Parcel { pub readonly group: Size, lap_start: Int, bytes: List<u8> }
 
 // The number of words, which is a little over the number of candidates.
-pub fn Parcel.size(self) -> Size { @words.size }
+pub fn Parcel.size(self) -> Size { @bytes.size / word_size }
 
 // Adds each candidate's number to the list for its bucket.
 pub simd fn Parcel.unpack(self, sorting: Sorting, edit buckets: [List<Int>; max_buckets]) {
-  var number = @start - 1
-  for word in @words {
-    gap = Int(word) >> max_bucket_bits
-    if gap == 0 {
-      number += (Int(word) + 1) * max_gap
+  bytes = @bytes[..]
+  shift = max_bucket_bits - sorting.bucket_bits
+  var lap_start = @lap_start
+  for at in 0..bytes.size - word_size by word_size {
+    word = bytes.load_le32(at) & next_lap
+    if word == next_lap {
+      lap_start += lap_size
     } else {
-      number += gap
-      buckets[sorting.bucket_of(word & bucket_mask)].push(number)
+      edit numbers = buckets[Int(word & bucket_mask) >> shift]
+      numbers.prefetch(numbers.size + 16)
+      numbers.push(lap_start + Int(word >> max_bucket_bits))
     }
   }
 }
 
-// One job's parcels, while they're being filled.
+pub fn Parcel.prefetch(self) {
+  for at in 0..min(@bytes.size, 1024) by 64 { @bytes.prefetch(at) }
+}
+
+// Each group has a tray of this many bytes, which becomes a parcel when it's full. An odd number of
+// cache lines keeps the trays' ends from competing for one place in the cache.
+const tray_size = 63 * 64
+const tray_limit = tray_size - word_size
+
 pub type Packer {
-  sorting: Sorting,
-  start: Int,
-  lasts: [Int; max_groups],
-  words: [List<u16>; max_groups],
+  group_bits: Int where 0 <= it <= max_group_bits,
+  lap_start: Int,
+  trays: List<u8>,
+  // For each group: where its next word goes, and the lap that its tray starts in.
+  ends: [u32; max_groups],
+  first_laps: [Int; max_groups],
+  parcels: List<Parcel> = [],
 }
 
 // No number will be less than `start`.
-pub fn Packer.new(sorting: Sorting, start: Int, expected: Size) -> Packer {
-  var packer = Packer {
-    sorting,
-    start,
-    lasts: [start - 1; max_groups],
-    words: [List<u16>(); max_groups],
+pub fn Packer.new(sorting: Sorting, start: Int) -> Packer {
+  var ends = [u32(0); max_groups]
+  for group, edit end in ends { end = u32(group * tray_size) }
+  Packer {
+    group_bits: sorting.group_bits,
+    lap_start: start,
+    trays: List.filled(sorting.group_count() * tray_size, u8(0)),
+    ends,
+    first_laps: [start; max_groups],
   }
-
-  for edit words in packer.words[..sorting.group_count()] {
-    words.reserve(expected >> sorting.group_bits)
-  }
-
-  packer
 }
 
 // Each number has to be greater than the last.
-pub inline fn Packer.add(edit self, number: Int, fingerprint: u64) {
-  prefix = prefix_of(fingerprint)
-  group = @sorting.group_of(prefix)
-  edit words = @words[group]
-  var gap = number - @lasts[group]
-  @lasts[group] = number
-  while gap > max_gap {
-    hint.cold_path()
-    skips = min((gap - 1) / max_gap, max_buckets)
-    words.push(u16(skips - 1))
-    gap -= skips * max_gap
-  }
+pub fn Packer.add(edit self, numbers: [Int], fingerprints: [u64]) {
+  require numbers.size == fingerprints.size
 
-  words.push(u16(gap << max_bucket_bits) | (prefix & bucket_mask))
+  var at = 0
+  loop {
+    at += fill_trays(
+      edit @trays,
+      edit @ends,
+      @group_bits,
+      @lap_start,
+      numbers[at..],
+      fingerprints[at..],
+    )
+    if at == numbers.size { return }
+    if numbers[at] - @lap_start >= lap_size {
+      @start_lap()
+    } else {
+      @ship(group_of(fingerprints[at], @group_bits))
+    }
+  }
 }
 
-// Returns a parcel for each group, with no spare room.
-pub fn Packer.finish(self) -> List<Parcel> {
-  @words[..@sorting.group_count()].map(words => Parcel { start: @start, words: words.list() })
+inline fn group_of(fingerprint: u64, group_bits: Int) -> Int {
+  Int(fingerprint >> (64 - max_group_bits)) >> (max_group_bits - group_bits)
+}
+
+// Stops at a candidate that's in a later lap, or whose tray is full. Returns how many it added.
+simd fn fill_trays(
+  edit trays: [u8],
+  edit ends: [u32; max_groups],
+  group_bits: Int,
+  lap_start: Int,
+  numbers: [Int],
+  fingerprints: [u64],
+) -> Size {
+  require numbers.size == fingerprints.size, 0 <= group_bits <= max_group_bits
+
+  hint.no_inline()
+
+  for i, fingerprint in fingerprints {
+    group = group_of(fingerprint, group_bits)
+    (place, end) = (numbers[i] - lap_start, Int(ends[group]))
+    if not 0 <= place < lap_size or end == group * tray_size + tray_limit { return i }
+    trays.store_le32(
+      end,
+      (u32(place) << max_bucket_bits) | (u32(prefix_of(fingerprint)) & bucket_mask),
+    )
+    trays.prefetch(end + 64)
+    ends[group] = u32(end + word_size)
+  }
+
+  fingerprints.size
+}
+
+fn Packer.start_lap(edit self) {
+  @lap_start += lap_size
+  for group in 0..1 << @group_bits {
+    end = Int(@ends[group])
+    if end == group * tray_size or end == group * tray_size + tray_limit {
+      @ship(group)
+    } else {
+      @trays.store_le32(end, next_lap)
+      @ends[group] += word_size
+    }
+  }
+}
+
+// Empties the group's tray into a parcel.
+fn Packer.ship(edit self, group: Size) {
+  (start, end) = (group * tray_size, Int(@ends[group]))
+  if start < end {
+    @parcels.push(Parcel {
+      group,
+      lap_start: @first_laps[group],
+      bytes: @trays[start..end + 1].list(),
+    })
+  }
+
+  (@ends[group], @first_laps[group]) = (u32(start), @lap_start)
+}
+
+// Each group's parcels are in order.
+pub fn Packer.finish(take self) -> List<Parcel> {
+  for group in 0..1 << @group_bits { @ship(group) }
+  take @parcels
 }

@@ -55,14 +55,18 @@ pub inline fn apply(operator: Operator, left: Row, right: Row) -> Row {
   row
 }
 
-pub simd fn apply_unary(any_operator: Operator, edit operands: [Row]) {
-  require any_operator.is_unary
+// A unary operator or none, in a form that's applied with no branch.
+pub type Unary { flips: Row, addends: Row }
 
-  if any_operator is :negate {
-    for edit row in operands { row = apply(:negate, row, zeros) }
-  } else {
-    for edit row in operands { row = apply(:bit_not, row, zeros) }
+pub inline fn Unary.new(operator: Operator?) -> Unary {
+  Unary {
+    flips: [-i32(operator is not none); lanes],
+    addends: [i32(operator is some(:negate)); lanes],
   }
+}
+
+pub inline fn Unary.apply(self, operand: Row) -> Row {
+  apply(:add, apply(:bit_xor, operand, @flips), @addends)
 }
 
 // These two call `run` with a literal, so that the compiler makes a copy of its loops for each.
@@ -130,13 +134,6 @@ pub inline fn Hasher.fingerprint(self, behavior: [Row]) -> u64 {
   }
 
   state | 1
-}
-
-pub simd fn Hasher.fingerprint_each(self, behaviors: [Row], any_width: Size, edit out: [u64]) {
-  hasher = self
-  with_width(any_width, each_width => {
-    for i, edit one in out { one = hasher.fingerprint(behaviors.chunk(i, each_width)) }
-  })
 }
 
 inline fn join(low: i32, high: i32) -> u64 { u64(u32.wrap(low)) | (u64(u32.wrap(high)) << 32) }

@@ -9,7 +9,8 @@
 import parallel
 import ./candidates { Job }
 import ./entries { Entries, Leaf }
-import ./groups { Collision, Group, Sifter }
+import ./groups { Group, Sifter }
+import ./repeats { Collision }
 import ./identities { Pruning }
 import ./languages { Language }
 import ./numbering { EntryCount, Numbering, Span, TooLarge }
@@ -21,8 +22,8 @@ import ./segments { Plan, Segment, Writer }
 // How the work is divided, which never changes its result. Tests make these small. A candidate
 // counts once for each row in a behavior.
 pub data Tuning {
-  candidates_per_job: Size where it > 0 = 1 << 19,
-  candidates_per_bucket: Size where it > 0 = 1 << 15,
+  candidates_per_job: Size where it > 0 = 1 << 20,
+  candidates_per_bucket: Size where it > 0 = 1 << 13,
   jobs_per_wave: Size where it > 0 = 256,
   // Parcels may have this many words, and `words_per_entry` more for each behavior that's known.
   spare_words: Size = 1 << 25,
@@ -60,7 +61,10 @@ pub fn each_level(
     )
     start = known.count()
     end = EntryCount.of(start + level.sum(segment => segment.count)) else fail TooLarge {}
-    if size < size_limit { known.add_level(numbering, level, Span { start, end }) }
+    if size < size_limit {
+      known.add_level(numbering, level, Span { start, end }, hasher)
+    }
+
     visit(level)
   }
 }
@@ -150,10 +154,10 @@ fn Search.sort_candidates(self) -> List<Group> {
       )
     })
 
-    for by_group in take by_job {
-      for number, parcel in take by_group {
+    for parcels in take by_job {
+      for parcel in take parcels {
         words += parcel.size()
-        found[number].add(parcel)
+        found[parcel.group].add(parcel)
       }
     }
   }

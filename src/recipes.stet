@@ -1,0 +1,61 @@
+// Recipes packed into one number each, and a quick way to make them from codes.
+import ./numbering { Block, Code, Entry, EntryCount, Numbering, entry_bits }
+import ./operators { Operator }
+
+pub type Packed = u64
+
+const entry_mask = (u64(1) << entry_bits) - 1
+
+pub inline fn pack(operator: Operator, left: Entry, right: Entry) -> Packed {
+  (u64(Int(operator)) << (2 * entry_bits)) | (u64(left) << entry_bits) | u64(right)
+}
+
+// An entry behaves as `entry | entry` does.
+pub inline fn itself(entry: Entry) -> Packed { pack(:bit_or, entry, entry) }
+
+pub inline fn operator_number(recipe: Packed) -> Int { Int(recipe >> (2 * entry_bits)) }
+
+pub inline fn left_of(recipe: Packed) -> Entry { Int((recipe >> entry_bits) & entry_mask) }
+
+pub inline fn right_of(recipe: Packed) -> Entry { Int(recipe & entry_mask) }
+
+// Does what Block.recipe does, with a multiplication in place of its division.
+pub type Decoder { first: Packed, columns: EntryCount, reciprocal: u64 }
+
+pub fn Decoder.new(block: Block) -> Decoder {
+  Decoder {
+    first: pack(block.operator, block.lefts.start, block.rights.start),
+    columns: block.rights.count(),
+    reciprocal: u64.max_value() / u64(block.rights.count()),
+  }
+}
+
+// `offset` is a code less the block's first.
+pub inline fn Decoder.recipe(self, offset: Code) -> Packed {
+  // This quotient is right or one too small.
+  guess = Int(u64(offset).mul_high(@reciprocal))
+  left = guess + Int(offset - guess * @columns >= @columns)
+  @first + u64(offset + left * ((1 << entry_bits) - @columns))
+}
+
+// Does what Numbering.block_of does, for codes that come in no order.
+pub type BlockFinder { shift: Int where 0 <= it < 64, first_blocks: List<Size>, ends: List<Int> }
+
+pub fn BlockFinder.new(numbering: Numbering) -> BlockFinder {
+  // With this many cells, few of them have more than one block.
+  shift = (numbering.count / (16 * numbering.blocks.size + 1)).bit_width()
+  BlockFinder {
+    shift,
+    first_blocks: List.filled_by(
+      numbering.count.ceil_div(1 << shift),
+      cell => numbering.block_of(cell << shift),
+    ),
+    ends: numbering.blocks.map(block => block.end()),
+  }
+}
+
+pub inline fn BlockFinder.block_of(self, code: Code) -> Size {
+  var block = @first_blocks[code >> @shift]
+  while @ends[block] <= code { block += 1 }
+  block
+}

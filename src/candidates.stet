@@ -8,11 +8,11 @@ import ./identities { Losers, Pruning }
 import ./numbering { Block, Code, Numbering, Span }
 import ./operators { Operator }
 import ./parcels { Packer, Parcel, Sorting }
-import ./rows { Hasher, Row }
+import ./rows { Hasher, Words }
 
 // The results of this many rows fit in a core's first cache, and of this many in its second.
 const rows_per_batch = 256
-const recent_rows = 4096
+const recent_rows = 8192
 
 // The candidates of one kind among some codes.
 pub data Job { start: Code, end: Code, wants_arithmetic: Bool }
@@ -126,12 +126,12 @@ type Batch {
   width: Size,
   hasher: Hasher,
   packer: Packer,
-  behaviors: List<Row>,
+  behaviors: List<Words>,
   numbers: List<Int>,
   fingerprints: List<u64>,
   are_fresh: List<Bool>,
   // Behaviors that this job has seen, each in a place that its fingerprint chooses.
-  recent: List<Row> = [],
+  recent: List<Words> = [],
 }
 
 fn Batch.new(width: Size, hasher: Hasher, take packer: Packer) -> Batch {
@@ -140,7 +140,7 @@ fn Batch.new(width: Size, hasher: Hasher, take packer: Packer) -> Batch {
     width,
     hasher,
     packer,
-    behaviors: List.filled(capacity * width, rows.zeros),
+    behaviors: List.filled(capacity * width, rows.no_words),
     numbers: List.filled(capacity, 0),
     fingerprints: List.filled(capacity, u64(0)),
     are_fresh: List.filled(capacity, false),
@@ -151,7 +151,9 @@ fn Batch.make_room_for_recent(edit self, known: Entries, code_count: Size) {
   places = min(recent_rows.ceil_div(@width), code_count)
 
   // An empty place has the first leaf's behavior, which no candidate can win.
-  if @recent.size < places * @width { @recent = known.rows[..@width].repeat(places) }
+  if @recent.size < places * @width {
+    @recent = known.rows[..@width].map(row => rows.words_of(row)).repeat(places)
+  }
 }
 
 fn Batch.add_unary(edit self, known: Entries, sweep: Sweep) {
@@ -228,6 +230,7 @@ fn Batch.add_batch(
   fewer_rights: [Operand],
 ) {
   var count = @evaluate(known, sweep, lefts, rights, fewer_rights)
+  @hasher.fingerprint_each(@behaviors, @width, edit @fingerprints[..count])
   if often_repeats(sweep.block.operator) { count = @drop_recent(count) }
   @packer.add(@numbers[..count], @fingerprints[..count])
 }
@@ -241,10 +244,9 @@ simd fn Batch.evaluate(
   rights: [Operand],
   fewer_rights: [Operand],
 ) -> Size {
-  (stored, hasher) = (known.rows[..], @hasher)
+  stored = known.rows[..]
   (base, columns) = (sweep.number_base(0), sweep.block.rights.count())
   edit numbers = @numbers[..]
-  edit fingerprints = @fingerprints[..numbers.size]
   edit behaviors = @behaviors[..]
   var count: Size = 0
   rows.with_width(@width, width => rows.with_operator(sweep.block.operator, operator => {
@@ -256,10 +258,9 @@ simd fn Batch.evaluate(
         right_rows = stored.chunk(entry_of(right), width)
         edit behavior = behaviors.chunk(count, width)
         for row in 0..width {
-          behavior[row] = rows.apply(operator, left_rows[row], right_rows[row])
+          behavior[row] = rows.words_of(rows.apply(operator, left_rows[row], right_rows[row]))
         }
 
-        fingerprints[count] = hasher.fingerprint(behavior)
         numbers[count] = left_base + entry_of(right)
         count += 1
       }
@@ -281,14 +282,13 @@ simd fn Batch.drop_recent(edit self, count: Size) -> Size {
     for i, fingerprint in fingerprints {
       behavior = behaviors.chunk(i, width)
       edit seen = recent.chunk(Int(fingerprint.mul_high(places)), width)
-      var differences = rows.zeros
+      var differences = rows.no_words
       for row in 0..width {
-        differences =
-          rows.apply(:bit_or, differences, rows.apply(:bit_xor, seen[row], behavior[row]))
+        rows.add_differences(edit differences, seen[row], behavior[row])
         seen[row] = behavior[row]
       }
 
-      are_fresh[i] = not rows.are_equal(differences, rows.zeros)
+      are_fresh[i] = not rows.is_zero(differences)
     }
   })
 

@@ -9,11 +9,11 @@ import ./operators { Operator }
 import ./parcels { Prefix, Sorting }
 import ./perfect_hash
 import ./recipes { BlockFinder, Decoder, Packed }
-import ./rows { Hasher, Row, Unary }
+import ./rows { Hasher, Row, Unary, Words }
 import ./segments { Segment }
 
-// How many candidates ahead a loop asks for the operands that it will need.
-const prefetch_distance = 32
+// Operands are prefetched one batch of recipes ahead.
+const batch_size = 64
 
 // The flags of an entry. Its expression is all arithmetic, or it can be a divisor or a shift's
 // count. The last two are only known once its results are stored.
@@ -118,34 +118,38 @@ pub simd fn Entries.evaluate(
   packed: [Packed],
   then: Operator?,
   hasher: Hasher,
-  edit behaviors: [Row],
+  edit behaviors: [Words],
   edit fingerprints: [u64],
 ) {
   require fingerprints.size <= packed.size
 
-  (stored, keys, finish) = (@rows[..], hasher, Unary.new(then))
+  (stored, finish) = (@rows[..], Unary.new(then))
   rows.with_width(@width, width => {
-    var at: Size = 0
-    while at < fingerprints.size {
-      rows.with_operator(Operator.all[recipes.operator_number(packed[at])], operator => {
-        while at < fingerprints.size and recipes.operator_number(packed[at]) == Int(operator) {
-          if at + prefetch_distance < packed.size {
-            // The smaller operand is usually in the cache.
-            later = packed[at + prefetch_distance]
-            rows.prefetch(stored, max(recipes.left_of(later), recipes.right_of(later)), width)
-          }
+    for start in 0..fingerprints.size by batch_size {
+      end = min(start + batch_size, fingerprints.size)
+      for later in packed[if start == 0 { 0 } else { end }..min(end + batch_size, packed.size)] {
+        // The smaller operand is usually in the cache.
+        rows.prefetch(stored, max(recipes.left_of(later), recipes.right_of(later)), width)
+      }
 
-          lefts = stored.chunk(recipes.left_of(packed[at]), width)
-          rights = stored.chunk(recipes.right_of(packed[at]), width)
-          edit behavior = behaviors.chunk(at, width)
-          for row in 0..width {
-            behavior[row] = finish.apply(rows.apply(operator, lefts[row], rights[row]))
-          }
+      var at: Size = start
+      while at < end {
+        rows.with_operator(Operator.all[recipes.operator_number(packed[at])], operator => {
+          while at < end and recipes.operator_number(packed[at]) == Int(operator) {
+            lefts = stored.chunk(recipes.left_of(packed[at]), width)
+            rights = stored.chunk(recipes.right_of(packed[at]), width)
+            edit behavior = behaviors.chunk(at, width)
+            for row in 0..width {
+              behavior[row] =
+                rows.words_of(finish.apply(rows.apply(operator, lefts[row], rights[row])))
+            }
 
-          fingerprints[at] = keys.fingerprint(behavior)
-          at += 1
-        }
-      })
+            at += 1
+          }
+        })
+      }
+
+      hasher.fingerprint_each(behaviors[start * width..], width, edit fingerprints[start..end])
     }
   })
 }
@@ -196,7 +200,9 @@ fn Entries.store_newest(edit self, hasher: Hasher) {
 
   stored[start * width..].parallel_chunks(per_pass * width, (at, edit chunk) => {
     var fingerprints = List.filled(chunk.size / width, u64(0))
-    @evaluate(@newest[at / width..], none, hasher, edit chunk, edit fingerprints)
+    var behaviors = List.filled(chunk.size, rows.no_words)
+    @evaluate(@newest[at / width..], none, hasher, edit behaviors, edit fingerprints)
+    for i, edit row in chunk { row = rows.row_of(behaviors[i]) }
   })
 
   @labels[@labels.size - 1].parallel_chunks(per_pass, (at, edit chunk) => {

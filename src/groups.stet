@@ -9,7 +9,7 @@ import ./parcels { Number, Parcel, Sorting, max_buckets }
 import ./perfect_hash { Key }
 import ./recipes { Decoder, Packed }
 import ./repeats { Matcher }
-import ./rows { Hasher, Row }
+import ./rows { Hasher, Words }
 
 // The candidates whose fingerprints have the same top bits.
 pub type Group {
@@ -36,7 +36,7 @@ pub type Sifter {
   buckets: [List<Int>; max_buckets] = [List<Int>(); max_buckets],
   // The same things in one bucket, at each step of the work.
   recipes: List<Packed> = [],
-  behaviors: List<Row> = [],
+  behaviors: List<Words> = [],
   fingerprints: List<u64> = [],
   matcher: Matcher = Matcher.new(),
   winners: List<Key> = [],
@@ -81,7 +81,7 @@ pub fn Sifter.sift(edit self, edit group: Group, visit: fn([Key])) {
 fn Sifter.sift_bucket(edit self, bucket: Size, entry_count: Size) -> Size {
   (numbers, width) = (@buckets[bucket][..], @known.width)
   @recipes.grow_to(numbers.size, 0)
-  @behaviors.grow_to(numbers.size * width, rows.zeros)
+  @behaviors.grow_to(numbers.size * width, rows.no_words)
   @fingerprints.grow_to(numbers.size, 0)
   @winners.grow_to(numbers.size, Key { fingerprint: 0, value: 0 })
 

@@ -5,7 +5,7 @@
 // its position to a slot, last to first, and then reads who was first there. Those that find
 // another fingerprint wait for the next round, which has another hash function.
 import splitmix
-import ./rows { Row }
+import ./rows { Words }
 
 // Two different behaviors have one fingerprint, so the search has to start over with another seed.
 pub data Collision {}
@@ -21,7 +21,7 @@ pub type Matcher {
 pub fn Matcher.new() -> Matcher { Matcher {} }
 
 // Sets as many of `firsts` as there are fingerprints. Each behavior has `width` rows.
-pub fn Matcher.match_all(edit self, fingerprints: [u64], behaviors: [Row], width: Size) {
+pub fn Matcher.match_all(edit self, fingerprints: [u64], behaviors: [Words], width: Size) {
   size = fingerprints.size
   @firsts.grow_to(size, 0)
   @waiting.grow_to(size, 0)
@@ -48,7 +48,7 @@ pub fn Matcher.match_all(edit self, fingerprints: [u64], behaviors: [Row], width
   if not all_equal(behaviors, width, firsts) { fail Collision {} }
 }
 
-const slots_per_key = 2
+const slots_per_key = 4
 
 // Moves those that still wait to the front, and returns their number.
 simd fn match_round(
@@ -78,16 +78,16 @@ simd fn match_round(
   kept
 }
 
-simd fn all_equal(behaviors: [Row], any_width: Size, firsts: [u32]) -> Bool {
-  var differences = rows.zeros
+simd fn all_equal(behaviors: [Words], any_width: Size, firsts: [u32]) -> Bool {
+  var differences = rows.no_words
   rows.with_width(any_width, width => {
     for i, first in firsts {
       (kept, other) = (behaviors.chunk(first, width), behaviors.chunk(i, width))
       for row in 0..width {
-        differences = rows.apply(:bit_or, differences, rows.apply(:bit_xor, kept[row], other[row]))
+        rows.add_differences(edit differences, kept[row], other[row])
       }
     }
   })
 
-  rows.are_equal(differences, rows.zeros)
+  rows.is_zero(differences)
 }

@@ -3,7 +3,7 @@ test "it finds the first position of each behavior, as a Map can" (lists: List<L
   for values in lists {
     matcher.match_all(
       values.map(value => u64(value) << 20),
-      values.map(value => [i32(value); 8]),
+      values.map(value => [u64(value); 4]),
       1,
     )
     var model = Map<u8, u32>()
@@ -15,7 +15,7 @@ test "it finds the first position of each behavior, as a Map can" (lists: List<L
 
 test "a difference in any lane of any row is a collision" {
   width = each(1, 2, 3, 4)
-  var behaviors = List.filled(3 * width, rows.zeros), matcher = Matcher.new()
-  behaviors[2 * width + each(0..width)][each(0..8)] = 1
+  var behaviors = List.filled(3 * width, rows.no_words), matcher = Matcher.new()
+  behaviors[2 * width + each(0..width)][each(0..4)] = each(1, 1 << 32)
   expect matcher.match_all([5, 7, 5], behaviors, width) fails Collision {}
 }

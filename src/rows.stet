@@ -109,12 +109,6 @@ inline fn quotient(left: i32, right: i32) -> i32 {
   i32.wrap(((F64(left) / F64(right)).trunc() + 6_755_399_441_055_744.0).bits())
 }
 
-pub inline fn are_equal(a: Row, b: Row) -> Bool {
-  var differences: i32 = 0
-  for k in 0..lanes { differences |= a[k] ^ b[k] }
-  differences == 0
-}
-
 // Hashes behaviors to 64 bits. Two that collide under one seed are unlikely to under the next.
 pub type Hasher { keys: [u64; 3] }
 
@@ -123,17 +117,60 @@ pub fn Hasher.new(seed: u64) -> Hasher {
   Hasher { keys: [splitmix.next(edit state), splitmix.next(edit state), splitmix.next(edit state)] }
 }
 
-// It's never 0, which marks an empty slot in a table.
-pub inline fn Hasher.fingerprint(self, behavior: [Row]) -> u64 {
+// A row as the fingerprint reads it, with two lanes in each word.
+pub type Words = [u64; lanes / 2]
+
+pub const no_words: Words = [0; lanes / 2]
+
+pub inline fn words_of(row: Row) -> Words {
+  var words = no_words
+  for k in 0..lanes / 2 { words[k] = join(row[2 * k], row[2 * k + 1]) }
+  words
+}
+
+pub inline fn row_of(words: Words) -> Row {
+  var row = zeros
+  for k in 0..lanes / 2 {
+    (row[2 * k], row[2 * k + 1]) = (i32.wrap(words[k]), i32.wrap(words[k] >> 32))
+  }
+
+  row
+}
+
+pub inline fn add_differences(edit differences: Words, a: Words, b: Words) {
+  for k in 0..lanes / 2 { differences[k] |= a[k] ^ b[k] }
+}
+
+pub inline fn is_zero(words: Words) -> Bool {
+  var all: u64 = 0
+  for k in 0..lanes / 2 { all |= words[k] }
+  all == 0
+}
+
+// It's never 0.
+pub fn Hasher.fingerprint(self, behavior: [Row]) -> u64 {
+  claim result != 0
+
+  @of_words(behavior.map(row => words_of(row)))
+}
+
+pub inline fn Hasher.of_words(self, behavior: [Words]) -> u64 {
   claim result != 0
 
   var state = @keys[2]
-  for row in behavior {
-    state = fold_product(join(row[0], row[1]) ^ @keys[0], join(row[2], row[3]) ^ state)
-    state = fold_product(join(row[4], row[5]) ^ @keys[1], join(row[6], row[7]) ^ state)
+  for row in 0..behavior.size {
+    state = fold_product(behavior[row][0] ^ @keys[0], behavior[row][1] ^ state)
+    state = fold_product(behavior[row][2] ^ @keys[1], behavior[row][3] ^ state)
   }
 
   state | 1
+}
+
+pub simd fn Hasher.fingerprint_each(self, behaviors: [Words], any_width: Size, edit out: [u64]) {
+  hasher = self
+  with_width(any_width, each_width => {
+    for i, edit one in out { one = hasher.of_words(behaviors.chunk(i, each_width)) }
+  })
 }
 
 inline fn join(low: i32, high: i32) -> u64 { u64(u32.wrap(low)) | (u64(u32.wrap(high)) << 32) }

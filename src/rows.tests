@@ -50,3 +50,11 @@ test "every sample affects the fingerprint" {
 
   expect fingerprints.size == 20
 }
+
+test "words hold a row exactly" (row: Row) { expect row_of(words_of(row)) == row }
+
+test "a unary operator with no branch gives what the plain one does" (row: Row) {
+  expect Unary.new(none).apply(row) == row
+  operator = each(Operator.negate, Operator.bit_not)
+  expect Unary.new(operator).apply(row) == apply(operator, row, zeros)
+}

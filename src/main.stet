@@ -13,6 +13,7 @@ import ./numbering { TooLarge }
 import ./operators { Operator }
 import ./pages { BadFile }
 import ./parser
+import ./usual
 
 // Stores the shortest expression for each behavior on some sample inputs, and offers hints from it.
 type Command =
@@ -73,11 +74,11 @@ fn info(path: Path) -> u8 {
   0
 }
 
-fn solve(path: Path, options: SolveOptions) -> u8 {
+fn solve(path: Path, outputs_text: Str) -> u8 {
   claim never uses files except [files.read]
 
   bank = banks.open(path)
-  outputs = parse_outputs(bank.language, options.outputs)
+  outputs = parse_outputs(bank.language, outputs_text)
   answer = bank.shortest(outputs) else {
     Console.print(messages.out_of_reach(bank))
     return 1
@@ -87,18 +88,18 @@ fn solve(path: Path, options: SolveOptions) -> u8 {
   0
 }
 
-fn hint(path: Path, options: HintOptions) -> u8 {
+fn hint(path: Path, attempt_text: Str?, outputs_text: Str?) -> u8 {
   claim never uses files except [files.read]
 
   bank = banks.open(path)
   samples = bank.language.samples
-  attempt = options.attempt.map(given => parse_attempt(bank.language, given.text()))
-  outputs = wanted_outputs(bank.language, attempt, options.outputs)
+  attempt = attempt_text.map(text => parse_attempt(bank.language, text))
+  outputs = wanted_outputs(bank.language, attempt, outputs_text)
   if attempt is some(formula) {
     if formula.first_mismatch(samples, outputs) is some(position) {
       Console.print(messages.mismatch(bank.language, formula, position, outputs[position]))
     } else {
-      if options.outputs is not none { Console.print(messages.correct(bank)) }
+      if outputs_text is not none { Console.print(messages.correct(bank)) }
       review = hints.review(bank, formula, outputs)
       Console.print(messages.review(bank, formula, review))
       return if review is :beyond_bank { 1 } else { 0 }
@@ -114,7 +115,7 @@ fn hint(path: Path, options: HintOptions) -> u8 {
   0
 }
 
-fn wanted_outputs(language: Language, attempt: Formula?, given: Text?) -> List<i32> {
+fn wanted_outputs(language: Language, attempt: Formula?, given: Str?) -> List<i32> {
   if given is some(text) { return parse_outputs(language, text) }
   formula = attempt else fail Invalid { message: "a hint needs --attempt, --outputs or both" }
   formula.results(language.samples)
@@ -133,18 +134,27 @@ fn parse_outputs(language: Language, text: Str) -> List<i32> {
   }
 }
 
-fn run(command: Command) -> u8 {
+fn run() -> u8 {
+  arguments = Env.args()
+  if usual.lookup(arguments.map(argument => argument[..])) is some(lookup) {
+    if lookup.is_solve and lookup.outputs is some(outputs) {
+      return solve("{arguments[1]}", outputs)
+    }
+
+    return hint("{arguments[1]}", lookup.attempt, lookup.outputs)
+  }
+
+  command = cli.read<Command>("bank") catch e { return cli.report(e) }
   match command {
     :build(samples, bank, options) => build(samples.path(), bank.path(), options)
-    :hint(bank, options) => hint(bank.path(), options)
+    :hint(bank, options) => hint(bank.path(), options.attempt?.text(), options.outputs)
     :info(bank) => info(bank.path())
-    :solve(bank, options) => solve(bank.path(), options)
+    :solve(bank, options) => solve(bank.path(), options.outputs)
   }
 }
 
 fn main() -> u8 {
-  command = cli.read<Command>("bank") catch e { return cli.report(e) }
-  run(command) catch failure {
+  run() catch failure {
     message: LogLine = match failure {
       Invalid(problem) => "{problem}"
       io.Error(error) => "{error}"

@@ -152,3 +152,31 @@ test "whatever fails during a build, the bank is the old one or the new one" wit
 test "a lookup during a build sees the old bank or the new one" with scenarios {
   with_bank(() => check_concurrent("solve b --outputs 14,148,56,9", "build samples b --size 2"))
 }
+
+// Commands in which std/cli reads the same options, since they come before the bank.
+test "the usual form of a lookup means what std/cli says it does" with scenarios {
+  with_bank(() => {
+    for options in [
+      "--outputs 14,148,56,9",
+      "--outputs=-3,-12,-7,0",
+      "--outputs -3,-12,-7,0",
+      "--outputs 1=2",
+      "--attempt x+0",
+      "--attempt=-x",
+      "--attempt --help",
+      "--attempt -- --outputs 3,12,7,0",
+      "--attempt=",
+      "--attempt x=y",
+      "--outputs 3,12,7,0 --attempt --x",
+      "--attempt y --attempt x",
+      "--outputs 1 --outputs 3,12,7,0",
+      "--outputs -x",
+      "--outputs=",
+      "--outputs 3,12,7,0 -h",
+    ] {
+      for command in ["hint", "solve"] {
+        expect run_command("{command} b {options}") == run_command("{command} {options} b")
+      }
+    }
+  })
+}

@@ -5,18 +5,19 @@ import bytes
 import ./formulas { Formula }
 import ./languages { Language }
 import ./layout { Header, Section, directory_pair_size, trailer_size, word_size }
-import ./numbering { Code, Entry, EntryCount, Numbering, Span, TooLarge }
+import ./numbering { Code, Entry, EntryCount, Outline, Span, TooLarge }
 import ./pages { BadFile }
 import ./perfect_hash
 import ./rows { Hasher }
 
 // The entries of one size. Leaves have no numbering, since a leaf's code is its position.
-type Level { section: Section, span: Span, numbering: Numbering? }
+type Level { section: Section, span: Span, smaller_sizes: Size, codes: Outline? }
 
 pub type Bank {
   file: pages.Reader,
   pub readonly language: Language,
   hasher: Hasher,
+  spans: List<Span>,
   levels: List<Level>,
 }
 
@@ -25,21 +26,32 @@ pub fn open(path: Path) -> Bank {
   header_end = file.size - trailer_size
   header_start = Size.of(file.read(header_end, file.size).load_le64(0)) else fail BadFile.damaged
   header = bytes.try_decode<Header>(file.read(header_start, header_end)) else fail BadFile.damaged
-  levels = levels_of(header) catch TooLarge(_) { fail BadFile.damaged }
-  Bank { file, language: header.language, hasher: Hasher.new(header.seed), levels }
+  spans = spans_of(header) catch TooLarge(_) { fail BadFile.damaged }
+  levels = levels_of(header, spans) catch TooLarge(_) { fail BadFile.damaged }
+  Bank { file, language: header.language, hasher: Hasher.new(header.seed), spans, levels }
 }
 
-fn levels_of(header: Header) -> List<Level> {
-  var levels = List<Level>(), spans = List<Span>()
+fn spans_of(header: Header) -> List<Span> {
+  var spans = List<Span>()
+  spans.reserve_exact(header.sections.size)
   for section in header.sections {
     start = spans.last()?.end else 0
-    span = Span { start, end: EntryCount.of(start + section.entry_count) else fail TooLarge {} }
-    codes = if spans.is_empty() { none } else { Numbering.new(header.language.operators, spans) }
-    levels.push(Level { section, span, numbering: codes })
-    spans.push(span)
+    spans.push(Span {
+      start,
+      end: EntryCount.of(start + section.entry_count) else fail TooLarge {},
+    })
   }
 
-  levels
+  spans
+}
+
+fn levels_of(header: Header, spans: [Span]) -> List<Level> {
+  require spans.size == header.sections.size
+
+  List.filled_by(spans.size, i => {
+    codes = if i == 0 { none } else { Outline.new(header.language.operators, spans[..i]) }
+    Level { section: header.sections[i], span: spans[i], smaller_sizes: i, codes }
+  })
 }
 
 pub fn Bank.size_limit(self) -> Size { @levels.size }
@@ -86,14 +98,15 @@ fn Bank.formula(self, entry: Entry) -> Formula {
 
 // A code can only name operands of smaller sizes, so this ends whatever the file holds.
 fn Bank.formula_at(self, level: Level, slot: Size) -> Formula {
-  codes = level.numbering else {
+  codes = level.codes else {
     position = @read_code(level.section, slot, @language.leaf_count().bit_width())
     if position >= @language.leaf_count() { fail BadFile.damaged }
     return @language.leaf(position)
   }
 
-  recipe =
-    codes.recipe(@read_code(level.section, slot, codes.code_bits())) else fail BadFile.damaged
+  code = @read_code(level.section, slot, codes.code_bits())
+  smaller = @spans.first_items(level.smaller_sizes)
+  recipe = codes.recipe(@language.operators, smaller, code) else fail BadFile.damaged
   left = @formula(recipe.left)
   if recipe.operator.is_unary { return Formula.unary(recipe.operator, left) }
   right = @formula(recipe.right)

@@ -50,12 +50,7 @@ pub fn Block.code(self, recipe: Recipe) -> Int {
   @first + (recipe.left - @lefts.start) * @rights.count() + (recipe.right - @rights.start)
 }
 
-pub type Numbering {
-  pub readonly blocks: List<Block> = [],
-  pub readonly count: Code = 0,
-  // Where each operator's blocks are, by its position in Operator.all.
-  by_operator: List<(Size, Size)> = List.filled(Operator.all.size, (0, 0)),
-}
+pub type Numbering { pub readonly blocks: List<Block> = [], pub readonly count: Code = 0 }
 
 // `spans` has the entries of each smaller size, starting with size 1.
 pub fn Numbering.new(operators: [Operator], spans: [Span]) -> Numbering {
@@ -64,7 +59,6 @@ pub fn Numbering.new(operators: [Operator], spans: [Span]) -> Numbering {
   var numbering = Numbering {}
   size = spans.size + 1
   for operator in operators {
-    first_block = numbering.blocks.size
     if operator.is_unary {
       numbering.add(operator, spans[size - 2], Span { start: 0, end: 1 })
     } else {
@@ -74,8 +68,6 @@ pub fn Numbering.new(operators: [Operator], spans: [Span]) -> Numbering {
         numbering.add(operator, spans[left_size - 1], spans[right_size - 1])
       }
     }
-
-    numbering.by_operator[Int(operator)] = (first_block, numbering.blocks.size)
   }
 
   numbering
@@ -101,10 +93,76 @@ pub fn Numbering.block_of(self, code: Code) -> Size {
   @blocks.partition_point(earlier => earlier.end() <= code)
 }
 
-// The recipe has to be one of this numbering's.
-pub fn Numbering.code(self, recipe: Recipe) -> Code {
-  (first, end) = @by_operator[Int(recipe.operator)]
-  var at = first
-  for block in @blocks[first..end] { at += Int(block.lefts.end <= recipe.left) }
-  @blocks[at].code(recipe)
+// Gives what a Numbering does, without listing its blocks. A lookup only needs a few of them.
+pub type Outline {
+  pub readonly count: Code,
+  // The number of codes that a binary operator has, if it doesn't commute and if it does.
+  ordered_pairs: Int,
+  unordered_pairs: Int,
+}
+
+// `spans` is as for Numbering.new.
+pub fn Outline.new(operators: [Operator], spans: [Span]) -> Outline {
+  require spans.size > 0
+
+  var outline = Outline { count: 0, ordered_pairs: 0, unordered_pairs: 0 }
+  for left in 0..spans.size - 1 {
+    right = spans.size - 2 - left
+    pairs = spans[left].count() * spans[right].count()
+    outline.ordered_pairs += pairs
+    if left >= right { outline.unordered_pairs += pairs }
+  }
+
+  for operator in operators {
+    outline.count = Code.of(outline.count + outline.codes_of(operator, spans)) else fail TooLarge {}
+  }
+
+  outline
+}
+
+fn Outline.codes_of(self, operator: Operator, spans: [Span]) -> Int {
+  if operator.is_unary { return spans[spans.size - 1].count() }
+  if operator.commutes { @unordered_pairs } else { @ordered_pairs }
+}
+
+pub fn Outline.code_bits(self) -> Int { @count.bit_width() }
+
+// Takes the operators and spans that it was made from. Returns none if there's no such code.
+pub fn Outline.recipe(self, operators: [Operator], spans: [Span], code: Code) -> Recipe? {
+  var first = 0
+  for operator in operators {
+    end = first + @codes_of(operator, spans)
+    if code < end { return block_with(code, operator, spans, first).recipe(code) }
+    first = end
+  }
+
+  none
+}
+
+// The operator's codes start at `first`, and include `code`.
+fn block_with(code: Code, operator: Operator, spans: [Span], first: Code) -> Block {
+  if operator.is_unary {
+    return Block {
+      operator,
+      lefts: spans[spans.size - 1],
+      rights: Span { start: 0, end: 1 },
+      first,
+    }
+  }
+
+  var start = first
+  first_left = if operator.commutes { (spans.size - 1) / 2 } else { 0 }
+  for left in first_left..spans.size - 1 {
+    block = Block {
+      operator,
+      lefts: spans[left],
+      rights: spans[spans.size - 2 - left],
+      first: start,
+    }
+
+    if code < block.end() { return block }
+    start = block.end()
+  }
+
+  panic("an operator's blocks have all its codes")
 }

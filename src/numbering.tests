@@ -22,14 +22,21 @@ test "every recipe of a size has one code, which gives it back" (counts: Counts)
 
   numbering = Numbering.new(operators, spans)
   expect numbering.count == expected.size and numbering.recipe(numbering.count) is none
+  var seen = Set<Recipe>()
   for code in 0..numbering.count {
-    expect numbering.recipe(code) is some(recipe)
-      and expected.has(recipe)
-      and numbering.code(recipe) == code
+    expect numbering.recipe(code) is some(recipe) and expected.has(recipe) and not seen.has(recipe)
+    seen.add(numbering.recipe(code) else panic("it was just found"))
+  }
+
+  outline = Outline.new(operators, spans)
+  expect outline.count == numbering.count
+  for code in 0..=numbering.count {
+    expect outline.recipe(operators, spans, code) == numbering.recipe(code)
   }
 }
 
 test "more codes than a bank can hold are refused" {
   spans = [Span { start: 0, end: max_entries }, Span { start: max_entries, end: max_entries }]
   expect Numbering.new([:add], spans) fails TooLarge {}
+  expect Outline.new([:add], spans) fails TooLarge {}
 }

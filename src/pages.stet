@@ -56,15 +56,22 @@ pub fn save(path: Path, pieces: [List<u8>]) {
   })
 }
 
-pub type Reader { file: io.File, identity: u32, pub readonly size: Size }
+pub type Reader {
+  file: io.File,
+  identity: u32,
+  pub readonly size: Size,
+  // Most reads are of the smallest entries, so their page is kept. This is empty if it's damaged.
+  first_page: List<u8> = [],
+}
 
 pub fn open(path: Path) -> Reader {
   file = io.open(path)
   prefix = file.read_exact(0, prefix_size) else fail BadFile.not_a_bank
   if not prefix.starts_with(magic) { fail BadFile.not_a_bank }
   size = Size.of(prefix.load_le64(8)) else fail BadFile.damaged
-  reader = Reader { file, identity: prefix.load_le32(16), size }
+  var reader = Reader { file, identity: prefix.load_le32(16), size }
   if reader.file.size() != reader.stored_size() { fail BadFile.damaged }
+  reader.first_page = reader.read(0, min(size, page_size)) catch BadFile(_) { [] }
   reader
 }
 
@@ -79,26 +86,28 @@ pub fn Reader.read(self, start: Int, end: Int) -> List<u8> {
   claim if succeeds { result.size == end - start }
 
   if not 0 <= start <= end <= @size { fail BadFile.damaged }
-  var content = List<u8>()
+  if end <= @first_page.size { return @first_page[start..end] }
+  var content = List<u8>(), page = [u8(0); page_size + checksum_size]
+  content.reserve_exact(end - start)
   while content.size < end - start {
     at = start + content.size
-    page = @read_page(at / page_size)
-    content.extend(page[at % page_size..].first_items(end - at))
+    @read_page(at / page_size, edit page)
+    content.extend(page[at % page_size..page_size].first_items(end - at))
   }
 
   content
 }
 
-fn Reader.read_page(self, number: Size) -> List<u8> {
+// The last page may only fill the start of `out`.
+fn Reader.read_page(self, number: Size, edit out: [u8; page_size + checksum_size]) {
   require number * page_size < @size
-  claim if succeeds { result.size == min(page_size, @size - number * page_size) }
 
   size = min(page_size, @size - number * page_size)
   at = prefix_size + number * (page_size + checksum_size)
-  var page = @file.read_exact(at, size + checksum_size) else fail BadFile.damaged
-  if page.load_le32(size) != checksum(@identity, number, page[..size]) { fail BadFile.damaged }
-  page.truncate(size)
-  page
+  if @file.read_at(at, edit out[..size + checksum_size]) < size + checksum_size
+      or out.load_le32(size) != checksum(@identity, number, out[..size]) {
+    fail BadFile.damaged
+  }
 }
 
 fn checksum(identity: u32, number: Size, page: [u8]) -> u32 {

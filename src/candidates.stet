@@ -3,6 +3,7 @@
 // The first candidate for a behavior is kept, and plain arithmetic makes the better hint. So a
 // candidate's number is its code if it's all arithmetic, and otherwise that plus the count of
 // codes. This phase may leave out any candidate whose behavior an earlier one has, or an entry.
+import masks
 import ./entries { Entries, Label }
 import ./identities { Losers, Pruning }
 import ./numbering { Block, Code, Numbering, Span }
@@ -111,10 +112,24 @@ simd fn select(
   wanted: u16,
 ) -> List<Operand> {
   labels = known.labels_of(span)
-  var selected = List.filled(labels.size, u32(0)), count = 0
-  for i, label in labels {
-    selected[count] = u32(2 * (span.start + i)) | u32(label.traits & entries.arithmetic)
-    count += Int((label.traits & mask == wanted) & (not losers[label.shape()]))
+  var selected = List<Operand>(), count = 0
+  for start in 0..labels.size by 64 {
+    some_labels = labels[start..].first_items(64)
+    var matches: u64 = 0
+    if some_labels.size == 64 {
+      matches = masks.bitmask_x64(i => some_labels[i].traits & mask == wanted)
+    } else {
+      for i, label in some_labels { matches |= u64(label.traits & mask == wanted) << i }
+    }
+
+    selected.grow_to(count + 64, 0)
+    while matches != 0 {
+      i = masks.first_set_bit(matches)
+      selected[count] =
+        u32(2 * (span.start + start + i)) | u32(some_labels[i].traits & entries.arithmetic)
+      count += Int(not losers[some_labels[i].shape()])
+      matches = masks.clear_first_set_bit(matches)
+    }
   }
 
   selected.truncate(count)

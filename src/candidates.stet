@@ -15,6 +15,9 @@ import ./rows { Hasher, Words }
 const rows_per_batch = 256
 const recent_rows = 8192
 
+// Operands come in ascending order, so the loops ask for the entry that's this far ahead.
+const prefetch_distance = 96
+
 // The candidates of one kind among some codes.
 pub data Job { start: Code, end: Code, wants_arithmetic: Bool }
 
@@ -267,10 +270,11 @@ simd fn Batch.evaluate(
   rows.with_width(@width, width => rows.with_operator(sweep.block.operator, operator => {
     for left in lefts {
       left_rows = stored.chunk(entry_of(left), width)
-      stored.prefetch((entry_of(left) + 64) * width)
+      rows.prefetch(stored, entry_of(left) + prefetch_distance, width)
       left_base = base + entry_of(left) * columns
       for right in if is_arithmetic(left) { fewer_rights } else { rights } {
         right_rows = stored.chunk(entry_of(right), width)
+        rows.prefetch(stored, entry_of(right) + prefetch_distance, width)
         edit behavior = behaviors.chunk(count, width)
         for row in 0..width {
           behavior[row] = rows.words_of(rows.apply(operator, left_rows[row], right_rows[row]))

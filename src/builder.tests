@@ -33,6 +33,8 @@ test "the same expressions are kept however the work is divided" (
     candidates_per_job: 20 * job,
     candidates_per_bucket: bucket,
     jobs_per_wave: wave % 5 + 1,
+    pruning_cost: wave % 2 * 10_000,
+    fewest_tasks: job % 3,
     spare_words: 0,
     words_per_entry: wave % 3,
   }
@@ -41,7 +43,12 @@ test "the same expressions are kept however the work is divided" (
 }
 
 test "every group, with several buckets in each, and several parts" {
-  tuning = Tuning { candidates_per_job: 5000, candidates_per_bucket: each(1, 100, 100_000) }
+  tuning = Tuning {
+    candidates_per_job: 5000,
+    candidates_per_bucket: each(1, 100, 100_000),
+    fewest_tasks: 0,
+  }
+
   check_against_plain(model.full_language("x y\n3 5\n-7 2\n12 0\n100 31"), 7, tuning)
 }
 

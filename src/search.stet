@@ -32,6 +32,8 @@ pub data Tuning {
   pruning_cost: Size = 10_000,
   // The groups that are sifted early, to estimate the size of the level.
   sampled_groups: Size where it > 0 = 4,
+  // A level with fewer parts than this has all its groups sifted early.
+  fewest_tasks: Size = 16,
 }
 
 // The groups are shared among this many tasks, which each make one segment.
@@ -56,9 +58,8 @@ pub fn each_level(
     numbering = Numbering.new(language.operators, known.spans)
     is_worth_pruning = numbering.count * known.width >= tuning.pruning_cost * size * size
     pruning = if is_worth_pruning { Pruning.new(language, size) } else { Pruning.of_nothing(size) }
-    level = Search { known, numbering, pruning, hasher, tuning }.find_level(
-      keeps_marks: size < size_limit
-    )
+    search = Search { known, numbering, pruning, hasher, tuning }
+    level = search.find_level(keeps_marks: size < size_limit)
     start = known.count()
     end = EntryCount.of(start + level.sum(segment => segment.count)) else fail TooLarge {}
     if size < size_limit {
@@ -134,6 +135,8 @@ fn Search.sifter(self) -> Sifter { Sifter.new(@known, @numbering, @hasher, @sort
 
 fn Search.sort_candidates(self) -> List<Group> {
   (sorting, code_count) = (@sorting(), @numbering.count)
+
+  // A small level is shared among the cores too, in jobs that are still worth starting.
   codes_per_job =
     min(@tuning.candidates_per_job.ceil_div(@known.width), max(code_count / 32, 16_384))
   jobs_per_kind = code_count.ceil_div(codes_per_job)
@@ -143,15 +146,14 @@ fn Search.sort_candidates(self) -> List<Group> {
     // With few samples, nearly all candidates are repeats, and keeping them could fill any memory.
     if words > @tuning.spare_words + @tuning.words_per_entry * behaviors {
       @compact(edit found)
-      (words, behaviors) = (0, @known.count() + found.sum(group => group.winner_count()))
+      (words, behaviors) = (0, @known.count() + winner_count(found))
     }
 
     var by_job = parallel.filled_by(min(@tuning.jobs_per_wave, 2 * jobs_per_kind - wave), i => {
       start = (wave + i) % jobs_per_kind * codes_per_job
       end = min(start + codes_per_job, code_count)
-      Job { start, end, wants_arithmetic: wave + i < jobs_per_kind }.run(
-        @known, @numbering, @pruning, @hasher, sorting,
-      )
+      job = Job { start, end, wants_arithmetic: wave + i < jobs_per_kind }
+      job.run(@known, @numbering, @pruning, @hasher, sorting)
     })
 
     for parcels in take by_job {
@@ -166,18 +168,24 @@ fn Search.sort_candidates(self) -> List<Group> {
 }
 
 fn Search.compact(self, edit found: [Group]) {
-  found.parallel_chunks(found.size.ceil_div(max_segments), (_, edit chunk) => {
+  found.parallel_chunks(max(found.size.ceil_div(max_segments), 1), (_, edit chunk) => {
     var sifter = @sifter()
     for edit group in chunk { sifter.compact(edit group) }
   })
 }
 
 fn Search.estimate_count(self, edit found: [Group]) -> Size {
-  group_count = found.size
-  edit sample = found[..min(@tuning.sampled_groups, group_count)]
-  @compact(edit sample)
-  sample.sum(group => group.winner_count()) * group_count / sample.size
+  (group_count, sampled) = (found.size, min(@tuning.sampled_groups, found.size))
+  @compact(edit found[..sampled])
+  estimate = winner_count(found[..sampled]) * group_count / sampled
+  if perfect_hash.part_count(estimate) >= @tuning.fewest_tasks { return estimate }
+
+  // A task has at least one part, and so few tasks would leave cores idle.
+  @compact(edit found[sampled..])
+  winner_count(found)
 }
+
+fn winner_count(found: [Group]) -> Size { found.sum(group => group.winner_count()) }
 
 fn Search.sift(self, take found: List<Group>, estimate: Size, keeps_marks: Bool) -> List<Segment> {
   part_count = perfect_hash.part_count(estimate)

@@ -83,3 +83,32 @@ test "different behaviors with one fingerprint are noticed" {
 
   expect levels_of(Language.parse(samples, "", "+"), 3) fails Collision {}
 }
+
+test "a level is sifted again if its estimate gives the wrong number of parts" {
+  // This level is just under 4,096 behaviors, or just over, and a sample of one group misleads.
+  var misled = 0
+  for count in [4090, 4095, 4096, 4100] {
+    constants = List.filled_by(count - 1, i => "{i + 1}").join(" ")
+    language = Language.parse("x\n-100000", constants, "neg")
+    (_, known) = find_leaves(language, Hasher.new(0))
+    numbering = Numbering.new(language.operators, known.spans)
+    tuning = Tuning { candidates_per_bucket: 100, sampled_groups: 1, fewest_tasks: 0 }
+    search = Search {
+      known,
+      numbering,
+      pruning: Pruning.of_nothing(2),
+      hasher: Hasher.new(0),
+      tuning,
+    }
+
+    var found = search.sort_candidates()
+    parts = perfect_hash.part_count(count)
+    misled += Int(perfect_hash.part_count(search.estimate_count(edit found)) != parts)
+
+    level = search.find_level(keeps_marks: false)
+    expect level.sum(segment => segment.count) == count
+    expect level.sum(segment => segment.parts.size) == parts
+  }
+
+  expect misled > 0
+}

@@ -19,37 +19,34 @@ pub table BadFile | message: LogLine {
   damaged         | "the bank is damaged, so build it again"
 }
 
-// Pages are written this many bytes at a time.
+// Pages are written about this many bytes at a time.
 const write_size = 1 << 18
 
 // The content is the pieces, one after another.
 pub fn save(path: Path, pieces: [List<u8>]) {
-  var identity: u32 = 0, size: u64 = 0
+  var identity: u32 = 0, size: Size = 0
   for piece in pieces {
     identity = crc.crc32(identity, piece)
-    size += u64(piece.size)
+    size = Size.of(size + piece.size) else panic("the pieces fit in memory together")
   }
 
   io.save_with(path, add => {
-    var out = concat([magic, size.le_bytes(), identity.le_bytes()]), number = 0, filled = 0
+    var out = concat([magic, u64(size).le_bytes(), identity.le_bytes()]), done: Size = 0
     for piece in pieces {
       var rest = piece[..]
       while not rest.is_empty() {
+        (number, filled) = (done / page_size, done % page_size)
         taken = rest.first_items(page_size - filled)
         out.extend(taken)
-        (rest, filled) = (rest[taken.size..], filled + taken.size)
-        if filled < page_size { break }
-        out.put_le32(checksum(identity, number, out.last_items(page_size)))
-        (number, filled) = (number + 1, 0)
+        rest = rest[taken.size..]
+        done = Size.of(done + taken.size) else panic("no more is written than was counted")
+        if done % page_size != 0 and done < size { continue }
+        out.put_le32(checksum(identity, number, out.last_items(filled + taken.size)))
         if out.size >= write_size {
           add(out)
           out.clear()
         }
       }
-    }
-
-    if filled > 0 {
-      out.put_le32(checksum(identity, number, out.last_items(filled)))
     }
 
     add(out)

@@ -3,7 +3,6 @@
 // The top bits choose a group, and the next few a bucket in that group. A parcel has some of one
 // group's candidates, as ascending numbers. Those are divided into laps, and a candidate's word has
 // its place in its lap, and then its bucket. A word of all ones starts the next lap.
-import hint
 import ./numbering { max_codes }
 
 const max_group_bits = 8
@@ -143,8 +142,6 @@ simd fn fill_trays(
   fingerprints: [u64],
 ) -> Size {
   require numbers.size == fingerprints.size, 0 <= group_bits <= max_group_bits
-
-  hint.no_inline()
 
   for i, fingerprint in fingerprints {
     group = group_of(fingerprint, group_bits)

@@ -1,5 +1,4 @@
 // Recipes packed into one number each, and a quick way to make them from codes.
-import hint
 import ./numbering { Block, Code, Entry, EntryCount, Numbering, entry_bits }
 import ./operators { Operator }
 
@@ -35,10 +34,7 @@ pub fn Decoder.new(block: Block) -> Decoder {
 pub inline fn Decoder.recipe(self, offset: Code) -> Packed {
   // This quotient is right, except that in a vast block it may be one too small.
   var left = Int(u64(offset + 1).mul_high(@reciprocal))
-  if offset - left * @columns >= @columns {
-    hint.cold_path()
-    left += 1
-  }
+  if offset - left * @columns >= @columns { left += 1 }
 
   @first + u64(offset + left * ((1 << entry_bits) - @columns))
 }

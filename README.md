@@ -47,17 +47,20 @@ Values are 32-bit integers that wrap, and operators work and bind as Java's do. 
 | `--constants`, none of them negative | `'1 2'` |
 | `--operators`, where `neg` is a unary minus | `'+ - * / % neg & \| ^ << >> ~'` |
 
-Each size takes about five times as much as the last, and a build has to fit in memory, so raise `--size` a step at a time. These are for the example's samples, on four cores. A lookup takes about a millisecond in any of them.
+Each size takes about five times as much as the last, and a build has to fit in memory, so raise `--size` a step at a time. These are for the example's samples, on four cores. A lookup takes about half a millisecond in any of them, and most of that is starting the program.
 
 | Size | Behaviors | Bank | Build time | Build memory |
 |-:|-:|-:|-:|-:|
-| 9 | 1.3 million | 4 MB | 0.1 s | 0.1 GB |
-| 10 | 7.1 million | 24 MB | 0.6 s | 0.5 GB |
-| 11 | 41 million | 155 MB | 3 s | 2.3 GB |
-| 12 | 225 million | 908 MB | 20 s | 13 GB |
+| 9 | 1.3 million | 4 MB | 0.03 s | 0.03 GB |
+| 10 | 7.1 million | 24 MB | 0.15 s | 0.1 GB |
+| 11 | 41 million | 155 MB | 0.8 s | 0.5 GB |
+| 12 | 225 million | 908 MB | 5 s | 2.6 GB |
 
 ## How it works
-- src/search.stet applies each operator to the entries of smaller sizes, and keeps the first expression for each new behavior. Behaviors with equal fingerprints are compared in full.
+- src/search.stet applies each operator to the entries of smaller sizes, and keeps the first expression for each new behavior.
+  - src/identities.stet rules out candidates such as `(a - b) - c` when `a - (b + c)` comes earlier.
+  - src/candidates.stet fingerprints the rest, and src/parcels.stet sorts them into buckets, in three bytes each.
+  - src/groups.stet evaluates each bucket again, within a core's cache. Behaviors with equal fingerprints are compared in full.
 - src/numbering.stet packs an operator and two earlier entry numbers into one code.
 - src/perfect_hash.stet gives each behavior of a size its own slot, which is also its entry number. No results are saved.
 - src/banks.stet tries one slot for each size, smallest first, and evaluates the expression that it finds there.
@@ -74,6 +77,7 @@ Each size takes about five times as much as the last, and a build has to fit in 
 
 **Only tested:**
 - That nothing smaller gives the same outputs, and that a bank misses nothing up to its size. Banks up to size 7 are compared with a plain model. At size 10, a script checks the counts and 500 random expressions with an evaluator of its own.
+- That the fast search keeps the same expressions as a plain one. Small banks are compared byte for byte with src/plain.tests, and test/term.py checks the digests of eight others, of up to 41 million behaviors. The identities that rule candidates out are tried on generated and extreme values.
 - That a piece is part of its answer and never all of it, and that a shortened part has the results of the part that it replaces.
 - That messages claim agreement only on the samples.
 - That a damaged bank is refused, and that a crash during a build leaves the old bank or the new one. The checksums catch accidents. Someone who forges a bank can make it miss an answer or offer a longer one.

@@ -14,6 +14,10 @@ pub fn width(sample_count: Size) -> Size { sample_count.ceil_div(lanes) }
 // Spare lanes repeat the first result, so they never divide by zero unless a real sample does.
 pub fn pack(results: [i32]) -> List<Row> {
   require results.size > 0
+  claim result.size == width(results.size)
+  claim every i in 0..lanes * result.size {
+    result[i / lanes][i % lanes] == results[if i < results.size { i } else { 0 }]
+  }
 
   var rows = List.filled(width(results.size), [results[0]; lanes])
   for i, value in results { rows[i / lanes][i % lanes] = value }
@@ -22,6 +26,8 @@ pub fn pack(results: [i32]) -> List<Row> {
 
 // Whether the operator has a result in every lane.
 pub inline fn is_defined(operator: Operator, right: Row) -> Bool {
+  claim result == every k in 0..lanes { operator.apply(0, right[k]) is not none }
+
   var faults: i32 = 0
   match operator {
     :divide | :remainder => for k in 0..lanes {
@@ -34,8 +40,12 @@ pub inline fn is_defined(operator: Operator, right: Row) -> Bool {
   faults == 0
 }
 
-// Does what Operator.apply does in each lane, provided that `is_defined`.
+// Does what Operator.apply does, in each lane where that has a result.
 pub inline fn apply(operator: Operator, left: Row, right: Row) -> Row {
+  claim every k in 0..lanes {
+    if operator.apply(left[k], right[k]) is some(value) { result[k] == value }
+  }
+
   var row = zeros
   match operator {
     :add => for k in 0..lanes { row[k] = left[k] +% right[k] }
@@ -67,6 +77,14 @@ pub inline fn Unary.new(operator: Operator?) -> Unary {
 
 pub inline fn Unary.apply(self, operand: Row) -> Row {
   apply(:add, apply(:bit_xor, operand, @flips), @addends)
+}
+
+pub proof fn unary_is_plain(operator: Operator, operand: Row, k: Size) {
+  require k < lanes
+  claim Unary.new(none).apply(operand)[k] == operand[k]
+  claim if operator.is_unary {
+    operator.apply(operand[k], 0) == Unary.new(operator).apply(operand)[k]
+  }
 }
 
 // These two call `run` with a literal, so that the compiler makes a copy of its loops for each.
@@ -102,11 +120,29 @@ pub inline fn prefetch(behaviors: [Row], position: Size, any_width: Size) {
   if any_width > 2 { behaviors.prefetch(position * any_width + 2) }
 }
 
-// Vectors can only divide floats. An F64 has enough spare bits that rounding never carries a
-// quotient of 32-bit integers past a whole number. Adding 1.5 * 2^52 then leaves that whole number
-// in the float's low bits.
+// Vectors can only divide floats. A quotient that isn't whole is at least one part in 2^31 short of
+// the next whole number. So stretching it by far less than that, but by far more than an F64
+// rounds, leaves its whole part as it is, however the steps are rounded.
 inline fn quotient(left: i32, right: i32) -> i32 {
-  i32.wrap(((F64(left) / F64(right)).trunc() + 6_755_399_441_055_744.0).bits())
+  claim if right != 0 { result == i32.wrap(Int(left) / Int(right)) }
+
+  whole = (F64(left) * stretch / F64(right)).to_int_clamped(-2_147_483_648, 2_147_483_647)
+  proof stretching_keeps_whole_part(left, right, whole)
+
+  // Only this divisor can give a quotient that wraps.
+  if right == -1 { 0 -% left } else { i32(whole) }
+}
+
+const stretch = 1.000_000_000_001
+
+proof fn stretching_keeps_whole_part(left: i32, right: i32, whole: Int) {
+  require whole == (F64(left) * stretch / F64(right)).to_int_clamped(-2_147_483_648, 2_147_483_647)
+  claim if left >= 0 and right > 0 { whole * right <= left < (whole + 1) * right }
+  claim if left >= 0 and right < 0 { whole * right <= left < (whole - 1) * right }
+  claim if left < 0 and right > 0 { left <= whole * right }
+  claim if left < 0 and right > 0 { left > (whole - 1) * right }
+  claim if left < 0 and right < -1 { left <= whole * right }
+  claim if left < 0 and right < -1 { left > (whole + 1) * right }
 }
 
 // Hashes behaviors to 64 bits. Two that collide under one seed are unlikely to under the next.
@@ -137,11 +173,18 @@ pub inline fn row_of(words: Words) -> Row {
   row
 }
 
+// So rows that differ never have the same words.
+pub proof fn words_hold_a_row(row: Row) { claim row_of(words_of(row)) == row }
+
 pub inline fn add_differences(edit differences: Words, a: Words, b: Words) {
+  claim (differences == no_words) == (old differences == no_words and a == b)
+
   for k in 0..lanes / 2 { differences[k] |= a[k] ^ b[k] }
 }
 
 pub inline fn is_zero(words: Words) -> Bool {
+  claim result == (words == no_words)
+
   var all: u64 = 0
   for k in 0..lanes / 2 { all |= words[k] }
   all == 0

@@ -53,6 +53,25 @@ pub fn save(path: Path, pieces: [List<u8>]) {
   })
 }
 
+// What a file with these bytes has on one page, or none unless that passes its checksum.
+spec fn checked_page(stored: [u8], number: Int) -> [u8]? {
+  if stored.size < prefix_size or number < 0 { return none }
+  size = min(page_size, Int(stored.load_le64(8)) - number * page_size)
+  at = prefix_size + number * (page_size + checksum_size)
+  if size <= 0 or at + size + checksum_size > stored.size { return none }
+  page = stored[at..at + size]
+  expected = crc.crc32_of(stored.load_le32(16) ^ u32.wrap(number), page)
+  if stored.load_le32(at + size) == expected { page } else { none }
+}
+
+// Each of these bytes is what the content has from `start` on, in a page that passes its checksum.
+spec fn are_checked(stored: [u8], start: Int, content: [u8]) -> Bool {
+  every at in start..start + content.size {
+    checked_page(stored, at / page_size) is some(page)
+      and page.get(at % page_size) == content[at - start]
+  }
+}
+
 pub type Reader {
   file: io.File,
   identity: u32,
@@ -61,7 +80,20 @@ pub type Reader {
   first_page: List<u8> = [],
 }
 
+// What the reader remembers is true of a file with these bytes.
+spec fn Reader.is_for(self, stored: [u8]) -> Bool {
+  stored.size >= prefix_size
+    and @size == stored.load_le64(8)
+    and @identity == stored.load_le32(16)
+    and are_checked(stored, 0, @first_page)
+}
+
 pub fn open(path: Path) -> Reader {
+  claim never uses files except [files.read]
+  claim every stored: List<u8> {
+    if succeeds and io.holds(result.file.name, stored) { result.is_for(stored) }
+  }
+
   file = io.open(path)
   prefix = file.read_exact(0, prefix_size) else fail BadFile.not_a_bank
   if not prefix.starts_with(magic) { fail BadFile.not_a_bank }
@@ -80,13 +112,23 @@ pub fn Reader.stored_size(self) -> Int {
 // Returns the content from `start` up to `end`. Positions come from the file itself, so one that's
 // out of range means damage.
 pub fn Reader.read(self, start: Int, end: Int) -> List<u8> {
+  claim never uses files except [files.read]
   claim if succeeds { result.size == end - start }
+  claim every stored: List<u8> {
+    if succeeds and @is_for(stored) and io.holds(@file.name, stored) {
+      are_checked(stored, start, result)
+    }
+  }
 
   if not 0 <= start <= end <= @size { fail BadFile.damaged }
   if end <= @first_page.size { return @first_page[start..end] }
   var content = List<u8>(), page = [u8(0); page_size + checksum_size]
   content.reserve_exact(end - start)
   while content.size < end - start {
+    invariant every stored: List<u8> {
+      if @is_for(stored) and io.holds(@file.name, stored) { are_checked(stored, start, content) }
+    }
+
     at = start + content.size
     @read_page(at / page_size, edit page)
     content.extend(page[at % page_size..page_size].first_items(end - at))
@@ -98,6 +140,11 @@ pub fn Reader.read(self, start: Int, end: Int) -> List<u8> {
 // The last page may only fill the start of `out`.
 fn Reader.read_page(self, number: Size, edit out: [u8; page_size + checksum_size]) {
   require number * page_size < @size
+  claim every stored: List<u8> {
+    if succeeds and @is_for(stored) and io.holds(@file.name, stored) {
+      checked_page(stored, number) == out[..min(page_size, @size - number * page_size)]
+    }
+  }
 
   size = min(page_size, @size - number * page_size)
   at = prefix_size + number * (page_size + checksum_size)

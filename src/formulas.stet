@@ -1,6 +1,9 @@
 // An expression, kept as its steps in postfix order, so that nothing here recurses however deeply a
 // student nests an attempt.
+import ./expressions { Expression }
 import ./operators { Operator }
+
+part proofs/formulas
 
 // A variable is its position among a sample's inputs.
 pub type Step = variable(Size) | constant(i32) | apply(Operator)
@@ -8,35 +11,53 @@ pub type Step = variable(Size) | constant(i32) | apply(Operator)
 // The values of the variables, in their order.
 pub type Sample = List<i32>
 
-// Each operator comes after its operands, and the steps leave exactly one value.
-pub type Formula { pub readonly steps: List<Step> }
+pub type Formula { pub readonly steps: List<Step>, pub readonly expression: ProofOnly<Expression> }
+  // So each operator comes after its operands, and the steps leave exactly one value.
+  claim @expression.is_well_formed() and @steps == @expression.steps()
 
-pub fn Formula.variable(position: Size) -> Formula { Formula { steps: [:variable(position)] } }
+pub fn Formula.variable(position: Size) -> Formula {
+  Formula { steps: [:variable(position)], expression: proof_only(:variable(position)) }
+}
 
-pub fn Formula.constant(value: i32) -> Formula { Formula { steps: [:constant(value)] } }
+pub fn Formula.constant(value: i32) -> Formula {
+  Formula { steps: [:constant(value)], expression: proof_only(:constant(value)) }
+}
 
 pub fn Formula.unary(operator: Operator, take operand: Formula) -> Formula {
   require operator.is_unary
+  claim result.expression == :unary(operator, operand.expression)
 
   operand.steps.push(:apply(operator))
+  operand.expression = proof_only(:unary(operator, operand.expression))
   operand
 }
 
 pub fn Formula.binary(operator: Operator, take left: Formula, right: Formula) -> Formula {
   require not operator.is_unary
+  claim result.expression == :binary(operator, left.expression, right.expression)
 
   left.steps.extend(right.steps)
   left.steps.push(:apply(operator))
+  left.expression = proof_only(:binary(operator, left.expression, right.expression))
   left
 }
 
-// Each variable, constant and operator counts as one.
-pub fn Formula.size(self) -> Size { @steps.size }
+pub fn Formula.size(self) -> Size {
+  claim result == @expression.size()
+
+  @steps.size
+}
 
 // Returns none if any of the operators has no result.
 pub fn Formula.evaluate(self, sample: [i32]) -> i32? {
+  claim result == @expression.value(sample)
+
+  proof steps_push_the_value([], @expression, sample)
   var stack = List<i32>()
-  for step in @steps {
+  for at, step in @steps {
+    invariant stack_after(@steps[..at], sample) == stack
+
+    proof no_result_is_final(@steps, at + 1, sample)
     value = match step {
       :variable(position) => sample[position]
       :constant(number) => number
@@ -54,6 +75,8 @@ pub fn Formula.evaluate(self, sample: [i32]) -> i32? {
 
 // The formula's behavior, or none if it has no result on one of the samples.
 pub fn Formula.results(self, samples: [Sample]) -> List<i32>? {
+  claim @expression.behaves_as(samples, result)
+
   var results = List<i32>()
   for sample in samples { results.push(try @evaluate(sample)) }
   results
@@ -63,6 +86,7 @@ pub fn Formula.gives(self, samples: [Sample], outputs: [i32]) -> Bool {
   claim result
     == (samples.size == outputs.size
       and every i in 0..samples.size { @evaluate(samples[i]) == outputs[i] })
+  claim result == @expression.gives(samples, outputs)
 
   samples.size == outputs.size and @first_mismatch(samples, outputs) is none
 }
@@ -70,6 +94,10 @@ pub fn Formula.gives(self, samples: [Sample], outputs: [i32]) -> Bool {
 // Returns the position of the first sample on which the formula doesn't give its output.
 pub fn Formula.first_mismatch(self, samples: [Sample], outputs: [i32]) -> Size? {
   require samples.size == outputs.size
+  claim (result is none) == @expression.gives(samples, outputs)
+  claim if result is some(i) {
+    i < samples.size and @expression.value(samples[i]) != outputs[i]
+  }
 
   for i, sample in samples {
     if @evaluate(sample) != outputs[i] { return i }
@@ -81,18 +109,59 @@ pub fn Formula.first_mismatch(self, samples: [Sample], outputs: [i32]) -> Size? 
 // The steps from `start` up to `end` make a whole expression, with these results.
 pub data Part { start: Size, end: Size, results: List<i32>? }
 
+// The part starts and ends where one of this formula's does.
+pub spec fn Formula.has_part(self, part: Part) -> Bool {
+  1 <= part.end <= @steps.size and part.end - part.start == @expression.parts()[part.end - 1].size()
+}
+
 // Returns the part that ends at each step, so the last is the whole formula.
 pub fn Formula.parts(self, samples: [Sample]) -> List<Part> {
+  claim result.size == @steps.size
+  claim every i, part in result { part.end == i + 1 }
+  claim every part in result {
+    @has_part(part) and @expression.parts()[part.end - 1].behaves_as(samples, part.results)
+  }
+
   var parts = List<Part>()
   for at, step in @steps {
-    part = if step is :apply(operator) {
-      right = parts[at - 1]
-      left = if operator.is_unary { right } else { parts[right.start - 1] }
-      Part { start: left.start, end: at + 1, results: apply_to_parts(operator, left, right) }
-    } else {
-      Part { start: at, end: at + 1, results: Formula { steps: [step] }.results(samples) }
+    invariant parts.size == at
+    invariant every i, done in parts {
+      done.end == i + 1
+        and @has_part(done)
+        and @expression.parts()[i].behaves_as(samples, done.results)
     }
 
+    proof layout_of_part(@expression, at)
+    part = match step {
+      :variable(position) => Part {
+        start: at,
+        end: at + 1,
+        results: Formula.variable(position).results(samples),
+      }
+      :constant(number) => Part {
+        start: at,
+        end: at + 1,
+        results: Formula.constant(number).results(samples),
+      }
+      :apply(operator) => {
+        right = parts[at - 1]
+        left = if operator.is_unary { right } else { parts[right.start - 1] }
+        results = apply_to_parts(operator, left, right)
+        prove if @expression.parts()[at] is :unary(_, operand) {
+          operand.behaves_as(samples, left.results)
+            and @expression.parts()[at].behaves_as(samples, results)
+        }
+
+        prove if @expression.parts()[at] is :binary(_, first, second) {
+          first.behaves_as(samples, left.results) and second.behaves_as(samples, right.results)
+        }
+
+        prove @expression.parts()[at].behaves_as(samples, results)
+        Part { start: left.start, end: at + 1, results }
+      }
+    }
+
+    prove @expression.parts()[at].behaves_as(samples, part.results)
     parts.push(part)
   }
 
@@ -100,6 +169,19 @@ pub fn Formula.parts(self, samples: [Sample]) -> List<Part> {
 }
 
 fn apply_to_parts(operator: Operator, left: Part, right: Part) -> List<i32>? {
+  claim if left.results is some(lefts)
+      and right.results is some(rights)
+      and lefts.size == rights.size {
+    if result is some(values) {
+      values.size == lefts.size
+        and every i, value in values { operator.apply(lefts[i], rights[i]) == value }
+    } else {
+      any i, value in lefts { operator.apply(value, rights[i]) is none }
+    }
+  }
+
+  claim if left.results is none or right.results is none { result is none }
+
   (lefts, rights) = (try left.results, try right.results)
   var results = List<i32>()
   for i, value in lefts { results.push(try operator.apply(value, rights[i])) }
@@ -108,11 +190,28 @@ fn apply_to_parts(operator: Operator, left: Part, right: Part) -> List<i32>? {
 
 pub fn Part.size(self) -> Int { @end - @start }
 
-// The part has to be one of this formula's.
-pub fn Formula.part(self, part: Part) -> Formula { Formula { steps: @steps[part.start..part.end] } }
+pub fn Formula.part(self, part: Part) -> Formula {
+  proved require @has_part(part)
+  claim result.expression == @expression.parts()[part.end - 1]
+
+  proof layout_of_part(@expression, part.end - 1)
+  Formula {
+    steps: @steps[part.start..part.end],
+    expression: proof_only(@expression.parts()[part.end - 1]),
+  }
+}
 
 // The operator that's applied last, and its operands. A leaf has none.
 pub fn Formula.split(self) -> (Operator, List<Formula>)? {
+  claim match result {
+    some((operator, [operand])) => @expression == :unary(operator, operand.expression)
+    some((operator, [left, right])) =>
+      @expression == :binary(operator, left.expression, right.expression)
+    some(_) => false
+    none => @expression.size() == 1
+  }
+
+  proof layout_of_part(@expression, @steps.size - 1)
   some(:apply(operator)) = @steps.last() else return none
   parts = @parts([])
   right = parts[parts.size - 2]

@@ -22,12 +22,31 @@ pub fn Operator.is_arithmetic(self) -> Bool {
   self is :add | :subtract | :multiply | :divide | :remainder | :negate
 }
 
+// What an operator gives on whole numbers of any size, where it has a result.
+spec fn Operator.exact_result(self, a: Int, b: Int) -> Int {
+  match self {
+    :add => a + b
+    :subtract => a - b
+    :multiply => a * b
+    :negate => -a
+    :divide => if b == 0 { 0 } else { a / b }
+    :remainder => if b == 0 { 0 } else { a - a / b * b }
+    :bit_and => a & b
+    :bit_or => a | b
+    :bit_xor => a ^ b
+    :bit_not => -a - 1
+    :shift_left => a << b.clamp(0, 31)
+    :shift_right => a >> b.clamp(0, 31)
+  }
+}
+
 // Returns none for a division by zero, or a shift by a count outside 0 to 31. A unary operator
 // ignores `right`.
 pub fn Operator.apply(self, left: i32, right: i32) -> i32? {
   claim (result is none)
     == ((self is :divide | :remainder and right == 0)
       or (self is :shift_left | :shift_right and not 0 <= right <= 31))
+  claim if result is some(value) { value == i32.wrap(@exact_result(left, right)) }
 
   match self {
     :add => left +% right

@@ -53,6 +53,11 @@ pub spec fn Expression.behaves_as(self, samples: [Sample], results: [i32]?) -> B
   if results is some(outputs) { @gives(samples, outputs) } else { not @has_behavior(samples) }
 }
 
+// The two have the same result on each sample, or both have none there.
+pub spec fn Expression.agrees_with(self, other: Expression, samples: [Sample]) -> Bool {
+  every sample in samples { @value(sample) == other.value(sample) }
+}
+
 // Its variables, constants and operators, in postfix order.
 pub spec fn Expression.steps(self) -> [Step] {
   claim result.size == @size()
@@ -75,3 +80,5 @@ pub spec fn Expression.parts(self) -> [Expression] {
     :binary(_, left, right) => left.parts() + right.parts() + [self]
   }
 }
+
+pub spec fn Expression.has_part(self, part: Expression) -> Bool { @parts().has(part) }

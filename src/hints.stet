@@ -1,5 +1,6 @@
 // Decides what to tell a student.
 import ./banks { Bank }
+import ./expressions { Expression }
 import ./formulas { Formula, Sample }
 import ./operators { Operator }
 
@@ -11,6 +12,18 @@ pub type Review =
   | shorter_part(part: Formula, replacement: Formula)
   | beyond_bank
 
+spec fn shortens_a_part(
+  attempt: Formula,
+  part: Formula,
+  replacement: Formula,
+  samples: [Sample],
+) -> Bool {
+  attempt.expression.has_part(part.expression)
+    and replacement.expression.size() < part.expression.size()
+    and replacement.expression.has_behavior(samples)
+    and replacement.expression.agrees_with(part.expression, samples)
+}
+
 // The attempt has to give the outputs. It may use numbers and operators that the bank doesn't, and
 // so be shorter than anything in it.
 pub fn review(bank: Bank, attempt: Formula, outputs: [i32]) -> Review {
@@ -20,7 +33,7 @@ pub fn review(bank: Bank, attempt: Formula, outputs: [i32]) -> Review {
   }
 
   claim if succeeds and result is :shorter_part(part, replacement) {
-    replacement.size() < part.size()
+    shortens_a_part(attempt, part, replacement, bank.language.samples)
   }
 
   if bank.shortest(outputs) is some(answer) {
@@ -35,7 +48,7 @@ pub fn review(bank: Bank, attempt: Formula, outputs: [i32]) -> Review {
 fn shorten_largest_part(bank: Bank, attempt: Formula) -> Review {
   claim if succeeds { result is :shorter_part(_, _) | :beyond_bank }
   claim if succeeds and result is :shorter_part(part, replacement) {
-    replacement.size() < part.size()
+    shortens_a_part(attempt, part, replacement, bank.language.samples)
   }
 
   for part in attempt.parts(bank.language.samples).sorted_by(part => -part.size()) {
@@ -57,12 +70,31 @@ pub type Piece =
   // The answer is one variable or constant.
   | leaf
 
+// The piece is in the answer, and leaves some of it out.
+spec fn Piece.is_step_toward(self, answer: Expression) -> Bool {
+  match self {
+    :part(part) => is_inner_part(part.expression, answer)
+    :last_step(operator, none) => answer is :unary(last, _) and last == operator
+    :last_step(operator, some(left)) =>
+      answer is :binary(last, operand, _) and last == operator and operand == left.expression
+    :leaf => answer.size() == 1
+  }
+}
+
+// It's more than a variable or a constant, and less than the whole.
+spec fn is_inner_part(part: Expression, whole: Expression) -> Bool {
+  whole.has_part(part) and 1 < part.size() < whole.size()
+}
+
 pub data Lead { answer: Formula, piece: Piece }
 
 // Finds a shortest answer, and the first piece of it that the attempt doesn't work out yet.
 pub fn lead(bank: Bank, attempt: Formula?, outputs: [i32]) -> Lead? {
   require outputs.size == bank.language.samples.size
   claim if succeeds and result is some(found) { found.answer.gives(bank.language.samples, outputs) }
+  claim if succeeds and result is some(found) {
+    found.piece.is_step_toward(found.answer.expression)
+  }
 
   answer = try bank.shortest(outputs)
   samples = bank.language.samples
@@ -73,6 +105,8 @@ pub fn lead(bank: Bank, attempt: Formula?, outputs: [i32]) -> Lead? {
 }
 
 fn next_piece(answer: Formula, samples: [Sample], known: Set<List<i32>>) -> Piece {
+  claim result.is_step_toward(answer.expression)
+
   if first_missing_part(answer, samples, known) is some(part) { return :part(part) }
   (operator, operands) = answer.split() else return :leaf
   :last_step(operator, if operator.is_unary { none } else { operands[0] })
@@ -80,6 +114,8 @@ fn next_piece(answer: Formula, samples: [Sample], known: Set<List<i32>>) -> Piec
 
 // Returns the first part inside the formula that isn't known, but whose own operands all are.
 fn first_missing_part(formula: Formula, samples: [Sample], known: Set<List<i32>>) -> Formula? {
+  claim if result is some(part) { is_inner_part(part.expression, formula.expression) }
+
   (_, operands) = try formula.split()
   for operand in operands {
     results = operand.results(samples) else panic("an answer has results in every part")

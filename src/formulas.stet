@@ -1,6 +1,7 @@
 // An expression, kept as its steps in postfix order, so that nothing here recurses however deeply a
 // student nests an attempt.
 import ./expressions { Expression }
+import ./grammar
 import ./operators { Operator }
 
 part proofs/formulas
@@ -231,29 +232,53 @@ pub fn Formula.reads_better_before(self, other: Formula) -> Bool {
 type Printed { text: Text, operator: Operator? = none }
 
 pub fn Formula.text(self, names: [Text]) -> Text {
+  claim grammar.spells(result.bytes, @expression, names, 0)
+
   var stack = List<Printed>()
-  for step in @steps {
+  for at, step in @steps {
+    spec waiting = waiting_after(@expression, at)
+
+    invariant stack.size == waiting.size
+    invariant every i, earlier in stack { earlier.spells(waiting[i], names) }
+
+    spec (before, part) = (stack, @expression.parts()[at])
+    proof layout_of_part(@expression, at)
+    proof operands_are_waiting(@expression, at)
     printed = match step {
       :variable(position) => Printed { text: names[position] }
       :constant(number) => Printed { text: "{number}" }
       :apply(operator) if operator.is_unary => {
         operand = pop_operand(edit stack).as_operand(operator, is_left: false)
+        proof prints_a_prefix(before[before.size - 1], operand.bytes, operator, part, names)
         Printed { text: "{operator.symbol}{operand}", operator }
       }
       :apply(operator) => {
         right = pop_operand(edit stack).as_operand(operator, is_left: false)
         left = pop_operand(edit stack).as_operand(operator, is_left: true)
+        proof prints_an_infix(
+          before[before.size - 2],
+          before[before.size - 1],
+          left.bytes,
+          right.bytes,
+          operator,
+          part,
+          names,
+        )
         Printed { text: "{left} {operator.symbol} {right}", operator }
       }
     }
 
+    prove printed.spells(part, names)
     stack.push(printed)
   }
 
+  prove waiting_after(@expression, @steps.size) == [@expression]
   pop_operand(edit stack).text
 }
 
 fn Printed.as_operand(take self, outer: Operator, is_left: Bool) -> Text {
+  claim result.bytes == @operand_text(outer, is_left)
+
   if @operator is some(inner) and needs_parentheses(outer, inner, is_left) { return "({@text})" }
   @text
 }

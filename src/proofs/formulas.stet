@@ -71,3 +71,104 @@ proof fn layout_of_part(whole: Expression, at: Int) {
     }
   }
 }
+
+// The parts that aren't yet the operands of anything, after `count` steps.
+spec fn waiting_after(whole: Expression, count: Int) -> [Expression] {
+  decreases max(count, 0)
+
+  if not 0 < count <= whole.size() { return [] }
+  part = whole.parts()[count - 1]
+  waiting_after(whole, count - part.size()) + [part]
+}
+
+proof fn operands_are_waiting(whole: Expression, at: Int) {
+  require whole.is_well_formed(), 0 <= at < whole.size()
+
+  spec part = whole.parts()[at]
+  spec below = waiting_after(whole, at + 1 - part.size())
+  claim waiting_after(whole, at + 1) == below + [part]
+  claim match part {
+    :variable(_) | :constant(_) => waiting_after(whole, at) == below
+    :unary(_, operand) => waiting_after(whole, at) == below + [operand]
+    :binary(_, left, right) => waiting_after(whole, at) == below + [left, right]
+  }
+
+  layout_of_part(whole, at)
+}
+
+// The text can stand wherever its last operator binds tightly enough.
+spec fn Printed.spells(self, expression: Expression, names: [Text]) -> Bool {
+  every least in 0..=8 {
+    if @operator is none or (@operator is some(last) and least <= grammar.tightness(last)) {
+      grammar.spells(@text.bytes, expression, names, least)
+    }
+  }
+}
+
+spec fn Printed.operand_text(self, outer: Operator, is_left: Bool) -> [u8] {
+  if @operator is some(inner) and needs_parentheses(outer, inner, is_left) {
+    return "(".bytes + @text.bytes + ")".bytes
+  }
+
+  @text.bytes
+}
+
+proof fn parentheses_are_enough(
+  printed: Printed,
+  operand: Expression,
+  outer: Operator,
+  is_left: Bool,
+  names: [Text],
+) {
+  require printed.spells(operand, names)
+
+  spec least = grammar.tightness(outer) + if is_left { 0 } else { 1 }
+  claim grammar.spells(printed.operand_text(outer, is_left), operand, names, least)
+
+  prove grammar.spells(printed.text.bytes, operand, names, 0)
+  grammar.parentheses_fit_anywhere(printed.text.bytes, operand, names, least)
+}
+
+proof fn prints_a_prefix(
+  printed: Printed,
+  text: [u8],
+  operator: Operator,
+  part: Expression,
+  names: [Text],
+) {
+  require operator.is_unary, text == printed.operand_text(operator, false)
+  require part is :unary(last, operand) and last == operator and printed.spells(operand, names)
+  claim every least in 0..=grammar.tightness(operator) {
+    grammar.spells(operator.symbol.bytes + text, part, names, least)
+  } by {
+    if part is :unary(_, operand) {
+      parentheses_are_enough(printed, operand, operator, false, names)
+      grammar.a_prefix_is_spelled(operator, text, operand, names, least)
+    }
+  }
+}
+
+proof fn prints_an_infix(
+  first: Printed,
+  second: Printed,
+  left: [u8],
+  right: [u8],
+  operator: Operator,
+  part: Expression,
+  names: [Text],
+) {
+  require left == first.operand_text(operator, true), right == second.operand_text(operator, false)
+  require part is :binary(last, a, b)
+    and last == operator
+    and first.spells(a, names)
+    and second.spells(b, names)
+  claim every least in 0..=grammar.tightness(operator) {
+    grammar.spells(left + " ".bytes + operator.symbol.bytes + " ".bytes + right, part, names, least)
+  } by {
+    if part is :binary(_, a, b) {
+      parentheses_are_enough(first, a, operator, true, names)
+      parentheses_are_enough(second, b, operator, false, names)
+      grammar.an_infix_is_spelled(operator, (left, right), (a, b), names, least)
+    }
+  }
+}

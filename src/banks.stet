@@ -26,6 +26,7 @@ pub fn open(path: Path) -> Bank {
   header_end = file.size - trailer_size
   header_start = Size.of(file.read(header_end, file.size).load_le64(0)) else fail BadFile.damaged
   header = bytes.try_decode<Header>(file.read(header_start, header_end)) else fail BadFile.damaged
+  if not header.language.has_clear_names() { fail BadFile.damaged }
   spans = spans_of(header) catch TooLarge(_) { fail BadFile.damaged }
   levels = levels_of(header, spans) catch TooLarge(_) { fail BadFile.damaged }
   Bank { file, language: header.language, hasher: Hasher.new(header.seed), spans, levels }

@@ -138,3 +138,14 @@ test "forged content never causes a panic or a wrong answer" (changes: List<(u16
     if found is some(formula) { expect formula.results(bank.language.samples) == outputs }
   }
 }
+
+// Such a bank would print `x - x` or `x - 1` for a formula that means something else.
+test "a bank whose variables can't be told apart in text is refused" {
+  language = Language {
+    ..Language.parse("x y\n3 5", "", "-"),
+    names: ["x", each("x", "1", "x + 1", "")],
+  }
+
+  pages.save("bank", [content_of(language, 3)])
+  expect open("bank") fails BadFile.damaged
+}

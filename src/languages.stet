@@ -53,6 +53,11 @@ pub fn Language.parse(samples_text: Str, constants_text: Str, operators_text: St
   }
 }
 
+// Whether each name in an expression's text would mean one variable, as `parse` makes sure.
+pub fn Language.has_clear_names(self) -> Bool {
+  @names.all(name => parser.is_name(name)) and Set.of(@names).size == @names.size
+}
+
 // Reads exactly `count` numbers.
 pub fn parse_values(text: Str, count: Size) -> List<i32> {
   claim if succeeds { result.size == count }

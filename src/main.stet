@@ -76,6 +76,15 @@ fn info(path: Path) -> u8 {
 
 fn solve(path: Path, outputs_text: Str) -> u8 {
   claim never uses files except [files.read]
+  claim before Console.print(message) {
+    last banks.Bank.shortest(bank, _) returned found
+      and message
+        == if found is some(answer) {
+          messages.solution(bank, answer)
+        } else {
+          messages.out_of_reach(bank)
+        }
+  }
 
   bank = banks.open(path)
   outputs = parse_outputs(bank.language, outputs_text)
@@ -90,6 +99,22 @@ fn solve(path: Path, outputs_text: Str) -> u8 {
 
 fn hint(path: Path, attempt_text: Str?, outputs_text: Str?) -> u8 {
   claim never uses files except [files.read]
+  claim before hints.review(bank, attempt, outputs) {
+    attempt.expression.gives(bank.language.samples, outputs)
+  }
+
+  claim before Console.print(message) {
+    every hints.review(bank, attempt, _) returned review {
+      message == messages.review(bank, attempt, review)
+    }
+  }
+
+  claim before Console.print(message) {
+    every hints.lead(bank, _, _) returned found {
+      message
+        == if found is some(lead) { messages.lead(bank, lead) } else { messages.out_of_reach(bank) }
+    }
+  }
 
   bank = banks.open(path)
   samples = bank.language.samples

@@ -2,8 +2,10 @@
 // is only known for the samples.
 import ./banks { Bank }
 import ./formulas { Formula }
+import ./grammar
 import ./hints { Lead, Review }
 import ./languages { Language }
+import ./parser
 
 pub fn level_line(size: Size, count: Size) -> Text { "size {size}: {behaviors(count)}" }
 
@@ -28,12 +30,22 @@ pub fn description(bank: Bank) -> Text {
 }
 
 pub fn solution(bank: Bank, answer: Formula) -> Text {
+  claim result.starts_with(sized(bank, answer))
+
   "{sized(bank, answer)}\n{nothing_shorter(bank, "these outputs")}\n{caveat}"
 }
 
 pub fn out_of_reach(bank: Bank) -> Text { nothing_up_to_limit(bank, "these outputs") }
 
 pub fn review(bank: Bank, attempt: Formula, verdict: Review) -> Text {
+  claim if verdict is :shorter(offer) {
+    result.contains("this is shorter:\n  {sized(bank, offer)}\n")
+  }
+
+  claim if verdict is :shorter_part(part, replacement) {
+    result.contains("  {sized(bank, part)}\ncan be written as:\n  {sized(bank, replacement)}\n")
+  }
+
   size = attempt.size()
   beyond = "Your attempt has size {size}. {nothing_up_to_limit(bank, "the same results")}"
   match verdict {
@@ -42,9 +54,10 @@ pub fn review(bank: Bank, attempt: Formula, verdict: Review) -> Text {
         + "{nothing_shorter(bank, "the same results")}\n{caveat}"
     :already_shortest =>
       "Your attempt has size {size}. Nothing shorter in the bank's language gives the same results."
-    :shorter_part(part, replacement) => "{beyond}\nBut this part of it:\n  {sized(bank, part)}\n"
-      + "can be written as:\n  {sized(bank, replacement)}\n"
-      + "{nothing_shorter(bank, "the part's results")}\n{caveat}"
+    :shorter_part(part, replacement) => {
+      rewrite = "  {sized(bank, part)}\ncan be written as:\n  {sized(bank, replacement)}\n"
+      "{beyond}\nBut this part of it:\n{rewrite}{nothing_shorter(bank, "the part's results")}\n{caveat}"
+    }
     :beyond_bank => "{beyond}\nA larger bank might have something shorter than yours."
   }
 }
@@ -61,12 +74,16 @@ pub fn mismatch(language: Language, attempt: Formula, position: Size, wanted: i3
 }
 
 pub fn lead(bank: Bank, found: Lead) -> Text {
+  claim if found.piece is :part(part) {
+    result.contains("piece of it:\n  {written(part, bank.language.names)}\n")
+  }
+
   language = bank.language
   opening = "A shortest answer for {the_samples(bank)} has size {found.answer.size()}."
   match found.piece {
     :part(part) => {
       results = part.results(language.samples) else panic("an answer has results in every part")
-      "{opening} Here's a piece of it:\n  {part.text(language.names)}\n"
+      "{opening} Here's a piece of it:\n  {written(part, language.names)}\n"
         + "That piece gives {results.map(value => "{value}").join(", ")}."
     }
     :last_step(operator, left) => {
@@ -97,7 +114,20 @@ fn the_samples(bank: Bank) -> Text {
 }
 
 fn sized(bank: Bank, formula: Formula) -> Text {
-  "{formula.text(bank.language.names)}   (size {formula.size()})"
+  claim result == "{written(formula, bank.language.names)}   (size {formula.expression.size()})"
+
+  "{written(formula, bank.language.names)}   (size {formula.size()})"
+}
+
+// A student may copy this into an attempt, so it's read back before it's shown.
+fn written(formula: Formula, names: [Text]) -> Text {
+  claim grammar.spells(result.bytes, formula.expression, names, 0)
+  claim parser.parse(result, names).steps == formula.steps
+
+  text = formula.text(names)
+  read_back = parser.parse(text, names) catch _ { panic("a formula's text can be read") }
+  if read_back.steps != formula.steps { panic("a formula's text reads back as that formula") }
+  text
 }
 
 fn behaviors(count: Size) -> Text {

@@ -20,6 +20,19 @@ pub type Bank {
   spans: List<Span>,
   levels: List<Level>,
 }
+  claim @levels.size == @spans.size and numbering.are_in_order(@spans)
+  claim every i, level in @levels {
+    level.smaller_sizes == i and level.is_among(@spans, @language)
+  }
+
+spec fn Level.is_among(self, spans: [Span], language: Language) -> Bool {
+  spans.get(@smaller_sizes) == @span
+    and if @codes is some(codes) {
+      codes.is_for(language.operators, spans[..@smaller_sizes])
+    } else {
+      @smaller_sizes == 0
+    }
+}
 
 pub fn open(path: Path) -> Bank {
   file = pages.open(path)
@@ -33,6 +46,8 @@ pub fn open(path: Path) -> Bank {
 }
 
 fn spans_of(header: Header) -> List<Span> {
+  claim if succeeds { numbering.are_in_order(result) }
+
   var spans = List<Span>()
   spans.reserve_exact(header.sections.size)
   for section in header.sections {
@@ -48,6 +63,11 @@ fn spans_of(header: Header) -> List<Span> {
 
 fn levels_of(header: Header, spans: [Span]) -> List<Level> {
   require spans.size == header.sections.size
+  claim if succeeds {
+    result.size == spans.size and every i, level in result {
+      level.smaller_sizes == i and level.is_among(spans, header.language)
+    }
+  }
 
   List.filled_by(spans.size, i => {
     codes = if i == 0 { none } else { Outline.new(header.language.operators, spans[..i]) }
@@ -99,6 +119,8 @@ fn Bank.formula(self, entry: Entry) -> Formula {
 
 // A code can only name operands of smaller sizes, so this ends whatever the file holds.
 fn Bank.formula_at(self, level: Level, slot: Size) -> Formula {
+  proved require level.is_among(@spans, @language)
+
   codes = level.codes else {
     position = @read_code(level.section, slot, @language.leaf_count().bit_width())
     if position >= @language.leaf_count() { fail BadFile.damaged }

@@ -7,6 +7,11 @@ pub type Packed = u64
 const entry_mask = (u64(1) << entry_bits) - 1
 
 pub inline fn pack(operator: Operator, left: Entry, right: Entry) -> Packed {
+  claim result == (Int(operator) << (2 * entry_bits)) + (left << entry_bits) + right
+  claim operator_number(result) == Int(operator)
+    and left_of(result) == left
+    and right_of(result) == right
+
   (u64(Int(operator)) << (2 * entry_bits)) | (u64(left) << entry_bits) | u64(right)
 }
 
@@ -21,6 +26,20 @@ pub inline fn right_of(recipe: Packed) -> Entry { Int(recipe & entry_mask) }
 
 // Does what Block.recipe does, with a multiplication in place of its division.
 pub type Decoder { first: Packed, columns: EntryCount, reciprocal: u64 }
+  claim @columns > 0 and @reciprocal == u64.max_value() / @columns
+
+pub proof fn decoder_agrees_with_block(block: Block, code: Code) {
+  require block.first <= code < block.end()
+
+  spec recipe = block.recipe(code)
+  claim if Decoder.new(block).recipe(code - block.first) returns packed {
+    packed == pack(recipe.operator, recipe.left, recipe.right)
+  }
+
+  offset = code - block.first
+  prove recipe.left == block.lefts.start + offset / block.rights.count()
+  prove recipe.right == block.rights.start + offset % block.rights.count()
+}
 
 pub fn Decoder.new(block: Block) -> Decoder {
   Decoder {
@@ -32,17 +51,36 @@ pub fn Decoder.new(block: Block) -> Decoder {
 
 // `offset` is a code less the block's first.
 pub inline fn Decoder.recipe(self, offset: Code) -> Packed {
+  claim result == @first + ((offset / @columns) << entry_bits) + offset % @columns
+
   // This quotient is right, except that in a vast block it may be one too small.
   var left = Int(u64(offset + 1).mul_high(@reciprocal))
+  proof estimate_is_close(offset, @columns, @reciprocal, left)
   if offset - left * @columns >= @columns { left += 1 }
+  prove left == offset / @columns
+  prove offset + left * ((1 << entry_bits) - @columns) == (left << entry_bits) + offset % @columns
 
   @first + u64(offset + left * ((1 << entry_bits) - @columns))
+}
+
+proof fn estimate_is_close(offset: Code, columns: EntryCount, reciprocal: u64, estimate: Int) {
+  require columns > 0, reciprocal == u64.max_value() / columns
+  require estimate == ((offset + 1) * reciprocal) >> 64
+  claim estimate * columns <= offset < (estimate + 2) * columns
 }
 
 // Does what Numbering.block_of does, for codes that come in no order.
 pub type BlockFinder { shift: Int where 0 <= it < 64, first_blocks: List<Size>, ends: List<Int> }
 
+pub spec fn BlockFinder.is_for(self, numbering: Numbering) -> Bool {
+  @ends == numbering.blocks.map(block => block.end()) and every cell, first in @first_blocks {
+    first < numbering.blocks.size and numbering.blocks[first].first <= cell << @shift
+  }
+}
+
 pub fn BlockFinder.new(numbering: Numbering) -> BlockFinder {
+  claim result.is_for(numbering)
+
   // With this many cells, few of them have more than one block.
   shift = (numbering.count / (16 * numbering.blocks.size + 1)).bit_width()
   BlockFinder {
@@ -56,6 +94,10 @@ pub fn BlockFinder.new(numbering: Numbering) -> BlockFinder {
 }
 
 pub inline fn BlockFinder.block_of(self, code: Code) -> Size {
+  claim every numbering: Numbering {
+    if @is_for(numbering) { result == numbering.block_of(code) }
+  }
+
   var block = @first_blocks[code >> @shift]
   while @ends[block] <= code { block += 1 }
   block

@@ -82,21 +82,49 @@ pub fn Bank.file_size(self) -> Int { @file.stored_size() }
 // The number of behaviors of each size, starting with size 1.
 pub fn Bank.counts(self) -> List<Size> { @levels.map(level => level.span.count()) }
 
+// What the claims of "nothing shorter" assume of the build and its file. If a lookup tries the size
+// of a smallest expression for some outputs, then the entry that it finds there gives them.
+pub spec fn nothing_was_lost() -> Bool {
+  every Bank.entry_for(bank, level, outputs, _) returned entry {
+    size = level.smaller_sizes + 1
+    if bank.language.has_nothing_below(size, outputs)
+        and not bank.language.has_nothing_below(size + 1, outputs) {
+      entry is some(formula) and formula.expression.gives(bank.language.samples, outputs)
+    }
+  }
+}
+
 // Returns a smallest expression that gives these outputs, or none if nothing up to the size limit
 // does.
 pub fn Bank.shortest(self, outputs: [i32]) -> Formula? {
   require outputs.size == @language.samples.size
   claim if succeeds and result is some(formula) { formula.gives(@language.samples, outputs) }
+  claim if succeeds and result is some(formula) {
+    @language.has(formula.expression) and formula.size() <= @size_limit()
+  }
+
+  claim if succeeds and nothing_was_lost() {
+    @language.has_nothing_below(result?.size() else @size_limit() + 1, outputs)
+  }
 
   fingerprint = @hasher.fingerprint(rows.pack(outputs))
-  for level in @levels {
+  for i, level in @levels {
+    invariant if nothing_was_lost() { @language.has_nothing_below(i + 1, outputs) }
+
     // A perfect hash has slots for strangers too, and only evaluating the entry can tell.
-    slot = @find_slot(level.section, fingerprint) else continue
-    formula = @formula_at(level, slot)
+    formula = @entry_for(level, outputs, fingerprint) else continue
     if formula.gives(@language.samples, outputs) { return formula }
   }
 
   none
+}
+
+// The one entry of this level that could give the outputs.
+fn Bank.entry_for(self, level: Level, outputs: [i32], fingerprint: u64) -> Formula? {
+  proved require level.is_among(@spans, @language)
+  proved require outputs.size > 0 and fingerprint == @hasher.fingerprint(rows.pack(outputs))
+
+  @formula_at(level, try @find_slot(level.section, fingerprint))
 }
 
 fn Bank.find_slot(self, section: Section, fingerprint: u64) -> Size? {
@@ -112,6 +140,11 @@ fn Bank.find_slot(self, section: Section, fingerprint: u64) -> Size? {
 }
 
 fn Bank.formula(self, entry: Entry) -> Formula {
+  claim if succeeds { @language.has(result.expression) }
+  claim every i, span in @spans {
+    if succeeds and span.has(entry) { result.expression.size() == i + 1 }
+  }
+
   level = @levels.first_where(other => other.span.has(entry))
     else panic("a numbering only names entries of earlier levels")
   @formula_at(level, entry - level.span.start)
@@ -120,6 +153,9 @@ fn Bank.formula(self, entry: Entry) -> Formula {
 // A code can only name operands of smaller sizes, so this ends whatever the file holds.
 fn Bank.formula_at(self, level: Level, slot: Size) -> Formula {
   proved require level.is_among(@spans, @language)
+  claim if succeeds {
+    @language.has(result.expression) and result.expression.size() == level.smaller_sizes + 1
+  }
 
   codes = level.codes else {
     position = @read_code(level.section, slot, @language.leaf_count().bit_width())

@@ -2,6 +2,7 @@
 import ./banks { Bank }
 import ./expressions { Expression }
 import ./formulas { Formula, Sample }
+import ./languages { Language }
 import ./operators { Operator }
 
 // What can be said of an attempt that gives the outputs.
@@ -24,6 +25,15 @@ spec fn shortens_a_part(
     and replacement.expression.agrees_with(part.expression, samples)
 }
 
+// Nothing smaller in the language has its results.
+spec fn is_shortest(formula: Formula, language: Language) -> Bool {
+  every other: Expression {
+    if language.has(other) and other.size() < formula.size() {
+      not other.agrees_with(formula.expression, language.samples)
+    }
+  }
+}
+
 // The attempt has to give the outputs. It may use numbers and operators that the bank doesn't, and
 // so be shorter than anything in it.
 pub fn review(bank: Bank, attempt: Formula, outputs: [i32]) -> Review {
@@ -34,6 +44,18 @@ pub fn review(bank: Bank, attempt: Formula, outputs: [i32]) -> Review {
 
   claim if succeeds and result is :shorter_part(part, replacement) {
     shortens_a_part(attempt, part, replacement, bank.language.samples)
+  }
+
+  // Whatever is called shortest is, and "beyond the bank" is only said of what is.
+  claim if succeeds and banks.nothing_was_lost() {
+    language = bank.language
+    match result {
+      :shorter(offer) => language.has_nothing_below(offer.size(), outputs)
+      :already_shortest => language.has_nothing_below(attempt.size(), outputs)
+      :shorter_part(_, replacement) => language.has_nothing_below(bank.size_limit() + 1, outputs)
+        and is_shortest(replacement, language)
+      :beyond_bank => language.has_nothing_below(bank.size_limit() + 1, outputs)
+    }
   }
 
   if bank.shortest(outputs) is some(answer) {
@@ -49,6 +71,10 @@ fn shorten_largest_part(bank: Bank, attempt: Formula) -> Review {
   claim if succeeds { result is :shorter_part(_, _) | :beyond_bank }
   claim if succeeds and result is :shorter_part(part, replacement) {
     shortens_a_part(attempt, part, replacement, bank.language.samples)
+  }
+
+  claim if succeeds and banks.nothing_was_lost() and result is :shorter_part(_, replacement) {
+    is_shortest(replacement, bank.language)
   }
 
   for part in attempt.parts(bank.language.samples).sorted_by(part => -part.size()) {
@@ -96,7 +122,20 @@ pub fn lead(bank: Bank, attempt: Formula?, outputs: [i32]) -> Lead? {
     found.piece.is_step_toward(found.answer.expression)
   }
 
+  claim if succeeds and banks.nothing_was_lost() {
+    bank.language.has_nothing_below(result?.answer.size() else bank.size_limit() + 1, outputs)
+  }
+
+  // A piece that gave the outputs by itself would give the answer away.
+  claim if succeeds
+      and banks.nothing_was_lost()
+      and result is some(found)
+      and found.piece is :part(part) {
+    not part.expression.gives(bank.language.samples, outputs)
+  }
+
   answer = try bank.shortest(outputs)
+  proof languages.has_every_part(bank.language, answer.expression)
   samples = bank.language.samples
 
   // Parts are compared by their results, so a student who wrote one another way has it too.

@@ -2,6 +2,7 @@
 must only panic explicitly
 
 import system
+import ./expressions { Expression }
 import ./formulas { Formula, Sample }
 import ./operators { Operator }
 import ./parser
@@ -14,6 +15,29 @@ pub data Language {
   constants: List<Constant>,
   operators: List<Operator>,
 } where names.size > 0, samples.size > 0, every sample in samples { sample.size == names.size }
+
+// The expression only uses this language's variables, constants and operators.
+pub spec fn Language.has(self, expression: Expression) -> Bool {
+  match expression {
+    :variable(position) => position < @names.size
+    :constant(number) => any constant in @constants { constant == number }
+    :unary(operator, operand) => operator.is_unary and @operators.has(operator) and @has(operand)
+    :binary(operator, left, right) =>
+      not operator.is_unary and @operators.has(operator) and @has(left) and @has(right)
+  }
+}
+
+pub proof fn has_every_part(language: Language, whole: Expression) {
+  require language.has(whole)
+  claim every part in whole.parts() { language.has(part) }
+}
+
+// No expression in this language that's smaller than `size` gives the outputs.
+pub spec fn Language.has_nothing_below(self, size: Int, outputs: [i32]) -> Bool {
+  every other: Expression {
+    if @has(other) and other.size() < size { not other.gives(@samples, outputs) }
+  }
+}
 
 // Something that the user wrote can't be used.
 pub data Invalid { message: Text }
@@ -75,6 +99,7 @@ pub fn Language.leaf_count(self) -> Size { @names.size + @constants.size }
 
 pub fn Language.leaf(self, position: Size) -> Formula {
   require position < @leaf_count()
+  claim @has(result.expression) and result.expression.size() == 1
 
   if position < @names.size { return Formula.variable(position) }
   Formula.constant(@constants[position - @names.size])

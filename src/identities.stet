@@ -11,7 +11,7 @@ import ./parser
 
 // The forms on each line give the same results for all 32-bit values, and have no result for the
 // same values. Beware of division, where -(a / b) and -a / b differ for the least integer.
-const identities = """
+const identities_text = """
   (a + b) + c = (a + c) + b = a + (b + c)
   (a - b) + c = (c - b) + a = (a + c) - b = a - (b - c) = c - (b - a)
   (a - b) - c = (a - c) - b = a - (b + c)
@@ -40,10 +40,25 @@ const identities = """
   ~(a ^ b) = ~a ^ b = ~b ^ a
   """
 
-fn all_forms() -> List<List<Formula>> {
-  identities.lines().map(line => line.split('=').map(text => {
-    parser.parse(text, ["a", "b", "c"]) catch _ { panic("an identity is well formed") }
+// One of a, b and c.
+type Letter = Int where 0 <= it < 3
+
+// An expression whose letters stand for any expressions.
+type Form = letter(Letter) | constant(i32) | unary(Operator, Form) | binary(Operator, Form, Form)
+
+const identities: List<List<Form>> = identities_text.lines()
+  .map(line => line.split('=').map(text => {
+    form_of(parser.parse(text, ["a", "b", "c"]) catch _ { panic("an identity is well formed") })
   }))
+
+fn form_of(formula: Formula) -> Form {
+  match (formula.split(), formula.steps[0]) {
+    (some((operator, [operand])), _) => :unary(operator, form_of(operand))
+    (some((operator, operands)), _) => :binary(operator, form_of(operands[0]), form_of(operands[1]))
+    (none, :variable(position)) => :letter(position)
+    (none, :constant(value)) => :constant(value)
+    (none, :apply(_)) => panic("an operator comes after its operands")
+  }
 }
 
 // An expression's last operator and the size of its left operand, which together name its block. A
@@ -74,12 +89,13 @@ pub fn Pruning.of_nothing(size: Size) -> Pruning {
 
 pub fn Pruning.new(language: Language, size: Size) -> Pruning {
   var pruning = Pruning.of_nothing(size)
-  for identity in all_forms() {
-    forms = identity.filter(form => is_in(language, form))
+  for identity in identities {
+    forms = identity.filter(form => form.is_in(language))
     for form in forms {
       for sizes in sizes_for(form, size) {
+        pattern = form.pattern(sizes) else continue
         if forms.any(other => comes_first(other, form, sizes, language.operators)) {
-          pruning.add(outline_of(form, sizes))
+          pruning.add(pattern)
         }
       }
     }
@@ -90,42 +106,27 @@ pub fn Pruning.new(language: Language, size: Size) -> Pruning {
 
 pub fn Pruning.losers(self, block: Shape) -> read Losers { @by_block.get(block) else @nothing }
 
-// A form stands for all the candidates of some shapes only if one operand is a bare variable, or if
-// it's unary, and the other operand has nothing that its shape doesn't tell.
-fn Pruning.add(edit self, form: Outline) {
-  operator = form.operator else return
-  on_left = form.left.is_all_of_shape and (operator.is_unary or form.right.is_variable)
-  on_right = form.right.is_all_of_shape and form.left.is_variable
-  if not on_left and not on_right { return }
+// The candidates in a block that have an operand of one shape, on either side or on both.
+type Pattern { block: Shape, operand: Shape, on_left: Bool, on_right: Bool }
 
-  shape = if on_left { form.left.shape } else { form.right.shape }
-  is_symmetric = operator.commutes and form.left.size == form.right.size
-  edit losers = @by_block.get_or_insert(shape_of(operator, form.left.size), @nothing)
-  if on_left or is_symmetric { losers.lefts[shape] = true }
-  if on_right or is_symmetric { losers.rights[shape] = true }
-}
-
-fn is_in(language: Language, form: Formula) -> Bool {
-  form.steps.all(step => match step {
-    :variable(_) => true
-    :constant(value) => language.constants.any(constant => constant == value)
-    :apply(operator) => language.operators.has(operator)
-  })
+fn Pruning.add(edit self, pattern: Pattern) {
+  edit losers = @by_block.get_or_insert(pattern.block, @nothing)
+  if pattern.on_left { losers.lefts[pattern.operand] = true }
+  if pattern.on_right { losers.rights[pattern.operand] = true }
 }
 
 // The sizes of what a, b and c stand for.
 type Sizes = [Size; 3]
 
-// Returns each way to give the form this size. The variables that it lacks have size 0.
-fn sizes_for(form: Formula, size: Size) -> List<Sizes> {
-  variable_count = form.steps.count(step => step is :variable(_))
-  total = size - (form.size() - variable_count)
+// Returns each way to give the form this size. The letters that it lacks have size 1.
+fn sizes_for(form: Form, size: Size) -> List<Sizes> {
+  spare = size - form.size([1, 1, 1])
+  (has_a, has_b, has_c) = (form.has(0), form.has(1), form.has(2))
   var ways = List<Sizes>()
-  for a in 1..=total {
-    if variable_count == 1 and a == total { ways.push([a, 0, 0]) }
-    if variable_count == 2 and a < total { ways.push([a, total - a, 0]) }
-    if variable_count == 3 {
-      for b in 1..total - a { ways.push([a, b, total - a - b]) }
+  for a in 0..=if has_a { spare } else { 0 } {
+    for b in 0..=if has_b { spare - a } else { 0 } {
+      sizes: Sizes = [a + 1, b + 1, if has_c { spare - a - b + 1 } else { 1 }]
+      if form.size(sizes) == size { ways.push(sizes) }
     }
   }
 
@@ -133,60 +134,108 @@ fn sizes_for(form: Formula, size: Size) -> List<Sizes> {
 }
 
 // Whether the search has seen the behavior of `other` by the time that it reaches `form`.
-fn comes_first(other: Formula, form: Formula, sizes: Sizes, operators: [Operator]) -> Bool {
-  (first, second) = (outline_of(other, sizes), outline_of(form, sizes))
-  if first.size != second.size { return first.size < second.size }
+fn comes_first(other: Form, form: Form, sizes: Sizes, operators: [Operator]) -> Bool {
+  if other.size(sizes) != form.size(sizes) { return other.size(sizes) < form.size(sizes) }
 
   // All the arithmetic candidates come before the rest.
-  if is_arithmetic(form) and not is_arithmetic(other) { return false }
-  first.place(operators) < second.place(operators)
+  if form.is_arithmetic() and not other.is_arithmetic() { return false }
+  other.place(sizes, operators) is some(first)
+    and form.place(sizes, operators) is some(second)
+    and first < second
 }
 
-fn is_arithmetic(form: Formula) -> Bool {
-  not form.steps.any(step => step is :apply(operator) and not operator.is_arithmetic())
-}
-
-// A form's top level, with the operands of a commuting operator in the order that blocks have them.
-type Outline { size: Size, operator: Operator?, left: Operand, right: Operand }
-
-type Operand {
-  size: Size = 0,
-  shape: Shape = 0,
-  is_variable: Bool = false,
-  is_all_of_shape: Bool = false,
-}
-
-fn Outline.place(self, operators: [Operator]) -> (Int, Int) {
-  (operators.find_where(operator => operator == @operator) else -1, @left.size)
-}
-
-fn outline_of(form: Formula, sizes: Sizes) -> Outline {
-  var stack = List<Operand>()
-  var outline = Outline { size: 0, operator: none, left: Operand {}, right: Operand {} }
-  for step in form.steps {
-    operand = match step {
-      :variable(position) => Operand { size: sizes[position], is_variable: true }
-      :constant(_) => Operand { size: 1, shape: shape_of_leaf(step), is_all_of_shape: true }
-      :apply(operator) => {
-        var right = if operator.is_unary { Operand {} } else { pop_operand(edit stack) }
-        var left = pop_operand(edit stack)
-        if operator.commutes and left.size < right.size { swap(edit left, edit right) }
-        (outline.operator, outline.left, outline.right) = (operator, left, right)
-        Operand {
-          size: left.size + right.size + 1,
-          shape: shape_of(operator, left.size),
-          is_all_of_shape: left.is_variable and (operator.is_unary or right.is_variable),
-        }
+// A form stands for all the candidates of some shapes only if one operand is a bare letter, or if
+// it's unary, and the other operand has nothing that its shape doesn't tell.
+fn Form.pattern(self, sizes: Sizes) -> Pattern? {
+  match @in_block_order(sizes) {
+    :unary(operator, operand) => Pattern {
+      block: shape_of(operator, operand.size(sizes)),
+      operand: try operand.shape(sizes),
+      on_left: true,
+      on_right: false,
+    }
+    :binary(operator, left, right) => {
+      on_left = right is :letter(letter) and not left.has(letter)
+      on_right = left is :letter(letter) and not right.has(letter)
+      if on_left == on_right { return none }
+      is_symmetric = operator.commutes and left.size(sizes) == right.size(sizes)
+      Pattern {
+        block: shape_of(operator, left.size(sizes)),
+        operand: try if on_left { left.shape(sizes) } else { right.shape(sizes) },
+        on_left: on_left or is_symmetric,
+        on_right: on_right or is_symmetric,
       }
     }
-
-    outline.size = operand.size
-    stack.push(operand)
+    :letter(_) | :constant(_) => none
   }
-
-  outline
 }
 
-fn pop_operand(edit stack: List<Operand>) -> Operand {
-  stack.pop() else panic("an operator comes after its operands")
+// Returns the form's shape, if the form stands for everything of its size that has that shape.
+fn Form.shape(self, sizes: Sizes) -> Shape? {
+  match @in_block_order(sizes) {
+    :constant(value) if shape_of_leaf(:constant(value)) != 0 => shape_of_leaf(:constant(value))
+    :unary(operator, :letter(a)) => shape_of(operator, sizes[a])
+    :binary(operator, :letter(a), :letter(b)) if a != b => shape_of(operator, sizes[a])
+    else => none
+  }
+}
+
+// Blocks go by their operators, and then by the sizes of their left operands.
+fn Form.place(self, sizes: Sizes, operators: [Operator]) -> (Int, Int)? {
+  match @in_block_order(sizes) {
+    :unary(operator, left) | :binary(operator, left, _) =>
+      (try operators.find(operator), left.size(sizes))
+    :letter(_) | :constant(_) => none
+  }
+}
+
+// A commuting operator's blocks have the larger operand on the left.
+fn Form.in_block_order(self, sizes: Sizes) -> Form {
+  if self is :binary(operator, left, right)
+      and operator.commutes
+      and left.size(sizes) < right.size(sizes) {
+    return :binary(operator, right, left)
+  }
+
+  self
+}
+
+fn Form.size(self, sizes: Sizes) -> Size {
+  match self {
+    :letter(letter) => sizes[letter]
+    :constant(_) => 1
+    :unary(_, operand) => operand.size(sizes) + 1
+    :binary(_, left, right) => left.size(sizes) + right.size(sizes) + 1
+  }
+}
+
+fn Form.has(self, letter: Letter) -> Bool {
+  match self {
+    :letter(own) => own == letter
+    :constant(_) => false
+    :unary(_, operand) => operand.has(letter)
+    :binary(_, left, right) => left.has(letter) or right.has(letter)
+  }
+}
+
+fn Form.is_in(self, language: Language) -> Bool {
+  match self {
+    :letter(_) => true
+    :constant(value) => language.constants.any(constant => constant == value)
+    :unary(operator, operand) =>
+      operator.is_unary and language.operators.has(operator) and operand.is_in(language)
+    :binary(operator, left, right) => not operator.is_unary
+      and language.operators.has(operator)
+      and left.is_in(language)
+      and right.is_in(language)
+  }
+}
+
+fn Form.is_arithmetic(self) -> Bool {
+  match self {
+    :letter(_) | :constant(_) => true
+    :unary(operator, operand) => operator.is_arithmetic() and operand.is_arithmetic()
+    :binary(operator, left, right) =>
+      operator.is_arithmetic() and left.is_arithmetic() and right.is_arithmetic()
+  }
 }

@@ -1,3 +1,16 @@
+fn all_forms() -> List<List<Formula>> {
+  identities.map(forms => forms.map(form => formula_of(form)))
+}
+
+fn formula_of(form: Form) -> Formula {
+  match form {
+    :letter(letter) => Formula.variable(letter)
+    :constant(value) => Formula.constant(value)
+    :unary(operator, operand) => Formula.unary(operator, formula_of(operand))
+    :binary(operator, left, right) => Formula.binary(operator, formula_of(left), formula_of(right))
+  }
+}
+
 fn check_identities(sample: [i32]) {
   for forms in all_forms() {
     for form in forms { expect form.evaluate(sample) == forms[0].evaluate(sample) }

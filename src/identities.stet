@@ -9,6 +9,8 @@ import ./languages { Language }
 import ./operators { Operator }
 import ./parser
 
+part proofs/identities
+
 // The forms on each line give the same results for all 32-bit values, and have no result for the
 // same values. Beware of division, where -(a / b) and -a / b differ for the least integer.
 const identities_text = """

@@ -82,3 +82,14 @@ pub spec fn Expression.parts(self) -> [Expression] {
 }
 
 pub spec fn Expression.has_part(self, part: Expression) -> Bool { @parts().has(part) }
+
+pub proof fn order_is_irrelevant(
+  operator: Operator,
+  left: Expression,
+  right: Expression,
+  samples: [Sample],
+) {
+  require operator.commutes
+  claim Expression.binary(operator, left, right)
+    .agrees_with(:binary(operator, right, left), samples)
+}

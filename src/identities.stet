@@ -4,12 +4,13 @@
 // same size and belongs to an earlier block. Then an entry or an earlier candidate has its
 // behavior, so it can't win. That's decided from shapes and sizes alone, for all the entries of a
 // shape at once.
+import ./expressions { Expression }
 import ./formulas { Formula, Step }
 import ./languages { Language }
 import ./operators { Operator }
 import ./parser
 
-part proofs/identities
+part proofs/identities, proofs/pruning
 
 // The forms on each line give the same results for all 32-bit values, and have no result for the
 // same values. Beware of division, where -(a / b) and -a / b differ for the least integer.
@@ -67,11 +68,23 @@ fn form_of(formula: Formula) -> Form {
 // leaf's shape is 0, unless it's one of the constants that the identities use.
 pub type Shape = u16 where it < 1 << 12
 
+pub spec fn shape(expression: Expression) -> Int {
+  match expression {
+    :variable(_) => 0
+    :constant(value) => if 1 <= value <= 2 { Int(value) } else { 0 }
+    :unary(operator, left) | :binary(operator, left, _) => 16 * left.size() + Int(operator)
+  }
+}
+
 pub fn shape_of(operator: Operator, left_size: Size) -> Shape {
+  claim result == 16 * left_size + Int(operator)
+
   u16(left_size << 4) | u16(Int(operator))
 }
 
 pub fn shape_of_leaf(leaf: Step) -> Shape {
+  claim if leaf is :constant(value) { result == shape(:constant(value)) } else { result == 0 }
+
   if leaf is :constant(value) and 1 <= value <= 2 { u16(value) } else { 0 }
 }
 
@@ -84,21 +97,88 @@ pub data Losers { lefts: List<Bool>, rights: List<Bool> }
 // The candidates of one size that can't win.
 pub type Pruning { nothing: Losers, by_block: Map<Shape, Losers> = Map() }
 
+pub spec fn Pruning.rules_out(self, candidate: Expression) -> Bool {
+  losers = @by_block.get(shape(candidate)) else @nothing
+  match candidate {
+    :unary(_, operand) => losers.lefts.get(shape(operand)) == true
+    :binary(_, left, right) =>
+      losers.lefts.get(shape(left)) == true or losers.rights.get(shape(right)) == true
+    :variable(_) | :constant(_) => false
+  }
+}
+
+// Whatever it rules out could be written in a way that the search reaches sooner.
+pub spec fn Pruning.is_safe(self, language: Language, size: Int) -> Bool {
+  every candidate: Expression {
+    if language.has(candidate)
+        and candidate.size() == size
+        and candidate.has_behavior(language.samples)
+        and @rules_out(candidate) {
+      is_beaten(candidate, language)
+    }
+  }
+}
+
+pub spec fn is_beaten(candidate: Expression, language: Language) -> Bool {
+  any other: Expression {
+    language.has(other)
+      and other.agrees_with(candidate, language.samples)
+      and comes_before(other, candidate, language.operators)
+  }
+}
+
+// It's smaller, or has the same size and an earlier block.
+pub spec fn comes_before(expression: Expression, other: Expression, operators: [Operator]) -> Bool {
+  if expression.size() != other.size() { return expression.size() < other.size() }
+  place(expression, operators) is some(first)
+    and place(other, operators) is some(second)
+    and first < second
+}
+
+pub spec fn place(expression: Expression, operators: [Operator]) -> (Int, Int)? {
+  match expression {
+    :unary(operator, operand) => (try operators.find(operator), operand.size())
+    :binary(operator, left, right) => (
+      try operators.find(operator),
+      if operator.commutes { max(left.size(), right.size()) } else { left.size() },
+    )
+    :variable(_) | :constant(_) => none
+  }
+}
+
 pub fn Pruning.of_nothing(size: Size) -> Pruning {
+  claim every candidate: Expression { not result.rules_out(candidate) }
+
   flags = List.filled(shape_count(size), false)
   Pruning { nothing: Losers { lefts: flags, rights: flags } }
 }
 
 pub fn Pruning.new(language: Language, size: Size) -> Pruning {
+  claim result.is_safe(language, size)
+
   var pruning = Pruning.of_nothing(size)
-  for identity in identities {
+  for line, identity in identities {
+    invariant pruning.is_safe(language, size)
+
     forms = identity.filter(form => form.is_in(language))
     for form in forms {
+      invariant pruning.is_safe(language, size)
+
       for sizes in sizes_for(form, size) {
+        invariant pruning.is_safe(language, size)
+
         pattern = form.pattern(sizes) else continue
-        if forms.any(other => comes_first(other, form, sizes, language.operators)) {
-          pruning.add(pattern)
+        other = forms.first_where(earlier => comes_first(earlier, form, sizes, language.operators))
+          else continue
+        prove every candidate: Expression {
+          if is_usable(candidate, size, language) and pattern.matches(candidate) {
+            is_beaten(candidate, language)
+          }
+        } by {
+          candidate_is_beaten(candidate, line, form, other, sizes, pattern, language)
         }
+
+        pruning.add(pattern)
       }
     }
   }
@@ -112,16 +192,25 @@ pub fn Pruning.losers(self, block: Shape) -> read Losers { @by_block.get(block) 
 type Pattern { block: Shape, operand: Shape, on_left: Bool, on_right: Bool }
 
 fn Pruning.add(edit self, pattern: Pattern) {
+  claim every candidate: Expression {
+    if @rules_out(candidate) {
+      (old self).rules_out(candidate) or pattern.matches(candidate)
+    }
+  }
+
   edit losers = @by_block.get_or_insert(pattern.block, @nothing)
   if pattern.on_left { losers.lefts[pattern.operand] = true }
   if pattern.on_right { losers.rights[pattern.operand] = true }
 }
 
 // The sizes of what a, b and c stand for.
-type Sizes = [Size; 3]
+type Sizes = [OperandSize; 3]
+type OperandSize = Size where it > 0
 
 // Returns each way to give the form this size. The letters that it lacks have size 1.
 fn sizes_for(form: Form, size: Size) -> List<Sizes> {
+  claim every sizes in result { form.exact_size(sizes) == size and form.takes(sizes) }
+
   spare = size - form.size([1, 1, 1])
   (has_a, has_b, has_c) = (form.has(0), form.has(1), form.has(2))
   var ways = List<Sizes>()
@@ -137,6 +226,8 @@ fn sizes_for(form: Form, size: Size) -> List<Sizes> {
 
 // Whether the search has seen the behavior of `other` by the time that it reaches `form`.
 fn comes_first(other: Form, form: Form, sizes: Sizes, operators: [Operator]) -> Bool {
+  claim if result { other.precedes(form, sizes, operators) }
+
   if other.size(sizes) != form.size(sizes) { return other.size(sizes) < form.size(sizes) }
 
   // All the arithmetic candidates come before the rest.
@@ -149,6 +240,9 @@ fn comes_first(other: Form, form: Form, sizes: Sizes, operators: [Operator]) -> 
 // A form stands for all the candidates of some shapes only if one operand is a bare letter, or if
 // it's unary, and the other operand has nothing that its shape doesn't tell.
 fn Form.pattern(self, sizes: Sizes) -> Pattern? {
+  proved require @is_well_formed()
+  claim if result is some(pattern) { @has_pattern(pattern, sizes) }
+
   match @in_block_order(sizes) {
     :unary(operator, operand) => Pattern {
       block: shape_of(operator, operand.size(sizes)),
@@ -174,6 +268,9 @@ fn Form.pattern(self, sizes: Sizes) -> Pattern? {
 
 // Returns the form's shape, if the form stands for everything of its size that has that shape.
 fn Form.shape(self, sizes: Sizes) -> Shape? {
+  proved require @is_well_formed()
+  claim if result is some(shape) { @has_shape(shape, sizes) }
+
   match @in_block_order(sizes) {
     :constant(value) if shape_of_leaf(:constant(value)) != 0 => shape_of_leaf(:constant(value))
     :unary(operator, :letter(a)) => shape_of(operator, sizes[a])
@@ -184,6 +281,8 @@ fn Form.shape(self, sizes: Sizes) -> Shape? {
 
 // Blocks go by their operators, and then by the sizes of their left operands.
 fn Form.place(self, sizes: Sizes, operators: [Operator]) -> (Int, Int)? {
+  claim result == @exact_place(sizes, operators)
+
   match @in_block_order(sizes) {
     :unary(operator, left) | :binary(operator, left, _) =>
       (try operators.find(operator), left.size(sizes))
@@ -193,6 +292,8 @@ fn Form.place(self, sizes: Sizes, operators: [Operator]) -> (Int, Int)? {
 
 // A commuting operator's blocks have the larger operand on the left.
 fn Form.in_block_order(self, sizes: Sizes) -> Form {
+  claim result == @ordered(sizes)
+
   if self is :binary(operator, left, right)
       and operator.commutes
       and left.size(sizes) < right.size(sizes) {
@@ -203,6 +304,8 @@ fn Form.in_block_order(self, sizes: Sizes) -> Form {
 }
 
 fn Form.size(self, sizes: Sizes) -> Size {
+  claim result == @exact_size(sizes)
+
   match self {
     :letter(letter) => sizes[letter]
     :constant(_) => 1
@@ -221,6 +324,8 @@ fn Form.has(self, letter: Letter) -> Bool {
 }
 
 fn Form.is_in(self, language: Language) -> Bool {
+  claim if result { @is_well_formed() }
+
   match self {
     :letter(_) => true
     :constant(value) => language.constants.any(constant => constant == value)

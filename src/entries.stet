@@ -3,6 +3,7 @@
 // Each size has several times the entries of the last, and those of the newest size are only the
 // operands of unary operators. So their results aren't stored, but worked out from their recipes.
 import parallel
+import ./catalogs { Catalog }
 import ./identities { Shape }
 import ./numbering { Block, Entry, EntryCount, Numbering, Span, TooLarge }
 import ./operators { Operator }

@@ -6,7 +6,7 @@
 // shape at once.
 import ./expressions { Expression }
 import ./formulas { Formula, Step }
-import ./languages { Language }
+import ./languages { Language, is_usable, operands_are_usable }
 import ./operators { Operator }
 import ./parser
 

@@ -32,6 +32,21 @@ pub proof fn has_every_part(language: Language, whole: Expression) {
   claim every part in whole.parts() { language.has(part) }
 }
 
+// The expression is in the language, has this size, and has a result on every sample.
+pub spec fn is_usable(expression: Expression, size: Int, language: Language) -> Bool {
+  language.has(expression)
+    and expression.size() == size
+    and expression.has_behavior(language.samples)
+}
+
+pub proof fn operands_are_usable(expression: Expression, language: Language) {
+  require is_usable(expression, expression.size(), language)
+  claim if expression is :unary(_, operand) { is_usable(operand, operand.size(), language) }
+  claim if expression is :binary(_, left, right) {
+    is_usable(left, left.size(), language) and is_usable(right, right.size(), language)
+  }
+}
+
 // No expression in this language that's smaller than `size` gives the outputs.
 pub spec fn Language.has_nothing_below(self, size: Int, outputs: [i32]) -> Bool {
   every other: Expression {

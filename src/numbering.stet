@@ -37,6 +37,16 @@ pub spec fn are_in_order(spans: [Span]) -> Bool {
   }
 }
 
+// Between them they have the first `count` entries, each once.
+pub spec fn are_consecutive(spans: [Span], count: Int) -> Bool {
+  spans.size > 0
+    and are_in_order(spans)
+    and spans[spans.size - 1].end == count
+    and every i, span in spans {
+      span.start == if i == 0 { 0 } else { spans[i - 1].end }
+    }
+}
+
 // One operator, applied to every pair from two spans. Its codes are consecutive.
 pub data Block { operator: Operator, lefts: Span, rights: Span, first: Code }
 

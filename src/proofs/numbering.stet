@@ -83,3 +83,10 @@ proof fn kinds_of_operator(operator: Operator, spans: [Span], left: Int) {
 
   if left > 0 { kinds_of_operator(operator, spans, left - 1) }
 }
+
+pub proof fn some_span_has(spans: [Span], count: Int, entry: Int) {
+  require are_consecutive(spans, count), 0 <= entry < count
+  claim any span in spans { span.has(entry) }
+
+  if spans.find_where(span => entry < span.end) is some(i) { prove spans[i].has(entry) }
+}

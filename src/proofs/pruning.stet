@@ -125,12 +125,6 @@ spec fn Pattern.matches(self, candidate: Expression) -> Bool {
   }
 }
 
-spec fn is_usable(expression: Expression, size: Int, language: Language) -> Bool {
-  language.has(expression)
-    and expression.size() == size
-    and expression.has_behavior(language.samples)
-}
-
 // What a, b and c can stand for.
 spec fn fit(operands: [Expression], sizes: Sizes, language: Language) -> Bool {
   operands.size == 3 and every i in 0..3 { is_usable(operands[i], sizes[i], language) }
@@ -252,14 +246,6 @@ proof fn operand_is_an_instance(
     }
   } else {
     prove form.filled(operands) == operand
-  }
-}
-
-proof fn operands_are_usable(expression: Expression, language: Language) {
-  require is_usable(expression, expression.size(), language)
-  claim if expression is :unary(_, operand) { is_usable(operand, operand.size(), language) }
-  claim if expression is :binary(_, left, right) {
-    is_usable(left, left.size(), language) and is_usable(right, right.size(), language)
   }
 }
 

@@ -302,11 +302,8 @@ simd fn Batch.drop_recent(edit self, count: Size) -> Size {
       behavior = behaviors.chunk(i, width)
       edit seen = recent.chunk(Int(fingerprint.mul_high(places)), width)
       var differences = rows.no_words
-      for row in 0..width {
-        rows.add_differences(edit differences, seen[row], behavior[row])
-        seen[row] = behavior[row]
-      }
-
+      rows.add_differences(edit differences, seen, behavior)
+      for row in 0..width { seen[row] = behavior[row] }
       are_fresh[i] = not rows.is_zero(differences)
     }
   })

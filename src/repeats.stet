@@ -22,6 +22,13 @@ pub fn Matcher.new() -> Matcher { Matcher {} }
 
 // Sets as many of `firsts` as there are fingerprints. Each behavior has `width` rows.
 pub fn Matcher.match_all(edit self, fingerprints: [u64], behaviors: [Words], width: Size) {
+  // Each behavior is at some position that's its own first.
+  claim if succeeds {
+    @firsts.size >= fingerprints.size and every i in 0..fingerprints.size {
+      has_first(behaviors, width, @firsts[..fingerprints.size], i)
+    }
+  }
+
   size = fingerprints.size
   @firsts.grow_to(size, 0)
   @waiting.grow_to(size, 0)
@@ -46,6 +53,27 @@ pub fn Matcher.match_all(edit self, fingerprints: [u64], behaviors: [Words], wid
   // Equal fingerprints aren't trusted, since dropping a new behavior would let a longer expression
   // pass for the shortest.
   if not all_equal(behaviors, width, firsts) { fail Collision {} }
+  prove every i in 0..size { has_first(behaviors, width, firsts, i) } by {
+    first_is_reached(behaviors, width, firsts, i)
+  }
+}
+
+pub spec fn has_first(behaviors: [Words], width: Int, firsts: [u32], i: Int) -> Bool {
+  any j, first in firsts {
+    first == j and rows.behavior_at(behaviors, j, width) == rows.behavior_at(behaviors, i, width)
+  }
+}
+
+spec fn is_matched(behaviors: [Words], width: Int, i: Int, first: Int) -> Bool {
+  first <= i and rows.behavior_at(behaviors, first, width) == rows.behavior_at(behaviors, i, width)
+}
+
+proof fn first_is_reached(behaviors: [Words], width: Int, firsts: [u32], i: Int) {
+  require 0 <= i < firsts.size, every j, first in firsts { is_matched(behaviors, width, j, first) }
+  decreases i
+  claim has_first(behaviors, width, firsts, i)
+
+  if firsts[i] < i { first_is_reached(behaviors, width, firsts, firsts[i]) }
 }
 
 const slots_per_key = 4
@@ -78,14 +106,25 @@ simd fn match_round(
   kept
 }
 
+// The rounds aren't proved, since this checks all that the search needs of them.
 simd fn all_equal(behaviors: [Words], any_width: Size, firsts: [u32]) -> Bool {
+  claim if result {
+    every i, first in firsts { is_matched(behaviors, any_width, i, first) }
+  }
+
   var differences = rows.no_words
   rows.with_width(any_width, width => {
     for i, first in firsts {
-      (kept, other) = (behaviors.chunk(first, width), behaviors.chunk(i, width))
-      for row in 0..width {
-        rows.add_differences(edit differences, kept[row], other[row])
+      invariant if differences == rows.no_words {
+        every j in 0..i { is_matched(behaviors, width, j, firsts[j]) }
       }
+
+      if Int(first) > i { panic("the first of a behavior comes before its repeats") }
+      rows.add_differences(
+        edit differences,
+        behaviors.chunk(first, width),
+        behaviors.chunk(i, width),
+      )
     }
   })
 

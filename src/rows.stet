@@ -11,6 +11,16 @@ pub const zeros: Row = [0; lanes]
 // The number of rows in one behavior.
 pub fn width(sample_count: Size) -> Size { sample_count.ceil_div(lanes) }
 
+// One of the behaviors in a list of them, or nothing if the list doesn't have that many.
+pub spec fn behavior_at<T: Exact>(behaviors: [T], position: Int, any_width: Int) -> [T] {
+  start = position * any_width
+  if 0 <= start <= start + any_width <= behaviors.size {
+    behaviors[start..start + any_width]
+  } else {
+    []
+  }
+}
+
 // Spare lanes repeat the first result, so they never divide by zero unless a real sample does.
 pub fn pack(results: [i32]) -> List<Row> {
   require results.size > 0
@@ -176,7 +186,18 @@ pub inline fn row_of(words: Words) -> Row {
 // So rows that differ never have the same words.
 pub proof fn words_hold_a_row(row: Row) { claim row_of(words_of(row)) == row }
 
-pub inline fn add_differences(edit differences: Words, a: Words, b: Words) {
+pub inline fn add_differences(edit differences: Words, a: [Words], b: [Words]) {
+  require a.size == b.size
+  claim if differences == no_words { old differences == no_words and a == b }
+
+  for row in 0..a.size {
+    invariant if differences == no_words { old differences == no_words and a[..row] == b[..row] }
+
+    add_row_differences(edit differences, a[row], b[row])
+  }
+}
+
+inline fn add_row_differences(edit differences: Words, a: Words, b: Words) {
   claim (differences == no_words) == (old differences == no_words and a == b)
 
   for k in 0..lanes / 2 { differences[k] |= a[k] ^ b[k] }

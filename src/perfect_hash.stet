@@ -37,6 +37,9 @@ pub fn Arranger.new() -> Arranger { Arranger {} }
 // Adds the words that `slot_of` needs to `out`, and starts `order` with the position of the key
 // that has each slot. The fingerprints have to differ.
 pub simd fn Arranger.arrange(edit self, keys: [Key], edit out: List<u8>) {
+  // No key is left without a slot.
+  claim @order.size >= keys.size and every i in 0..keys.size { has_key(@order[..keys.size], i) }
+
   bit_count = keys.size.round_up(64)
   @order.grow_to(keys.size, 0)
   @waiting.grow_to(keys.size, 0)
@@ -44,44 +47,122 @@ pub simd fn Arranger.arrange(edit self, keys: [Key], edit out: List<u8>) {
   @hits.grow_to(bit_count, 0)
   @hitters.grow_to(bit_count, 0)
   for i, edit position in @waiting[..keys.size] { position = u32(i) }
+  prove every i in 0..keys.size { @waiting[i] == i }
 
-  var placed = 0
+  var placed: Size = 0, waiting_count = keys.size
   for round in 0..max_rounds {
-    if placed == keys.size { return }
-    thrower = Thrower.new(round, keys.size - placed)
-    edit waiting = @waiting[..keys.size - placed]
+    invariant placed <= keys.size <= @order.size and waiting_count <= @waiting.size
+    invariant every i in 0..keys.size {
+      has_key(@order[..placed], i) or has_key(@waiting[..waiting_count], i)
+    }
+
+    if waiting_count == 0 { return }
+    thrower = Thrower.new(round, waiting_count)
+    edit waiting = @waiting[..waiting_count]
     edit targets = @targets[..waiting.size]
     edit hits = @hits[..64 * thrower.word_count]
     edit hitters = @hitters[..hits.size]
-    edit order = @order[..]
-    hits.fill(0)
-    for i, position in waiting {
-      target = thrower.target(keys[position].fingerprint)
-      targets[i] = u32(target)
-      hitters[target] = position
-      hits[target] = 1 + u8(hits[target] != 0)
-    }
-
-    // Whether a key is placed can't be predicted, so each is kept and then counted or not.
-    var kept = 0
-    for i, target in targets {
-      waiting[kept] = waiting[i]
-      kept += Int(hits[target] >> 1)
-    }
-
-    for first in 0..hits.size by 64 {
-      word_hits = hits[first..first + 64]
-      var word = masks.bitmask_x64(bit => word_hits[bit] == 1)
-      out.put_le64(word)
-      while word != 0 {
-        order[placed] = hitters[first + masks.first_set_bit(word)]
-        placed += 1
-        word = masks.clear_first_set_bit(word)
-      }
-    }
+    thrower.throw(keys, waiting, edit targets, edit hits, edit hitters)
+    waiting_count = keep_collided(edit waiting, targets, hits)
+    placed = place_lone_hitters(hits, hitters, placed, edit @order[..keys.size], edit out)
   }
 
   panic("two keys have the same fingerprint")
+}
+
+pub spec fn has_key(positions: [u32], key: Int) -> Bool {
+  any position in positions { position == key }
+}
+
+inline fn Thrower.throw(
+  self,
+  keys: [Key],
+  waiting: [u32],
+  edit targets: [u32],
+  edit hits: [u8],
+  edit hitters: [u32],
+) {
+  require targets.size == waiting.size, hitters.size == hits.size
+  claim every i, position in waiting { has_hit(hits, hitters, targets[i], position) }
+
+  hits.fill(0)
+  for i, position in waiting {
+    invariant every j in 0..i { has_hit(hits, hitters, targets[j], waiting[j]) }
+
+    target = @target(keys[position].fingerprint)
+    targets[i] = u32(target)
+    hitters[target] = position
+    hits[target] = 1 + u8(hits[target] != 0)
+  }
+}
+
+spec fn has_hit(hits: [u8], hitters: [u32], target: Int, position: u32) -> Bool {
+  hits.get(target) == 2 or (hits.get(target) == 1 and hitters.get(target) == position)
+}
+
+// Moves the keys that shared a bit to the front, and returns their number.
+inline fn keep_collided(edit waiting: [u32], targets: [u32], hits: [u8]) -> Size {
+  require targets.size == waiting.size
+  claim result <= waiting.size
+  claim every i, target in targets {
+    if hits.get(target) == 2 { has_key(waiting[..result], (old waiting)[i]) }
+  }
+
+  // Whether a key is placed can't be predicted, so each is kept and then counted or not.
+  var kept = 0
+  for i, target in targets {
+    invariant 0 <= kept <= i and every j in i..waiting.size { waiting[j] == (old waiting)[j] }
+    invariant every j in 0..i {
+      if hits.get(targets[j]) == 2 { has_key(waiting[..kept], (old waiting)[j]) }
+    }
+
+    waiting[kept] = waiting[i]
+    kept += Int(hits[target] == 2)
+  }
+
+  kept
+}
+
+// Gives the next slots to the keys that have a bit to themselves, and returns the new number
+// placed.
+inline fn place_lone_hitters(
+  hits: [u8],
+  hitters: [u32],
+  start: Size,
+  edit order: [u32],
+  edit out: List<u8>,
+) -> Size {
+  require start <= order.size, hitters.size == hits.size
+  claim start <= result <= order.size and order[..start] == old order[..start]
+  claim every bit, count in hits {
+    if count == 1 { has_key(order[..result], hitters[bit]) }
+  }
+
+  var placed = start
+  for first in 0..hits.size by 64 {
+    invariant start <= placed <= order.size and order[..start] == old order[..start]
+    invariant every bit in 0..min(first, hits.size) {
+      if hits[bit] == 1 { has_key(order[..placed], hitters[bit]) }
+    }
+
+    word_hits = hits[first..first + 64]
+    var word = masks.bitmask_x64(bit => word_hits[bit] == 1)
+    out.put_le64(word)
+    while word != 0 {
+      invariant start <= placed <= order.size and order[..start] == old order[..start]
+      invariant every bit in 0..first + 64 {
+        if hits[bit] == 1 {
+          (bit >= first and has_bit(word, bit - first)) or has_key(order[..placed], hitters[bit])
+        }
+      }
+
+      order[placed] = hitters[first + masks.first_set_bit(word)]
+      placed += 1
+      word = masks.clear_first_set_bit(word)
+    }
+  }
+
+  placed
 }
 
 // Returns the slot of a fingerprint that was among the part's keys. Any other gets none or some

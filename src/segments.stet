@@ -2,6 +2,8 @@
 import ./parcels { Prefix }
 import ./perfect_hash { Arranger, Key }
 
+part proofs/segments
+
 pub type CodeBits = Int where 0 <= it <= 56
 
 pub data Part { key_count: Size, word_count: Size }
@@ -28,25 +30,50 @@ pub type Segment {
 const padding = 8
 
 pub inline fn Segment.code(self, slot: Size) -> Int {
+  claim result == @code_at(slot)
+
   bit = slot * @code_bits
   Int((@codes.load_le64(bit >> 3) >> (bit & 7)) & ((u64(1) << @code_bits) - 1))
+}
+
+pub spec fn Segment.code_at(self, slot: Int) -> Int {
+  field_at(@codes, slot * @code_bits, @code_bits)
+}
+
+pub spec fn Segment.has(self, code: Int) -> Bool {
+  any slot in 0..@count { @code_at(slot) == code }
 }
 
 // How a level's keys are saved. A key's value is its code if its expression is all arithmetic, and
 // otherwise its code plus `code_count`.
 pub data Plan { part_count: Size, code_count: Size, keeps_marks: Bool }
 
+pub spec fn Plan.code_of(self, key: Key) -> Int {
+  key.value - if key.value >= @code_count { @code_count } else { 0 }
+}
+
+pub spec fn Plan.is_among(self, code: Int, keys: [Key]) -> Bool {
+  any key in keys { @code_of(key) == code }
+}
+
 // Takes keys in about the order of their parts.
 pub type Writer {
-  plan: Plan,
+  pub readonly plan: Plan,
   segment: Segment,
   // The keys of the parts that are being filled. Their number is a power of two.
   open_parts: List<List<Key>>,
   arranger: Arranger = Arranger.new(),
 }
+  claim @segment.is_padded()
+
+// It has been given a key with this code.
+pub spec fn Writer.has(self, code: Int) -> Bool {
+  @segment.has(code) or any keys in @open_parts { @plan.is_among(code, keys) }
+}
 
 pub fn Writer.new(plan: Plan, parts_at_once: Size, expected_keys: Size) -> Writer {
   require parts_at_once.is_power_of_two()
+  claim result.plan == plan and every code: Int { not result.has(code) }
 
   var segment = Segment { code_bits: plan.code_count.bit_width() }
   segment.codes.reserve_exact(expected_keys * segment.code_bits / 8)
@@ -57,14 +84,27 @@ pub fn Writer.new(plan: Plan, parts_at_once: Size, expected_keys: Size) -> Write
 
 // The keys have to belong to the next `parts_at_once` parts.
 pub simd fn Writer.add(edit self, keys: [Key]) {
+  claim @plan == old @plan
+  claim every code: Int {
+    @has(code) == ((old self).has(code) or @plan.is_among(code, keys))
+  }
+
   (part_count, mask) = (@plan.part_count, @open_parts.size - 1)
-  for key in keys {
+  for i, key in keys {
+    invariant every code: Int {
+      @has(code) == ((old self).has(code) or @plan.is_among(code, keys[..i]))
+    }
+
     @open_parts[perfect_hash.part_of(key.fingerprint, part_count) & mask].push(key)
   }
 }
 
 pub fn Writer.close_parts(edit self) {
+  claim @plan == old @plan and every code: Int { @has(code) == (old self).has(code) }
+
   for edit keys in @open_parts {
+    invariant @segment.is_padded() and every code: Int { @has(code) == (old self).has(code) }
+
     words_before = @segment.words.size
     @arranger.arrange(keys, edit @segment.words)
     @segment.parts.push(Part {
@@ -77,25 +117,55 @@ pub fn Writer.close_parts(edit self) {
   }
 }
 
-pub fn Writer.finish(take self) -> Segment { take @segment }
+pub fn Writer.finish(take self) -> Segment {
+  require every i in 0..@open_parts.size { @open_parts[i].is_empty() }
+  claim every code: Int { result.has(code) == @has(code) }
+
+  take @segment
+}
 
 simd fn Segment.add_keys(edit self, keys: [Key], order: [u32], plan: Plan) {
+  proved require @is_padded()
+  require order.size == keys.size
+  claim @is_padded() and @count == old @count + keys.size
+  claim every slot in 0..old @count { @code_at(slot) == (old self).code_at(slot) }
+  claim every j, i in order {
+    i < keys.size and @code_at(old @count + j) == plan.code_of(keys[i])
+  }
+
   (code_bits, code_count) = (@code_bits, u64(plan.code_count))
-  first_bit = @count * code_bits
+  first_slot = @count
   @count += keys.size
   @codes.grow_to((@count * code_bits).ceil_div(8) + padding, 0)
+  prove every slot in 0..first_slot {
+    field_at(@codes, slot * code_bits, code_bits) == (old self).code_at(slot)
+  } by {
+    growing_keeps_fields(old @codes, @codes, slot * code_bits, code_bits)
+  }
 
-  // Each code is stored by one 8-byte write, along with the bits before it in its first byte.
   edit codes = @codes[..]
-  var at = first_bit >> 3, pending = u64(codes[at]), pending_bits = first_bit & 7
-  for i in order {
+  var bit = first_slot * code_bits, pending = u64(codes[bit >> 3] & low_bits(bit & 7))
+  for j, i in order {
+    invariant bit == (first_slot + j) * code_bits and is_pending(pending, codes, bit)
+    invariant every slot in 0..first_slot {
+      field_at(codes, slot * code_bits, code_bits) == (old self).code_at(slot)
+    }
+
+    invariant every k in 0..j {
+      order[k] < keys.size
+        and field_at(codes, (first_slot + k) * code_bits, code_bits) == plan.code_of(keys[order[k]])
+    }
+
     value = keys[i].value
-    pending |= (value - code_count * u64(value >= code_count)) << pending_bits
-    codes.store_le64(at, pending)
-    whole_bytes = (pending_bits + code_bits) >> 3
-    at += whole_bytes
-    pending >>= (8 * whole_bytes)
-    pending_bits = (pending_bits + code_bits) & 7
+    prove every slot in 0..first_slot + j { slot * code_bits + code_bits <= bit }
+    put_field(
+      edit codes,
+      bit,
+      code_bits,
+      value - code_count * u64(value >= code_count),
+      edit pending,
+    )
+    bit += code_bits
   }
 
   if not plan.keeps_marks { return }
@@ -106,6 +176,32 @@ simd fn Segment.add_keys(edit self, keys: [Key], order: [u32], plan: Plan) {
     })
   }
 }
+
+// The field is stored by one 8-byte write, along with the bits before it in its first byte. Those
+// are kept in `pending`, since reading them back would wait for the last write.
+inline fn put_field(edit codes: [u8], bit: Size, width: CodeBits, value: u64, edit pending: u64) {
+  require value >> width == 0
+  proved require is_pending(pending, codes, bit)
+  claim field_at(codes, bit, width) == value and is_pending(pending, codes, bit + width)
+  claim every earlier in 0..bit + 1 - width {
+    field_at(codes, earlier, width) == field_at(old codes, earlier, width)
+  }
+
+  word = pending | (value << (bit & 7))
+  codes.store_le64(bit >> 3, word)
+  prove every earlier in 0..bit + 1 - width {
+    field_at(codes, earlier, width) == field_at(old codes, earlier, width)
+  } by {
+    storing_keeps_fields(old codes, codes, bit, earlier, width)
+  }
+
+  end = (bit & 7) + width
+  prove word >> end == 0
+  proof the_rest_is_pending(codes, bit >> 3, word, end)
+  pending = word >> (end & ~7)
+}
+
+inline fn low_bits(count: Int) -> u8 { u8((1 << count) - 1) }
 
 // Shifts and trims the segments' codes, so that one after another they have no bits to spare.
 pub fn close_gaps(edit segments: [Segment]) {

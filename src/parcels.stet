@@ -5,6 +5,8 @@
 // its place in its lap, and then its bucket. A word of all ones starts the next lap.
 import ./numbering { max_codes }
 
+part proofs/parcels
+
 const max_group_bits = 8
 const max_bucket_bits = 6
 const bucket_mask = (1 << max_bucket_bits) - 1
@@ -52,17 +54,47 @@ pub inline fn Sorting.bucket_of(self, prefix: Prefix) -> Int {
 
 // A word is read and written as four bytes, so there's a spare one after the last.
 pub type Parcel { pub readonly group: Size, lap_start: Int, bytes: List<u8> }
+  claim @bytes.size % word_size == 1
+
+pub spec fn Parcel.has(self, number: Int) -> Bool {
+  numbers_in(@bytes[..max(@bytes.size - 1, 0)], @lap_start).has(number)
+}
+
+pub spec fn any_has(parcels: [Parcel], number: Int) -> Bool {
+  any parcel in parcels { parcel.has(number) }
+}
+
+// It's in one of the buckets that the sorting has.
+pub spec fn Sorting.is_in(self, buckets: [List<Int>], number: Int) -> Bool {
+  any bucket, numbers in buckets { bucket < 1 << @bucket_bits and numbers.has(number) }
+}
 
 // The number of words, which is a little over the number of candidates.
 pub fn Parcel.size(self) -> Size { @bytes.size / word_size }
 
 // Adds each candidate's number to the list for its bucket.
 pub simd fn Parcel.unpack(self, sorting: Sorting, edit buckets: [List<Int>; max_buckets]) {
+  claim every bucket in 0..max_buckets { (old buckets)[bucket].is_prefix_of(buckets[bucket]) }
+  claim every number: Int {
+    sorting.is_in(buckets, number) == (sorting.is_in(old buckets, number) or @has(number))
+  }
+
   bytes = @bytes[..]
   shift = max_bucket_bits - sorting.bucket_bits
   var lap_start = @lap_start
-  for at in 0..bytes.size - word_size by word_size {
+  for i in 0..@size() {
+    spec done = bytes[..word_size * i]
+
+    invariant lap_start == last_lap(done, @lap_start)
+    invariant every bucket in 0..max_buckets { (old buckets)[bucket].is_prefix_of(buckets[bucket]) }
+    invariant every number: Int {
+      sorting.is_in(buckets, number)
+        == (sorting.is_in(old buckets, number) or numbers_in(done, @lap_start).has(number))
+    }
+
+    at = word_size * i
     word = bytes.load_le32(at) & next_lap
+    prove last_word(bytes[..at + word_size]) == word
     if word == next_lap {
       lap_start += lap_size
     } else {
@@ -91,9 +123,17 @@ pub type Packer {
   first_laps: [Int; max_groups],
   parcels: List<Parcel> = [],
 }
+  claim are_in_lap(@trays, @ends, @first_laps, @group_bits, @lap_start)
+
+// It has been given this number.
+pub spec fn Packer.has(self, number: Int) -> Bool {
+  any_has(@parcels, number) or is_in_a_tray(@trays, @ends, @first_laps, @group_bits, number)
+}
 
 // No number will be less than `start`.
 pub fn Packer.new(sorting: Sorting, start: Int) -> Packer {
+  claim every number: Int { not result.has(number) }
+
   var ends = [u32(0); max_groups]
   for group, edit end in ends { end = u32(group * tray_size) }
   Packer {
@@ -109,11 +149,21 @@ pub fn Packer.new(sorting: Sorting, start: Int) -> Packer {
 pub fn Packer.add(edit self, numbers: [Int], fingerprints: [u64]) {
   require numbers.size == fingerprints.size
 
+  claim every number: Int {
+    @has(number) == ((old self).has(number) or numbers.has(number))
+  }
+
   var at = 0
   loop {
+    invariant 0 <= at <= numbers.size
+    invariant every number: Int {
+      @has(number) == ((old self).has(number) or numbers[..at].has(number))
+    }
+
     at += fill_trays(
       edit @trays,
       edit @ends,
+      proof_only(@first_laps),
       @group_bits,
       @lap_start,
       numbers[at..],
@@ -136,57 +186,126 @@ inline fn group_of(fingerprint: u64, group_bits: Int) -> Int {
 simd fn fill_trays(
   edit trays: [u8],
   edit ends: [u32; max_groups],
+  first_laps: ProofOnly<[Int; max_groups]>,
   group_bits: Int,
   lap_start: Int,
   numbers: [Int],
   fingerprints: [u64],
 ) -> Size {
   require numbers.size == fingerprints.size, 0 <= group_bits <= max_group_bits
+  proved require are_in_lap(trays, ends, first_laps, group_bits, lap_start)
+  claim result <= numbers.size and are_in_lap(trays, ends, first_laps, group_bits, lap_start)
+  claim every number: Int {
+    is_in_a_tray(trays, ends, first_laps, group_bits, number)
+      == (is_in_a_tray(old trays, old ends, first_laps, group_bits, number)
+        or numbers[..result].has(number))
+  }
 
   for i, fingerprint in fingerprints {
+    invariant are_in_lap(trays, ends, first_laps, group_bits, lap_start)
+    invariant every number: Int {
+      is_in_a_tray(trays, ends, first_laps, group_bits, number)
+        == (is_in_a_tray(old trays, old ends, first_laps, group_bits, number)
+          or numbers[..i].has(number))
+    }
+
     group = group_of(fingerprint, group_bits)
     (place, end) = (numbers[i] - lap_start, Int(ends[group]))
     if not 0 <= place < lap_size or end == group * tray_size + tray_limit { return i }
-    trays.store_le32(
-      end,
-      (u32(place) << max_bucket_bits) | (u32(prefix_of(fingerprint)) & bucket_mask),
-    )
+    word = (u32(place) << max_bucket_bits) | (u32(prefix_of(fingerprint)) & bucket_mask)
+    prove word < next_lap and word >> max_bucket_bits == place
+    spec (trays_before, ends_before) = (trays, ends)
+    add_word(edit trays, edit ends, group, word)
+    prove numbers_in(tray(trays, ends, group), first_laps[group])
+      == numbers_in(tray(trays_before, ends_before, group), first_laps[group]) + [numbers[i]]
     trays.prefetch(end + 64)
-    ends[group] = u32(end + word_size)
   }
 
   fingerprints.size
 }
 
+inline fn add_word(edit trays: [u8], edit ends: [u32; max_groups], group: Size, word: u32) {
+  proved require group < max_groups
+    and word <= next_lap
+    and ends[group] < group * tray_size + tray_limit
+  proved require every each in 0..max_groups { is_tray_end(ends[each], each) }
+  claim every other in 0..max_groups { other == group or ends[other] == (old ends)[other] }
+  claim every each in 0..max_groups { is_tray_end(ends[each], each) }
+  claim every other in 0..max_groups {
+    other == group or tray(trays, ends, other) == tray(old trays, old ends, other)
+  }
+
+  claim has_one_more(tray(trays, ends, group), tray(old trays, old ends, group), word)
+
+  end = Int(ends[group])
+  trays.store_le32(end, word)
+  ends[group] = u32(end + word_size)
+}
+
 fn Packer.start_lap(edit self) {
-  @lap_start += lap_size
+  claim every number: Int { @has(number) == (old self).has(number) }
+
   for group in 0..1 << @group_bits {
-    end = Int(@ends[group])
-    if end == group * tray_size or end == group * tray_size + tray_limit {
-      @ship(group)
+    invariant every number: Int { @has(number) == (old self).has(number) }
+    invariant every done in 0..group { @ends[done] < done * tray_size + tray_limit }
+
+    if Int(@ends[group]) == group * tray_size + tray_limit { @ship(group) }
+  }
+
+  spec before = self
+  lap_start = @lap_start + lap_size
+  for group in 0..1 << @group_bits {
+    invariant every each in 0..max_groups { is_tray_end(@ends[each], each) }
+    invariant every each in 0..1 << @group_bits {
+      numbers_in(tray(@trays, @ends, each), @first_laps[each])
+          == numbers_in(tray(before.trays, before.ends, each), before.first_laps[each])
+        and last_lap(tray(@trays, @ends, each), @first_laps[each])
+          == if each < group { lap_start } else { @lap_start }
+        and (each < group or @ends[each] == before.ends[each])
+    }
+
+    if Int(@ends[group]) == group * tray_size {
+      @first_laps[group] = lap_start
     } else {
-      @trays.store_le32(end, next_lap)
-      @ends[group] += word_size
+      add_word(edit @trays, edit @ends, group, next_lap)
     }
   }
+
+  @lap_start = lap_start
 }
 
 // Empties the group's tray into a parcel.
 fn Packer.ship(edit self, group: Size) {
+  require group < 1 << @group_bits
+  claim every number: Int { @has(number) == (old self).has(number) }
+  claim @group_bits == old @group_bits
+  claim @ends == (old @ends).with_item_at(group, u32(group * tray_size))
+
   (start, end) = (group * tray_size, Int(@ends[group]))
   if start < end {
-    @parcels.push(Parcel {
-      group,
-      lap_start: @first_laps[group],
-      bytes: @trays[start..end + 1].list(),
-    })
+    parcel = Parcel { group, lap_start: @first_laps[group], bytes: @trays[start..end + 1].list() }
+    prove parcel.bytes[..parcel.bytes.size - 1] == tray(@trays, @ends, group)
+    @parcels.push(parcel)
   }
 
   (@ends[group], @first_laps[group]) = (u32(start), @lap_start)
+  prove every other in 0..max_groups {
+    other == group or tray(@trays, @ends, other) == tray(@trays, old @ends, other)
+  }
 }
 
 // Each group's parcels are in order.
 pub fn Packer.finish(take self) -> List<Parcel> {
-  for group in 0..1 << @group_bits { @ship(group) }
+  claim every number: Int { any_has(result, number) == @has(number) }
+
+  spec before = self
+  for group in 0..1 << @group_bits {
+    invariant @group_bits == before.group_bits
+      and every number: Int { @has(number) == before.has(number) }
+    invariant every done in 0..group { @ends[done] == done * tray_size }
+
+    @ship(group)
+  }
+
   take @parcels
 }

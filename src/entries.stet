@@ -88,6 +88,16 @@ pub fn Entries.labels_of(self, span: Span) -> [Label] {
   @labels[level][span.start - @spans[level].start..span.end - @spans[level].start]
 }
 
+spec fn Entries.stored(self, entry: Int) -> [Row] { rows.behavior_at(@rows, entry, @width) }
+
+// What a packed recipe gives from stored results, after any unary operator `then`.
+pub spec fn Entries.results(self, packed: Packed, then: Operator?) -> [Row] {
+  operator = Operator.all.get(recipes.operator_number(packed)) else return []
+  first =
+    rows.applied(operator, @stored(recipes.left_of(packed)), @stored(recipes.right_of(packed)))
+  if then is some(last) { rows.applied(last, first, []) } else { first }
+}
+
 // Returns a packed recipe that gives the entry's results from stored ones.
 pub inline fn Entries.recipe_for(self, entry: Entry, newest_start: EntryCount) -> Packed {
   if entry < newest_start { recipes.itself(entry) } else { @newest[entry - newest_start] }
@@ -122,11 +132,14 @@ pub simd fn Entries.evaluate(
   edit behaviors: [Words],
   edit fingerprints: [u64],
 ) {
-  require fingerprints.size <= packed.size
+  require fingerprints.size <= packed.size, then?.is_unary != false
+  claim @are_evaluated(behaviors, packed[..fingerprints.size], then)
 
   (stored, finish) = (@rows[..], Unary.new(then))
   rows.with_width(@width, width => {
     for start in 0..fingerprints.size by batch_size {
+      invariant @are_evaluated(behaviors, packed[..min(start, fingerprints.size)], then)
+
       end = min(start + batch_size, fingerprints.size)
       for later in packed[if start == 0 { 0 } else { end }..min(end + batch_size, packed.size)] {
         // The smaller operand is usually in the cache.
@@ -135,16 +148,16 @@ pub simd fn Entries.evaluate(
 
       var at: Size = start
       while at < end {
+        invariant start <= at <= end and @are_evaluated(behaviors, packed[..at], then)
+
         rows.with_operator(Operator.all[recipes.operator_number(packed[at])], operator => {
           while at < end and recipes.operator_number(packed[at]) == Int(operator) {
+            invariant start <= at <= end and @are_evaluated(behaviors, packed[..at], then)
+
             lefts = stored.chunk(recipes.left_of(packed[at]), width)
             rights = stored.chunk(recipes.right_of(packed[at]), width)
-            edit behavior = behaviors.chunk(at, width)
-            for row in 0..width {
-              behavior[row] =
-                rows.words_of(finish.apply(rows.apply(operator, lefts[row], rights[row])))
-            }
-
+            rows.put_result(edit behaviors, at, operator, lefts, rights, finish)
+            proof rows.unary_is_applied(then, rows.applied(operator, lefts, rights))
             at += 1
           }
         })
@@ -153,6 +166,17 @@ pub simd fn Entries.evaluate(
       hasher.fingerprint_each(behaviors[start * width..], width, edit fingerprints[start..end])
     }
   })
+}
+
+pub spec fn Entries.are_evaluated(
+  self,
+  behaviors: [Words],
+  packed: [Packed],
+  then: Operator?,
+) -> Bool {
+  every i, recipe in packed {
+    rows.behavior_at(behaviors, i, @width) == rows.all_words(@results(recipe, then))
+  }
 }
 
 // Adds the entries of the next size, whose codes are in the segments.

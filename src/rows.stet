@@ -52,6 +52,8 @@ pub inline fn is_defined(operator: Operator, right: Row) -> Bool {
 
 // Does what Operator.apply does, in each lane where that has a result.
 pub inline fn apply(operator: Operator, left: Row, right: Row) -> Row {
+  claim never panics
+  claim terminates
   claim every k in 0..lanes {
     if operator.apply(left[k], right[k]) is some(value) { result[k] == value }
   }
@@ -75,6 +77,54 @@ pub inline fn apply(operator: Operator, left: Row, right: Row) -> Row {
   row
 }
 
+// The operator, applied to whole behaviors. A unary one needs no `rights`.
+pub spec fn applied(operator: Operator, lefts: [Row], rights: [Row]) -> [Row] {
+  claim result.size == lefts.size
+
+  range_list(0, lefts.size).map(
+    i => apply(operator, lefts[i], if operator.is_unary { zeros } else { rights.get(i) else zeros })
+  )
+}
+
+pub spec fn all_words(behavior: [Row]) -> [Words] { behavior.map(row => words_of(row)) }
+
+// Makes one of the behaviors in a list the result of the operator, and then of `finish`.
+pub inline fn put_result(
+  edit behaviors: [Words],
+  position: Size,
+  operator: Operator,
+  lefts: [Row],
+  rights: [Row],
+  finish: Unary,
+) {
+  require rights.size == lefts.size
+  claim behavior_at(behaviors, position, lefts.size)
+    == all_words(finish.applied_to(applied(operator, lefts, rights)))
+  claim every i in 0..position {
+    behavior_at(behaviors, i, lefts.size) == behavior_at(old behaviors, i, lefts.size)
+  }
+
+  edit behavior = behaviors.chunk(position, lefts.size)
+  for row in 0..lefts.size {
+    invariant every i in 0..row {
+      behavior[i] == words_of(finish.apply(apply(operator, lefts[i], rights[i])))
+    }
+
+    behavior[row] = words_of(finish.apply(apply(operator, lefts[row], rights[row])))
+  }
+
+  prove every i in 0..position { i * lefts.size + lefts.size <= position * lefts.size }
+  prove every i in 0..lefts.size {
+    applied(operator, lefts, rights)[i] == apply(operator, lefts[i], rights[i])
+  } by {
+    unary_ignores_right(operator, lefts[i], rights[i])
+  }
+}
+
+proof fn unary_ignores_right(operator: Operator, left: Row, right: Row) {
+  claim if operator.is_unary { apply(operator, left, right) == apply(operator, left, zeros) }
+}
+
 // A unary operator or none, in a form that's applied with no branch.
 pub type Unary { flips: Row, addends: Row }
 
@@ -86,7 +136,31 @@ pub inline fn Unary.new(operator: Operator?) -> Unary {
 }
 
 pub inline fn Unary.apply(self, operand: Row) -> Row {
+  claim never panics
+  claim terminates
+
   apply(:add, apply(:bit_xor, operand, @flips), @addends)
+}
+
+pub spec fn Unary.applied_to(self, behavior: [Row]) -> [Row] { behavior.map(row => @apply(row)) }
+
+pub proof fn unary_is_applied(then: Operator?, behavior: [Row]) {
+  require then?.is_unary != false
+  claim Unary.new(then).applied_to(behavior)
+    == if then is some(operator) { applied(operator, behavior, []) } else { behavior }
+
+  prove every row in behavior {
+    Unary.new(then).apply(row)
+      == if then is some(operator) { apply(operator, row, zeros) } else { row }
+  } by {
+    unary_is_applied_to_row(then, row)
+  }
+}
+
+proof fn unary_is_applied_to_row(then: Operator?, row: Row) {
+  require then?.is_unary != false
+  claim Unary.new(then).apply(row)
+    == if then is some(operator) { apply(operator, row, zeros) } else { row }
 }
 
 pub proof fn unary_is_plain(operator: Operator, operand: Row, k: Size) {

@@ -5,7 +5,7 @@
 import parallel
 import ./catalogs { Catalog }
 import ./identities { Shape }
-import ./numbering { Block, Entry, EntryCount, Numbering, Span, TooLarge }
+import ./numbering { Block, Entry, EntryCount, Numbering, Recipe, Span, TooLarge }
 import ./operators { Operator }
 import ./parcels { Prefix, Sorting }
 import ./perfect_hash
@@ -54,6 +54,9 @@ pub type Entries {
   // The packed recipes of the newest size.
   pub readonly newest: List<Packed>,
 }
+  claim numbering.are_consecutive(@spans, @spans.last()?.end else 0) and @labels.size == @spans.size
+  claim every i, span in @spans { @labels.get(i)?.size == span.count() }
+  claim @newest.size <= (@spans.last()?.count() else 0)
 
 pub data Leaf { behavior: List<Row>, fingerprint: u64, shape: Shape }
 
@@ -92,14 +95,46 @@ spec fn Entries.stored(self, entry: Int) -> [Row] { rows.behavior_at(@rows, entr
 
 // What a packed recipe gives from stored results, after any unary operator `then`.
 pub spec fn Entries.results(self, packed: Packed, then: Operator?) -> [Row] {
-  operator = Operator.all.get(recipes.operator_number(packed)) else return []
-  first =
-    rows.applied(operator, @stored(recipes.left_of(packed)), @stored(recipes.right_of(packed)))
+  recipe = recipes.unpacked(packed)
+  first = rows.applied(recipe.operator, @stored(recipe.left), @stored(recipe.right))
   if then is some(last) { rows.applied(last, first, []) } else { first }
+}
+
+// An entry's results, whether they're stored or not.
+pub spec fn Entries.behavior(self, entry: Entry) -> [Row] {
+  start = @newest_start()
+  if entry < start {
+    @results(recipes.itself(entry), none)
+  } else {
+    @results(@newest.get(entry - start) else 0, none)
+  }
+}
+
+pub spec fn Entries.has(self, behavior: [Words]) -> Bool {
+  opaque
+  any entry in 0..@count() { rows.all_words(@behavior(entry)) == behavior }
+}
+
+// The results that the search works out for a candidate.
+pub spec fn Entries.outcome(self, recipe: Recipe) -> [Words] {
+  opaque
+  if recipe.operator.is_unary {
+    return rows.all_words(rows.applied(recipe.operator, @behavior(recipe.left), []))
+  }
+
+  rows.all_words(rows.applied(recipe.operator, @stored(recipe.left), @stored(recipe.right)))
+}
+
+pub spec fn Entries.outcome_of(self, numbering: Numbering, number: Int) -> [Words] {
+  recipe = numbering.recipe_of(number) else return []
+  @outcome(recipe)
 }
 
 // Returns a packed recipe that gives the entry's results from stored ones.
 pub inline fn Entries.recipe_for(self, entry: Entry, newest_start: EntryCount) -> Packed {
+  proved require newest_start == @newest_start()
+  claim @results(result, none) == @behavior(entry) and @has(rows.all_words(@behavior(entry)))
+
   if entry < newest_start { recipes.itself(entry) } else { @newest[entry - newest_start] }
 }
 
@@ -187,6 +222,8 @@ pub fn Entries.add_level(
   span: Span,
   hasher: Hasher,
 ) {
+  require span.start == @count()
+
   @store_newest(hasher)
   var bounds: List<Int> = [0]
   for segment in level { bounds.push(bounds[bounds.size - 1] + segment.count) }

@@ -54,6 +54,7 @@ pub fn Block.end(self) -> Int { @first + @lefts.count() * @rights.count() }
 
 pub fn Block.recipe(self, code: Code) -> Recipe {
   require @first <= code < @end()
+  claim never panics
   claim result.operator == @operator and @lefts.has(result.left) and @rights.has(result.right)
   claim @code(result) == code
 
@@ -67,6 +68,10 @@ pub fn Block.recipe(self, code: Code) -> Recipe {
 
 pub fn Block.code(self, recipe: Recipe) -> Int {
   @first + (recipe.left - @lefts.start) * @rights.count() + (recipe.right - @rights.start)
+}
+
+pub spec fn Block.has(self, recipe: Recipe) -> Bool {
+  recipe.operator == @operator and @lefts.has(recipe.left) and @rights.has(recipe.right)
 }
 
 // What a code means. `spans` has the entries of each smaller size, starting with size 1. Codes go
@@ -154,6 +159,12 @@ pub spec fn Block.is_at(self, operators: [Operator], spans: [Span], i: Int, left
     and @first == first_code(operators, spans, i, left)
 }
 
+pub spec fn Block.is_over(self, spans: [Span]) -> Bool {
+  any left, lefts in spans {
+    @lefts == lefts and @rights == partners(@operator, spans, left)
+  }
+}
+
 pub type Numbering { pub readonly blocks: List<Block> = [], pub readonly count: Code = 0 }
   // The blocks have every code once, in order.
   claim every block in @blocks { block.first < block.end() <= @count }
@@ -165,11 +176,13 @@ pub type Numbering { pub readonly blocks: List<Block> = [], pub readonly count: 
   }
   claim @count == if @blocks.last() is some(block) { block.end() } else { 0 }
 
-// It has all the blocks that it should, apart from empty ones.
+// It has just the blocks that it should, apart from empty ones.
 pub spec fn Numbering.is_for(self, operators: [Operator], spans: [Span]) -> Bool {
-  @count == code_count(operators, spans) and every i in 0..operators.size {
-    every left in 0..spans.size { @has_block(operators, spans, i, left) }
-  }
+  @count == code_count(operators, spans)
+    and (every block in @blocks { operators.has(block.operator) and block.is_over(spans) })
+    and every i in 0..operators.size {
+      every left in 0..spans.size { @has_block(operators, spans, i, left) }
+    }
 }
 
 spec fn Numbering.has_block(self, operators: [Operator], spans: [Span], i: Int, left: Int) -> Bool {
@@ -186,12 +199,20 @@ pub fn Numbering.new(operators: [Operator], spans: [Span]) -> Numbering {
   var numbering = Numbering {}
   for i, operator in operators {
     invariant numbering.count == code_count(operators[..i], spans)
+    invariant every block in numbering.blocks {
+      operators.has(block.operator) and block.is_over(spans)
+    }
+
     invariant every done in 0..i {
       every left in 0..spans.size { numbering.has_block(operators, spans, done, left) }
     }
 
     for left, lefts in spans {
       invariant numbering.count == first_code(operators, spans, i, left)
+      invariant every block in numbering.blocks {
+        operators.has(block.operator) and block.is_over(spans)
+      }
+
       invariant every done in 0..i {
         every other in 0..spans.size { numbering.has_block(operators, spans, done, other) }
       }
@@ -224,12 +245,24 @@ pub fn Numbering.code_bits(self) -> Int { @count.bit_width() }
 
 // Returns none if there's no such code.
 pub fn Numbering.recipe(self, code: Code) -> Recipe? {
+  claim never panics
+  claim terminates
   claim (result is none) == (code >= @count)
   claim every block in @blocks {
     if block.first <= code < block.end() { result == block.recipe(code) }
   }
 
   (try @blocks.get(@block_of(code))).recipe(code)
+}
+
+// The recipe of a candidate's number, which is its code, or that plus the count of codes.
+pub spec fn Numbering.recipe_of(self, number: Int) -> Recipe? {
+  opaque
+
+  claim (result is not none) == (0 <= number < 2 * @count)
+
+  if not 0 <= number < 2 * @count { return none }
+  @recipe(Code(if number < @count { number } else { number - @count }))
 }
 
 // The position of the block that has the code, or the number of blocks if none does.

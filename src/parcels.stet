@@ -64,9 +64,17 @@ pub spec fn any_has(parcels: [Parcel], number: Int) -> Bool {
   any parcel in parcels { parcel.has(number) }
 }
 
-// It's in one of the buckets that the sorting has.
-pub spec fn Sorting.is_in(self, buckets: [List<Int>], number: Int) -> Bool {
-  any bucket, numbers in buckets { bucket < 1 << @bucket_bits and numbers.has(number) }
+// The number has been added to one of the buckets that the sorting has.
+pub spec fn Sorting.was_added(self, before: [List<Int>], after: [List<Int>], number: Int) -> Bool {
+  any bucket in 0..1 << @bucket_bits {
+    before.get(bucket) is some(earlier)
+      and after.get(bucket) is some(later)
+      and is_from(later, earlier.size, number)
+  }
+}
+
+pub spec fn is_from(numbers: [Int], start: Int, number: Int) -> Bool {
+  any i, other in numbers { i >= start and other == number }
 }
 
 // The number of words, which is a little over the number of candidates.
@@ -76,7 +84,7 @@ pub fn Parcel.size(self) -> Size { @bytes.size / word_size }
 pub simd fn Parcel.unpack(self, sorting: Sorting, edit buckets: [List<Int>; max_buckets]) {
   claim every bucket in 0..max_buckets { (old buckets)[bucket].is_prefix_of(buckets[bucket]) }
   claim every number: Int {
-    sorting.is_in(buckets, number) == (sorting.is_in(old buckets, number) or @has(number))
+    sorting.was_added(old buckets, buckets, number) == @has(number)
   }
 
   bytes = @bytes[..]
@@ -88,8 +96,7 @@ pub simd fn Parcel.unpack(self, sorting: Sorting, edit buckets: [List<Int>; max_
     invariant lap_start == last_lap(done, @lap_start)
     invariant every bucket in 0..max_buckets { (old buckets)[bucket].is_prefix_of(buckets[bucket]) }
     invariant every number: Int {
-      sorting.is_in(buckets, number)
-        == (sorting.is_in(old buckets, number) or numbers_in(done, @lap_start).has(number))
+      sorting.was_added(old buckets, buckets, number) == numbers_in(done, @lap_start).has(number)
     }
 
     at = word_size * i

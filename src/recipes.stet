@@ -1,5 +1,5 @@
 // Recipes packed into one number each, and a quick way to make them from codes.
-import ./numbering { Block, Code, Entry, EntryCount, Numbering, entry_bits }
+import ./numbering { Block, Code, Entry, EntryCount, Numbering, Recipe, entry_bits }
 import ./operators { Operator }
 
 pub type Packed = u64
@@ -7,12 +7,21 @@ pub type Packed = u64
 const entry_mask = (u64(1) << entry_bits) - 1
 
 pub inline fn pack(operator: Operator, left: Entry, right: Entry) -> Packed {
-  claim result == (Int(operator) << (2 * entry_bits)) + (left << entry_bits) + right
+  claim result == pack_of(operator, left, right)
   claim operator_number(result) == Int(operator)
     and left_of(result) == left
     and right_of(result) == right
 
   (u64(Int(operator)) << (2 * entry_bits)) | (u64(left) << entry_bits) | u64(right)
+}
+
+spec fn pack_of(operator: Operator, left: Int, right: Int) -> Int {
+  (Int(operator) << (2 * entry_bits)) + (left << entry_bits) + right
+}
+
+proof fn fields_read_back(packed: Packed, operator: Operator, left: Entry, right: Entry) {
+  require packed == pack_of(operator, left, right)
+  claim unpacked(packed) == Recipe { operator, left, right }
 }
 
 // An entry behaves as `entry | entry` does.
@@ -24,25 +33,38 @@ pub inline fn left_of(recipe: Packed) -> Entry { Int((recipe >> entry_bits) & en
 
 pub inline fn right_of(recipe: Packed) -> Entry { Int(recipe & entry_mask) }
 
+pub spec fn unpacked(packed: Packed) -> Recipe {
+  operator = Operator.all.get(operator_number(packed)) else :add
+  Recipe { operator, left: left_of(packed), right: right_of(packed) }
+}
+
 // Does what Block.recipe does, with a multiplication in place of its division.
-pub type Decoder { first: Packed, columns: EntryCount, reciprocal: u64 }
+pub type Decoder {
+  pub readonly block: ProofOnly<Block>,
+  first: Packed,
+  columns: EntryCount,
+  reciprocal: u64,
+}
+  claim @first == pack_of(@block.operator, @block.lefts.start, @block.rights.start)
+    and @columns == @block.rights.count()
   claim @columns > 0 and @reciprocal == u64.max_value() / @columns
 
 pub proof fn decoder_agrees_with_block(block: Block, code: Code) {
-  require block.first <= code < block.end()
-
-  spec recipe = block.recipe(code)
+  require block.first <= code < block.end() <= numbering.max_codes
   claim if Decoder.new(block).recipe(code - block.first) returns packed {
-    packed == pack(recipe.operator, recipe.left, recipe.right)
+    unpacked(packed) == block.recipe(code)
   }
 
-  offset = code - block.first
-  prove recipe.left == block.lefts.start + offset / block.rights.count()
-  prove recipe.right == block.rights.start + offset % block.rights.count()
+  if Decoder.new(block).recipe(code - block.first) returns packed {
+    numbering.block_has_its_recipes(block, unpacked(packed))
+  }
 }
 
 pub fn Decoder.new(block: Block) -> Decoder {
+  claim result.block == block
+
   Decoder {
+    block: proof_only(block),
     first: pack(block.operator, block.lefts.start, block.rights.start),
     columns: block.rights.count(),
     reciprocal: u64.max_value() / u64(block.rights.count()),
@@ -51,7 +73,9 @@ pub fn Decoder.new(block: Block) -> Decoder {
 
 // `offset` is a code less the block's first.
 pub inline fn Decoder.recipe(self, offset: Code) -> Packed {
-  claim result == @first + ((offset / @columns) << entry_bits) + offset % @columns
+  claim if @block.first + offset < @block.end() {
+    @block.has(unpacked(result)) and @block.code(unpacked(result)) == @block.first + offset
+  }
 
   // This quotient is right, except that in a vast block it may be one too small.
   var left = Int(u64(offset + 1).mul_high(@reciprocal))
@@ -60,7 +84,18 @@ pub inline fn Decoder.recipe(self, offset: Code) -> Packed {
   prove left == offset / @columns
   prove offset + left * ((1 << entry_bits) - @columns) == (left << entry_bits) + offset % @columns
 
-  @first + u64(offset + left * ((1 << entry_bits) - @columns))
+  packed = @first + u64(offset + left * ((1 << entry_bits) - @columns))
+  proof if @block.first + offset < @block.end() {
+    prove left < @block.lefts.count()
+    fields_read_back(
+      packed,
+      @block.operator,
+      @block.lefts.start + left,
+      @block.rights.start + offset % @columns,
+    )
+  }
+
+  packed
 }
 
 proof fn estimate_is_close(offset: Code, columns: EntryCount, reciprocal: u64, estimate: Int) {

@@ -21,6 +21,29 @@ pub spec fn behavior_at<T: Exact>(behaviors: [T], position: Int, any_width: Int)
   }
 }
 
+// What's at a position, after an edit to the behaviors from `start` up to `end`.
+pub proof fn behavior_in_range(
+  before: [Words],
+  after: [Words],
+  start: Int,
+  end: Int,
+  i: Int,
+  any_width: Int,
+) {
+  require 0 <= start <= end,
+    0 <= i < end,
+    any_width >= 0,
+    before.size == after.size,
+    end * any_width <= after.size
+  require before[..start * any_width] == after[..start * any_width]
+  claim behavior_at(after, i, any_width)
+    == if i < start {
+      behavior_at(before, i, any_width)
+    } else {
+      behavior_at(after[start * any_width..end * any_width], i - start, any_width)
+    }
+}
+
 // Spare lanes repeat the first result, so they never divide by zero unless a real sample does.
 pub fn pack(results: [i32]) -> List<Row> {
   require results.size > 0

@@ -111,6 +111,7 @@ type Search {
   hasher: Hasher,
   tuning: Tuning,
 }
+  claim every block in @numbering.blocks { block.is_over(@known.spans) }
 
 // An entry's number is its slot in its level's perfect hash plus the number of smaller entries, so
 // a bank needs no table from slots to entries.
@@ -200,11 +201,13 @@ fn Search.sift(self, take found: List<Group>, estimate: Size, keeps_marks: Bool)
     var sifter = @sifter(), buckets_done = 0
     var writer = Writer.new(plan, part_count.ceil_div(bucket_count), expected_keys)
     for edit group in chunk {
-      sifter.sift(edit group, keys => {
-        writer.add(keys)
+      sifter.load(edit group)
+      for bucket in 0..sifter.sorting.buckets_per_group() {
+        count = sifter.sift(bucket)
+        writer.add(sifter.winners[..count])
         buckets_done += 1
         if buckets_done % bucket_count.ceil_div(part_count) == 0 { writer.close_parts() }
-      })
+      }
     }
 
     writer.finish()

@@ -90,3 +90,12 @@ pub proof fn some_span_has(spans: [Span], count: Int, entry: Int) {
 
   if spans.find_where(span => entry < span.end) is some(i) { prove spans[i].has(entry) }
 }
+
+pub proof fn numbers_give_recipe(numbering: Numbering, block: Block, recipe: Recipe) {
+  require numbering.blocks.has(block), block.has(recipe)
+  claim block.first <= block.code(recipe) < block.end()
+  claim numbering.recipe_of(block.code(recipe)) == recipe
+  claim numbering.recipe_of(numbering.count + block.code(recipe)) == recipe
+
+  block_has_its_recipes(block, recipe)
+}

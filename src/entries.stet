@@ -34,6 +34,8 @@ inline fn Label.new(prefix: Prefix, shape: Shape, is_arithmetic: Bool) -> Label 
 
 pub inline fn Label.shape(self) -> Size { Int(@traits >> flag_bits) }
 
+pub spec fn Entries.shape(self, entry: Int) -> Int { Int(@traits(entry) >> flag_bits) }
+
 // The flags that an operator's right operand needs, for it to have a result.
 pub fn needed_on_right(operator: Operator) -> u16 {
   match operator {
@@ -75,23 +77,50 @@ pub fn Entries.count(self) -> EntryCount { @spans[@spans.size - 1].end }
 
 pub fn Entries.newest_start(self) -> EntryCount { @spans[@spans.size - 1].start }
 
+// The position of an entry's span.
+pub spec fn Entries.level_of(self, entry: Int) -> Int {
+  @spans.find_where(span => entry < span.end) else @spans.size
+}
+
+pub spec fn Entries.traits(self, entry: Int) -> u16 {
+  span = @spans.get(@level_of(entry)) else return 0
+  labels = @labels.get(@level_of(entry)) else return 0
+  labels.get(entry - span.start)?.traits else 0
+}
+
+// The flags say that the recipe has a result on every sample.
+pub spec fn Entries.allows(self, recipe: Recipe) -> Bool {
+  @traits(recipe.right) & needed_on_right(recipe.operator) == needed_on_right(recipe.operator)
+}
+
+pub spec fn Entries.allows_number(self, numbering: Numbering, number: Int) -> Bool {
+  numbering.recipe_of(number) is some(recipe) and @allows(recipe)
+}
+
 // The size of an entry's expression.
 pub fn Entries.size_of(self, entry: Entry) -> Size {
+  claim result == @level_of(entry) + 1
+
   @spans.partition_point(span => span.end <= entry) + 1
 }
 
 // The shape of a block's candidates.
 pub fn Entries.shape_of(self, block: Block) -> Shape {
+  claim result == 16 * (@level_of(block.lefts.start) + 1) + Int(block.operator)
+
   identities.shape_of(block.operator, @size_of(block.lefts.start))
 }
 
 // The span has to be of one size, and not empty.
 pub fn Entries.labels_of(self, span: Span) -> [Label] {
+  claim result.size == span.count()
+    and every i, label in result { label.traits == @traits(span.start + i) }
+
   level = @size_of(span.start) - 1
   @labels[level][span.start - @spans[level].start..span.end - @spans[level].start]
 }
 
-spec fn Entries.stored(self, entry: Int) -> [Row] { rows.behavior_at(@rows, entry, @width) }
+pub spec fn Entries.stored(self, entry: Int) -> [Row] { rows.behavior_at(@rows, entry, @width) }
 
 // What a packed recipe gives from stored results, after any unary operator `then`.
 pub spec fn Entries.results(self, packed: Packed, then: Operator?) -> [Row] {
@@ -136,6 +165,21 @@ pub inline fn Entries.recipe_for(self, entry: Entry, newest_start: EntryCount) -
   claim @results(result, none) == @behavior(entry) and @has(rows.all_words(@behavior(entry)))
 
   if entry < newest_start { recipes.itself(entry) } else { @newest[entry - newest_start] }
+}
+
+// The first leaf's results, once they're only stored.
+pub fn Entries.first_behavior(self) -> List<Words> {
+  require @newest_start() > 0
+  claim result.size == @width and @has(result)
+
+  proof itself_gives_stored(self, 0)
+  @rows[..@width].map(row => rows.words_of(row))
+}
+
+proof fn itself_gives_stored(known: Entries, entry: Entry) {
+  claim known.results(recipes.itself(entry), none) == known.stored(entry)
+
+  prove every row in known.stored(entry) { rows.apply(:bit_or, row, row) == row }
 }
 
 // Calls `visit` with each entry whose fingerprint is in the group, and its bucket.

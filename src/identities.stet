@@ -97,8 +97,10 @@ pub data Losers { lefts: List<Bool>, rights: List<Bool> }
 // The candidates of one size that can't win.
 pub type Pruning { nothing: Losers, by_block: Map<Shape, Losers> = Map() }
 
+pub spec fn Pruning.losers_in(self, block: Int) -> Losers { @by_block.get(block) else @nothing }
+
 pub spec fn Pruning.rules_out(self, candidate: Expression) -> Bool {
-  losers = @by_block.get(shape(candidate)) else @nothing
+  losers = @losers_in(shape(candidate))
   match candidate {
     :unary(_, operand) => losers.lefts.get(shape(operand)) == true
     :binary(_, left, right) =>

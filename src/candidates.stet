@@ -61,6 +61,27 @@ pub spec fn are_covering(
   }
 }
 
+// The parcels' candidates have results, and cover each of the job's that's due.
+pub spec fn Job.is_done_by(
+  self,
+  found: [Parcel],
+  known: Entries,
+  numbering: Numbering,
+  pruning: Pruning,
+) -> Bool {
+  (every number: Int {
+    if parcels.any_has(found, number) { known.allows_number(numbering, number) }
+  })
+    and every block in numbering.blocks {
+      every recipe: Recipe {
+        if is_due(recipe, block, known, losers_of(block, known, pruning))
+            and @has(recipe, block, known) {
+          are_covering(found, known.outcome(recipe), known, numbering)
+        }
+      }
+    }
+}
+
 pub fn Job.run(
   self,
   known: Entries,
@@ -70,18 +91,7 @@ pub fn Job.run(
   sorting: Sorting,
 ) -> List<Parcel> {
   proved require every block in numbering.blocks { block.is_over(known.spans) }
-  claim every number: Int {
-    if parcels.any_has(result, number) { known.allows_number(numbering, number) }
-  }
-
-  claim every block in numbering.blocks {
-    every recipe: Recipe {
-      if is_due(recipe, block, known, losers_of(block, known, pruning))
-          and @has(recipe, block, known) {
-        are_covering(result, known.outcome(recipe), known, numbering)
-      }
-    }
-  }
+  claim @is_done_by(result, known, numbering, pruning)
 
   first_number = if @wants_arithmetic { 0 } else { numbering.count }
   var batch = Batch.new(known.width, hasher, Packer.new(sorting, first_number + @start))

@@ -22,6 +22,7 @@ pub type Group {
 }
 
 pub spec fn Group.has(self, number: Int) -> Bool {
+  opaque
   (any numbers in @winners { numbers.has(number) }) or parcels.any_has(@parcels, number)
 }
 

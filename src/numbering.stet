@@ -265,6 +265,10 @@ pub spec fn Numbering.recipe_of(self, number: Int) -> Recipe? {
   @recipe(Code(if number < @count { number } else { number - @count }))
 }
 
+pub spec fn Numbering.code_of(self, number: Int) -> Int {
+  if number >= @count { number - @count } else { number }
+}
+
 // The position of the block that has the code, or the number of blocks if none does.
 pub fn Numbering.block_of(self, code: Code) -> Size {
   claim if code < @count {

@@ -13,11 +13,13 @@ import ./groups { Group, Sifter }
 import ./repeats { Collision }
 import ./identities { Pruning }
 import ./languages { Language }
-import ./numbering { EntryCount, Numbering, Span, TooLarge }
-import ./parcels { Sorting }
+import ./numbering { Code, EntryCount, Numbering, Recipe, Span, TooLarge }
+import ./parcels { Parcel, Sorting, any_has }
 import ./perfect_hash { Key }
-import ./rows { Hasher, Row }
+import ./rows { Hasher, Row, Words }
 import ./segments { Plan, Segment, Writer }
+
+part proofs/search
 
 // How the work is divided, which never changes its result. Tests make these small. A candidate
 // counts once for each row in a behavior.
@@ -116,9 +118,14 @@ type Search {
 // An entry's number is its slot in its level's perfect hash plus the number of smaller entries, so
 // a bank needs no table from slots to entries.
 fn Search.find_level(self, keeps_marks: Bool) -> List<Segment> {
+  claim if succeeds { @is_finished_by(result) }
+
   // Each part is hashed as soon as it's sifted, so their number has to be chosen from an estimate.
   var found = @sort_candidates()
+  spec sorted = found
   estimate = @estimate_count(edit found)
+  proof standing_for_keeps_all(self, found, sorted)
+  proof keeping_all_covers(self, found, sorted, [])
   level = @sift(found, estimate, keeps_marks)
   count = level.sum(segment => segment.count)
   if perfect_hash.part_count(count) == perfect_hash.part_count(estimate) { return level }
@@ -132,50 +139,145 @@ fn Search.sorting(self) -> Sorting {
   )
 }
 
-fn Search.sifter(self) -> Sifter { Sifter.new(@known, @numbering, @hasher, @sorting()) }
+fn Search.sifter(self) -> Sifter {
+  claim identical(result.known, @known) and result.numbering == @numbering
+
+  Sifter.new(@known, @numbering, @hasher, @sorting())
+}
 
 fn Search.sort_candidates(self) -> List<Group> {
-  (sorting, code_count) = (@sorting(), @numbering.count)
+  claim if succeeds { @are_allowed(result) and @have_all_due(result) }
 
-  // A small level is shared among the cores too, in jobs that are still worth starting.
-  codes_per_job =
-    min(@tuning.candidates_per_job.ceil_div(@known.width), max(code_count / 32, 16_384))
-  jobs_per_kind = code_count.ceil_div(codes_per_job)
+  (sorting, jobs) = (@sorting(), @jobs())
   var found = List.filled_by(sorting.group_count(), number => Group.new(number))
-  var words = 0, behaviors = @known.count()
-  for wave in 0..2 * jobs_per_kind by @tuning.jobs_per_wave {
+  var words = 0, behaviors = @known.count(), done: Size = 0
+  while done < jobs.size {
+    invariant done <= jobs.size and @are_allowed(found) and @have_done(found, jobs[..done])
+
     // With few samples, nearly all candidates are repeats, and keeping them could fill any memory.
     if words > @tuning.spare_words + @tuning.words_per_entry * behaviors {
+      spec before = found
       @compact(edit found)
+      proof standing_for_keeps_all(self, found, before)
+      proof keeping_all_covers(self, found, before, jobs[..done])
       (words, behaviors) = (0, @known.count() + winner_count(found))
     }
 
-    var by_job = parallel.filled_by(min(@tuning.jobs_per_wave, 2 * jobs_per_kind - wave), i => {
-      start = (wave + i) % jobs_per_kind * codes_per_job
-      end = min(start + codes_per_job, code_count)
-      job = Job { start, end, wants_arithmetic: wave + i < jobs_per_kind }
-      job.run(@known, @numbering, @pruning, @hasher, sorting)
-    })
-
-    for parcels in take by_job {
-      for parcel in take parcels {
-        words += parcel.size()
-        found[parcel.group].add(parcel)
-      }
-    }
+    wave = jobs[done..].first_items(@tuning.jobs_per_wave)
+    prove @have_done(found, jobs[..done])
+    spec earlier = found
+    words += @run_wave(wave, sorting, edit found)
+    proof keeping_all_covers(self, found, earlier, jobs[..done])
+    prove jobs[..done + wave.size] == jobs[..done] + wave
+    done += wave.size
   }
 
+  proof jobs_are_enough(self, found, jobs)
   found
 }
 
+// All the arithmetic candidates come first.
+fn Search.jobs(self) -> List<Job> {
+  claim every code in 0..@numbering.count {
+    has_job(result, code, true) and has_job(result, code, false)
+  }
+
+  // A small level is shared among the cores too, in jobs that are still worth starting.
+  code_count = @numbering.count
+  codes_per_job =
+    min(@tuning.candidates_per_job.ceil_div(@known.width), max(code_count / 32, 16_384))
+  jobs_of_kind(true, code_count, codes_per_job) + jobs_of_kind(false, code_count, codes_per_job)
+}
+
+fn jobs_of_kind(wants_arithmetic: Bool, code_count: Code, codes_per_job: Size) -> List<Job> {
+  claim every code in 0..code_count { has_job(result, code, wants_arithmetic) }
+
+  var jobs = List<Job>(), start: Code = 0
+  while start < code_count {
+    invariant every code in 0..start { has_job(jobs, code, wants_arithmetic) }
+
+    end = min(start + codes_per_job, code_count)
+    jobs.push(Job { start, end, wants_arithmetic })
+    start = end
+  }
+
+  jobs
+}
+
+// Adds the jobs' parcels to their groups, and returns the number of words in those.
+fn Search.run_wave(self, jobs: [Job], sorting: Sorting, edit found: [Group]) -> Int {
+  proved require @are_allowed(found)
+  claim @are_allowed(found) and @keep_all_of(found, old found) and @have_done(found, jobs)
+
+  var by_job =
+    parallel.filled_by(jobs.size, i => jobs[i].run(@known, @numbering, @pruning, @hasher, sorting))
+  spec all = by_job
+  prove every i, job in jobs { job.is_done_by(all[i], @known, @numbering, @pruning) }
+  var words = 0
+  for i, parcels in take by_job {
+    invariant every number: Int {
+      have(found, number)
+        == (have(old found, number) or any earlier in all[..i] { any_has(earlier, number) })
+    }
+
+    words += deliver(parcels, edit found)
+  }
+
+  words
+}
+
+fn deliver(take parcels: List<Parcel>, edit found: [Group]) -> Int {
+  claim every number: Int {
+    have(found, number) == (have(old found, number) or any_has(parcels, number))
+  }
+
+  var words = 0
+  for i, parcel in take parcels {
+    invariant every number: Int {
+      have(found, number) == (have(old found, number) or any_has((old parcels)[..i], number))
+    }
+
+    words += parcel.size()
+    found[parcel.group].add(parcel)
+  }
+
+  words
+}
+
 fn Search.compact(self, edit found: [Group]) {
-  found.parallel_chunks(max(found.size.ceil_div(max_segments), 1), (_, edit chunk) => {
-    var sifter = @sifter()
-    for edit group in chunk { sifter.compact(edit group) }
+  claim if succeeds { @stand_for(found, old found) }
+
+  per_task = max(found.size.ceil_div(max_segments), 1)
+  var collided = List.filled(found.size.ceil_div(per_task), false)
+  parallel.each_index(collided.size, task => {
+    spec done = min(task * per_task, found.size)
+
+    invariant found[done..] == (old found)[done..]
+    invariant collided[..task].has(true) or @stand_for(found[..done], (old found)[..done])
+
+    @compact_each(edit found.chunk_up_to(task, per_task)) catch Collision(_) {
+      collided[task] = true
+    }
   })
+
+  if collided.has(true) { fail Collision {} }
+}
+
+fn Search.compact_each(self, edit found: [Group]) {
+  claim if succeeds { @stand_for(found, old found) }
+
+  var sifter = @sifter()
+  for i in 0..found.size {
+    invariant identical(sifter.known, @known) and sifter.numbering == @numbering
+    invariant @stand_for(found[..i], (old found)[..i]) and found[i..] == (old found)[i..]
+
+    sifter.compact(edit found[i])
+  }
 }
 
 fn Search.estimate_count(self, edit found: [Group]) -> Size {
+  claim if succeeds { @stand_for(found, old found) }
+
   (group_count, sampled) = (found.size, min(@tuning.sampled_groups, found.size))
   @compact(edit found[..sampled])
   estimate = winner_count(found[..sampled]) * group_count / sampled
@@ -189,27 +291,91 @@ fn Search.estimate_count(self, edit found: [Group]) -> Size {
 fn winner_count(found: [Group]) -> Size { found.sum(group => group.winner_count()) }
 
 fn Search.sift(self, take found: List<Group>, estimate: Size, keeps_marks: Bool) -> List<Segment> {
+  proved require @are_allowed(found) and @have_all_due(found)
+  claim if succeeds { @is_finished_by(result) }
+
   part_count = perfect_hash.part_count(estimate)
   plan = Plan { part_count, code_count: @numbering.count, keeps_marks }
-  bucket_count = found.size * @sorting().buckets_per_group()
   segment_count = min(max_segments, min(found.size, part_count))
-  bounds = List.filled_by(segment_count + 1, i => i * found.size / segment_count)
+  per_task = found.size.ceil_div(segment_count)
 
   // A little spare room saves a list from doubling.
   expected_keys = (estimate + estimate / 64) / segment_count
-  parallel.map_parts(edit found, bounds, (_, edit chunk) => {
-    var sifter = @sifter(), buckets_done = 0
-    var writer = Writer.new(plan, part_count.ceil_div(bucket_count), expected_keys)
-    for edit group in chunk {
-      sifter.load(edit group)
-      for bucket in 0..sifter.sorting.buckets_per_group() {
-        count = sifter.sift(bucket)
-        writer.add(sifter.winners[..count])
-        buckets_done += 1
-        if buckets_done % bucket_count.ceil_div(part_count) == 0 { writer.close_parts() }
-      }
+  spec all = found
+  var written = List.filled_by<Segment?>(found.size.ceil_div(per_task), _ => none)
+  spec bounds = range_list(0, written.size + 1).map(task => min(task * per_task, all.size))
+  parallel.each_index(written.size, task => {
+    invariant found.size == all.size and found[bounds[task]..] == all[bounds[task]..]
+    invariant every i in 0..task {
+      if written[i] is some(segment) { @is_written_to(all[bounds[i]..bounds[i + 1]], segment) }
     }
 
-    writer.finish()
+    written[task] = @write_segment(
+      edit found.chunk_up_to(task, per_task),
+      plan,
+      expected_keys,
+    ) catch Collision(_) {
+      none
+    }
   })
+
+  var level = List<Segment>()
+  spec outcomes = written
+  for i, segment in take written {
+    invariant level.size == i and every j in 0..i { outcomes[j] == level[j] }
+
+    level.push(segment else fail Collision {})
+  }
+
+  proof segments_finish(self, all, bounds, level)
+  level
+}
+
+fn Search.write_segment(self, edit found: [Group], plan: Plan, expected_keys: Size) -> Segment {
+  require plan.code_count == @numbering.count
+  claim if succeeds { @is_written_to(old found, result) }
+
+  var sifter = @sifter(), buckets_done = 0
+  buckets_per_group = sifter.sorting.buckets_per_group()
+  bucket_count = sifter.sorting.group_count() * buckets_per_group
+  var writer = Writer.new(plan, plan.part_count.ceil_div(bucket_count), expected_keys)
+  for i in 0..found.size {
+    invariant identical(sifter.known, @known)
+      and sifter.numbering == @numbering
+      and writer.plan == plan
+    invariant sifter.sorting.buckets_per_group() == buckets_per_group
+      and found[i..] == (old found)[i..]
+    invariant @only_has_codes_of(writer, old found)
+    invariant every number: Int {
+      if have((old found)[..i], number) { @is_given(writer, number) }
+    }
+
+    sifter.load(edit found[i])
+    spec loaded = sifter
+    for bucket in 0..buckets_per_group {
+      invariant sifter.has_buckets_of(loaded)
+        and writer.plan == plan
+        and @only_has_codes_of(writer, old found)
+      invariant every number: Int {
+        if have((old found)[..i], number) { @is_given(writer, number) }
+      }
+
+      invariant every done in 0..bucket {
+        every number: Int {
+          if loaded.has(done, number) { @is_given(writer, number) }
+        }
+      }
+
+      count = sifter.sift(bucket)
+      writer.add(sifter.winners[..count])
+      prove every key in sifter.winners[..count] {
+        have(old found, key.value) and writer.has(plan.code_of(key))
+      }
+
+      buckets_done += 1
+      if buckets_done % bucket_count.ceil_div(plan.part_count) == 0 { writer.close_parts() }
+    }
+  }
+
+  writer.finish()
 }

@@ -44,6 +44,12 @@ pub spec fn Segment.has(self, code: Int) -> Bool {
   any slot in 0..@count { @code_at(slot) == code }
 }
 
+// A level's codes, in the order of their slots.
+pub spec fn codes_of(level: [Segment]) -> [Int] {
+  last = level.last() else return []
+  codes_of(level[..level.size - 1]) + range_list(0, last.count).map(slot => last.code_at(slot))
+}
+
 // How a level's keys are saved. A key's value is its code if its expression is all arithmetic, and
 // otherwise its code plus `code_count`.
 pub data Plan { part_count: Size, code_count: Size, keeps_marks: Bool }
@@ -118,9 +124,9 @@ pub fn Writer.close_parts(edit self) {
 }
 
 pub fn Writer.finish(take self) -> Segment {
-  require every i in 0..@open_parts.size { @open_parts[i].is_empty() }
   claim every code: Int { result.has(code) == @has(code) }
 
+  if @open_parts.any(keys => not keys.is_empty()) { panic("the last parts were closed") }
   take @segment
 }
 

@@ -99,3 +99,9 @@ pub proof fn numbers_give_recipe(numbering: Numbering, block: Block, recipe: Rec
 
   block_has_its_recipes(block, recipe)
 }
+
+pub proof fn codes_give_the_same_recipes(numbering: Numbering) {
+  claim every number in 0..2 * numbering.count {
+    numbering.recipe_of(numbering.code_of(number)) == numbering.recipe_of(number)
+  }
+}

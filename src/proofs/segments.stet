@@ -89,3 +89,22 @@ proof fn the_rest_is_pending(codes: [u8], at: Int, word: u64, end: Int) {
   prove every i in 0..8 { byte_of(word, i) == codes[at + i] } by { cases i }
   prove word >> (end & ~7) == byte_of(word, end / 8) & ((u64(1) << (end % 8)) - 1) by bits
 }
+
+pub proof fn codes_are_the_segments(level: [Segment]) {
+  claim codes_of(level).size == level.sum(segment => segment.count)
+  claim every code in codes_of(level) {
+    0 <= code < 1 << 56 and any segment in level { segment.has(code) }
+  }
+
+  claim every segment in level {
+    every slot in 0..segment.count { codes_of(level).has(segment.code_at(slot)) }
+  }
+
+  if level.last() is some(last) {
+    earlier = level[..level.size - 1]
+    codes_are_the_segments(earlier)
+    prove every slot in 0..last.count {
+      codes_of(level)[codes_of(earlier).size + slot] == last.code_at(slot)
+    }
+  }
+}

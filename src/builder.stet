@@ -18,14 +18,18 @@ pub fn build(
   tuning: Tuning = Tuning {},
 ) -> List<List<u8>> {
   for seed in 0..seed_count {
-    var content = List<List<u8>>(), sections = List<Section>()
-    search.each_level(language, size_limit, u64(seed), tuning, (take level) => {
-      section = append_section(edit content, level)
-      sections.push(section)
-      on_level(sections.size, section.entry_count)
-    }) catch Collision(_) {
+    levels = search.find_levels(
+      language,
+      size_limit,
+      u64(seed),
+      tuning,
+      on_level,
+    ) catch Collision(_) {
       continue
     }
+
+    var content = List<List<u8>>(), sections = List<Section>()
+    for level in take levels { sections.push(append_section(edit content, level)) }
 
     var ending = bytes.encode(Header { language, seed: u64(seed), sections })
     ending.put_le64(u64(size_of(content)))

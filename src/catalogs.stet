@@ -6,9 +6,35 @@ import ./expressions { Expression }
 import ./identities { Pruning }
 import ./languages { Language, is_usable, operands_are_usable }
 import ./numbering { Recipe, Span }
+import ./segments { Segment }
 
 // The expression of each entry, and the entries of each size, starting with size 1.
 pub spec data Catalog { language: Language, spans: List<Span>, expressions: List<Expression> }
+
+// Its entries are what these levels' codes stand for, in the order of their slots.
+pub spec fn Catalog.is_read_from(self, levels: [List<Segment>]) -> Bool {
+  @spans.size == levels.size
+    and every i, level in levels { @has_level(i, segments.codes_of(level)) }
+}
+
+pub spec fn Catalog.has_level(self, i: Int, codes: [Int]) -> Bool {
+  @spans.get(i) is some(span)
+    and span.count() == codes.size
+    and every slot, code in codes { @is_meaning_of(code, i, @expression(span.start + slot)) }
+}
+
+pub spec fn Catalog.is_meaning_of(self, code: Int, level: Int, expression: Expression) -> Bool {
+  require 0 <= level <= @spans.size
+
+  if level == 0 {
+    return 0 <= code < @language.leaf_count() and expression == @language.leaf_expression(code)
+  }
+
+  any recipe: Recipe {
+    numbering.encodes(@language.operators, @spans[..level], code, recipe)
+      and expression == @candidate(recipe)
+  }
+}
 
 // Each entry is in the language, has a behavior, and has the size that its span is for.
 pub spec fn Catalog.is_sound(self) -> Bool {

@@ -3,15 +3,16 @@
 // Each size has several times the entries of the last, and those of the newest size are only the
 // operands of unary operators. So their results aren't stored, but worked out from their recipes.
 import parallel
-import ./catalogs { Catalog }
 import ./identities { Shape }
-import ./numbering { Block, Entry, EntryCount, Numbering, Recipe, Span, TooLarge }
+import ./numbering { Block, Code, Entry, EntryCount, Numbering, Recipe, Span, TooLarge }
 import ./operators { Operator }
 import ./parcels { Prefix, Sorting }
 import ./perfect_hash
 import ./recipes { BlockFinder, Decoder, Packed }
 import ./rows { Hasher, Row, Unary, Words }
 import ./segments { Segment }
+
+part proofs/entries
 
 // Operands are prefetched one batch of recipes ahead.
 const batch_size = 64
@@ -29,6 +30,8 @@ const entries_per_pass = 8192
 pub data Label { prefix: Prefix, traits: u16 }
 
 inline fn Label.new(prefix: Prefix, shape: Shape, is_arithmetic: Bool) -> Label {
+  claim is_new_with(result.traits, shape)
+
   Label { prefix, traits: (shape << flag_bits) | (u16(is_arithmetic) * arithmetic) }
 }
 
@@ -64,13 +67,23 @@ pub data Leaf { behavior: List<Row>, fingerprint: u64, shape: Shape }
 
 // Takes the leaves in the order of their entry numbers.
 pub fn Entries.new(width: Size, leaves: [Leaf]) -> Entries {
-  Entries {
+  proved require every leaf in leaves { leaf.behavior.size == width }
+  claim if succeeds { result.width == width and result.has_only(leaves) }
+
+  known = Entries {
     width,
     spans: [Span { start: 0, end: EntryCount.of(leaves.size) else fail TooLarge {} }],
     labels: [leaves.map(leaf => Label.new(parcels.prefix_of(leaf.fingerprint), leaf.shape, true))],
     rows: leaves.flat_map(leaf => leaf.behavior),
     newest: List.filled_by(leaves.size, leaf => recipes.itself(leaf)),
   }
+
+  proof leaves_are_in_rows(leaves, width)
+  prove every i, leaf in leaves { known.behavior(i) == leaf.behavior } by {
+    itself_gives_stored(known, i)
+  }
+
+  known
 }
 
 pub fn Entries.count(self) -> EntryCount { @spans[@spans.size - 1].end }
@@ -176,12 +189,6 @@ pub fn Entries.first_behavior(self) -> List<Words> {
   @rows[..@width].map(row => rows.words_of(row))
 }
 
-proof fn itself_gives_stored(known: Entries, entry: Entry) {
-  claim known.results(recipes.itself(entry), none) == known.stored(entry)
-
-  prove every row in known.stored(entry) { rows.apply(:bit_or, row, row) == row }
-}
-
 // Calls `visit` with each entry whose fingerprint is in the group, and its bucket.
 pub inline fn Entries.each_in_group(self, sorting: Sorting, group: Int, visit: fn(Entry, Int)) {
   for i, labels in @labels {
@@ -267,66 +274,207 @@ pub fn Entries.add_level(
   hasher: Hasher,
 ) {
   require span.start == @count()
+  proved require @is_whole() and every block in numbering.blocks { block.is_over(@spans) }
+  proved require span.count() == segments.codes_of(level).size
+  proved require every code in segments.codes_of(level) { 0 <= code < numbering.count }
+  claim @extends(old self, numbering, segments.codes_of(level))
 
   @store_newest(hasher)
-  var bounds: List<Int> = [0]
-  for segment in level { bounds.push(bounds[bounds.size - 1] + segment.count) }
-
-  shapes = numbering.blocks.map(block => @shape_of(block))
-  (finder, decoders) =
-    (BlockFinder.new(numbering), numbering.blocks.map(block => Decoder.new(block)))
+  reader = LevelReader.new(self, numbering, level)
+  spec codes = segments.codes_of(level)
   var labels = List.filled(span.count(), Label { prefix: 0, traits: 0 })
   var packed = List.filled(span.count(), u64(0))
   parallel.each_index(span.count().ceil_div(entries_per_pass), pass => {
-    edit some_labels = labels.chunk_up_to(pass, entries_per_pass)
-    edit some_recipes = packed.chunk_up_to(pass, entries_per_pass)
-    var at = bounds.partition_point(bound => bound <= pass * entries_per_pass) - 1
-    for i in 0..some_labels.size {
-      while bounds[at + 1] <= pass * entries_per_pass + i { at += 1 }
-      slot = pass * entries_per_pass + i - bounds[at]
-      (code, mark) = (level[at].code(slot), level[at].marks[slot])
-      block = finder.block_of(code)
-      some_recipes[i] = decoders[block].recipe(code - numbering.blocks[block].first)
-      some_labels[i] = Label.new(mark.prefix(), shapes[block], mark.is_arithmetic())
+    invariant every i in 0..min(pass * entries_per_pass, codes.size) {
+      @reads_as(numbering, codes[i], packed[i], labels[i].traits)
     }
+
+    reader.read(
+      self,
+      numbering,
+      level,
+      pass * entries_per_pass,
+      edit labels.chunk_up_to(pass, entries_per_pass),
+      edit packed.chunk_up_to(pass, entries_per_pass),
+    )
   })
 
+  spec stored = self
   @newest = packed
   @spans.push(span)
   @labels.push(labels)
+  proof level_is_added(old self, stored, self, numbering, codes)
+}
+
+// Turns a level's codes into recipes and labels. `bounds` has each segment's first slot.
+type LevelReader {
+  bounds: List<Int>,
+  finder: BlockFinder,
+  decoders: List<Decoder>,
+  shapes: List<Shape>,
+}
+
+fn LevelReader.new(known: Entries, numbering: Numbering, level: [Segment]) -> LevelReader {
+  claim result.is_for(known, numbering, level)
+
+  var bounds: List<Int> = [0]
+  for i, segment in level {
+    invariant bounds.size == i + 1
+      and every j, bound in bounds { bound == segments.codes_of(level[..j]).size }
+
+    prove level[..i + 1][..i] == level[..i]
+    bounds.push(bounds[i] + segment.count)
+  }
+
+  LevelReader {
+    bounds,
+    finder: BlockFinder.new(numbering),
+    decoders: numbering.blocks.map(block => Decoder.new(block)),
+    shapes: numbering.blocks.map(block => known.shape_of(block)),
+  }
+}
+
+inline fn LevelReader.read(
+  self,
+  known: Entries,
+  numbering: Numbering,
+  level: [Segment],
+  first: Size,
+  edit labels: [Label],
+  edit packed: [Packed],
+) {
+  spec codes = segments.codes_of(level)
+  require labels.size == packed.size
+  proved require @is_for(known, numbering, level)
+    and every block in numbering.blocks { block.is_over(known.spans) }
+  proved require first + labels.size <= codes.size
+    and every code in codes { 0 <= code < numbering.count }
+  claim every i, label in labels {
+    known.reads_as(numbering, codes[first + i], packed[i], label.traits)
+  }
+
+  var at = @bounds.partition_point(bound => bound <= first) - 1
+  for i in 0..labels.size {
+    invariant every j in 0..i {
+      known.reads_as(numbering, codes[first + j], packed[j], labels[j].traits)
+    }
+
+    while @bounds[at + 1] <= first + i { at += 1 }
+    slot: Size = first + i - @bounds[at]
+    (code, mark) = (level[at].code(slot), level[at].marks[slot])
+    proof segments.code_is_at(level, at, slot)
+    prove code == codes[first + i]
+    block = @finder.block_of(code)
+    prove block == numbering.block_of(code)
+    packed[i] = @decoders[block].recipe(code - numbering.blocks[block].first)
+    labels[i] = Label.new(mark.prefix(), @shapes[block], mark.is_arithmetic())
+    proof code_is_read(known, numbering, numbering.blocks[block], code, packed[i], labels[i].traits)
+  }
 }
 
 fn Entries.store_newest(edit self, hasher: Hasher) {
+  proved require @is_whole()
+  claim @stores(old self)
+
   (start, width) = (@newest_start(), @width)
-  per_pass = entries_per_pass.ceil_div(width)
   var stored = List.filled(@count() * width, rows.zeros)
   stored[..start * width].parallel_chunks(65_536, (at, edit chunk) => {
     chunk.copy_from(@rows[at..at + chunk.size])
   })
 
-  stored[start * width..].parallel_chunks(per_pass * width, (at, edit chunk) => {
-    var fingerprints = List.filled(chunk.size / width, u64(0))
-    var behaviors = List.filled(chunk.size, rows.no_words)
-    @evaluate(@newest[at / width..], none, hasher, edit behaviors, edit fingerprints)
-    for i, edit row in chunk { row = rows.row_of(behaviors[i]) }
-  })
+  prove stored[..start * width] == @rows[..start * width]
+  @evaluate_newest(hasher, edit stored[start * width..])
+  prove every entry in 0..@count() {
+    rows.behavior_at(stored, entry, width) == @behavior(entry)
+  } by {
+    entry_is_stored(self, stored, entry)
+  }
 
-  @labels[@labels.size - 1].parallel_chunks(per_pass, (at, edit chunk) => {
-    add_flags(edit chunk, stored[(start + at) * width..], width)
-  })
-
+  add_all_flags(edit @labels[@labels.size - 1], stored[start * width..], width)
   @rows = stored
   @newest = []
+  prove every entry in 0..@count() { @has_traits_from(old self, entry) } by {
+    if entry >= start { rows.behavior_in_suffix(@rows, start, entry, width) }
+  }
 }
 
-simd fn add_flags(edit labels: [Label], behaviors: [Row], width: Size) {
-  for i, edit label in labels {
-    var can_divide = true, can_shift = true
-    for row in behaviors.chunk(i, width) {
-      can_divide &= rows.is_defined(:divide, row)
-      can_shift &= rows.is_defined(:shift_left, row)
+fn Entries.evaluate_newest(self, hasher: Hasher, edit stored: [Row]) {
+  require stored.size == @newest.size * @width
+  claim every i, recipe in @newest {
+    rows.behavior_at(stored, i, @width) == @results(recipe, none)
+  }
+
+  per_pass = entries_per_pass.ceil_div(@width)
+  parallel.each_index(@newest.size.ceil_div(per_pass), pass => {
+    invariant every i in 0..min(pass * per_pass, @newest.size) {
+      rows.behavior_at(stored, i, @width) == @results(@newest[i], none)
     }
 
-    label.traits |= (u16(can_divide) * nonzero) | (u16(can_shift) * shift_count)
+    spec before = stored
+    spec end = min((pass + 1) * per_pass, @newest.size)
+    packed = @newest[pass * per_pass..].first_items(per_pass)
+    @evaluate_rows(packed, hasher, edit stored.chunk_up_to(pass, per_pass * @width))
+    prove every i in 0..end {
+      rows.behavior_at(stored, i, @width) == @results(@newest[i], none)
+    } by {
+      rows.behavior_in_range(before, stored, pass * per_pass, end, i, @width)
+    }
+  })
+}
+
+fn Entries.evaluate_rows(self, packed: [Packed], hasher: Hasher, edit out: [Row]) {
+  require out.size == packed.size * @width
+  claim every i, recipe in packed { rows.behavior_at(out, i, @width) == @results(recipe, none) }
+
+  var fingerprints = List.filled(packed.size, u64(0))
+  var behaviors = List.filled(out.size, rows.no_words)
+  @evaluate(packed, none, hasher, edit behaviors, edit fingerprints)
+  for i, edit row in out { row = rows.row_of(behaviors[i]) }
+  prove every i, recipe in packed {
+    rows.behavior_at(out, i, @width) == @results(recipe, none)
+  } by {
+    rows.rows_are_read_back(behaviors, out, i, @width, @results(recipe, none))
   }
+}
+
+fn add_all_flags(edit labels: [Label], behaviors: [Row], width: Size) {
+  claim every i, label in labels {
+    label.traits == (old labels)[i].traits | flags_of(rows.behavior_at(behaviors, i, width))
+  }
+
+  per_pass = entries_per_pass.ceil_div(width)
+  labels.parallel_chunks(per_pass, (at, edit chunk) => {
+    invariant every i, label in labels {
+      label.traits
+        == (old labels)[i].traits
+          | if i < at { flags_of(rows.behavior_at(behaviors, i, width)) } else { 0 }
+    }
+
+    add_flags(edit chunk, behaviors, at, width)
+  })
+}
+
+simd fn add_flags(edit labels: [Label], behaviors: [Row], first: Size, width: Size) {
+  claim every i, label in labels {
+    label.traits == (old labels)[i].traits | flags_of(rows.behavior_at(behaviors, first + i, width))
+  }
+
+  for i, edit label in labels {
+    label.traits |= find_flags(behaviors.chunk(first + i, width))
+  }
+}
+
+inline fn find_flags(behavior: [Row]) -> u16 {
+  claim result == flags_of(behavior)
+
+  var can_divide = true, can_shift = true
+  for i, row in behavior {
+    invariant can_divide == rows.is_defined_on(:divide, behavior[..i])
+      and can_shift == rows.is_defined_on(:shift_left, behavior[..i])
+
+    can_divide &= rows.is_defined(:divide, row)
+    can_shift &= rows.is_defined(:shift_left, row)
+  }
+
+  (u16(can_divide) * nonzero) | (u16(can_shift) * shift_count)
 }

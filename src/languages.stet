@@ -112,9 +112,18 @@ pub fn parse_values(text: Str, count: Size) -> List<i32> {
 // The expressions of size 1 are the leaves: first the variables, and then the constants.
 pub fn Language.leaf_count(self) -> Size { @names.size + @constants.size }
 
+pub spec fn Language.leaf_expression(self, position: Int) -> Expression {
+  if 0 <= position < @names.size {
+    :variable(position)
+  } else {
+    :constant(@constants.get(position - @names.size) else 0)
+  }
+}
+
 pub fn Language.leaf(self, position: Size) -> Formula {
   require position < @leaf_count()
   claim @has(result.expression) and result.expression.size() == 1
+  claim result.expression == @leaf_expression(position)
 
   if position < @names.size { return Formula.variable(position) }
   Formula.constant(@constants[position - @names.size])

@@ -159,6 +159,12 @@ pub spec fn Block.is_at(self, operators: [Operator], spans: [Span], i: Int, left
     and @first == first_code(operators, spans, i, left)
 }
 
+spec fn Block.is_among(self, operators: [Operator], spans: [Span]) -> Bool {
+  any i in 0..operators.size {
+    any left in 0..spans.size { @is_at(operators, spans, i, left) }
+  }
+}
+
 pub spec fn Block.is_over(self, spans: [Span]) -> Bool {
   any left, lefts in spans {
     @lefts == lefts and @rights == partners(@operator, spans, left)
@@ -179,7 +185,7 @@ pub type Numbering { pub readonly blocks: List<Block> = [], pub readonly count: 
 // It has just the blocks that it should, apart from empty ones.
 pub spec fn Numbering.is_for(self, operators: [Operator], spans: [Span]) -> Bool {
   @count == code_count(operators, spans)
-    and (every block in @blocks { operators.has(block.operator) and block.is_over(spans) })
+    and (every block in @blocks { block.is_among(operators, spans) })
     and every i in 0..operators.size {
       every left in 0..spans.size { @has_block(operators, spans, i, left) }
     }
@@ -199,9 +205,7 @@ pub fn Numbering.new(operators: [Operator], spans: [Span]) -> Numbering {
   var numbering = Numbering {}
   for i, operator in operators {
     invariant numbering.count == code_count(operators[..i], spans)
-    invariant every block in numbering.blocks {
-      operators.has(block.operator) and block.is_over(spans)
-    }
+    invariant every block in numbering.blocks { block.is_among(operators, spans) }
 
     invariant every done in 0..i {
       every left in 0..spans.size { numbering.has_block(operators, spans, done, left) }
@@ -209,9 +213,7 @@ pub fn Numbering.new(operators: [Operator], spans: [Span]) -> Numbering {
 
     for left, lefts in spans {
       invariant numbering.count == first_code(operators, spans, i, left)
-      invariant every block in numbering.blocks {
-        operators.has(block.operator) and block.is_over(spans)
-      }
+      invariant every block in numbering.blocks { block.is_among(operators, spans) }
 
       invariant every done in 0..i {
         every other in 0..spans.size { numbering.has_block(operators, spans, done, other) }

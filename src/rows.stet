@@ -2,7 +2,7 @@
 import splitmix
 import ./operators { Operator }
 
-const lanes = 8
+pub const lanes = 8
 
 pub type Row = [i32; lanes]
 
@@ -22,9 +22,9 @@ pub spec fn behavior_at<T: Exact>(behaviors: [T], position: Int, any_width: Int)
 }
 
 // What's at a position, after an edit to the behaviors from `start` up to `end`.
-pub proof fn behavior_in_range(
-  before: [Words],
-  after: [Words],
+pub proof fn behavior_in_range<T: Exact>(
+  before: [T],
+  after: [T],
   start: Int,
   end: Int,
   i: Int,
@@ -42,6 +42,28 @@ pub proof fn behavior_in_range(
     } else {
       behavior_at(after[start * any_width..end * any_width], i - start, any_width)
     }
+}
+
+pub proof fn behavior_in_suffix(behaviors: [Row], start: Int, i: Int, any_width: Int) {
+  require 0 <= start <= i, any_width >= 0, start * any_width <= behaviors.size
+  claim behavior_at(behaviors, i, any_width)
+    == behavior_at(behaviors[start * any_width..], i - start, any_width)
+}
+
+pub proof fn rows_are_read_back(
+  words: [Words],
+  out: [Row],
+  i: Int,
+  any_width: Int,
+  behavior: [Row],
+) {
+  require out.size == words.size, every j, row in out { row == row_of(words[j]) }
+  require behavior_at(words, i, any_width) == all_words(behavior)
+  claim behavior_at(out, i, any_width) == behavior
+
+  prove every j, row in behavior { behavior_at(out, i, any_width)[j] == row } by {
+    words_hold_a_row(row)
+  }
 }
 
 // Spare lanes repeat the first result, so they never divide by zero unless a real sample does.
@@ -71,6 +93,12 @@ pub inline fn is_defined(operator: Operator, right: Row) -> Bool {
   }
 
   faults == 0
+}
+
+pub spec fn is_defined_on(operator: Operator, behavior: [Row]) -> Bool {
+  every row in behavior {
+    every k in 0..lanes { operator.apply(0, row[k]) is not none }
+  }
 }
 
 // Does what Operator.apply does, in each lane where that has a result.

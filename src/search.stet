@@ -8,18 +8,22 @@
 // Neither phase needs a lock, and the same candidate wins on any number of cores.
 import parallel
 import ./candidates { Job }
+import ./catalogs { Catalog }
 import ./entries { Entries, Leaf }
+import ./expressions { Expression }
+import ./formulas { Sample }
 import ./groups { Group, Sifter }
 import ./repeats { Collision }
 import ./identities { Pruning }
-import ./languages { Language }
+import ./languages { Language, is_usable }
 import ./numbering { Code, EntryCount, Numbering, Recipe, Span, TooLarge }
+import ./operators { Operator }
 import ./parcels { Parcel, Sorting, any_has }
 import ./perfect_hash { Key }
 import ./rows { Hasher, Row, Words }
 import ./segments { Plan, Segment, Writer }
 
-part proofs/search
+part proofs/search, proofs/levels
 
 // How the work is divided, which never changes its result. Tests make these small. A candidate
 // counts once for each row in a behavior.
@@ -41,22 +45,38 @@ pub data Tuning {
 // The groups are shared among this many tasks, which each make one segment.
 const max_segments = 64
 
-// Calls `visit` with the segments of each size from 1 to `size_limit`. Their codes follow one
-// another.
-pub fn each_level(
+// Returns the segments of each size from 1 to `size_limit`. Calls `on_level` with each size and its
+// number of behaviors, as they're found.
+pub fn find_levels(
   language: Language,
   size_limit: Size,
   seed: u64,
   tuning: Tuning,
-  visit: fn(take List<Segment>),
-) {
+  on_level: fn(Size, Size),
+) -> List<List<Segment>> {
   require size_limit >= 1
+
+  // Every expression up to the size limit that has a behavior has the behavior of some entry, and
+  // that entry is no larger.
+  claim if succeeds {
+    result.size == size_limit and any catalog: Catalog {
+      catalog.language == language
+        and catalog.is_read_from(result)
+        and catalog.is_sound()
+        and catalog.is_complete()
+    }
+  }
 
   hasher = Hasher.new(seed)
   (leaves, leaf_entries) = find_leaves(language, hasher)
-  var known = leaf_entries
-  visit([leaves])
-  for size in 2..=size_limit {
+  spec var catalog = leaf_catalog(language, leaves, leaf_entries.spans)
+  on_level(1, leaves.count)
+  var known = leaf_entries, levels: List<List<Segment>> = [[leaves]]
+  for size in 2..size_limit + 1 {
+    invariant levels.size == size - 1 and catalog.language == language
+    invariant catalog.is_read_from(levels) and catalog.is_sound() and catalog.is_complete()
+    invariant size > size_limit or are_described(known, catalog)
+
     numbering = Numbering.new(language.operators, known.spans)
     is_worth_pruning = numbering.count * known.width >= tuning.pruning_cost * size * size
     pruning = if is_worth_pruning { Pruning.new(language, size) } else { Pruning.of_nothing(size) }
@@ -64,22 +84,89 @@ pub fn each_level(
     level = search.find_level(keeps_marks: size < size_limit)
     start = known.count()
     end = EntryCount.of(start + level.sum(segment => segment.count)) else fail TooLarge {}
+    span = Span { start, end }
+
+    spec codes = segments.codes_of(level)
+    spec (earlier, smaller) = (known, catalog)
+    spec catalog = next_catalog(smaller, numbering, codes, span)
+    proof segments.codes_are_the_segments(level)
+    proof next_is_complete(search, smaller, codes, span)
+    proof next_is_read(smaller, numbering, levels, level, span)
     if size < size_limit {
-      known.add_level(numbering, level, Span { start, end }, hasher)
+      known.add_level(numbering, level, span, hasher)
+      proof next_is_described(earlier, known, smaller, numbering, codes, span)
     }
 
-    visit(level)
+    on_level(size, span.count())
+    levels.push(level)
   }
+
+  levels
 }
 
 // A leaf's code is its position in the language.
 fn find_leaves(language: Language, hasher: Hasher) -> (Segment, Entries) {
-  behaviors = List.filled_by(language.leaf_count(), position => {
-    rows.pack(language.leaf(position).results(language.samples) else panic("a leaf has results"))
+  claim if succeeds {
+    catalog = leaf_catalog(language, result.0, result.1.spans)
+    catalog.is_read_from([[result.0]])
+      and catalog.is_sound()
+      and catalog.is_complete()
+      and are_described(result.1, catalog)
+  }
+
+  behaviors = List.filled_by(language.leaf_count(), position => leaf_behavior(language, position))
+  segment = write_leaves(behaviors, hasher)
+  leaves = List.filled_by(segment.count, slot => {
+    position = segment.code(slot)
+    Leaf {
+      behavior: behaviors[position],
+      fingerprint: hasher.fingerprint(behaviors[position]),
+      shape: leaf_shape(language, position),
+    }
   })
+
+  known = Entries.new(rows.width(language.samples.size), leaves)
+  proof leaves_are_complete(language, behaviors, segment, leaves, known)
+  (segment, known)
+}
+
+fn leaf_behavior(language: Language, position: Size) -> List<Row> {
+  claim holds(result, language.leaf_expression(position), language.samples)
+
+  results = language.leaf(position).results(language.samples) else panic("a leaf has results")
+  behavior = rows.pack(results)
+  prove every r, row in behavior {
+    every k in 0..rows.lanes {
+      language.leaf_expression(position).value(sample_in(language.samples, r, k)) == row[k]
+    }
+  } by {
+    prove behavior[(rows.lanes * r + k) / rows.lanes][(rows.lanes * r + k) % rows.lanes] == row[k]
+  }
+
+  behavior
+}
+
+fn leaf_shape(language: Language, position: Size) -> identities.Shape {
+  claim result == identities.shape(language.leaf_expression(position))
+
+  identities.shape_of_leaf(language.leaf(position).steps[0])
+}
+
+// Keeps the position of the first leaf that has each behavior.
+fn write_leaves(behaviors: [List<Row>], hasher: Hasher) -> Segment {
+  claim if succeeds { has_each_behavior(result, behaviors) }
 
   var positions = Map<u64, Size>(), keys = List<Key>()
   for position, behavior in behaviors {
+    invariant every _, first in positions {
+      any key in keys { key.value == first }
+    }
+
+    invariant every key in keys { key.value < position }
+    invariant every done in behaviors[..position] {
+      any key in keys { behaviors.get(key.value) == done }
+    }
+
     fingerprint = hasher.fingerprint(behavior)
     first = positions.get_or_insert(fingerprint, position)
     if behaviors[first] != behavior { fail Collision {} }
@@ -92,17 +179,9 @@ fn find_leaves(language: Language, hasher: Hasher) -> (Segment, Entries) {
   writer.add(keys)
   writer.close_parts()
   segment = writer.finish()
-
-  leaves = List.filled_by(segment.count, slot => {
-    position = segment.code(slot)
-    Leaf {
-      behavior: behaviors[position],
-      fingerprint: hasher.fingerprint(behaviors[position]),
-      shape: identities.shape_of_leaf(language.leaf(position).steps[0]),
-    }
-  })
-
-  (segment, Entries.new(rows.width(language.samples.size), leaves))
+  prove every key in keys { segment.has(key.value) }
+  prove every slot in 0..segment.count { segment.has(segment.code_at(slot)) }
+  segment
 }
 
 // The search for one size.

@@ -6,9 +6,7 @@ fn levels_of(
   size_limit: Size,
   tuning: Tuning = Tuning {},
 ) -> List<List<Segment>> {
-  var levels = List<List<Segment>>()
-  each_level(language, size_limit, 0, tuning, (take level) => levels.push(level))
-  levels
+  find_levels(language, size_limit, 0, tuning, (_, _) => {})
 }
 
 fn check_against_model(language: Language, size_limit: Size, candidates_per_job: Size) {

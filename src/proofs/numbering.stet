@@ -105,3 +105,34 @@ pub proof fn codes_give_the_same_recipes(numbering: Numbering) {
     numbering.recipe_of(numbering.code_of(number)) == numbering.recipe_of(number)
   }
 }
+
+pub proof fn recipe_is_encoded(
+  numbering: Numbering,
+  operators: [Operator],
+  spans: [Span],
+  code: Int,
+) {
+  require numbering.is_for(operators, spans), 0 <= code < numbering.count
+  claim numbering.recipe_of(code) is some(recipe) and encodes(operators, spans, code, recipe)
+
+  block = numbering.blocks[numbering.block_of(Code(code))]
+  prove numbering.recipe_of(code) == block.recipe(Code(code))
+  prove block.is_among(operators, spans)
+}
+
+pub proof fn recipe_has_a_block(
+  numbering: Numbering,
+  operators: [Operator],
+  spans: [Span],
+  recipe: Recipe,
+  left: Int,
+) {
+  require numbering.is_for(operators, spans),
+    operators.has(recipe.operator),
+    is_made_of(recipe, recipe.operator, spans, left)
+  claim any block in numbering.blocks { block.has(recipe) and block.lefts == spans[left] }
+
+  if operators.find(recipe.operator) is some(i) {
+    prove codes_in(operators[i], spans, left) > 0 and numbering.has_block(operators, spans, i, left)
+  }
+}

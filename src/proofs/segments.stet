@@ -108,3 +108,21 @@ pub proof fn codes_are_the_segments(level: [Segment]) {
     }
   }
 }
+
+pub proof fn code_is_at(level: [Segment], at: Int, slot: Int) {
+  require 0 <= at < level.size, slot >= 0
+
+  spec position = codes_of(level[..at]).size + slot
+
+  require position < codes_of(level[..at + 1]).size
+
+  claim codes_of(level).get(position) == level[at].code_at(slot)
+
+  earlier = level[..level.size - 1]
+  if at < earlier.size {
+    prove earlier[..at] == level[..at] and earlier[..at + 1] == level[..at + 1]
+    code_is_at(earlier, at, slot)
+  } else {
+    prove level[..at + 1] == level
+  }
+}

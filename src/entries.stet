@@ -405,6 +405,7 @@ fn Entries.evaluate_newest(self, hasher: Hasher, edit stored: [Row]) {
   }
 
   per_pass = entries_per_pass.ceil_div(@width)
+  rows_per_pass = per_pass * @width
   parallel.each_index(@newest.size.ceil_div(per_pass), pass => {
     invariant every i in 0..min(pass * per_pass, @newest.size) {
       rows.behavior_at(stored, i, @width) == @results(@newest[i], none)
@@ -413,7 +414,7 @@ fn Entries.evaluate_newest(self, hasher: Hasher, edit stored: [Row]) {
     spec before = stored
     spec end = min((pass + 1) * per_pass, @newest.size)
     packed = @newest[pass * per_pass..].first_items(per_pass)
-    @evaluate_rows(packed, hasher, edit stored.chunk_up_to(pass, per_pass * @width))
+    @evaluate_rows(packed, hasher, edit stored.chunk_up_to(pass, rows_per_pass))
     prove every i in 0..end {
       rows.behavior_at(stored, i, @width) == @results(@newest[i], none)
     } by {

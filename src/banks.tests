@@ -3,6 +3,9 @@ import splitmix
 import system { FakeDisk }
 import ./builder
 import ./model { Setting }
+import ./plain
+import ./search { Tuning }
+import ./segments
 
 with Fs, Disk, FileInfo, FileControl = FakeDisk.new()
 
@@ -62,6 +65,38 @@ test "a level whose perfect hash has several parts" {
   }
 
   expect bank.counts().sum() == checked
+}
+
+// The search is proved to find every behavior, and a lookup to be right if `nothing_was_lost`. This
+// is what joins the two: each entry that the search kept comes back from the file.
+test "a lookup finds every entry of a level that has several segments" {
+  set_time_limit(120s)
+  language = model.full_language(samples)
+  tuning = Tuning { candidates_per_bucket: each(1, 2000), fewest_tasks: 0 }
+  expect search.find_levels(language, 7, 0, tuning, (_, _) => {})[6].size > 1
+  pages.save("bank", builder.build(language, 7, (_, _) => {}, tuning))
+  bank = open("bank")
+  for level in bank.levels {
+    for slot in 0..level.span.count() {
+      outputs = bank.formula_at(level, slot).results(language.samples) else panic("it has results")
+      expect bank.find_slot(level.section, bank.hasher.fingerprint(rows.pack(outputs))) == slot
+    }
+  }
+}
+
+// No bank that a test can build has codes of more than about 30 bits.
+test "a code of any width is read from any slot" (values: List<u64>, code_bits: segments.CodeBits) {
+  codes = values.map(value => value & ((u64(1) << code_bits) - 1))
+  var content = content_of(Language.parse("x\n1", "", ""), 1)
+  ending = content.split_off(content.size - trailer_size)
+
+  // The codes go after the bank's header, and a copy of that goes after them.
+  header = content[Int(ending.load_le64(0))..].list()
+  section = Section { start: content.size - 2 * directory_pair_size, entry_count: 0, word_count: 0 }
+  plain.add_codes(edit content, codes, code_bits)
+  pages.save("bank", [content, header, u64(content.size).le_bytes().list()])
+  bank = open("bank")
+  for slot, code in codes { expect u64(bank.read_code(section, slot, code_bits)) == code }
 }
 
 test "a leaf that behaves like an earlier one isn't kept" {

@@ -49,6 +49,13 @@ test "a file that's cut short is refused as it's opened" {
   expect open("bank") fails BadFile.damaged
 }
 
+test "a page that's cut short after the file is opened isn't made up from the last one" {
+  save("bank", [List.filled(3 * page_size, u8(7))])
+  reader = open("bank")
+  io.open_to_write("bank").resize(prefix_size + 2 * stored_page_size + each(0, 1, page_size))
+  expect reader.read(page_size, 3 * page_size) fails BadFile.damaged
+}
+
 test "a page that's out of place, or from another bank, is noticed" {
   save("other", [List.filled(2 * page_size, u8(7))])
   save("bank", [pattern(2 * page_size)])

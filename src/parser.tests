@@ -50,4 +50,20 @@ test "what's printed reads back as the same formula" (growths: List<Growth>) {
   expect parse(formula.text(names), names).steps == formula.steps
 }
 
+test "every pair of operators reads back, whichever side the inner one is on" {
+  (x, y) = (Formula.variable(0), Formula.variable(1))
+  for inner in Operator.all {
+    operand = if inner.is_unary { Formula.unary(inner, x) } else { Formula.binary(inner, x, y) }
+    for outer in Operator.all {
+      formula = if outer.is_unary {
+        Formula.unary(outer, operand)
+      } else {
+        Formula.binary(outer, operand, operand)
+      }
+
+      expect parse(formula.text(names), names).steps == formula.steps
+    }
+  }
+}
+
 test "any text is either read or refused" (text: Text) { _ = problem(text) }

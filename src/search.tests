@@ -82,6 +82,26 @@ test "different behaviors with one fingerprint are noticed" {
   expect levels_of(Language.parse(samples, "", "+"), 3) fails Collision {}
 }
 
+test "a collision is noticed while a group is compacted, and while it's written" {
+  var state: u64 = 0
+  key = splitmix.next(edit state)
+  language = Language.parse("x y\n{i32.wrap(key)} 0\n{i32.wrap(key >> 32)} 0\n1 2\n3 4", "", "+")
+  var known = find_leaves(language, Hasher.new(0)).1
+  known.add_level(Numbering.new([], known.spans), [], Span { start: 2, end: 2 }, Hasher.new(0))
+  numbering = Numbering.new(language.operators, known.spans)
+  search = Search {
+    known,
+    numbering,
+    pruning: Pruning.of_nothing(3),
+    hasher: Hasher.new(0),
+    tuning: Tuning {},
+  }
+
+  var found = search.sort_candidates()
+  expect search.sift(found, 3, keeps_marks: false) fails Collision {}
+  expect search.compact(edit found) fails Collision {}
+}
+
 test "a level is sifted again if its estimate gives the wrong number of parts" {
   // This level is just under 4,096 behaviors, or just over, and a sample of one group misleads.
   var misled = 0

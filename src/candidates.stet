@@ -106,8 +106,6 @@ pub fn Job.run(
         or (@wants_arithmetic and not block.operator.is_arithmetic()) {
       prove every recipe: Recipe {
         if block.has(recipe) { not @has(recipe, block, known) }
-      } by {
-        recipes_are_in_block(block)
       }
 
       continue
@@ -140,7 +138,6 @@ fn Batch.add_block(
 
   proof recipes_are_in_block(block)
   while at < end {
-    invariant block.first <= at and @follows(old self, known, numbering)
     invariant every recipe: Recipe {
       if is_due(recipe, block, known, losers)
           and job.has(recipe, block, known)
@@ -299,13 +296,7 @@ inline fn find_matches(labels: [Label], mask: u16, wanted: u16) -> u64 {
   }
 
   var matches: u64 = 0
-  for i, label in labels {
-    invariant every k in 0..64 {
-      has_bit(matches, k) == (k < i and labels[k].traits & mask == wanted)
-    }
-
-    matches |= u64(label.traits & mask == wanted) << i
-  }
+  for i, label in labels { matches |= u64(label.traits & mask == wanted) << i }
 
   matches
 }
@@ -373,7 +364,6 @@ fn Batch.add_unary(edit self, known: Entries, sweep: Sweep) {
   packed = operands.map(operand => known.newest[entry_of(operand) - newest_start])
   var start: Size = 0
   while start < operands.size {
-    invariant start <= operands.size and @follows(old self, known, sweep.numbering)
     invariant every operand in operands[..start] { @packer.has(sweep.number(entry_of(operand), 0)) }
 
     count = min(@numbers.size, operands.size - start)
@@ -442,7 +432,6 @@ fn Batch.add_pairs(edit self, known: Entries, sweep: Sweep, pairs: Pairs) {
   if pairs.rights.size <= capacity and not is_symmetric {
     var done: Size = 0
     while done < pairs.lefts.size {
-      invariant done <= pairs.lefts.size and @follows(old self, known, sweep.numbering)
       invariant every left in pairs.lefts[..done] { @has_paired(left, pairs, sweep, known) }
 
       lefts = pairs.lefts[done..].first_items(capacity / pairs.rights.size)
@@ -453,9 +442,8 @@ fn Batch.add_pairs(edit self, known: Entries, sweep: Sweep, pairs: Pairs) {
     return
   }
 
-  for i, left in pairs.lefts {
+  for left in pairs.lefts {
     invariant @follows(old self, known, sweep.numbering)
-    invariant every earlier in pairs.lefts[..i] { @has_paired(earlier, pairs, sweep, known) }
 
     partners = pairs.partners(left)
     first = if is_symmetric {
@@ -465,7 +453,6 @@ fn Batch.add_pairs(edit self, known: Entries, sweep: Sweep, pairs: Pairs) {
     }
 
     @add_row(known, sweep, left, partners[first..])
-    prove @has_paired(left, pairs, sweep, known)
   }
 }
 
@@ -477,7 +464,6 @@ fn Batch.add_row(edit self, known: Entries, sweep: Sweep, left: Operand, partner
 
   var done: Size = 0
   while done < partners.size {
-    invariant done <= partners.size and @follows(old self, known, sweep.numbering)
     invariant every right in partners[..done] { @has_pair(left, right, sweep, known) }
 
     rights = partners[done..].first_items(@numbers.size)
@@ -525,13 +511,6 @@ fn Batch.pack_fresh(edit self, count: Size, known: Entries, numbering: ProofOnly
   mark_fresh(@behaviors, @fingerprints[..count], @width, edit @recent, edit @are_fresh[..count])
   kept = keep_fresh(@are_fresh[..count], edit @numbers[..count], edit @fingerprints[..count])
   @packer.add(@numbers[..kept], @fingerprints[..kept])
-  prove every i in 0..count {
-    if @are_fresh[i] { @packer.has((old @numbers)[i]) }
-  }
-
-  prove every behavior: List<Words> {
-    if (old self).covers(behavior, known, numbering) { @covers(behavior, known, numbering) }
-  }
 
   prove every behavior: List<Words> {
     if was_seen(behavior, @behaviors, @are_fresh[..count], old @recent, @width) {
@@ -671,9 +650,6 @@ simd fn keep_fresh(are_fresh: [Bool], edit numbers: [Int], edit fingerprints: [u
   for i, is_fresh in are_fresh {
     invariant kept <= i and every j in i..numbers.size { numbers[j] == (old numbers)[j] }
     invariant every number in numbers[..kept] { (old numbers).has(number) }
-    invariant every j in 0..i {
-      if are_fresh[j] { numbers[..kept].has((old numbers)[j]) }
-    }
 
     (numbers[kept], fingerprints[kept]) = (numbers[i], fingerprints[i])
     kept += Int(is_fresh)

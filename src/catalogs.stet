@@ -136,11 +136,11 @@ proof fn is_found(expression: Expression, smaller: Catalog, larger: Catalog, pru
   claim larger.has_one_like(expression)
 
   language = smaller.language
-  if expression.size() <= smaller.spans.size {
-    smaller_is_found(expression, smaller, larger)
-    return
-  }
 
+  // The smaller sizes are complete already.
+  if expression.size() <= smaller.spans.size { return }
+
+  // Swap each operand for an entry. What that gives is smaller, or is beaten, or has to be tried.
   has_a_recipe(expression, smaller)
   recipe = recipe_like(expression, smaller)
   candidate = smaller.candidate(recipe)
@@ -155,17 +155,11 @@ proof fn is_found(expression: Expression, smaller: Catalog, larger: Catalog, pru
         larger.has_one_like(other)
       }
     } by {
-      if other.size() < candidate.size() {
-        smaller_is_found(other, smaller, larger)
-      } else {
-        is_found(other, smaller, larger, pruning)
-      }
+      if other.size() == candidate.size() { is_found(other, smaller, larger, pruning) }
     }
   } else {
     prove smaller.must_try(recipe, smaller.expression(recipe.left).size() - 1, pruning)
   }
-
-  prove larger.has_one_like(candidate)
 }
 
 proof fn smaller_is_found(expression: Expression, smaller: Catalog, larger: Catalog) {

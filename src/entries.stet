@@ -299,11 +299,9 @@ pub fn Entries.add_level(
     )
   })
 
-  spec stored = self
   @newest = packed
   @spans.push(span)
   @labels.push(labels)
-  proof level_is_added(old self, stored, self, numbering, codes)
 }
 
 // Turns a level's codes into recipes and labels. `bounds` has each segment's first slot.
@@ -322,7 +320,6 @@ fn LevelReader.new(known: Entries, numbering: Numbering, level: [Segment]) -> Le
     invariant bounds.size == i + 1
       and every j, bound in bounds { bound == segments.codes_of(level[..j]).size }
 
-    prove level[..i + 1][..i] == level[..i]
     bounds.push(bounds[i] + segment.count)
   }
 
@@ -355,15 +352,10 @@ inline fn LevelReader.read(
 
   var at = @bounds.partition_point(bound => bound <= first) - 1
   for i in 0..labels.size {
-    invariant every j in 0..i {
-      known.reads_as(numbering, codes[first + j], packed[j], labels[j].traits)
-    }
-
     while @bounds[at + 1] <= first + i { at += 1 }
     slot: Size = first + i - @bounds[at]
     (code, mark) = (level[at].code(slot), level[at].marks[slot])
     proof segments.code_is_at(level, at, slot)
-    prove code == codes[first + i]
     block = @finder.block_of(code)
     prove block == numbering.block_of(code)
     packed[i] = @decoders[block].recipe(code - numbering.blocks[block].first)
@@ -382,7 +374,6 @@ fn Entries.store_newest(edit self, hasher: Hasher) {
     chunk.copy_from(@rows[at..at + chunk.size])
   })
 
-  prove stored[..start * width] == @rows[..start * width]
   @evaluate_newest(hasher, edit stored[start * width..])
   prove every entry in 0..@count() {
     rows.behavior_at(stored, entry, width) == @behavior(entry)
@@ -411,15 +402,8 @@ fn Entries.evaluate_newest(self, hasher: Hasher, edit stored: [Row]) {
       rows.behavior_at(stored, i, @width) == @results(@newest[i], none)
     }
 
-    spec before = stored
-    spec end = min((pass + 1) * per_pass, @newest.size)
     packed = @newest[pass * per_pass..].first_items(per_pass)
     @evaluate_rows(packed, hasher, edit stored.chunk_up_to(pass, rows_per_pass))
-    prove every i in 0..end {
-      rows.behavior_at(stored, i, @width) == @results(@newest[i], none)
-    } by {
-      rows.behavior_in_range(before, stored, pass * per_pass, end, i, @width)
-    }
   })
 }
 

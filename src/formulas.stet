@@ -125,7 +125,6 @@ pub fn Formula.parts(self, samples: [Sample]) -> List<Part> {
 
   var parts = List<Part>()
   for at, step in @steps {
-    invariant parts.size == at
     invariant every i, done in parts {
       done.end == i + 1
         and @has_part(done)
@@ -153,16 +152,10 @@ pub fn Formula.parts(self, samples: [Sample]) -> List<Part> {
             and @expression.parts()[at].behaves_as(samples, results)
         }
 
-        prove if @expression.parts()[at] is :binary(_, first, second) {
-          first.behaves_as(samples, left.results) and second.behaves_as(samples, right.results)
-        }
-
-        prove @expression.parts()[at].behaves_as(samples, results)
         Part { start: left.start, end: at + 1, results }
       }
     }
 
-    prove @expression.parts()[at].behaves_as(samples, part.results)
     parts.push(part)
   }
 
@@ -212,7 +205,6 @@ pub fn Formula.split(self) -> (Operator, List<Formula>)? {
     none => @expression.size() == 1
   }
 
-  proof layout_of_part(@expression, @steps.size - 1)
   some(:apply(operator)) = @steps.last() else return none
   parts = @parts([])
   right = parts[parts.size - 2]
@@ -268,11 +260,9 @@ pub fn Formula.text(self, names: [Text]) -> Text {
       }
     }
 
-    prove printed.spells(part, names)
     stack.push(printed)
   }
 
-  prove waiting_after(@expression, @steps.size) == [@expression]
   pop_operand(edit stack).text
 }
 

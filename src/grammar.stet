@@ -51,50 +51,3 @@ pub spec fn tightness(operator: Operator) -> Int {
 pub proof fn the_table_follows_java(operator: Operator) {
   claim operator.precedence == tightness(operator)
 }
-
-pub proof fn parentheses_fit_anywhere(
-  text: [u8],
-  expression: Expression,
-  names: [Text],
-  least: Int,
-) {
-  require spells(text, expression, names, 0)
-  claim spells("(".bytes + text + ")".bytes, expression, names, least)
-
-  whole = "(".bytes + text + ")".bytes
-  prove whole[1..whole.size - 1] == text
-}
-
-pub proof fn a_prefix_is_spelled(
-  operator: Operator,
-  text: [u8],
-  operand: Expression,
-  names: [Text],
-  least: Int,
-) {
-  require operator.is_unary, least <= tightness(operator)
-  require spells(text, operand, names, tightness(operator) + 1)
-  claim spells(operator.symbol.bytes + text, :unary(operator, operand), names, least)
-
-  whole = operator.symbol.bytes + text
-  prove whole[..1] == operator.symbol.bytes and whole[1..] == text
-}
-
-pub proof fn an_infix_is_spelled(
-  operator: Operator,
-  texts: ([u8], [u8]),
-  operands: (Expression, Expression),
-  names: [Text],
-  least: Int,
-) {
-  require least <= tightness(operator)
-  require spells(texts.0, operands.0, names, tightness(operator))
-  require spells(texts.1, operands.1, names, tightness(operator) + 1)
-
-  spec whole = texts.0 + " ".bytes + operator.symbol.bytes + " ".bytes + texts.1
-  claim spells(whole, :binary(operator, operands.0, operands.1), names, least)
-
-  prove has_operator_at(whole, operator, texts.0.size)
-  prove whole[..texts.0.size] == texts.0
-  prove whole[texts.0.size + operator.symbol.size + 2..] == texts.1
-}

@@ -119,11 +119,6 @@ pub fn Sifter.compact(edit self, edit group: Group) {
   @load(edit group)
   spec loaded = self
   for bucket in 0..@sorting.buckets_per_group() {
-    invariant @has_buckets_of(loaded)
-    invariant every number: Int {
-      if group.has(number) { (old group).has(number) }
-    }
-
     invariant every done in 0..bucket {
       every number: Int {
         if loaded.has(done, number) {
@@ -164,9 +159,7 @@ pub fn Sifter.load(edit self, edit group: Group) {
   for edit numbers in @buckets { numbers.clear() }
   @known.each_in_group(@sorting, group.number, (entry, bucket) => @buckets[bucket].push(entry))
   @entry_counts = @buckets.map(numbers => numbers.size)
-  spec of_entries = @buckets
   add_candidates(group, @sorting, edit @buckets)
-  prove every bucket in 0..max_buckets { @entry_counts[bucket] == of_entries[bucket].size }
   (group.winners, group.parcels) = ([], [])
 }
 
@@ -176,16 +169,9 @@ fn add_candidates(group: Group, sorting: Sorting, edit buckets: [List<Int>; max_
     sorting.was_added(old buckets, buckets, number) == group.has(number)
   }
 
-  for bucket, numbers in group.winners {
-    invariant every i in 0..max_buckets {
-      buckets[i] == (old buckets)[i] + if i < bucket { group.winners[i] } else { [] }
-    }
-
-    buckets[bucket].extend(numbers)
-  }
+  for bucket, numbers in group.winners { buckets[bucket].extend(numbers) }
 
   for i, parcel in group.parcels {
-    invariant every bucket in 0..max_buckets { (old buckets)[bucket].is_prefix_of(buckets[bucket]) }
     invariant every number: Int {
       sorting.was_added(old buckets, buckets, number)
         == ((any numbers in group.winners { numbers.has(number) })
@@ -193,13 +179,7 @@ fn add_candidates(group: Group, sorting: Sorting, edit buckets: [List<Int>; max_
     }
 
     if group.parcels.get(i + 1) is some(next) { next.prefetch() }
-    spec before = buckets
     parcel.unpack(sorting, edit buckets)
-    prove every number: Int {
-      sorting.was_added(old buckets, buckets, number)
-        == (sorting.was_added(old buckets, before, number)
-          or sorting.was_added(before, buckets, number))
-    }
   }
 }
 
@@ -261,7 +241,6 @@ fn evaluate(
     invariant start == end_of(runs[..at]) and start <= expected.size
     invariant every i in 0..start { rows.behavior_at(behaviors, i, width) == expected[i] }
 
-    spec before = behaviors
     known.evaluate(
       packed[start..],
       run.then,
@@ -269,10 +248,6 @@ fn evaluate(
       edit behaviors[start * width..run.end * width],
       edit fingerprints[start..run.end],
     )
-
-    prove every i in 0..run.end { rows.behavior_at(behaviors, i, width) == expected[i] } by {
-      rows.behavior_in_range(before, behaviors, start, run.end, i, width)
-    }
 
     start = run.end
   }
@@ -297,14 +272,6 @@ simd fn collect(
 
   var count: Size = 0
   for i in entry_count..numbers.size {
-    invariant count <= winners.size
-    invariant every key in winners[..count] { parcels.is_from(numbers, entry_count, key.value) }
-    invariant every j in entry_count..i {
-      if firsts[j] == j {
-        any key in winners[..count] { key.value == numbers[j] }
-      }
-    }
-
     winners[count] = Key { fingerprint: fingerprints[i], value: u64(numbers[i]) }
     count += Int(Int(firsts[i]) == i)
   }
@@ -371,7 +338,6 @@ simd fn decode(
     Stretch { start, end, decoder, then } = stretches[position]
     if then is none {
       while at < numbers.size and numbers[at] < end {
-        invariant end_of(runs) <= at <= numbers.size and are_runs_of(runs, packed, expected, known)
         invariant entry_count <= at and gives(packed, end_of(runs), at, none, expected, known)
 
         packed[at] = decoder.recipe(numbers[at] - start)
@@ -381,7 +347,6 @@ simd fn decode(
     } else {
       runs.push(Run { end: at, then: none })
       while at < numbers.size and numbers[at] < end {
-        invariant end_of(runs) <= at <= numbers.size and are_runs_of(runs, packed, expected, known)
         invariant entry_count <= at and gives(packed, end_of(runs), at, then, expected, known)
 
         packed[at] = newest[numbers[at] - start]

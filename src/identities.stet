@@ -164,11 +164,7 @@ pub fn Pruning.new(language: Language, size: Size) -> Pruning {
 
     forms = identity.filter(form => form.is_in(language))
     for form in forms {
-      invariant pruning.is_safe(language, size)
-
       for sizes in sizes_for(form, size) {
-        invariant pruning.is_safe(language, size)
-
         pattern = form.pattern(sizes) else continue
         other = forms.first_where(earlier => comes_first(earlier, form, sizes, language.operators))
           else continue

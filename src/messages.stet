@@ -56,7 +56,8 @@ pub fn review(bank: Bank, attempt: Formula, verdict: Review) -> Text {
       "Your attempt has size {size}. Nothing shorter in the bank's language gives the same results."
     :shorter_part(part, replacement) => {
       rewrite = "  {sized(bank, part)}\ncan be written as:\n  {sized(bank, replacement)}\n"
-      "{beyond}\nBut this part of it:\n{rewrite}{nothing_shorter(bank, "the part's results")}\n{caveat}"
+      "{beyond}\nBut this part of it:\n{rewrite}"
+        + "{nothing_shorter(bank, "the part's results")}\n{caveat}"
     }
     :beyond_bank => "{beyond}\nA larger bank might have something shorter than yours."
   }

@@ -205,7 +205,6 @@ pub fn Numbering.new(operators: [Operator], spans: [Span]) -> Numbering {
   var numbering = Numbering {}
   for i, operator in operators {
     invariant numbering.count == code_count(operators[..i], spans)
-    invariant every block in numbering.blocks { block.is_among(operators, spans) }
 
     invariant every done in 0..i {
       every left in 0..spans.size { numbering.has_block(operators, spans, done, left) }
@@ -214,10 +213,6 @@ pub fn Numbering.new(operators: [Operator], spans: [Span]) -> Numbering {
     for left, lefts in spans {
       invariant numbering.count == first_code(operators, spans, i, left)
       invariant every block in numbering.blocks { block.is_among(operators, spans) }
-
-      invariant every done in 0..i {
-        every other in 0..spans.size { numbering.has_block(operators, spans, done, other) }
-      }
 
       invariant every done in 0..left { numbering.has_block(operators, spans, i, done) }
 
@@ -326,7 +321,6 @@ fn Outline.codes_of(self, operator: Operator, spans: [Span]) -> Int {
   proved require @unordered_pairs == codes_before(:add, spans, spans.size)
   claim result == codes_before(operator, spans, spans.size)
 
-  proof kinds_of_operator(operator, spans, spans.size)
   if operator.is_unary { return spans[spans.size - 1].count() }
   if operator.commutes { @unordered_pairs } else { @ordered_pairs }
 }
@@ -376,7 +370,6 @@ fn block_with(code: Code, operator: Operator, spans: [Span], first: Code) -> Blo
 
   var start = first
   first_left = if operator.commutes { (spans.size - 1) / 2 } else { 0 }
-  proof kinds_of_operator(operator, spans, first_left)
   for left in first_left..spans.size - 1 {
     invariant start == first + codes_before(operator, spans, left) and start <= code
 

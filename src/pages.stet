@@ -125,10 +125,6 @@ pub fn Reader.read(self, start: Int, end: Int) -> List<u8> {
   var content = List<u8>(), page = [u8(0); page_size + checksum_size]
   content.reserve_exact(end - start)
   while content.size < end - start {
-    invariant every stored: List<u8> {
-      if @is_for(stored) and io.holds(@file.name, stored) { are_checked(stored, start, content) }
-    }
-
     at = start + content.size
     @read_page(at / page_size, edit page)
     content.extend(page[at % page_size..page_size].first_items(end - at))

@@ -94,14 +94,12 @@ pub simd fn Parcel.unpack(self, sorting: Sorting, edit buckets: [List<Int>; max_
     spec done = bytes[..word_size * i]
 
     invariant lap_start == last_lap(done, @lap_start)
-    invariant every bucket in 0..max_buckets { (old buckets)[bucket].is_prefix_of(buckets[bucket]) }
     invariant every number: Int {
       sorting.was_added(old buckets, buckets, number) == numbers_in(done, @lap_start).has(number)
     }
 
     at = word_size * i
     word = bytes.load_le32(at) & next_lap
-    prove last_word(bytes[..at + word_size]) == word
     if word == next_lap {
       lap_start += lap_size
     } else {
@@ -162,11 +160,6 @@ pub fn Packer.add(edit self, numbers: [Int], fingerprints: [u64]) {
 
   var at = 0
   loop {
-    invariant 0 <= at <= numbers.size
-    invariant every number: Int {
-      @has(number) == ((old self).has(number) or numbers[..at].has(number))
-    }
-
     at += fill_trays(
       edit @trays,
       edit @ends,
@@ -221,10 +214,7 @@ simd fn fill_trays(
     if not 0 <= place < lap_size or end == group * tray_size + tray_limit { return i }
     word = (u32(place) << max_bucket_bits) | (u32(prefix_of(fingerprint)) & bucket_mask)
     prove word < next_lap and word >> max_bucket_bits == place
-    spec (trays_before, ends_before) = (trays, ends)
     add_word(edit trays, edit ends, group, word)
-    prove numbers_in(tray(trays, ends, group), first_laps[group])
-      == numbers_in(tray(trays_before, ends_before, group), first_laps[group]) + [numbers[i]]
     trays.prefetch(end + 64)
   }
 
@@ -291,14 +281,10 @@ fn Packer.ship(edit self, group: Size) {
   (start, end) = (group * tray_size, Int(@ends[group]))
   if start < end {
     parcel = Parcel { group, lap_start: @first_laps[group], bytes: @trays[start..end + 1].list() }
-    prove parcel.bytes[..parcel.bytes.size - 1] == tray(@trays, @ends, group)
     @parcels.push(parcel)
   }
 
   (@ends[group], @first_laps[group]) = (u32(start), @lap_start)
-  prove every other in 0..max_groups {
-    other == group or tray(@trays, @ends, other) == tray(@trays, old @ends, other)
-  }
 }
 
 // Each group's parcels are in order.

@@ -47,7 +47,6 @@ pub simd fn Arranger.arrange(edit self, keys: [Key], edit out: List<u8>) {
   @hits.grow_to(bit_count, 0)
   @hitters.grow_to(bit_count, 0)
   for i, edit position in @waiting[..keys.size] { position = u32(i) }
-  prove every i in 0..keys.size { @waiting[i] == i }
 
   var placed: Size = 0, waiting_count = keys.size
   for round in 0..max_rounds {
@@ -87,8 +86,6 @@ inline fn Thrower.throw(
 
   hits.fill(0)
   for i, position in waiting {
-    invariant every j in 0..i { has_hit(hits, hitters, targets[j], waiting[j]) }
-
     target = @target(keys[position].fingerprint)
     targets[i] = u32(target)
     hitters[target] = position
@@ -111,11 +108,6 @@ inline fn keep_collided(edit waiting: [u32], targets: [u32], hits: [u8]) -> Size
   // Whether a key is placed can't be predicted, so each is kept and then counted or not.
   var kept = 0
   for i, target in targets {
-    invariant 0 <= kept <= i and every j in i..waiting.size { waiting[j] == (old waiting)[j] }
-    invariant every j in 0..i {
-      if hits.get(targets[j]) == 2 { has_key(waiting[..kept], (old waiting)[j]) }
-    }
-
     waiting[kept] = waiting[i]
     kept += Int(hits[target] == 2)
   }
@@ -149,7 +141,6 @@ inline fn place_lone_hitters(
     var word = masks.bitmask_x64(bit => word_hits[bit] == 1)
     out.put_le64(word)
     while word != 0 {
-      invariant start <= placed <= order.size and order[..start] == old order[..start]
       invariant every bit in 0..first + 64 {
         if hits[bit] == 1 {
           (bit >= first and has_bit(word, bit - first)) or has_key(order[..placed], hitters[bit])

@@ -81,12 +81,9 @@ pub inline fn Decoder.recipe(self, offset: Code) -> Packed {
   var left = Int(u64(offset + 1).mul_high(@reciprocal))
   proof estimate_is_close(offset, @columns, @reciprocal, left)
   if offset - left * @columns >= @columns { left += 1 }
-  prove left == offset / @columns
-  prove offset + left * ((1 << entry_bits) - @columns) == (left << entry_bits) + offset % @columns
 
   packed = @first + u64(offset + left * ((1 << entry_bits) - @columns))
   proof if @block.first + offset < @block.end() {
-    prove left < @block.lefts.count()
     fields_read_back(
       packed,
       @block.operator,

@@ -21,29 +21,6 @@ pub spec fn behavior_at<T: Exact>(behaviors: [T], position: Int, any_width: Int)
   }
 }
 
-// What's at a position, after an edit to the behaviors from `start` up to `end`.
-pub proof fn behavior_in_range<T: Exact>(
-  before: [T],
-  after: [T],
-  start: Int,
-  end: Int,
-  i: Int,
-  any_width: Int,
-) {
-  require 0 <= start <= end,
-    0 <= i < end,
-    any_width >= 0,
-    before.size == after.size,
-    end * any_width <= after.size
-  require before[..start * any_width] == after[..start * any_width]
-  claim behavior_at(after, i, any_width)
-    == if i < start {
-      behavior_at(before, i, any_width)
-    } else {
-      behavior_at(after[start * any_width..end * any_width], i - start, any_width)
-    }
-}
-
 pub proof fn behavior_in_suffix(behaviors: [Row], start: Int, i: Int, any_width: Int) {
   require 0 <= start <= i, any_width >= 0, start * any_width <= behaviors.size
   claim behavior_at(behaviors, i, any_width)
@@ -61,9 +38,7 @@ pub proof fn rows_are_read_back(
   require behavior_at(words, i, any_width) == all_words(behavior)
   claim behavior_at(out, i, any_width) == behavior
 
-  prove every j, row in behavior { behavior_at(out, i, any_width)[j] == row } by {
-    words_hold_a_row(row)
-  }
+  prove every j, row in behavior { behavior_at(out, i, any_width)[j] == row }
 }
 
 // Spare lanes repeat the first result, so they never divide by zero unless a real sample does.
@@ -203,17 +178,10 @@ pub proof fn unary_is_applied(then: Operator?, behavior: [Row]) {
   prove every row in behavior {
     Unary.new(then).apply(row)
       == if then is some(operator) { apply(operator, row, zeros) } else { row }
-  } by {
-    unary_is_applied_to_row(then, row)
   }
 }
 
-proof fn unary_is_applied_to_row(then: Operator?, row: Row) {
-  require then?.is_unary != false
-  claim Unary.new(then).apply(row)
-    == if then is some(operator) { apply(operator, row, zeros) } else { row }
-}
-
+// With no branch, it still gives what Operator.apply does.
 pub proof fn unary_is_plain(operator: Operator, operand: Row, k: Size) {
   require k < lanes
   claim Unary.new(none).apply(operand)[k] == operand[k]

@@ -204,7 +204,6 @@ fn Search.find_level(self, keeps_marks: Bool) -> List<Segment> {
   spec sorted = found
   estimate = @estimate_count(edit found)
   proof standing_for_keeps_all(self, found, sorted)
-  proof keeping_all_covers(self, found, sorted, [])
   level = @sift(found, estimate, keeps_marks)
   count = level.sum(segment => segment.count)
   if perfect_hash.part_count(count) == perfect_hash.part_count(estimate) { return level }
@@ -238,16 +237,12 @@ fn Search.sort_candidates(self) -> List<Group> {
       spec before = found
       @compact(edit found)
       proof standing_for_keeps_all(self, found, before)
-      proof keeping_all_covers(self, found, before, jobs[..done])
       (words, behaviors) = (0, @known.count() + winner_count(found))
     }
 
     wave = jobs[done..].first_items(@tuning.jobs_per_wave)
     prove @have_done(found, jobs[..done])
-    spec earlier = found
     words += @run_wave(wave, sorting, edit found)
-    proof keeping_all_covers(self, found, earlier, jobs[..done])
-    prove jobs[..done + wave.size] == jobs[..done] + wave
     done += wave.size
   }
 
@@ -273,8 +268,6 @@ fn jobs_of_kind(wants_arithmetic: Bool, code_count: Code, codes_per_job: Size) -
 
   var jobs = List<Job>(), start: Code = 0
   while start < code_count {
-    invariant every code in 0..start { has_job(jobs, code, wants_arithmetic) }
-
     end = min(start + codes_per_job, code_count)
     jobs.push(Job { start, end, wants_arithmetic })
     start = end
@@ -302,6 +295,15 @@ fn Search.run_wave(self, jobs: [Job], sorting: Sorting, edit found: [Group]) -> 
     words += deliver(parcels, edit found)
   }
 
+  // Whatever a job's parcels covered, the groups now do.
+  prove every parcels in all {
+    every number: Int {
+      if any_has(parcels, number) { have(found, number) }
+    }
+  }
+
+  proof jobs_are_done(self, found, jobs, all)
+
   words
 }
 
@@ -311,11 +313,7 @@ fn deliver(take parcels: List<Parcel>, edit found: [Group]) -> Int {
   }
 
   var words = 0
-  for i, parcel in take parcels {
-    invariant every number: Int {
-      have(found, number) == (have(old found, number) or any_has((old parcels)[..i], number))
-    }
-
+  for parcel in take parcels {
     words += parcel.size()
     found[parcel.group].add(parcel)
   }
@@ -346,12 +344,7 @@ fn Search.compact_each(self, edit found: [Group]) {
   claim if succeeds { @stand_for(found, old found) }
 
   var sifter = @sifter()
-  for i in 0..found.size {
-    invariant identical(sifter.known, @known) and sifter.numbering == @numbering
-    invariant @stand_for(found[..i], (old found)[..i]) and found[i..] == (old found)[i..]
-
-    sifter.compact(edit found[i])
-  }
+  for i in 0..found.size { sifter.compact(edit found[i]) }
 }
 
 fn Search.estimate_count(self, edit found: [Group]) -> Size {
@@ -419,16 +412,6 @@ fn Search.write_segment(self, edit found: [Group], plan: Plan, expected_keys: Si
   bucket_count = sifter.sorting.group_count() * buckets_per_group
   var writer = Writer.new(plan, plan.part_count.ceil_div(bucket_count), expected_keys)
   for i in 0..found.size {
-    invariant identical(sifter.known, @known)
-      and sifter.numbering == @numbering
-      and writer.plan == plan
-    invariant sifter.sorting.buckets_per_group() == buckets_per_group
-      and found[i..] == (old found)[i..]
-    invariant @only_has_codes_of(writer, old found)
-    invariant every number: Int {
-      if have((old found)[..i], number) { @is_given(writer, number) }
-    }
-
     sifter.load(edit found[i])
     spec loaded = sifter
     for bucket in 0..buckets_per_group {

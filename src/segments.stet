@@ -96,11 +96,7 @@ pub simd fn Writer.add(edit self, keys: [Key]) {
   }
 
   (part_count, mask) = (@plan.part_count, @open_parts.size - 1)
-  for i, key in keys {
-    invariant every code: Int {
-      @has(code) == ((old self).has(code) or @plan.is_among(code, keys[..i]))
-    }
-
+  for key in keys {
     @open_parts[perfect_hash.part_of(key.fingerprint, part_count) & mask].push(key)
   }
 }
@@ -143,11 +139,6 @@ simd fn Segment.add_keys(edit self, keys: [Key], order: [u32], plan: Plan) {
   first_slot = @count
   @count += keys.size
   @codes.grow_to((@count * code_bits).ceil_div(8) + padding, 0)
-  prove every slot in 0..first_slot {
-    field_at(@codes, slot * code_bits, code_bits) == (old self).code_at(slot)
-  } by {
-    growing_keeps_fields(old @codes, @codes, slot * code_bits, code_bits)
-  }
 
   edit codes = @codes[..]
   var bit = first_slot * code_bits, pending = u64(codes[bit >> 3] & low_bits(bit & 7))
@@ -163,7 +154,6 @@ simd fn Segment.add_keys(edit self, keys: [Key], order: [u32], plan: Plan) {
     }
 
     value = keys[i].value
-    prove every slot in 0..first_slot + j { slot * code_bits + code_bits <= bit }
     put_field(
       edit codes,
       bit,
@@ -202,7 +192,6 @@ inline fn put_field(edit codes: [u8], bit: Size, width: CodeBits, value: u64, ed
   }
 
   end = (bit & 7) + width
-  prove word >> end == 0
   proof the_rest_is_pending(codes, bit >> 3, word, end)
   pending = word >> (end & ~7)
 }

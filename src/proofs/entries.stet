@@ -43,10 +43,7 @@ proof fn leaves_are_in_rows(leaves: [Leaf], width: Int) {
   claim all.size == leaves.size * width
   claim every i, leaf in leaves { rows.behavior_at(all, i, width) == leaf.behavior }
 
-  if leaves.size > 0 {
-    leaves_are_in_rows(leaves[..leaves.size - 1], width)
-    prove every i in 0..leaves.size - 1 { i * width + width <= (leaves.size - 1) * width }
-  }
+  if leaves.size > 0 { leaves_are_in_rows(leaves[..leaves.size - 1], width) }
 }
 
 // It has the same entries as `earlier`, and all their results are stored.
@@ -144,42 +141,5 @@ proof fn entry_is_stored(known: Entries, stored: [Row], entry: Entry) {
 
   claim rows.behavior_at(stored, entry, known.width) == known.behavior(entry)
 
-  if entry < start {
-    itself_gives_stored(known, entry)
-    prove entry * known.width + known.width <= start * known.width
-  } else {
-    rows.behavior_in_suffix(stored, start, entry, known.width)
-  }
-}
-
-proof fn level_is_added(
-  earlier: Entries,
-  stored: Entries,
-  later: Entries,
-  codes: Numbering,
-  level: [Int],
-) {
-  require stored.stores(earlier), later.width == stored.width, later.rows == stored.rows
-  require later.spans.size == stored.spans.size + 1,
-    stored.spans.is_prefix_of(later.spans),
-    stored.labels.is_prefix_of(later.labels)
-
-  spec labels = later.labels[stored.spans.size]
-
-  require later.newest.size == level.size, labels.size == level.size
-  require every i, code in level {
-    stored.reads_as(codes, code, later.newest[i], labels[i].traits)
-  }
-
-  claim later.extends(earlier, codes, level)
-
-  levels_are_spans(later)
-  prove later.newest_start() == earlier.count()
-  prove every entry in 0..earlier.count() { later.traits(entry) == stored.traits(entry) } by {
-    prove later.level_of(entry) == stored.level_of(entry)
-  }
-
-  prove every i, label in labels { later.traits(earlier.count() + i) == label.traits } by {
-    prove later.level_of(earlier.count() + i) == stored.spans.size
-  }
+  if entry < start { itself_gives_stored(known, entry) }
 }

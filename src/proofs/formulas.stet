@@ -26,10 +26,7 @@ proof fn steps_push_the_value(before: [Step], expression: Expression, sample: [i
   }
 
   all = before + expression.steps()
-  if expression is :unary(_, operand) {
-    steps_push_the_value(before, operand, sample)
-    prove all[..all.size - 1] == before + operand.steps()
-  }
+  if expression is :unary(_, operand) { steps_push_the_value(before, operand, sample) }
 
   if expression is :binary(_, left, right) {
     steps_push_the_value(before, left, sample)
@@ -124,9 +121,6 @@ proof fn parentheses_are_enough(
 
   spec least = grammar.tightness(outer) + if is_left { 0 } else { 1 }
   claim grammar.spells(printed.operand_text(outer, is_left), operand, names, least)
-
-  prove grammar.spells(printed.text.bytes, operand, names, 0)
-  grammar.parentheses_fit_anywhere(printed.text.bytes, operand, names, least)
 }
 
 proof fn prints_a_prefix(
@@ -140,11 +134,6 @@ proof fn prints_a_prefix(
   require part is :unary(last, operand) and last == operator and printed.spells(operand, names)
   claim every least in 0..=grammar.tightness(operator) {
     grammar.spells(operator.symbol.bytes + text, part, names, least)
-  } by {
-    if part is :unary(_, operand) {
-      parentheses_are_enough(printed, operand, operator, false, names)
-      grammar.a_prefix_is_spelled(operator, text, operand, names, least)
-    }
   }
 }
 
@@ -168,7 +157,6 @@ proof fn prints_an_infix(
     if part is :binary(_, a, b) {
       parentheses_are_enough(first, a, operator, true, names)
       parentheses_are_enough(second, b, operator, false, names)
-      grammar.an_infix_is_spelled(operator, (left, right), (a, b), names, least)
     }
   }
 }

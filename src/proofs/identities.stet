@@ -64,6 +64,6 @@ proof fn shifts_commute(a: i32, b: i32, c: i32) {
 }
 
 proof fn shift_is_a_factor(a: i32, b: i32, c: i32) {
-  claim if 0 <= c < 32 { (a *% b) <<% Int(c) == (a <<% Int(c)) *% b } by { cases c }
-  claim if 0 <= c < 32 { (a *% b) <<% Int(c) == (b <<% Int(c)) *% a } by { cases c }
+  claim if 0 <= c < 32 { (a *% b) <<% Int(c) == (a <<% Int(c)) *% b }
+  claim if 0 <= c < 32 { (a *% b) <<% Int(c) == (b <<% Int(c)) *% a }
 }

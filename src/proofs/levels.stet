@@ -37,13 +37,11 @@ proof fn equal_words_agree(
   claim first.agrees_with(second, samples)
 
   prove every r, row in a { row == b[r] } by {
-    prove rows.all_words(a)[r] == rows.all_words(b)[r]
     rows.words_hold_a_row(row)
     rows.words_hold_a_row(b[r])
   }
 
   lanes_have_every_sample(a, first, samples)
-  lanes_have_every_sample(b, second, samples)
 }
 
 // Each entry's results, shape and flags are those of its expression.
@@ -104,9 +102,7 @@ proof fn candidate_is_described(known: Entries, catalog: Catalog, recipe: Recipe
     )
   } else {
     prove recipe.left < known.newest_start() and recipe.right < known.newest_start()
-    prove is_described(known, recipe.right, right, samples)
     entries.itself_gives_stored(known, recipe.left)
-    entries.itself_gives_stored(known, recipe.right)
     flags_allow(recipe.operator, known.traits(recipe.right), known.behavior(recipe.right))
     binary_rows_hold(
       recipe.operator,
@@ -157,15 +153,7 @@ proof fn binary_rows_hold(
     holds(rows.applied(operator, lefts, rights), whole, samples)
   }
 
-  prove every r, row in rights {
-    every k in 0..rows.lanes {
-      samples.has(sample_in(samples, r, k))
-        and whole.value(sample_in(samples, r, k)) == operator.apply(lefts[r][k], row[k])
-    }
-  }
-
   if rows.is_defined_on(operator, rights) {
-    prove holds(rows.applied(operator, lefts, rights), whole, samples)
     lanes_have_every_sample(rows.applied(operator, lefts, rights), whole, samples)
   }
 }
@@ -224,7 +212,6 @@ proof fn next_is_complete(search: Search, smaller: Catalog, level: [Int], span: 
     code_is_described(search.known, smaller, search.numbering, code)
   }
 
-  adding_is_sound(smaller, larger, span)
   prove every recipe: Recipe {
     every left in 0..smaller.spans.size {
       if smaller.must_try(recipe, left, search.pruning) {
@@ -237,26 +224,6 @@ proof fn next_is_complete(search: Search, smaller: Catalog, level: [Int], span: 
   }
 
   catalogs.next_size_is_complete(smaller, larger, search.pruning)
-}
-
-proof fn adding_is_sound(smaller: Catalog, larger: Catalog, span: Span) {
-  require smaller.is_sound(),
-    larger.language == smaller.language,
-    larger.spans == smaller.spans + [span]
-  require smaller.expressions.is_prefix_of(larger.expressions),
-    span.start == smaller.expressions.size,
-    span.end == larger.expressions.size
-  require every slot in 0..span.count() {
-    is_usable(larger.expressions[span.start + slot], larger.spans.size, larger.language)
-  }
-
-  claim larger.is_sound()
-
-  prove every entry in span.start..span.end {
-    is_usable(larger.expressions[entry], larger.spans.size, larger.language)
-  } by {
-    prove larger.expressions[span.start + (entry - span.start)] == larger.expressions[entry]
-  }
 }
 
 proof fn recipe_is_due(search: Search, catalog: Catalog, recipe: Recipe, left: Int) {
@@ -278,8 +245,6 @@ proof fn recipe_is_due(search: Search, catalog: Catalog, recipe: Recipe, left: I
   )
   prove every block in search.numbering.blocks {
     if block.has(recipe) and block.lefts == catalog.spans[left] { search.is_due(recipe, block) }
-  } by {
-    prove known.level_of(block.lefts.start) == known.level_of(recipe.left)
   }
 }
 
@@ -315,7 +280,6 @@ proof fn covering_is_real(
       candidate,
       samples,
     )
-    prove larger.expressions[entry] == smaller.expression(entry)
   }
 
   prove every slot, code in level {
@@ -323,13 +287,6 @@ proof fn covering_is_real(
   } by {
     code_is_described(known, smaller, search.numbering, code)
     if search.numbering.recipe_of(code) is some(winner) {
-      equal_words_agree(
-        rows_for(winner, known),
-        rows_for(recipe, known),
-        smaller.candidate(winner),
-        candidate,
-        samples,
-      )
       prove larger.expressions[span.start + slot] == smaller.candidate(winner)
     }
   }
@@ -354,8 +311,6 @@ proof fn next_is_read(
       larger.is_meaning_of(code, i, larger.expression(smaller.spans[i].start + slot))
     }
   } by {
-    prove larger.expression(smaller.spans[i].start + slot)
-      == smaller.expression(smaller.spans[i].start + slot)
     meaning_is_kept(smaller, larger, code, i, smaller.expression(smaller.spans[i].start + slot))
   }
 
@@ -363,7 +318,6 @@ proof fn next_is_read(
     larger.is_meaning_of(code, levels.size, larger.expression(span.start + slot))
   } by {
     numbering.recipe_is_encoded(codes, smaller.language.operators, smaller.spans, code)
-    prove smaller.spans[..levels.size] == smaller.spans
     meaning_is_kept(smaller, larger, code, levels.size, meaning_of(code, smaller, codes))
   }
 }
@@ -380,13 +334,6 @@ proof fn meaning_is_kept(
     smaller.expressions.is_prefix_of(larger.expressions)
   require 0 <= level <= smaller.spans.size, smaller.is_meaning_of(code, level, expression)
   claim larger.is_meaning_of(code, level, expression)
-
-  prove larger.spans[..level] == smaller.spans[..level]
-  prove every recipe: Recipe {
-    if numbering.encodes(smaller.language.operators, smaller.spans[..level], code, recipe) {
-      larger.candidate(recipe) == smaller.candidate(recipe)
-    }
-  }
 }
 
 proof fn next_is_described(

@@ -87,8 +87,6 @@ proof fn kinds_of_operator(operator: Operator, spans: [Span], left: Int) {
 pub proof fn some_span_has(spans: [Span], count: Int, entry: Int) {
   require are_consecutive(spans, count), 0 <= entry < count
   claim any span in spans { span.has(entry) }
-
-  if spans.find_where(span => entry < span.end) is some(i) { prove spans[i].has(entry) }
 }
 
 pub proof fn numbers_give_recipe(numbering: Numbering, block: Block, recipe: Recipe) {
@@ -117,7 +115,6 @@ pub proof fn recipe_is_encoded(
 
   block = numbering.blocks[numbering.block_of(Code(code))]
   prove numbering.recipe_of(code) == block.recipe(Code(code))
-  prove block.is_among(operators, spans)
 }
 
 pub proof fn recipe_has_a_block(

@@ -169,10 +169,6 @@ proof fn filling_keeps_the_place(
   }
 
   if form is :unary(_, operand) { filling_keeps_the_size(operand, operands, sizes, language) }
-  if form is :binary(_, left, right) {
-    filling_keeps_the_size(left, operands, sizes, language)
-    filling_keeps_the_size(right, operands, sizes, language)
-  }
 }
 
 proof fn filling_keeps_the_value(form: Form, operands: [Expression], sample: [i32], values: [i32]) {
@@ -238,14 +234,8 @@ proof fn operand_is_an_instance(
 
   operands_are_usable(operand, language)
   if form is :binary(operator, _, _) and operand is :binary(_, left, right) {
-    prove form.ordered(sizes) is :binary(_, :letter(_), :letter(_))
     prove form.filled(operands) == operand
       or (operator.commutes and form.filled(operands) == :binary(operator, right, left))
-    if operator.commutes {
-      expressions.order_is_irrelevant(operator, left, right, language.samples)
-    }
-  } else {
-    prove form.filled(operands) == operand
   }
 }
 
@@ -287,7 +277,6 @@ proof fn candidate_is_an_instance(
   claim form.filled(operands).agrees_with(candidate, language.samples)
 
   unused: [Expression] = [:variable(0), :variable(0), :variable(0)]
-  prove is_usable(:variable(0), 1, language)
   operands_are_usable(candidate, language)
   if form is :unary(_, shaped) {
     if candidate is :unary(_, operand) {
@@ -305,22 +294,13 @@ proof fn candidate_is_an_instance(
     is_left = pattern.on_left and shape(left) == pattern.operand
     (operand, rest) = if is_left { (left, right) } else { (right, left) }
     (shaped, bare) = if second is :letter(_) { (first, second) } else { (second, first) }
-    prove are_shape_and_letter(shaped, bare, shape(operand), sizes)
-    prove operand.size() == shaped.exact_size(sizes) and rest.size() == bare.exact_size(sizes)
     if bare is :letter(letter) {
       operand_is_an_instance(shaped, operand, sizes, unused.with_item_at(letter, rest), language)
       prove operands == shaped.bind(operand, sizes, unused.with_item_at(letter, rest))
       prove bare.filled(operands) == rest
       prove every each in 0..3 { form.has(each) == (shaped.has(each) or each == letter) }
-      prove fit(operands, sizes, language)
       if operator.commutes {
         expressions.order_is_irrelevant(operator, left, right, language.samples)
-        expressions.order_is_irrelevant(
-          operator,
-          first.filled(operands),
-          second.filled(operands),
-          language.samples,
-        )
       }
 
       prove form.ordered(sizes).filled(operands).agrees_with(candidate, language.samples)

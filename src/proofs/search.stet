@@ -70,22 +70,22 @@ proof fn standing_for_keeps_all(search: Search, found: [Group], earlier: [Group]
     }
   } by {
     prove found[i].covers(search.outcome_of(number), search.known, search.numbering)
-    prove every other: Int {
-      if found[i].has(other) { have(found, other) }
-    }
   }
 }
 
-proof fn keeping_all_covers(search: Search, found: [Group], earlier: [Group], jobs: [Job]) {
-  require search.keep_all_of(found, earlier)
-  claim if search.have_done(earlier, jobs) { search.have_done(found, jobs) }
-  claim if search.have_all_due(earlier) { search.have_all_due(found) }
+proof fn jobs_are_done(search: Search, found: [Group], jobs: [Job], by_job: [List<Parcel>]) {
+  require by_job.size == jobs.size
+  require every i, job in jobs {
+    job.is_done_by(by_job[i], search.known, search.numbering, search.pruning)
+  }
 
-  prove every recipe: Recipe {
-    if search.cover(earlier, search.known.outcome(recipe)) {
-      search.cover(found, search.known.outcome(recipe))
+  require every parcels in by_job {
+    every number: Int {
+      if any_has(parcels, number) { have(found, number) }
     }
   }
+
+  claim search.have_done(found, jobs)
 }
 
 proof fn jobs_are_enough(search: Search, found: [Group], jobs: [Job]) {
@@ -101,7 +101,6 @@ proof fn jobs_are_enough(search: Search, found: [Group], jobs: [Job]) {
       if search.is_due(recipe, block) { search.cover(found, search.known.outcome(recipe)) }
     }
   } by {
-    numbering.numbers_give_recipe(search.numbering, block, recipe)
     prove has_job(jobs, block.code(recipe), candidates.is_all_arithmetic(recipe, search.known))
   }
 }

@@ -14,11 +14,6 @@ spec fn is_pending(pending: u64, codes: [u8], bit: Int) -> Bool {
     and pending == u64(byte) & ((u64(1) << (bit % 8)) - 1)
 }
 
-proof fn growing_keeps_fields(before: [u8], after: [u8], bit: Int, width: CodeBits) {
-  require before.is_prefix_of(after), 0 <= bit, bit / 8 + 8 <= before.size
-  claim field_at(after, bit, width) == field_at(before, bit, width)
-}
-
 // A field only depends on the bits before its end.
 proof fn storing_keeps_fields(before: [u8], after: [u8], end: Int, bit: Int, width: CodeBits) {
   require 0 <= bit <= end - width, before.size == after.size, end / 8 + 8 <= after.size
@@ -58,7 +53,6 @@ proof fn like_bytes_make_like_words(a: [u8], b: [u8], at: Int, whole: Int, bits:
   claim (a.load_le64(at) ^ b.load_le64(at)) & ((u64(1) << min(8 * whole + bits, 63)) - 1) == 0
 
   (x, y) = (a.load_le64(at), b.load_le64(at))
-  prove every i in 0..8 { byte_of(x, i) == a[at + i] and byte_of(y, i) == b[at + i] } by { cases i }
   like_words(x, y, whole, bits)
 }
 
@@ -86,7 +80,6 @@ proof fn the_rest_is_pending(codes: [u8], at: Int, word: u64, end: Int) {
     word >> end == 0
   claim is_pending(word >> (end & ~7), codes, 8 * at + end)
 
-  prove every i in 0..8 { byte_of(word, i) == codes[at + i] } by { cases i }
   prove word >> (end & ~7) == byte_of(word, end / 8) & ((u64(1) << (end % 8)) - 1) by bits
 }
 
@@ -103,9 +96,6 @@ pub proof fn codes_are_the_segments(level: [Segment]) {
   if level.last() is some(last) {
     earlier = level[..level.size - 1]
     codes_are_the_segments(earlier)
-    prove every slot in 0..last.count {
-      codes_of(level)[codes_of(earlier).size + slot] == last.code_at(slot)
-    }
   }
 }
 
@@ -119,10 +109,5 @@ pub proof fn code_is_at(level: [Segment], at: Int, slot: Int) {
   claim codes_of(level).get(position) == level[at].code_at(slot)
 
   earlier = level[..level.size - 1]
-  if at < earlier.size {
-    prove earlier[..at] == level[..at] and earlier[..at + 1] == level[..at + 1]
-    code_is_at(earlier, at, slot)
-  } else {
-    prove level[..at + 1] == level
-  }
+  if at < earlier.size { code_is_at(earlier, at, slot) }
 }

@@ -22,4 +22,5 @@
 - In samples and lists, commas or spaces separate the items. In a file of samples, `#` starts a comment.
 - `build` shows each size's count on standard error as it goes. It replaces the file that it's given for the bank, unless that's the file of samples.
 - A bank holds at most 2^30 behaviors, and a build that would pass that fails.
+- A bank whose variables' names repeat, or couldn't be typed in an attempt, is refused as damaged. `build` never writes one.
 - A lookup only reads a bank's first page and the others that it needs, so damage elsewhere in a bank isn't reported until a lookup reaches it.

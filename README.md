@@ -65,20 +65,39 @@ Each size takes about five times as much as the last, and a build has to fit in 
 - src/perfect_hash.stet gives each behavior of a size its own slot, which is also its entry number. No results are saved.
 - src/banks.stet tries one slot for each size, smallest first, and evaluates the expression that it finds there.
 - src/layout.stet and src/pages.stet describe the file.
+- src/expressions.stet, src/grammar.stet and src/catalogs.stet define the words that the claims use, and src/proofs/ has the longer proofs. None of that runs.
 
 ## What's proved, checked and tested
-**Checked on every lookup:** an answer or a shorter equivalent is evaluated on every sample, and is only offered if it gives exactly the requested outputs. So is the answer that a piece is taken from. It's proved that no lookup skips this check. The evaluator itself, and printing what was found, are only tested. Each page that's read from a bank is checked against its checksum.
+The proofs are about runs that finish. They don't rule out a panic, or running out of memory.
 
-**Proved:**
-- An equivalent that's offered as shorter is shorter.
-- The operators that the search treats as commuting do commute.
-- An operator has no result only for a division by zero or a shift out of range.
+**That nothing shorter exists** has three links. The first and the last are proved.
+
+1. *Proved: the search misses nothing.* For any samples, language and size limit, every expression up to the limit that has a behavior shares it with an entry that's no larger. Every entry is an expression in the language. This is a claim on `search.find_levels`, and so covers the tuned code itself: the identities and how they're applied, the operators on rows, the parcels, the sifting and the packed codes.
+2. *Only tested: a lookup gets back the entry that the search kept.* That takes the fingerprint, finding a slot in the perfect hash, and writing and reading the file's layout. The claims call it `banks.nothing_was_lost`.
+   - Banks up to size 7 are compared with a plain model, and every entry of one is looked up again.
+   - Small banks are compared byte for byte with src/plain.tests, and test/term.py checks the digests of eight others, of up to 41 million behaviors.
+   - At size 10, a script checks the counts and 500 random expressions with an evaluator of its own.
+3. *Proved, given link 2: what's called shortest is.* Nothing smaller in the bank's language gives the results of an answer, a shorter equivalent, a part's replacement or an attempt that's called shortest. If a lookup finds nothing, nothing up to the size limit gives those outputs. A part that's shown as a piece doesn't give the outputs by itself.
+
+**Also proved:**
+- The evaluator gives an expression's value, where each operator's result is the exact one wrapped to 32 bits. There's no result only for a division by zero or a shift out of range.
+- What a lookup finds is in the bank's language, and within its size limit.
+- An equivalent that's offered as shorter is shorter. A shortened part is in the attempt, and its replacement is smaller and has its results.
+- A piece is a part of its answer and less than all of it, or else the answer's last step without its last operand.
+- An expression's text means that expression by Java's grammar. Once `solve` or `hint` has its verdict, it only prints the message for that, which has the text of what's offered.
+- A build and a lookup turn a code into the same recipe, given the same operators and counts of entries.
 - `hint`, `solve` and `info` never change a file.
 
+**Checked on every run,** and it's proved that none skips the check:
+- An answer, a shorter equivalent or a replacement is evaluated on every sample, and is only offered if it gives exactly the requested outputs. So is the answer that a piece is taken from.
+- Each expression that's shown is parsed again, and has to read back as the same one. One with a blank in it isn't.
+- Every byte of content that's read from a bank comes from the right place in a page that passed its checksum, as long as the file doesn't change while it's open.
+- A build only drops a candidate as a repeat after comparing all its results.
+
 **Only tested:**
-- That nothing smaller gives the same outputs, and that a bank misses nothing up to its size. Banks up to size 7 are compared with a plain model. At size 10, a script checks the counts and 500 random expressions with an evaluator of its own.
-- That the fast search keeps the same expressions as a plain one. Small banks are compared byte for byte with src/plain.tests, and test/term.py checks the digests of eight others, of up to 41 million behaviors. The identities that rule candidates out are tried on generated and extreme values.
-- That a piece is part of its answer and never all of it, and that a shortened part has the results of the part that it replaces.
-- That messages claim agreement only on the samples.
-- That a damaged bank is refused, and that a crash during a build leaves the old bank or the new one. The checksums catch accidents. Someone who forges a bank can make it miss an answer or offer a longer one.
+- Reading the command line, the samples, the outputs and an attempt.
+- The rest of each message, including how the blank is put in, and that agreement is only claimed on the samples.
+- Which of several shortest expressions is kept, and that no behavior is kept twice.
+- Which piece or part is chosen, and that a wasteful part is found at all.
+- That the checksums catch damage, and that a crash during a build leaves the old bank or the new one. They only catch accidents. Someone who forges a bank can make it miss an answer or offer a longer one.
 - That a behavior takes only a few bytes.

@@ -48,6 +48,14 @@ test "an attempt that's beyond the bank has its largest wasteful part shortened"
     == "(x | y) - (x & y) becomes x ^ y"
 }
 
+test "a small attempt with a number that the bank lacks has its wasteful part shortened too" {
+  bank = bank_of_size(each(3, 4, 5, 7))
+  expect reviewed(bank, "(x + 0) * 1000") == "x + 0 becomes x"
+
+  // Here the bank has the whole attempt, as x * 2 + x, but that's no shorter.
+  expect reviewed(bank, "(x + 0) * 3") == "x + 0 becomes x"
+}
+
 fn piece_for(bank: Bank, goal: Str, attempt: Str?) -> Text {
   formula = attempt.map(text => parser.parse(text, names))
   found = lead(bank, formula, outputs_of(bank, goal)) else return "none"

@@ -80,6 +80,20 @@ test "hint shortens an attempt, or a part of one, or says that it can't" with sc
   })
 }
 
+test "hint shortens a part, even if the bank has nothing shorter for the whole" with scenarios {
+  with_bank(() => {
+    expect run_command("hint b --attempt '(x + 0) * {each(3, 1000)}'") == printed([
+      "Your attempt has size 5. Nothing shorter in the bank's language gives the same results.",
+      "But this part of it:",
+      "  x + 0   (size 3)",
+      "can be written as:",
+      "  x   (size 1)",
+      "It gives the part's results on the 4 samples, and nothing shorter in the bank's language does.",
+      caveat,
+    ])
+  })
+}
+
 test "hint leads from no attempt, through wrong ones, to a right one" with scenarios {
   with_bank(() => {
     hint = "hint b --outputs 14,148,56,9"

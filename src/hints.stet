@@ -34,6 +34,17 @@ spec fn is_shortest(formula: Formula, language: Language) -> Bool {
   }
 }
 
+// Nothing smaller in the language, up to the bank's size limit, has its results.
+spec fn cannot_shorten(bank: Bank, part: Expression) -> Bool {
+  every other: Expression {
+    if bank.language.has(other)
+        and other.size() < part.size()
+        and other.size() <= bank.size_limit() {
+      not other.agrees_with(part, bank.language.samples)
+    }
+  }
+}
+
 // The attempt has to give the outputs. It may use numbers and operators that the bank doesn't, and
 // so be shorter than anything in it.
 pub fn review(bank: Bank, attempt: Formula, outputs: [i32]) -> Review {
@@ -56,6 +67,11 @@ pub fn review(bank: Bank, attempt: Formula, outputs: [i32]) -> Review {
         and is_shortest(replacement, language)
       :beyond_bank => language.has_nothing_below(bank.size_limit() + 1, outputs)
     }
+  }
+
+  // A student is only left without an offer if the bank can't shorten any part of the attempt.
+  claim if succeeds and banks.nothing_was_lost() and result is :already_shortest | :beyond_bank {
+    every part in attempt.expression.parts() { cannot_shorten(bank, part) }
   }
 
   if bank.shortest(outputs) is some(answer) {

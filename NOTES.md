@@ -15,8 +15,8 @@
 
 ## Other rules
 - An attempt may use any operator, and any number up to 2147483647, even if the bank's language doesn't. "Nothing shorter" is only ever said of the bank's language.
-- If a right attempt is beyond the bank, its largest part that the bank can shorten is shown with its replacement. The whole attempt isn't called shortest then.
-- A right attempt that's beyond the bank, but at most one larger than the size limit, is called shortest, since every smaller size has been ruled out.
+- If the bank has nothing shorter for a right attempt, the attempt's largest part that the bank can shorten is shown with its replacement.
+- A right attempt with no such part is called shortest if it's at most one larger than the size limit, since every smaller size has been ruled out.
 - An attempt has a piece if any part of it gives that piece's results, however it's written.
 - Among the shortest expressions, one that's all arithmetic is preferred to one with bit operators. The same samples and options always give the same bank.
 - In samples and lists, commas or spaces separate the items. In a file of samples, `#` starts a comment.

@@ -77,7 +77,7 @@ The proofs are about runs that finish. They don't rule out a panic, or running o
    - Banks up to size 7 are compared with a plain model, and every entry of one is looked up again.
    - Small banks are compared byte for byte with src/plain.tests, and test/term.py checks the digests of eight others, of up to 41 million behaviors.
    - At size 10, a script checks the counts and 500 random expressions with an evaluator of its own.
-3. *Proved, given link 2: what's called shortest is.* Nothing smaller in the bank's language gives the results of an answer, a shorter equivalent, a part's replacement or an attempt that's called shortest. If a lookup finds nothing, nothing up to the size limit gives those outputs. A part that's shown as a piece doesn't give the outputs by itself.
+3. *Proved, given link 2: what's called shortest is.* Nothing smaller in the bank's language gives the results of an answer, a shorter equivalent, a part's replacement or an attempt that's called shortest. If a lookup finds nothing, nothing up to the size limit gives those outputs. A right attempt only gets no offer if the bank can't shorten any part of it. A part that's shown as a piece doesn't give the outputs by itself.
 
 **Also proved:**
 - The evaluator gives an expression's value, where each operator's result is the exact one wrapped to 32 bits. There's no result only for a division by zero or a shift out of range.
@@ -98,6 +98,6 @@ The proofs are about runs that finish. They don't rule out a panic, or running o
 - Reading the command line, the samples, the outputs and an attempt.
 - The rest of each message, including how the blank is put in, and that agreement is only claimed on the samples.
 - Which of several shortest expressions is kept, and that no behavior is kept twice.
-- Which piece or part is chosen, and that a wasteful part is found at all.
+- Which piece or part is chosen.
 - That the checksums catch damage, and that a crash during a build leaves the old bank or the new one. They only catch accidents. Someone who forges a bank can make it miss an answer or offer a longer one.
 - That a behavior takes only a few bytes.

@@ -77,6 +77,9 @@ fn levels_of(header: Header, spans: [Span]) -> List<Level> {
 
 pub fn Bank.size_limit(self) -> Size { @levels.size }
 
+// Whether the bank reaches every size that's smaller than this.
+pub fn Bank.has_all_below(self, size: Size) -> Bool { size <= @size_limit() + 1 }
+
 pub fn Bank.file_size(self) -> Int { @file.stored_size() }
 
 // The number of behaviors of each size, starting with size 1.

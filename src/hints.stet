@@ -9,7 +9,7 @@ import ./operators { Operator }
 pub type Review =
   | shorter(Formula)
   | already_shortest
-  // The bank has nothing for the whole attempt, but has a shorter way to write this part of it.
+  // The bank has nothing shorter for the whole attempt, but has for this part of it.
   | shorter_part(part: Formula, replacement: Formula)
   | beyond_bank
 
@@ -63,8 +63,10 @@ pub fn review(bank: Bank, attempt: Formula, outputs: [i32]) -> Review {
     match result {
       :shorter(offer) => language.has_nothing_below(offer.size(), outputs)
       :already_shortest => language.has_nothing_below(attempt.size(), outputs)
-      :shorter_part(_, replacement) => language.has_nothing_below(bank.size_limit() + 1, outputs)
-        and is_shortest(replacement, language)
+      :shorter_part(_, replacement) => language.has_nothing_below(
+        min(attempt.size(), bank.size_limit() + 1),
+        outputs,
+      ) and is_shortest(replacement, language)
       :beyond_bank => language.has_nothing_below(bank.size_limit() + 1, outputs)
     }
   }
@@ -74,33 +76,48 @@ pub fn review(bank: Bank, attempt: Formula, outputs: [i32]) -> Review {
     every part in attempt.expression.parts() { cannot_shorten(bank, part) }
   }
 
-  if bank.shortest(outputs) is some(answer) {
-    return if answer.size() < attempt.size() { :shorter(answer) } else { :already_shortest }
+  if bank.shortest(outputs) is some(answer) and answer.size() < attempt.size() {
+    return :shorter(answer)
   }
 
-  // Anything smaller than this would have been in the bank.
-  if attempt.size() <= bank.size_limit() + 1 { return :already_shortest }
-  shorten_largest_part(bank, attempt)
+  if shorten_largest_part(bank, attempt) is some((part, replacement)) {
+    return :shorter_part(part, replacement)
+  }
+
+  if bank.has_all_below(attempt.size()) { :already_shortest } else { :beyond_bank }
 }
 
-fn shorten_largest_part(bank: Bank, attempt: Formula) -> Review {
-  claim if succeeds { result is :shorter_part(_, _) | :beyond_bank }
-  claim if succeeds and result is :shorter_part(part, replacement) {
+// Returns the part and its replacement.
+fn shorten_largest_part(bank: Bank, attempt: Formula) -> (Formula, Formula)? {
+  claim if succeeds and result is some((part, replacement)) {
     shortens_a_part(attempt, part, replacement, bank.language.samples)
   }
 
-  claim if succeeds and banks.nothing_was_lost() and result is :shorter_part(_, replacement) {
-    is_shortest(replacement, bank.language)
+  claim if succeeds and banks.nothing_was_lost() {
+    match result {
+      some((_, replacement)) => is_shortest(replacement, bank.language)
+      none => every part in attempt.expression.parts() { cannot_shorten(bank, part) }
+    }
   }
 
-  for part in attempt.parts(bank.language.samples).sorted_by(part => -part.size()) {
-    if part.size() == 1 { break }
+  parts = attempt.parts(bank.language.samples)
+  spec in_order = parts
+  largest_first = parts.sorted_by(part => -part.size())
+  for i, part in largest_first {
+    invariant if banks.nothing_was_lost() {
+      every done in largest_first[..i] {
+        cannot_shorten(bank, attempt.expression.parts()[done.end - 1])
+      }
+    }
+
+    if part.size() == 1 { continue }
     results = part.results else panic("an attempt that gives the outputs has results in every part")
     replacement = bank.shortest(results) else continue
-    if replacement.size() < part.size() { return :shorter_part(attempt.part(part), replacement) }
+    if replacement.size() < part.size() { return (attempt.part(part), replacement) }
   }
 
-  :beyond_bank
+  prove every at in 0..in_order.size { largest_first.has(in_order[at]) }
+  none
 }
 
 // A step toward an answer that never gives all of it away.

@@ -47,19 +47,24 @@ pub fn review(bank: Bank, attempt: Formula, verdict: Review) -> Text {
   }
 
   size = attempt.size()
-  beyond = "Your attempt has size {size}. {nothing_up_to_limit(bank, "the same results")}"
+  ruled_out = "Your attempt has size {size}. "
+    + if bank.has_all_below(size) {
+      "Nothing shorter in the bank's language gives the same results."
+    } else {
+      nothing_up_to_limit(bank, "the same results")
+    }
+
   match verdict {
     :shorter(offer) =>
       "Your attempt has size {size}, and this is shorter:\n  {sized(bank, offer)}\n"
         + "{nothing_shorter(bank, "the same results")}\n{caveat}"
-    :already_shortest =>
-      "Your attempt has size {size}. Nothing shorter in the bank's language gives the same results."
+    :already_shortest => ruled_out
     :shorter_part(part, replacement) => {
       rewrite = "  {sized(bank, part)}\ncan be written as:\n  {sized(bank, replacement)}\n"
-      "{beyond}\nBut this part of it:\n{rewrite}"
+      "{ruled_out}\nBut this part of it:\n{rewrite}"
         + "{nothing_shorter(bank, "the part's results")}\n{caveat}"
     }
-    :beyond_bank => "{beyond}\nA larger bank might have something shorter than yours."
+    :beyond_bank => "{ruled_out}\nA larger bank might have something shorter than yours."
   }
 }
 

@@ -35,7 +35,23 @@ spec fn has_operator_at(text: [u8], operator: Operator, at: Int) -> Bool {
   appears_at(text, " ".bytes + operator.symbol.bytes + " ".bytes, at)
 }
 
-// This is from Java's specification, and not from the operators' own table.
+// These two are from Java's specification, and not from the operators' own table.
+spec fn java_symbol(operator: Operator) -> Str {
+  match operator {
+    :add => "+"
+    :subtract | :negate => "-"
+    :multiply => "*"
+    :divide => "/"
+    :remainder => "%"
+    :bit_and => "&"
+    :bit_or => "|"
+    :bit_xor => "^"
+    :bit_not => "~"
+    :shift_left => "<<"
+    :shift_right => ">>"
+  }
+}
+
 pub spec fn tightness(operator: Operator) -> Int {
   match operator {
     :negate | :bit_not => 7
@@ -49,5 +65,7 @@ pub spec fn tightness(operator: Operator) -> Int {
 }
 
 pub proof fn the_table_follows_java(operator: Operator) {
+  claim operator.symbol == java_symbol(operator)
   claim operator.precedence == tightness(operator)
+  claim operator.is_unary == (operator is :negate | :bit_not)
 }

@@ -85,6 +85,7 @@ The proofs are about runs that finish. They don't rule out a panic, or running o
 - An equivalent that's offered as shorter is shorter. A shortened part is in the attempt, and its replacement is smaller and has its results.
 - A piece is a part of its answer and less than all of it, or else the answer's last step without its last operand.
 - An expression's text means that expression by Java's grammar. Once `solve` or `hint` has its verdict, it only prints the message for that, which has the text of what's offered.
+- The outputs that `solve` and `hint` look up are the ones that were read from `--outputs`, and an attempt is only called right if it gives them.
 - A build and a lookup turn a code into the same recipe, given the same operators and counts of entries.
 - `hint`, `solve` and `info` never change a file.
 

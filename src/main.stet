@@ -76,6 +76,11 @@ fn info(path: Path) -> u8 {
 
 fn solve(path: Path, outputs_text: Str) -> u8 {
   claim never uses files except [files.read]
+  claim before banks.Bank.shortest(bank, outputs) {
+    last parse_outputs(language, text) returned asked
+      and (language, text, asked) == (bank.language, outputs_text, outputs)
+  }
+
   claim before Console.print(message) {
     last banks.Bank.shortest(bank, _) returned found
       and message
@@ -99,8 +104,19 @@ fn solve(path: Path, outputs_text: Str) -> u8 {
 
 fn hint(path: Path, attempt_text: Str?, outputs_text: Str?) -> u8 {
   claim never uses files except [files.read]
+  claim before hints.lead(bank, _, outputs) { are_wanted(outputs, bank.language, outputs_text) }
   claim before hints.review(bank, attempt, outputs) {
-    attempt.expression.gives(bank.language.samples, outputs)
+    are_wanted(outputs, bank.language, outputs_text)
+      and last parse_attempt(_, text) returned parsed
+      and text == attempt_text
+      and parsed.steps == attempt.steps
+      and attempt.expression.gives(bank.language.samples, outputs)
+  }
+
+  claim before messages.correct(bank) {
+    last parse_attempt(_, _) returned attempt
+      and last parse_outputs(_, _) returned outputs
+      and attempt.expression.gives(bank.language.samples, outputs)
   }
 
   claim before Console.print(message) {
@@ -138,6 +154,14 @@ fn hint(path: Path, attempt_text: Str?, outputs_text: Str?) -> u8 {
 
   Console.print(messages.lead(bank, lead))
   0
+}
+
+// These are the outputs that were read from the text, if there was one.
+spec fn are_wanted(outputs: [i32], language: Language, given: Str?) -> Bool {
+  if given is some(wanted) {
+    last parse_outputs(read_for, text) returned asked
+      and (read_for, text, asked) == (language, wanted, outputs)
+  }
 }
 
 fn wanted_outputs(language: Language, attempt: Formula?, given: Str?) -> List<i32> {

@@ -1,0 +1,24 @@
+import system { FakeDisk }
+import ./builder
+import ./model
+import ./pages
+
+with Fs, Disk, FileInfo, FileControl = FakeDisk.new()
+
+// An expression with a blank is the only kind that isn't read back before it's shown.
+test "filling in the blank with the last operand gives the answer" {
+  language = model.full_language("x y\n3 5\n12 4\n7 7\n0 9\n-6 2\n40 3")
+  pages.save("bank", builder.build(language, 6, (_, _) => {}))
+  bank = banks.open("bank")
+  for outputs, _ in model.smallest_sizes(language, 6) {
+    answer = bank.shortest(outputs) else panic("the bank has every behavior")
+    (_, operands) = answer.split() else continue
+
+    // This wrong attempt has all the answer's parts.
+    attempt = Formula.unary(:bit_not, answer)
+    found = hints.lead(bank, attempt, outputs) else panic("the bank has every behavior")
+    (_, some(outline)) = lead(bank, found).cut_text("blank:\n") else panic("it's the last step")
+    filled = outline.replace("?", "({operands[operands.size - 1].text(language.names)})")
+    expect outline.count("?") == 1 and parser.parse(filled, language.names).steps == answer.steps
+  }
+}

@@ -36,7 +36,7 @@ A teacher can ask for the whole answer, and `info BANK` shows a bank's language 
     It gives these outputs on the 8 samples, and nothing shorter in the bank's language does.
     Other inputs weren't tried, and may give other results.
 
-The exit code is 1 if the bank has nothing to offer, and 2 for a mistake or a file that can't be used.
+The exit code is 1 if the bank has nothing to offer, and 2 for a mistake or a file that can't be used. It's 101 if standard output can't be written.
 
 ## The language
 Values are 32-bit integers that wrap, and operators work and bind as Java's do. An expression that divides by zero, or shifts by a count outside 0 to 31, on any sample has no behavior. Each variable, constant and operator counts 1 toward the size, so `-1` has size 2.
@@ -91,7 +91,7 @@ The proofs are about runs that finish. They don't rule out a panic, or running o
 
 **Checked on every run,** and it's proved that none skips the check:
 - An answer, a shorter equivalent or a replacement is evaluated on every sample, and is only offered if it gives exactly the requested outputs. So is the answer that a piece is taken from.
-- Each expression that's shown is parsed again, and has to read back as the same one. One with a blank in it isn't.
+- Each expression that's shown is parsed again, and has to read back as the same one. One with a blank in it isn't, and is only tested.
 - Every byte of content that's read from a bank comes from the right place in a page that passed its checksum, as long as the file doesn't change while it's open.
 - A build only drops a candidate as a repeat after comparing all its results.
 

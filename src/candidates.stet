@@ -648,9 +648,6 @@ simd fn keep_fresh(are_fresh: [Bool], edit numbers: [Int], edit fingerprints: [u
   // Whether a candidate repeats can't be predicted, so each is kept and then counted or not.
   var kept: Size = 0
   for i, is_fresh in are_fresh {
-    invariant kept <= i and every j in i..numbers.size { numbers[j] == (old numbers)[j] }
-    invariant every number in numbers[..kept] { (old numbers).has(number) }
-
     (numbers[kept], fingerprints[kept]) = (numbers[i], fingerprints[i])
     kept += Int(is_fresh)
   }

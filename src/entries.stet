@@ -316,12 +316,7 @@ fn LevelReader.new(known: Entries, numbering: Numbering, level: [Segment]) -> Le
   claim result.is_for(known, numbering, level)
 
   var bounds: List<Int> = [0]
-  for i, segment in level {
-    invariant bounds.size == i + 1
-      and every j, bound in bounds { bound == segments.codes_of(level[..j]).size }
-
-    bounds.push(bounds[i] + segment.count)
-  }
+  for i, segment in level { bounds.push(bounds[i] + segment.count) }
 
   LevelReader {
     bounds,

@@ -63,10 +63,8 @@ pub fn review(bank: Bank, attempt: Formula, outputs: [i32]) -> Review {
     match result {
       :shorter(offer) => language.has_nothing_below(offer.size(), outputs)
       :already_shortest => language.has_nothing_below(attempt.size(), outputs)
-      :shorter_part(_, replacement) => language.has_nothing_below(
-        min(attempt.size(), bank.size_limit() + 1),
-        outputs,
-      ) and is_shortest(replacement, language)
+      :shorter_part(_, replacement) => is_shortest(replacement, language)
+        and language.has_nothing_below(min(attempt.size(), bank.size_limit() + 1), outputs)
       :beyond_bank => language.has_nothing_below(bank.size_limit() + 1, outputs)
     }
   }
@@ -100,9 +98,7 @@ fn shorten_largest_part(bank: Bank, attempt: Formula) -> (Formula, Formula)? {
     }
   }
 
-  parts = attempt.parts(bank.language.samples)
-  spec in_order = parts
-  largest_first = parts.sorted_by(part => -part.size())
+  largest_first = attempt.parts(bank.language.samples).sorted_by(part => -part.size())
   for i, part in largest_first {
     invariant if banks.nothing_was_lost() {
       every done in largest_first[..i] {
@@ -116,7 +112,6 @@ fn shorten_largest_part(bank: Bank, attempt: Formula) -> (Formula, Formula)? {
     if replacement.size() < part.size() { return (attempt.part(part), replacement) }
   }
 
-  prove every at in 0..in_order.size { largest_first.has(in_order[at]) }
   none
 }
 

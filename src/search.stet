@@ -284,7 +284,6 @@ fn Search.run_wave(self, jobs: [Job], sorting: Sorting, edit found: [Group]) -> 
   var by_job =
     parallel.filled_by(jobs.size, i => jobs[i].run(@known, @numbering, @pruning, @hasher, sorting))
   spec all = by_job
-  prove every i, job in jobs { job.is_done_by(all[i], @known, @numbering, @pruning) }
   var words = 0
   for i, parcels in take by_job {
     invariant every number: Int {

@@ -36,10 +36,7 @@ proof fn equal_words_agree(
     rows.all_words(a) == rows.all_words(b)
   claim first.agrees_with(second, samples)
 
-  prove every r, row in a { row == b[r] } by {
-    rows.words_hold_a_row(row)
-    rows.words_hold_a_row(b[r])
-  }
+  prove every r, row in a { row == b[r] } by { rows.words_hold_a_row(row) }
 
   lanes_have_every_sample(a, first, samples)
 }

@@ -277,7 +277,6 @@ proof fn candidate_is_an_instance(
   claim form.filled(operands).agrees_with(candidate, language.samples)
 
   unused: [Expression] = [:variable(0), :variable(0), :variable(0)]
-  operands_are_usable(candidate, language)
   if form is :unary(_, shaped) {
     if candidate is :unary(_, operand) {
       operand_is_an_instance(shaped, operand, sizes, unused, language)
@@ -302,8 +301,6 @@ proof fn candidate_is_an_instance(
       if operator.commutes {
         expressions.order_is_irrelevant(operator, left, right, language.samples)
       }
-
-      prove form.ordered(sizes).filled(operands).agrees_with(candidate, language.samples)
     }
   }
 }

@@ -11,6 +11,17 @@ fn with_bank(scene: fn()) {
   })
 }
 
+// The same, with the samples of README.md.
+fn with_example_bank(scene: fn()) {
+  example = "x y\n3 5\n12 4\n7 7\n0 9\n-6 2\n40 3\n21 -8\n1 1\n"
+  scenarios.run(main, autostart: false, files: [("samples", example)], () => {
+    built = run_command("build samples b --size 5")
+    expect built.exit_code == 0
+    expect built.stdout == "1,466 behaviors up to size 5, in 2,908 bytes (1.98 each)\n"
+    scene()
+  })
+}
+
 fn printed(lines: [Str], exit_code: u8 = 0) -> CommandResult {
   CommandResult { exit_code, stdout: "{lines.join("\n")}\n" }
 }
@@ -146,6 +157,25 @@ test "mistakes exit with 2" with scenarios {
       == refused("line 2 of the samples: expected 1 value, but got 2")
     expect run_command("build samples ./samples") == refused("the bank would replace the samples")
     expect run_command("build samples b --size {each(0, 256)}").exit_code == 2
+  })
+}
+
+test "an attempt with a leading zero is refused" with scenarios {
+  with_example_bank(() => {
+    expect run_command("hint b '--attempt=x * 010' --outputs=30,120,70,0,-60,400,210,10")
+      == refused("--attempt, at column 5: a leading 0 makes a number octal, so leave it out")
+  })
+}
+
+test "samples, constants and outputs are decimal, even with a leading zero" with scenarios {
+  with_bank(() => {
+    scenarios.write_file("padded", "x01\n010\n-09\n00")
+    expect run_command("build padded b --size 3 --constants 010").exit_code == 0
+    expect run_command("solve b --outputs 0100,-090,00").stdout.starts_with("x01 * 10   (size 3)\n")
+    expect run_command("hint b --attempt 'x01 * 10' --outputs 0100,-090,00") == printed([
+      "Your attempt gives the outputs on the 3 samples.",
+      "Your attempt has size 3. Nothing shorter in the bank's language gives the same results.",
+    ])
   })
 }
 

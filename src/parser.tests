@@ -1,3 +1,5 @@
+import ./java
+
 const names: List<Text> = ["x", "y"]
 
 fn reprinted(text: Str) -> Text { parse(text, names).text(names) }
@@ -24,6 +26,28 @@ test "a mistake is reported with its column" {
   expect problem("x + 1)") == "6: this parenthesis was never opened"
   expect problem("x + z") == "5: z isn't one of the variables: x y"
   expect problem(each("2147483648", "2x")) == "1: expected a number from 0 to 2147483647"
+}
+
+// Every text that's made of up to `count` of the pieces.
+fn texts_of(pieces: [Str], count: Size) -> List<Text> {
+  if count == 0 { return [""] }
+  var texts: List<Text> = [""]
+  for rest in texts_of(pieces, count - 1) {
+    for piece in pieces { texts.push("{piece}{rest}") }
+  }
+
+  texts
+}
+
+fn accepted(text: Str, variables: [Text]) -> Formula? {
+  parse(text, variables) catch _ { return none }
+}
+
+test "every short word is read as Java reads it, or else refused" {
+  variables: List<Text> = ["x", "x01", "_0"]
+  words = texts_of(["0", "1", "9", "x", "b", "e", "L", "_", "."], 4)
+  expect words.filter(word => accepted(word, variables)?.steps != java.leaf(word, variables)?.steps)
+    == []
 }
 
 test "nesting has no limit" {

@@ -41,6 +41,9 @@ The exit code is 1 if the bank has nothing to offer, and 2 for a mistake or a fi
 ## The language
 Values are 32-bit integers that wrap, and operators work and bind as Java's do. An expression that divides by zero, or shifts by a count outside 0 to 31, on any sample has no behavior. Each variable, constant and operator counts 1 toward the size, so `-1` has size 2.
 
+An attempt is refused, with exit code 2, if it has:
+- a number of two or more digits that begins with 0, such as `010`, which Java reads as octal. Numbers in the samples, `--outputs` and `--constants` are decimal, with or without leading zeros.
+
 | Option of `build` | Default |
 |-|-|
 | `--size`, from 1 to 255 | 9 |

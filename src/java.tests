@@ -1,8 +1,10 @@
-// How a student's own program reads an attempt, written from Java's specification. It shares no code
-// with the parser. It gives none for what Java refuses, and for what the lessons leave out of Java.
+// How a student's own program reads an attempt, written from Java's specification. It shares no
+// code with the parser. It gives none for what Java refuses, and for what the lessons leave out of
+// Java.
 import ./formulas { Formula }
 
-// Java's decimal numerals are 0, and the digits that start with another. The rest are in other bases.
+// Java's decimal numerals are 0, and the digits that start with another. The rest are in other
+// bases.
 pub fn leaf(word: Str, names: [Text]) -> Formula? {
   if names.find_where(name => name == word) is some(position) { return Formula.variable(position) }
   if word == "0" { return Formula.constant(0) }

@@ -93,6 +93,10 @@ fn read_leaf(edit input: scan.Scanner, names: [Text]) -> Formula {
     return Formula.variable(position)
   }
 
+  if word.starts_with("0") and word.get(1) is some(second) and second.is_digit() {
+    fail input.error_at(start, "a leading 0 makes a number octal, so leave it out")
+  }
+
   value = parse_constant(word)
     else fail input.error_at(start, "expected a number from 0 to {i32.max_value()}")
   Formula.constant(value)

@@ -28,6 +28,13 @@ test "a mistake is reported with its column" {
   expect problem(each("2147483648", "2x")) == "1: expected a number from 0 to 2147483647"
 }
 
+test "a number with a leading zero is called octal, whatever its digits" {
+  expect problem("x * ( {each("010", "09", "00", "017777777777")})")
+    == "7: a leading 0 makes a number octal, so leave it out"
+  expect problem("0x10") == "1: expected a number from 0 to 2147483647"
+  expect reprinted("0 + 100") == "0 + 100"
+}
+
 // Every text that's made of up to `count` of the pieces.
 fn texts_of(pieces: [Str], count: Size) -> List<Text> {
   if count == 0 { return [""] }

@@ -179,6 +179,23 @@ test "samples, constants and outputs are decimal, even with a leading zero" with
   })
 }
 
+test "an attempt's minus signs may not touch" with scenarios {
+  with_example_bank(() => {
+    problem = "-- is a decrement, so put a space between the minus signs"
+    expect run_command("hint b --attempt=--x --outputs=3,12,7,0,-6,40,21,1")
+      == refused("--attempt, at column 1: {problem}")
+    expect run_command("hint b --attempt=x--y") == refused("--attempt, at column 2: {problem}")
+    expect run_command("hint b '--attempt=x - -y + 0 * 100' --outputs=08,016,14,09,-04,43,13,2")
+      == printed([
+        "Your attempt gives the outputs on the 8 samples.",
+        "Your attempt has size 8, and this is shorter:",
+        "  x + y   (size 3)",
+        "It gives the same results on the 8 samples, and nothing shorter in the bank's language does.",
+        caveat,
+      ])
+  })
+}
+
 test "a damaged bank is refused" with scenarios {
   with_bank(() => {
     var file = scenarios.read_file_bytes("b") else []

@@ -1,3 +1,4 @@
+import random
 import ./java
 
 const names: List<Text> = ["x", "y"]
@@ -46,15 +47,42 @@ fn texts_of(pieces: [Str], count: Size) -> List<Text> {
   texts
 }
 
-fn accepted(text: Str, variables: [Text]) -> Formula? {
-  parse(text, variables) catch _ { return none }
+// Refusing what Java reads counts too.
+fn is_misread(text: Str, variables: [Text] = names) -> Bool {
+  in_java = java.expression(text, variables)
+  formula = parse(text, variables) catch _ { return in_java is not none }
+  formula.steps != in_java?.steps
 }
 
 test "every short word is read as Java reads it, or else refused" {
-  variables: List<Text> = ["x", "x01", "_0"]
   words = texts_of(["0", "1", "9", "x", "b", "e", "L", "_", "."], 4)
-  expect words.filter(word => accepted(word, variables)?.steps != java.leaf(word, variables)?.steps)
-    == []
+  expect words.filter(word => is_misread(word, ["x", "x01", "_0"])) == []
+}
+
+test "any symbols between two operands are read as Java reads them, or else refused" {
+  runs = texts_of(["+", "-", "*", "/", "%", "&", "|", "^", "<", ">", "~", "=", "!", " "], 3)
+  texts = runs.flat_map(run => ["{run}x", "x{run}y", "x{run}"])
+  expect texts.filter(text => is_misread(text)) == []
+}
+
+test "a whole attempt is read as Java reads it, or else refused" (seed: u64) {
+  var rng = random.new(seed)
+  for _ in 0..20 {
+    text = random_attempt(edit rng, 4)
+    expect not is_misread(text)
+  }
+}
+
+// Unlike what's printed, it leans on precedence, and often has no spaces.
+fn random_attempt(edit rng: random.Rng, depth: Size) -> Text {
+  operator = Operator.all[rng.below(Operator.all.size)]
+  gap = ["", "", "", " ", "\t", "\n"][rng.below(6)]
+  if depth == 0 or rng.below(4) == 0 { return ["x", "y", "0", "100", "2147483647"][rng.below(5)] }
+
+  right = random_attempt(edit rng, depth - 1)
+  left = if operator.is_unary { "" } else { random_attempt(edit rng, depth - 1) }
+  text = "{left}{gap}{operator.symbol}{gap}{right}"
+  if rng.below(3) == 0 { "({text})" } else { text }
 }
 
 test "nesting has no limit" {

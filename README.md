@@ -43,6 +43,7 @@ Values are 32-bit integers that wrap, and operators work and bind as Java's do. 
 
 An attempt is refused, with exit code 2, if it has:
 - a number of two or more digits that begins with 0, such as `010`, which Java reads as octal. Numbers in the samples, `--outputs` and `--constants` are decimal, with or without leading zeros.
+- two minus signs with nothing between them, as in `--x` or `x--y`, which Java reads as a decrement. `x - -y`, `- -x` and `-(-x)` are fine.
 
 | Option of `build` | Default |
 |-|-|
@@ -99,7 +100,7 @@ The proofs are about runs that finish. They don't rule out a panic, or running o
 - A build only drops a candidate as a repeat after comparing all its results.
 
 **Only tested:**
-- Reading the command line, the samples, the outputs and an attempt.
+- Reading the command line, the samples, the outputs and an attempt. Short and random attempts are compared with src/java.tests, a model of how Java reads them.
 - The rest of each message, including how the blank is put in, and that agreement is only claimed on the samples.
 - Which of several shortest expressions is kept, and that no behavior is kept twice.
 - Which piece or part is chosen.

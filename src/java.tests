@@ -14,7 +14,8 @@ fn leaf(word: Str, names: [Text]) -> Formula? {
 }
 
 // Java's operators and comments of more than one character, longest first.
-const long_symbols = ">>>= >>> <<= >>= << >> ++ -- && || -> == != <= >= += -= *= /= %= &= |= ^= // /*"
+const long_symbols =
+  ">>>= >>> <<= >>= << >> ++ -- && || -> == != <= >= += -= *= /= %= &= |= ^= // /*"
 
 const word_bytes = ascii_set_where(c => c is 'a'..='z' | 'A'..='Z' | '0'..='9' | '_' | '$' | '.')
 

@@ -76,6 +76,10 @@ fn Stacks.pop_operand(edit self) -> Formula {
 }
 
 fn eat_operator(edit input: scan.Scanner, is_unary: Bool) -> Operator? {
+  if input.skip_to_token() == '-' and input.rest.starts_with("--") {
+    fail input.error("-- is a decrement, so put a space between the minus signs")
+  }
+
   for operator in Operator.all {
     if operator.is_unary == is_unary and input.eat_token(operator.symbol) { return operator }
   }

@@ -36,6 +36,12 @@ test "a number with a leading zero is called octal, whatever its digits" {
   expect reprinted("0 + 100") == "0 + 100"
 }
 
+test "two touching minus signs are called a decrement, at the first of them" {
+  expect problem(each("(y) --x", "y - --x", " (y)---x", "(- ~--x)", "y+x --"))
+    == "5: -- is a decrement, so put a space between the minus signs"
+  expect reprinted(each("- -x", "-(-x)", "-\n-x")) == "-(-x)"
+}
+
 // Every text that's made of up to `count` of the pieces.
 fn texts_of(pieces: [Str], count: Size) -> List<Text> {
   if count == 0 { return [""] }

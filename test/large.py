@@ -102,7 +102,7 @@ def check_large_bank():
 
 def check_longest_attempts():
     """Linux allows 128 KiB in one argument."""
-    for attempt in ["x" + "+0" * 65_000, "-" * 130_000 + "x", "(" * 65_000 + "x" + ")" * 65_000 + "*1"]:
+    for attempt in ["x" + "+0" * 65_000, "~" * 130_000 + "x", "(" * 65_000 + "x" + ")" * 65_000 + "*1"]:
         assert "\n  x   (size 1)\n" in run("hint", "bank", "--attempt", attempt).stdout
 
 

@@ -15,6 +15,7 @@
 6. A damaged or half-written bank never gives me a wrong answer.
 7. Apart from one copy of the samples, a bank takes a few bytes for each behavior, however many samples there are.
 8. An attempt that's accepted is read as my own program would read it.
+9. Every expression that I'm shown without a blank is accepted when I type it back as an attempt.
 
 ## Other rules
 - An attempt may use any operator, and any number up to 2147483647, even if the bank's language doesn't. "Nothing shorter" is only ever said of the bank's language.

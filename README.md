@@ -95,7 +95,7 @@ The proofs are about runs that finish. They don't rule out a panic, or running o
 
 **Checked on every run,** and it's proved that none skips the check:
 - An answer, a shorter equivalent or a replacement is evaluated on every sample, and is only offered if it gives exactly the requested outputs. So is the answer that a piece is taken from.
-- Each expression that's shown is parsed again, and has to read back as the same one. One with a blank in it isn't, and is only tested.
+- Each expression that's shown is read again as an attempt, and has to be accepted as the same one. One with a blank in it isn't, and is only tested.
 - Every byte of content that's read from a bank comes from the right place in a page that passed its checksum, as long as the file doesn't change while it's open.
 - A build only drops a candidate as a repeat after comparing all its results.
 

@@ -1,6 +1,7 @@
 // The command line. It exits with 1 if the bank has nothing to offer, and with 2 for a mistake.
 import cli
 import io
+import ./attempts
 import ./banks
 import ./builder
 import ./formulas { Formula }
@@ -12,7 +13,6 @@ import ./messages
 import ./numbering { TooLarge }
 import ./operators { Operator }
 import ./pages { BadFile }
-import ./parser
 import ./usual
 
 // Stores the shortest expression for each behavior on some sample inputs, and offers hints from it.
@@ -107,14 +107,14 @@ fn hint(path: Path, attempt_text: Str?, outputs_text: Str?) -> u8 {
   claim before hints.lead(bank, _, outputs) { are_wanted(outputs, bank.language, outputs_text) }
   claim before hints.review(bank, attempt, outputs) {
     are_wanted(outputs, bank.language, outputs_text)
-      and last parse_attempt(_, text) returned parsed
+      and last attempts.parse(text, _) returned parsed
       and text == attempt_text
       and parsed.steps == attempt.steps
       and attempt.expression.gives(bank.language.samples, outputs)
   }
 
   claim before messages.correct(bank) {
-    last parse_attempt(_, _) returned attempt
+    last attempts.parse(_, _) returned attempt
       and last parse_outputs(_, _) returned outputs
       and attempt.expression.gives(bank.language.samples, outputs)
   }
@@ -134,7 +134,7 @@ fn hint(path: Path, attempt_text: Str?, outputs_text: Str?) -> u8 {
 
   bank = banks.open(path)
   samples = bank.language.samples
-  attempt = attempt_text.map(text => parse_attempt(bank.language, text))
+  attempt = attempt_text.map(text => attempts.parse(text, bank.language.names))
   outputs = wanted_outputs(bank.language, attempt, outputs_text)
   if attempt is some(formula) {
     if formula.first_mismatch(samples, outputs) is some(position) {
@@ -169,12 +169,6 @@ fn wanted_outputs(language: Language, attempt: Formula?, given: Str?) -> List<i3
   formula = attempt else fail Invalid { message: "a hint needs --attempt, --outputs or both" }
   formula.results(language.samples)
     else fail Invalid { message: "the attempt divides by zero or shifts out of range on a sample" }
-}
-
-fn parse_attempt(language: Language, text: Str) -> Formula {
-  parser.parse(text, language.names) catch problem {
-    fail Invalid { message: "--attempt, at column {problem.column}: {problem.message}" }
-  }
 }
 
 fn parse_outputs(language: Language, text: Str) -> List<i32> {

@@ -1,11 +1,11 @@
 // What the commands print. Whatever says that an expression gives some results also says that this
 // is only known for the samples.
+import ./attempts
 import ./banks { Bank }
 import ./formulas { Formula }
 import ./grammar
 import ./hints { Lead, Review }
 import ./languages { Language }
-import ./parser
 
 pub fn level_line(size: Size, count: Size) -> Text { "size {size}: {behaviors(count)}" }
 
@@ -128,10 +128,10 @@ fn sized(bank: Bank, formula: Formula) -> Text {
 // A student may copy this into an attempt, so it's read back before it's shown.
 fn written(formula: Formula, names: [Text]) -> Text {
   claim grammar.spells(result.bytes, formula.expression, names, 0)
-  claim parser.parse(result, names).steps == formula.steps
+  claim attempts.parse(result, names).steps == formula.steps
 
   text = formula.text(names)
-  read_back = parser.parse(text, names) catch _ { panic("a formula's text can be read") }
+  read_back = attempts.parse(text, names) catch _ { panic("a formula's text can be read") }
   if read_back.steps != formula.steps { panic("a formula's text reads back as that formula") }
   text
 }

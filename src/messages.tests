@@ -2,6 +2,7 @@ import system { FakeDisk }
 import ./builder
 import ./model
 import ./pages
+import ./parser
 
 with Fs, Disk, FileInfo, FileControl = FakeDisk.new()
 

@@ -196,6 +196,28 @@ test "an attempt's minus signs may not touch" with scenarios {
   })
 }
 
+test "an attempt may have size 1000, however many parentheses and spaces it has" with scenarios {
+  with_example_bank(() => {
+    attempt = "(".repeat(600) + "-x" + ")".repeat(600) + " + 0".repeat(499)
+    expect run_command("hint b '--attempt={attempt}'") == printed([
+      "Your attempt has size 1000, and this is shorter:",
+      "  -x   (size 2)",
+      "It gives the same results on the 8 samples, and nothing shorter in the bank's language does.",
+      caveat,
+    ])
+  })
+}
+
+test "a larger attempt is refused, whether it's right, wrong or has no results" with scenarios {
+  with_example_bank(() => {
+    attempt = "x" + each("+0", "+1", "/0").repeat(500)
+    for outputs in ["", "--outputs=3,12,7,0,-6,40,21,1", "--outputs=8,16,14,9,-4,43,13,2"] {
+      expect run_command("hint b --attempt={attempt} {outputs}")
+        == refused("the attempt has size 1001, but the limit is 1000")
+    }
+  })
+}
+
 test "a damaged bank is refused" with scenarios {
   with_bank(() => {
     var file = scenarios.read_file_bytes("b") else []

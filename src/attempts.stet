@@ -6,6 +6,16 @@ import ./languages { Invalid }
 import ./parser
 
 pub fn parse(text: Str, names: [Text]) -> Formula {
+  claim if succeeds { result.expression.size() <= 1000 }
+
+  // Nothing else that can be read is refused, and nothing is evaluated before that's decided.
+  claim every parser.parse(_, _) returned formula {
+    if formula.size() <= 1000 { succeeds and result.steps == formula.steps }
+  }
+
+  claim never uses Formula.evaluate
+  claim never uses Formula.parts
+
   parser.parse(text, names) catch problem {
     fail Invalid { message: "--attempt, at column {problem.column}: {problem.message}" }
   }

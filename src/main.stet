@@ -13,7 +13,11 @@ import ./messages
 import ./numbering { TooLarge }
 import ./operators { Operator }
 import ./pages { BadFile }
+import ./parser
 import ./usual
+
+// So no text is evaluated unless it was accepted as an attempt, which limits its size.
+claim never uses parser.parse except [attempts.parse]
 
 // Stores the shortest expression for each behavior on some sample inputs, and offers hints from it.
 type Command =

@@ -4,7 +4,6 @@
 - SPEC.md doesn't say what an expression is. Here it's arithmetic on 32-bit integers that wrap, and its size is its number of variables, constants and operators. Is that what the lessons teach?
 - A first piece can't give the requested outputs by itself, though SPEC.md asks that of every offered expression. Here a piece is only offered as part of a whole expression that was evaluated and gives them. Nor does a part's replacement give them: it gives that part's results.
 - Should a hint use numbers that are in the attempt, but not in the bank? With the default `1 2`, the attempt `x * 3 + 0` is told that nothing shorter in the bank's language gives its results, since `x * 3` isn't in that language. A teacher has to list such numbers in `--constants`.
-- How long may an attempt be? There's no limit here, and a hint's time and memory grow with the attempt's size times the number of samples. An attempt of 128 KB takes 2 s and 17 MB on 8 samples, but 15 s and 5 GB on 10,000, and over a minute in a bank of size 255. A site that passes on students' attempts would need a limit.
 
 ## Rules that must always hold
 1. An answer that I'm offered gives exactly the outputs that I asked for, on every sample.

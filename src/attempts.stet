@@ -5,6 +5,9 @@ import ./formulas { Formula }
 import ./languages { Invalid }
 import ./parser
 
+// A hint keeps each part's results, so its memory grows with this times the number of samples.
+const max_size = 1000
+
 pub fn parse(text: Str, names: [Text]) -> Formula {
   claim if succeeds { result.expression.size() <= 1000 }
 
@@ -16,7 +19,13 @@ pub fn parse(text: Str, names: [Text]) -> Formula {
   claim never uses Formula.evaluate
   claim never uses Formula.parts
 
-  parser.parse(text, names) catch problem {
+  attempt = parser.parse(text, names) catch problem {
     fail Invalid { message: "--attempt, at column {problem.column}: {problem.message}" }
   }
+
+  if attempt.size() > max_size {
+    fail Invalid { message: "the attempt has size {attempt.size()}, but the limit is {max_size}" }
+  }
+
+  attempt
 }

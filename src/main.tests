@@ -218,6 +218,17 @@ test "a larger attempt is refused, whether it's right, wrong or has no results" 
   })
 }
 
+test "the largest part that can be shown is accepted as an attempt" with scenarios {
+  with_example_bank(() => {
+    // A bank of size 1 has x but not ~x, so the part is all of the attempt but its ~.
+    expect run_command("build samples b --size 1").exit_code == 0
+    lines = run_command("hint b '--attempt=~(- -x{"- -0".repeat(332)})'").stdout.lines()
+    (part, size) = lines[2].cut_text("   ")
+    expect size == "(size 999)"
+    expect run_command("hint b '--attempt={part}'").stdout.starts_with("Your attempt has size 999,")
+  })
+}
+
 test "a damaged bank is refused" with scenarios {
   with_bank(() => {
     var file = scenarios.read_file_bytes("b") else []

@@ -100,16 +100,27 @@ def check_large_bank():
         checked += 1
 
 
+def check_refused(attempt, size):
+    done = run("hint", "bank", "--attempt", attempt, exit_code=2)
+    assert (done.stdout, done.stderr) == ("", f"bank: the attempt has size {size}, but the limit is 1000\n"), done
+
+
 def check_longest_attempts():
     """Linux allows 128 KiB in one argument."""
-    for attempt in ["x" + "+0" * 65_000, "~" * 130_000 + "x", "(" * 65_000 + "x" + ")" * 65_000 + "*1"]:
+    for attempt in ["x" + "+0" * 499, "~" * 998 + "x", "(" * 65_000 + "x" + ")" * 65_000 + "*1"]:
         assert "\n  x   (size 1)\n" in run("hint", "bank", "--attempt", attempt).stdout
+    check_refused("x" + "+0" * 65_000, 130_001)
+    check_refused("~" * 130_000 + "x", 130_001)
+    check_refused("x+(" * 32_000 + "x" + ")" * 32_000, 64_001)
 
 
 def check_many_samples():
     samples = [(random.randint(-999, 999), random.randint(-999, 999)) for _ in range(10_001)]
     build(samples, "--size", "5")
     assert solve(results("(x | y) - (x & y)", samples)) == "x ^ y"
+    largest = run("hint", "bank", "--attempt", "-x*y" + "*y+x" * 249, exit_code=1)
+    assert largest.stdout.startswith("Your attempt has size 1000. Nothing of size 5 or less"), largest
+    check_refused("x" + "*y+x" * 15_000, 60_001)
 
 
 random.seed(1)

@@ -1,9 +1,7 @@
 # Notes
 
 ## Open questions
-- SPEC.md doesn't say what an expression is. Here it's arithmetic on 32-bit integers that wrap, and its size is its number of variables, constants and operators. Is that what the lessons teach?
-- A first piece can't give the requested outputs by itself, though SPEC.md asks that of every offered expression. Here a piece is only offered as part of a whole expression that was evaluated and gives them. Nor does a part's replacement give them: it gives that part's results.
-- Should a hint use numbers that are in the attempt, but not in the bank? With the default `1 2`, the attempt `x * 3 + 0` is told that nothing shorter in the bank's language gives its results, since `x * 3` isn't in that language. A teacher has to list such numbers in `--constants`.
+None.
 
 ## Rules that must always hold
 1. An answer that I'm offered gives exactly the outputs that I asked for, on every sample.
@@ -18,6 +16,8 @@
 
 ## Other rules
 - An attempt may use any operator, and any number up to 2147483647, even if the bank's language doesn't. "Nothing shorter" is only ever said of the bank's language.
+- What's offered keeps to the bank's language, even where the attempt has other numbers. So `x * 3 + 0` only becomes `x * 3` if 3 is in `--constants`.
+- A piece doesn't give the requested outputs by itself. It's offered as part of an answer that was evaluated and gives them. A part's replacement gives that part's results.
 - If the bank has nothing shorter for a right attempt, the attempt's largest part that the bank can shorten is shown with its replacement.
 - A right attempt with no such part is called shortest if it's at most one larger than the size limit, since every smaller size has been ruled out.
 - An attempt has a piece if any part of it gives that piece's results, however it's written.

@@ -97,7 +97,7 @@ fn read_leaf(edit input: scan.Scanner, names: [Text]) -> Formula {
     return Formula.variable(position)
   }
 
-  if word.starts_with("0") and word.get(1) is some(second) and second.is_digit() {
+  if word.size > 1 and word.starts_with("0") and word.bytes.all(byte => byte.is_digit()) {
     fail input.error_at(start, "a leading 0 makes a number octal, so leave it out")
   }
 

@@ -32,7 +32,7 @@ test "a mistake is reported with its column" {
 test "a number with a leading zero is called octal, whatever its digits" {
   expect problem("x * ( {each("010", "09", "00", "017777777777")})")
     == "7: a leading 0 makes a number octal, so leave it out"
-  expect problem("0x10") == "1: expected a number from 0 to 2147483647"
+  expect problem(each("0x10", "01x")) == "1: expected a number from 0 to 2147483647"
   expect reprinted("0 + 100") == "0 + 100"
 }
 

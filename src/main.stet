@@ -16,7 +16,7 @@ import ./pages { BadFile }
 import ./parser
 import ./usual
 
-// So no text is evaluated unless it was accepted as an attempt, which limits its size.
+// A text only becomes a formula by being accepted as an attempt, which limits its size.
 claim never uses parser.parse except [attempts.parse]
 
 // Stores the shortest expression for each behavior on some sample inputs, and offers hints from it.

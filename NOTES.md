@@ -1,7 +1,8 @@
 # Notes
 
 ## Open questions
-None.
+1. `info` writes a puzzle's answer "as offers are". Should that include the size? For now it's the expression alone, as in `answer: (x / 10) % 10`.
+2. `info` writes a puzzle's outputs "with commas". Should a space follow each? For now none does, as in `outputs: 0,1,0`, so the list can be pasted after `--outputs`.
 
 ## Rules that must always hold
 1. An answer that I'm offered gives exactly the outputs that I asked for, on every sample.
@@ -10,20 +11,27 @@ None.
 4. A first piece really leads to an answer, and doesn't give the whole answer away.
 5. I'm never told that two expressions agree anywhere but on the samples.
 6. A damaged or half-written bank never gives me a wrong answer.
-7. Apart from one copy of the samples, a bank takes a few bytes for each behavior, however many samples there are.
+7. Apart from one copy of the samples, and of a puzzle's answer and ranges, a bank takes a few bytes for each behavior, however many samples there are.
 8. An attempt that's accepted is read as my own program would read it.
 9. Every expression that I'm shown without a blank is accepted when I type it back as an attempt.
+10. On a puzzle's bank without `--outputs`, no answer, shorter equivalent or replacement that I'm offered makes my program wrong on any of the puzzle's inputs.
+11. On a puzzle's bank without `--outputs`, an attempt that's wrong on one of the puzzle's inputs is never called right.
+
+Rules 1 to 9 hold for a puzzle's bank too.
 
 ## Other rules
 - An attempt may use any operator, and any number up to 2147483647, even if the bank's language doesn't. "Nothing shorter" is only ever said of the bank's language.
 - What's offered keeps to the bank's language, even where the attempt has other numbers. So `x * 3 + 0` only becomes `x * 3` if 3 is in `--constants`.
 - A piece doesn't give the requested outputs by itself. It's offered as part of an answer that was evaluated and gives them. A part's replacement gives that part's results.
-- If the bank has nothing shorter for a right attempt, the attempt's largest part that the bank can shorten is shown with its replacement.
+- If the bank has nothing shorter for a right attempt, the attempt's largest part that the bank can shorten is shown with its replacement. On a puzzle's bank without `--outputs`, a part is passed over if its replacement lacks its results on an input.
 - A right attempt with no such part is called shortest if it's at most one larger than the size limit, since every smaller size has been ruled out.
 - An attempt has a piece if any part of it gives that piece's results, however it's written.
 - Among the shortest expressions, one that's all arithmetic is preferred to one with bit operators. The same samples and options always give the same bank.
 - In samples and lists, commas or spaces separate the items. In a file of samples, `#` starts a comment.
-- `build` shows each size's count on standard error as it goes. It replaces the file that it's given for the bank, unless that's the file of samples.
+- `build` shows each size's count on standard error as it goes, and `puzzle` does so each time that it starts again. Both replace the file that they're given for the bank, unless that's the file of samples. `puzzle` only writes its final bank.
+- A range is written with no spaces, as in `x=-5..5`, and its ends are decimal.
+- If a puzzle's answer has no value on both a sample and an input, the sample is the one that's named.
+- `--operators` is used as it's given, even if it lacks an operator of the puzzle's answer.
 - A bank holds at most 2^30 behaviors, and a build that would pass that fails.
 - A bank whose variables' names repeat, or couldn't be typed in an attempt, is refused as damaged. `build` never writes one.
 - A lookup only reads a bank's first page and the others that it needs, so damage elsewhere in a bank isn't reported until a lookup reaches it.

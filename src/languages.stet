@@ -136,7 +136,7 @@ pub fn Language.describe_sample(self, position: Size) -> Text {
   List.filled_by(@names.size, i => "{@names[i]} = {@samples[position][i]}").join(", ")
 }
 
-fn words(text: Str) -> List<Str> {
+pub fn words(text: Str) -> List<Str> {
   text.split_in(separators).filter(word => not word.is_empty())
 }
 
@@ -154,7 +154,7 @@ fn parse_names(text: Str) -> List<Text> {
   names.keys()
 }
 
-fn parse_value(word: Str) -> i32 {
+pub fn parse_value(word: Str) -> i32 {
   if word.to_int() is some(number) and i32.of(number) is some(value) { return value }
   fail Invalid { message: "{word} isn't a 32-bit integer" }
 }

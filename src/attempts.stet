@@ -1,4 +1,4 @@
-// Decides whether a text is accepted as a student's attempt.
+// Decides whether a text is accepted as a student's attempt, or as a teacher's answer.
 must only panic explicitly
 
 import ./formulas { Formula }
@@ -8,7 +8,8 @@ import ./parser
 // A hint keeps each part's results, so its memory grows with this times the number of samples.
 const max_size = 1000
 
-pub fn parse(text: Str, names: [Text]) -> Formula {
+// `role` is what a refusal calls the text, and the name of its option.
+pub fn parse(text: Str, names: [Text], role: Str = "attempt") -> Formula {
   claim if succeeds { result.expression.size() <= 1000 }
 
   // Nothing else that can be read is refused, and nothing is evaluated before that's decided.
@@ -20,11 +21,11 @@ pub fn parse(text: Str, names: [Text]) -> Formula {
   claim never uses Formula.parts
 
   attempt = parser.parse(text, names) catch problem {
-    fail Invalid { message: "--attempt, at column {problem.column}: {problem.message}" }
+    fail Invalid { message: "--{role}, at column {problem.column}: {problem.message}" }
   }
 
   if attempt.size() > max_size {
-    fail Invalid { message: "the attempt has size {attempt.size()}, but the limit is {max_size}" }
+    fail Invalid { message: "the {role} has size {attempt.size()}, but the limit is {max_size}" }
   }
 
   attempt

@@ -130,10 +130,10 @@ pub fn Language.leaf(self, position: Size) -> Formula {
 }
 
 // Such as "x = 3, y = 5".
-pub fn Language.describe_sample(self, position: Size) -> Text {
-  require position < @samples.size
+pub fn Language.describe_sample(self, sample: [i32]) -> Text {
+  require sample.size == @names.size
 
-  List.filled_by(@names.size, i => "{@names[i]} = {@samples[position][i]}").join(", ")
+  List.filled_by(@names.size, i => "{@names[i]} = {sample[i]}").join(", ")
 }
 
 pub fn words(text: Str) -> List<Str> {

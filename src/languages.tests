@@ -9,7 +9,7 @@ test "samples are split at commas or spaces, and may have comments" {
   expect language.names == ["x", "y"]
   expect language.samples == [[1, -2], [-2_147_483_648, 4]]
   expect language.constants == [0, 7] and language.operators == [:negate, :add]
-  expect language.describe_sample(0) == "x = 1, y = -2"
+  expect language.describe_sample(language.samples[0]) == "x = 1, y = -2"
 }
 
 test "the leaves are the variables and then the constants" {

@@ -142,7 +142,7 @@ fn hint(path: Path, attempt_text: Str?, outputs_text: Str?) -> u8 {
   outputs = wanted_outputs(bank.language, attempt, outputs_text)
   if attempt is some(formula) {
     if formula.first_mismatch(samples, outputs) is some(position) {
-      Console.print(messages.mismatch(bank.language, formula, position, outputs[position]))
+      Console.print(messages.mismatch(bank.language, formula, samples[position], outputs[position]))
     } else {
       if outputs_text is not none { Console.print(messages.correct(bank)) }
       review = hints.review(bank, formula, outputs)

@@ -23,7 +23,10 @@ pub fn description(bank: Bank) -> Text {
     "operators: {languages.list_of(language.operators)}",
   ]
 
-  for i in 0..language.samples.size { lines.push("sample {i + 1}: {language.describe_sample(i)}") }
+  for i, sample in language.samples {
+    lines.push("sample {i + 1}: {language.describe_sample(sample)}")
+  }
+
   for i, count in bank.counts() { lines.push(level_line(i + 1, count)) }
   lines.push(summary(bank))
   lines.join("\n")
@@ -70,13 +73,13 @@ pub fn review(bank: Bank, attempt: Formula, verdict: Review) -> Text {
 
 pub fn correct(bank: Bank) -> Text { "Your attempt gives the outputs on {the_samples(bank)}." }
 
-pub fn mismatch(language: Language, attempt: Formula, position: Size, wanted: i32) -> Text {
-  outcome = match attempt.evaluate(language.samples[position]) {
+pub fn mismatch(language: Language, attempt: Formula, sample: [i32], wanted: i32) -> Text {
+  outcome = match attempt.evaluate(sample) {
     some(value) => "gives {value}"
     none => "divides by zero or shifts out of range"
   }
 
-  "For {language.describe_sample(position)}, your attempt {outcome}, but the output is {wanted}."
+  "For {language.describe_sample(sample)}, your attempt {outcome}, but the output is {wanted}."
 }
 
 pub fn lead(bank: Bank, found: Lead) -> Text {

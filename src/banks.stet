@@ -3,11 +3,12 @@ must only panic explicitly
 
 import bytes
 import ./formulas { Formula }
-import ./languages { Language }
-import ./layout { Header, Section, directory_pair_size, trailer_size, word_size }
+import ./languages { Invalid, Language }
+import ./layout { Header, SavedPuzzle, Section, directory_pair_size, trailer_size, word_size }
 import ./numbering { Code, Entry, EntryCount, Outline, Span, TooLarge }
 import ./pages { BadFile }
 import ./perfect_hash
+import ./puzzles { Puzzle }
 import ./rows { Hasher }
 
 // The entries of one size. Leaves have no numbering, since a leaf's code is its position.
@@ -16,6 +17,7 @@ type Level { section: Section, span: Span, smaller_sizes: Size, codes: Outline? 
 pub type Bank {
   file: pages.Reader,
   pub readonly language: Language,
+  pub readonly puzzle: Puzzle?,
   hasher: Hasher,
   spans: List<Span>,
   levels: List<Level>,
@@ -38,11 +40,19 @@ pub fn open(path: Path) -> Bank {
   file = pages.open(path)
   header_end = file.size - trailer_size
   header_start = Size.of(file.read(header_end, file.size).load_le64(0)) else fail BadFile.damaged
-  header = bytes.try_decode<Header>(file.read(header_start, header_end)) else fail BadFile.damaged
+  ending = file.read(header_start, header_end)
+  var at = 0
+  header = bytes.try_decode_at<Header>(ending, edit at) else fail BadFile.damaged
   if not header.language.has_clear_names() { fail BadFile.damaged }
+  puzzle = if at < ending.size { read_puzzle(ending[at..], header.language) } else { none }
   spans = spans_of(header) catch TooLarge(_) { fail BadFile.damaged }
   levels = levels_of(header, spans) catch TooLarge(_) { fail BadFile.damaged }
-  Bank { file, language: header.language, hasher: Hasher.new(header.seed), spans, levels }
+  Bank { file, language: header.language, puzzle, hasher: Hasher.new(header.seed), spans, levels }
+}
+
+fn read_puzzle(encoded: [u8], language: Language) -> Puzzle {
+  saved = bytes.try_decode<SavedPuzzle>(encoded) else fail BadFile.damaged
+  Puzzle.parse(saved.answer, saved.inputs, language.names) catch Invalid(_) { fail BadFile.damaged }
 }
 
 fn spans_of(header: Header) -> List<Span> {
@@ -84,6 +94,13 @@ pub fn Bank.file_size(self) -> Int { @file.stored_size() }
 
 // The number of behaviors of each size, starting with size 1.
 pub fn Bank.counts(self) -> List<Size> { @levels.map(level => level.span.count()) }
+
+// What the puzzle's answer gives on the samples, or none if this isn't a puzzle's bank.
+pub fn Bank.puzzle_outputs(self) -> List<i32>? {
+  puzzle = try @puzzle
+  outputs = puzzle.answer.results(@language.samples) else fail BadFile.damaged
+  outputs
+}
 
 // What the claims of "nothing shorter" assume of the build and its file. If a lookup tries the size
 // of a smallest expression for some outputs, then the entry that it finds there gives them.

@@ -184,3 +184,31 @@ test "a bank whose variables can't be told apart in text is refused" {
   pages.save("bank", [content_of(language, 3)])
   expect open("bank") fails BadFile.damaged
 }
+
+fn puzzle_content(language: Language, answer: Str, ranges: Str) -> List<u8> {
+  puzzle = Puzzle.parse(answer, ranges, language.names)
+  builder.build(language, 3, (_, _) => {}, puzzle: puzzle).flatten()
+}
+
+test "a bank keeps its puzzle, in bytes that don't grow with the samples or the inputs" {
+  language = model.full_language(each(samples, samples + "\n9 4".repeat(30)))
+  content = puzzle_content(language, "- -x - (y - ((1)))", "y=1..100,x=-500..499")
+  expect content.size - content_of(language, 3).size < 50
+
+  pages.save("bank", [content])
+  bank = open("bank")
+  expect bank.puzzle is some(puzzle)
+    and puzzle.answer.text(language.names) == "-(-x) - (y - 1)"
+    and puzzle.inputs.text(language.names) == "x=-500..499 y=1..100"
+  expect bank.puzzle_outputs() is some(outputs) and outputs[..4] == [-1, -8, 13, 70]
+  expect bank_of(language, 3).puzzle_outputs() is none
+}
+
+fn saved_outputs() -> List<i32>? { open("bank").puzzle_outputs() }
+
+test "a bank whose puzzle can't be used is refused" {
+  var content = puzzle_content(model.full_language(samples), "x + y", "x=1..5 y=1..5")
+  (good, bad) = each(("x + y", "x + z"), ("x + y", "x / y"), ("x=1..5", "x=6..5"))
+  pages.save("bank", [content.replace(good, bad)])
+  expect saved_outputs() fails BadFile.damaged
+}

@@ -2,7 +2,8 @@
 import bytes
 import ./repeats { Collision }
 import ./languages { Language }
-import ./layout { Header, Section, SizeLimit }
+import ./layout { Header, SavedPuzzle, Section, SizeLimit }
+import ./puzzles { Puzzle }
 import ./search { Tuning }
 import ./segments { Segment }
 
@@ -16,6 +17,7 @@ pub fn build(
   size_limit: SizeLimit,
   on_level: fn(Size, Size),
   tuning: Tuning = Tuning {},
+  puzzle: Puzzle? = none,
 ) -> List<List<u8>> {
   for seed in 0..seed_count {
     levels = search.find_levels(
@@ -32,6 +34,14 @@ pub fn build(
     for level in take levels { sections.push(append_section(edit content, level)) }
 
     var ending = bytes.encode(Header { language, seed: u64(seed), sections })
+    if puzzle is some(Puzzle { answer, inputs }) {
+      names = language.names
+      ending.extend(bytes.encode(SavedPuzzle {
+        answer: answer.text(names),
+        inputs: inputs.text(names),
+      }))
+    }
+
     ending.put_le64(u64(size_of(content)))
     content.push(ending)
     return content

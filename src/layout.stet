@@ -1,5 +1,5 @@
-// How a bank lies in its file's content: a section for each size, then the header, and last the
-// header's position. Numbers are little-endian. A section has:
+// How a bank lies in its file's content: a section for each size, then the header, then its puzzle
+// if it has one, and last the header's position. Numbers are little-endian. A section has:
 // - the directory, with the first slot and the first word of each part of the perfect hash, and one
 //   more such pair for the end, as u32s;
 // - the perfect hash's words, as u64s;
@@ -25,6 +25,12 @@ pub data Header {
 }
 
 pub Header is Bytes { is_saved = true }
+
+// These are read back as the teacher's options are. It isn't a field of Header, since that would
+// change the bytes of every other bank.
+pub data SavedPuzzle { answer: Text, inputs: Text }
+
+pub SavedPuzzle is Bytes { is_saved = true }
 
 pub data Section { start: Size, entry_count: EntryCount, word_count: u32 }
 

@@ -17,12 +17,16 @@ pub fn summary(bank: Bank) -> Text {
 
 pub fn description(bank: Bank) -> Text {
   language = bank.language
-  var lines: List<Text> = [
-    "variables: {language.names.join(" ")}",
-    "constants: {language.constants.map(constant => "{constant}").join(" ")}",
-    "operators: {languages.list_of(language.operators)}",
-  ]
+  var lines = List<Text>()
+  if bank.puzzle is some(puzzle) and bank.puzzle_outputs() is some(outputs) {
+    lines.push("answer: {written(puzzle.answer, language.names)}")
+    lines.push("inputs: {puzzle.inputs.text(language.names)}")
+    lines.push("outputs: {outputs.map(output => "{output}").join(",")}")
+  }
 
+  lines.push("variables: {language.names.join(" ")}")
+  lines.push("constants: {language.constants.map(constant => "{constant}").join(" ")}")
+  lines.push("operators: {languages.list_of(language.operators)}")
   for i, sample in language.samples {
     lines.push("sample {i + 1}: {language.describe_sample(sample)}")
   }

@@ -3,6 +3,7 @@ import ./builder
 import ./model
 import ./pages
 import ./parser
+import ./puzzles { Puzzle }
 
 with Fs, Disk, FileInfo, FileControl = FakeDisk.new()
 
@@ -22,4 +23,12 @@ test "filling in the blank with the last operand gives the answer" {
     filled = outline.replace("?", "({operands[operands.size - 1].text(language.names)})")
     expect outline.count("?") == 1 and parser.parse(filled, language.names).steps == answer.steps
   }
+}
+
+test "a puzzle's description begins with its answer, inputs and outputs" {
+  language = model.full_language("x y\n3 5\n12 4\n-26 2")
+  puzzle = Puzzle.parse("x/10%10", "y=1..20,x=-9..999", language.names)
+  pages.save("bank", builder.build(language, 1, (_, _) => {}, puzzle: puzzle))
+  expect description(banks.open("bank")).lines()[..4]
+    == ["answer: (x / 10) % 10", "inputs: x=-9..999 y=1..20", "outputs: 0,1,-2", "variables: x y"]
 }

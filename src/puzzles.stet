@@ -17,12 +17,16 @@ pub fn Puzzle.parse(answer_text: Str, inputs_text: Str, names: [Text]) -> Puzzle
 
 // Refuses an answer that has no value on a sample or an input.
 pub fn Puzzle.check_values(self, language: Language) {
-  first = language.samples.first_where(sample => @answer.evaluate(sample) is none)
-    else @first_miss(@answer)
-  if first is some(sample) {
-    place = language.describe_sample(sample)
-    fail Invalid { message: "for {place}, the answer divides by zero or shifts out of range" }
+  for sample in language.samples {
+    if @answer.evaluate(sample) is none { fail no_value(language, sample) }
   }
+
+  if @first_miss(@answer) is some(input) { fail no_value(language, input) }
+}
+
+fn no_value(language: Language, sample: [i32]) -> Invalid {
+  place = language.describe_sample(sample)
+  Invalid { message: "for {place}, the answer divides by zero or shifts out of range" }
 }
 
 // Returns the first input on which the formula has no value, or differs from the answer.

@@ -1,4 +1,4 @@
-// Looks behaviors up in a saved bank, reading only the pages that it needs.
+// Looks behaviors up in a bank, reading only the pages of its file that it needs.
 must only panic explicitly
 
 import bytes
@@ -14,8 +14,27 @@ import ./rows { Hasher }
 // The entries of one size. Leaves have no numbering, since a leaf's code is its position.
 type Level { section: Section, span: Span, smaller_sizes: Size, codes: Outline? }
 
+// A puzzle's bank is tried out before it's saved.
+type Content = saved(pages.Reader) | unsaved(List<u8>)
+
+fn Content.size(self) -> Size {
+  match self {
+    :saved(file) => file.size
+    :unsaved(all) => all.size
+  }
+}
+
+fn Content.read(self, start: Int, end: Int) -> List<u8> {
+  claim if succeeds { result.size == end - start }
+
+  match self {
+    :saved(file) => file.read(start, end)
+    :unsaved(all) => all.slice(start, end) else panic("a build's positions are in its content")
+  }
+}
+
 pub type Bank {
-  file: pages.Reader,
+  content: Content,
   pub readonly language: Language,
   pub readonly puzzle: Puzzle?,
   hasher: Hasher,
@@ -36,18 +55,30 @@ spec fn Level.is_among(self, spans: [Span], language: Language) -> Bool {
     }
 }
 
-pub fn open(path: Path) -> Bank {
-  file = pages.open(path)
-  header_end = file.size - trailer_size
-  header_start = Size.of(file.read(header_end, file.size).load_le64(0)) else fail BadFile.damaged
-  ending = file.read(header_start, header_end)
+pub fn open(path: Path) -> Bank { read_header(:saved(pages.open(path))) }
+
+// The bank that `open` would give, if these pieces were saved.
+pub fn of_content(pieces: [List<u8>]) -> Bank { read_header(:unsaved(pieces.flatten())) }
+
+fn read_header(take content: Content) -> Bank {
+  header_end = content.size() - trailer_size
+  header_start =
+    Size.of(content.read(header_end, content.size()).load_le64(0)) else fail BadFile.damaged
+  ending = content.read(header_start, header_end)
   var at = 0
   header = bytes.try_decode_at<Header>(ending, edit at) else fail BadFile.damaged
   if not header.language.has_clear_names() { fail BadFile.damaged }
   puzzle = if at < ending.size { read_puzzle(ending[at..], header.language) } else { none }
   spans = spans_of(header) catch TooLarge(_) { fail BadFile.damaged }
   levels = levels_of(header, spans) catch TooLarge(_) { fail BadFile.damaged }
-  Bank { file, language: header.language, puzzle, hasher: Hasher.new(header.seed), spans, levels }
+  Bank {
+    content,
+    language: header.language,
+    puzzle,
+    hasher: Hasher.new(header.seed),
+    spans,
+    levels,
+  }
 }
 
 fn read_puzzle(encoded: [u8], language: Language) -> Puzzle {
@@ -90,7 +121,7 @@ pub fn Bank.size_limit(self) -> Size { @levels.size }
 // Whether the bank reaches every size that's smaller than this.
 pub fn Bank.has_all_below(self, size: Size) -> Bool { size <= @size_limit() + 1 }
 
-pub fn Bank.file_size(self) -> Int { @file.stored_size() }
+pub fn Bank.file_size(self) -> Int { pages.stored_size(@content.size()) }
 
 // The number of behaviors of each size, starting with size 1.
 pub fn Bank.counts(self) -> List<Size> { @levels.map(level => level.span.count()) }
@@ -149,12 +180,12 @@ fn Bank.entry_for(self, level: Level, outputs: [i32], fingerprint: u64) -> Formu
 
 fn Bank.find_slot(self, section: Section, fingerprint: u64) -> Size? {
   at = section.start + directory_pair_size * perfect_hash.part_of(fingerprint, section.part_count())
-  pairs = @file.read(at, at + 2 * directory_pair_size).load_le32s(number => Int(number))
+  pairs = @content.read(at, at + 2 * directory_pair_size).load_le32s(number => Int(number))
   [first_slot, first_word, end_slot, end_word] = pairs else panic("two pairs were read")
   if not first_slot <= end_slot <= section.entry_count { fail BadFile.damaged }
 
   words_start = section.words_start()
-  words = @file.read(words_start + word_size * first_word, words_start + word_size * end_word)
+  words = @content.read(words_start + word_size * first_word, words_start + word_size * end_word)
     .load_le64s(word => word)
   first_slot + (try perfect_hash.slot_of(words, end_slot - first_slot, fingerprint))
 }
@@ -202,6 +233,6 @@ fn Bank.read_code(self, section: Section, slot: Size, code_bits: Int) -> Code {
   require 0 <= code_bits <= 56
 
   (start, first_bit) = (section.codes_start(), slot * code_bits)
-  covering = @file.read(start + first_bit / 8, start + (first_bit + code_bits).ceil_div(8))
+  covering = @content.read(start + first_bit / 8, start + (first_bit + code_bits).ceil_div(8))
   Int((covering.load_le64_padded() >> (first_bit % 8)) & ((u64(1) << code_bits) - 1))
 }

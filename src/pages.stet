@@ -99,14 +99,14 @@ pub fn open(path: Path) -> Reader {
   if not prefix.starts_with(magic) { fail BadFile.not_a_bank }
   size = Size.of(prefix.load_le64(8)) else fail BadFile.damaged
   var reader = Reader { file, identity: prefix.load_le32(16), size }
-  if reader.file.size() != reader.stored_size() { fail BadFile.damaged }
+  if reader.file.size() != stored_size(size) { fail BadFile.damaged }
   reader.first_page = reader.read(0, min(size, page_size)) catch BadFile(_) { [] }
   reader
 }
 
-// The size of the whole file, with its checksums.
-pub fn Reader.stored_size(self) -> Int {
-  prefix_size + @size + checksum_size * @size.ceil_div(page_size)
+// The size of the whole file, with its checksums, for content of this size.
+pub fn stored_size(size: Size) -> Int {
+  prefix_size + size + checksum_size * size.ceil_div(page_size)
 }
 
 // Returns the content from `start` up to `end`. Positions come from the file itself, so one that's

@@ -133,6 +133,15 @@ pub fn Bank.puzzle_outputs(self) -> List<i32>? {
   outputs
 }
 
+// From now on it acts as an ordinary bank of its samples.
+pub fn Bank.forget_puzzle(edit self) { @puzzle = none }
+
+// A puzzle's samples were strengthened until its offer was right on every input. That's checked
+// again before the offer is used, so that no file can make a student's program wrong.
+pub fn Bank.check_offer(self, offer: Formula) {
+  if @puzzle is some(puzzle) and puzzle.first_miss(offer) is not none { fail BadFile.damaged }
+}
+
 // What the claims of "nothing shorter" assume of the build and its file. If a lookup tries the size
 // of a smallest expression for some outputs, then the entry that it finds there gives them.
 pub spec fn nothing_was_lost() -> Bool {

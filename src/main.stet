@@ -2,7 +2,7 @@
 import cli
 import io
 import ./attempts
-import ./banks
+import ./banks { Bank }
 import ./builder
 import ./formulas { Formula }
 import ./repeats { Collision }
@@ -14,6 +14,8 @@ import ./numbering { TooLarge }
 import ./operators { Operator }
 import ./pages { BadFile }
 import ./parser
+import ./puzzles { Puzzle }
+import ./setter
 import ./usual
 
 // A text only becomes a formula by being accepted as an attempt, which limits its size.
@@ -24,6 +26,8 @@ type Command =
   | build(samples: cli.File, bank: cli.File, BuildOptions)  // build a bank for a file of samples
   | hint(bank: cli.File, HintOptions)  // help with a student's attempt
   | info(bank: cli.File)  // show a bank's language, samples and contents
+  // build a bank for a teacher's own formula, adding samples where they're weak
+  | puzzle(samples: cli.File, bank: cli.File, PuzzleOptions, BuildOptions)
   | solve(bank: cli.File, SolveOptions)  // print a shortest expression for some outputs
 
 Command is cli.Cli
@@ -47,28 +51,47 @@ HintOptions is cli.Cli {
   attempt as "--attempt EXPRESSION", outputs as "--outputs LIST"
 }
 
+data PuzzleOptions {
+  answer: cli.AnyText,  // the formula, which adds its constants, and decides the default operators
+  inputs: Text,         // each variable's range, as in 'x=0..999 y=1..20'
+}
+
+PuzzleOptions is cli.Cli { answer as "--answer EXPRESSION", inputs as "--inputs RANGES" }
+
 data SolveOptions {
-  outputs: Text,  // one number for each sample
+  outputs: Text?,  // one number for each sample, which a puzzle's bank doesn't need
 }
 
 SolveOptions is cli.Cli { outputs as "--outputs LIST" }
 
-fn build(samples: Path, bank: Path, options: BuildOptions) -> u8 {
+fn read_language(samples: Path, bank: Path, options: BuildOptions) -> Language {
   if io.is_same_file(samples, bank) {
     fail Invalid { message: "the bank would replace the samples" }
   }
 
   operators = options.operators?.text() else languages.list_of(Operator.all)
-  language = Language.parse(io.read_text(samples), options.constants, operators)
+  Language.parse(io.read_text(samples), options.constants, operators)
+}
 
-  // Each size takes several times the memory of the last, so show how the counts are growing.
-  content = builder.build(language, options.size, (size, count) => {
-    io.print_error(messages.level_line(size, count))
-  })
+// Each size takes several times the memory of the last, so show how the counts are growing.
+fn show_level(size: Size, count: Size) { io.print_error(messages.level_line(size, count)) }
 
-  pages.save(bank, content)
+fn build(samples: Path, bank: Path, options: BuildOptions) -> u8 {
+  language = read_language(samples, bank, options)
+  pages.save(bank, builder.build(language, options.size, show_level))
   Console.print(messages.summary(banks.open(bank)))
   0
+}
+
+fn set_puzzle(samples: Path, path: Path, given: PuzzleOptions, options: BuildOptions) -> u8 {
+  var language = read_language(samples, path, options)
+  puzzle = Puzzle.parse(given.answer.text(), given.inputs, language.names)
+  puzzle.fit(edit language, keeps_operators: options.operators is not none)
+  setter.Draft { bank, content } = setter.draft(language, options.size, puzzle, show_level)
+  outputs = bank.puzzle_outputs() else panic("it was built with a puzzle")
+  pages.save(path, content)
+  Console.print(messages.sample_lines(bank.language, outputs, language.samples.size))
+  print_solution(bank, outputs)
 }
 
 fn info(path: Path) -> u8 {
@@ -78,15 +101,12 @@ fn info(path: Path) -> u8 {
   0
 }
 
-fn solve(path: Path, outputs_text: Str) -> u8 {
+fn solve(path: Path, outputs_text: Str?) -> u8 {
   claim never uses files except [files.read]
-  claim before banks.Bank.shortest(bank, outputs) {
-    last parse_outputs(language, text) returned asked
-      and (language, text, asked) == (bank.language, outputs_text, outputs)
-  }
+  claim before Bank.shortest(bank, outputs) { are_wanted(outputs, bank.language, outputs_text) }
 
   claim before Console.print(message) {
-    last banks.Bank.shortest(bank, _) returned found
+    last Bank.shortest(bank, _) returned found
       and message
         == if found is some(answer) {
           messages.solution(bank, answer)
@@ -95,13 +115,19 @@ fn solve(path: Path, outputs_text: Str) -> u8 {
         }
   }
 
-  bank = banks.open(path)
-  outputs = parse_outputs(bank.language, outputs_text)
+  bank = open_for(path, outputs_text)
+  outputs = goal(bank, outputs_text)
+    else fail Invalid { message: "--outputs is needed (see --help)" }
+  print_solution(bank, outputs)
+}
+
+fn print_solution(bank: Bank, outputs: [i32]) -> u8 {
   answer = bank.shortest(outputs) else {
     Console.print(messages.out_of_reach(bank))
     return 1
   }
 
+  bank.check_offer(answer)
   Console.print(messages.solution(bank, answer))
   0
 }
@@ -136,7 +162,7 @@ fn hint(path: Path, attempt_text: Str?, outputs_text: Str?) -> u8 {
     }
   }
 
-  bank = banks.open(path)
+  bank = open_for(path, outputs_text)
   samples = bank.language.samples
   attempt = attempt_text.map(text => attempts.parse(text, bank.language.names))
   outputs = wanted_outputs(bank.language, attempt, outputs_text)
@@ -168,6 +194,18 @@ spec fn are_wanted(outputs: [i32], language: Language, given: Str?) -> Bool {
   }
 }
 
+// With --outputs, a puzzle's bank is an ordinary one.
+fn open_for(path: Path, outputs_text: Str?) -> Bank {
+  var bank = banks.open(path)
+  if outputs_text is not none { bank.forget_puzzle() }
+  bank
+}
+
+// The outputs that were given, or else the puzzle's.
+fn goal(bank: Bank, given: Str?) -> List<i32>? {
+  if given is some(text) { parse_outputs(bank.language, text) } else { bank.puzzle_outputs() }
+}
+
 fn wanted_outputs(language: Language, attempt: Formula?, given: Str?) -> List<i32> {
   if given is some(text) { return parse_outputs(language, text) }
   formula = attempt else fail Invalid { message: "a hint needs --attempt, --outputs or both" }
@@ -196,6 +234,8 @@ fn run() -> u8 {
     :build(samples, bank, options) => build(samples.path(), bank.path(), options)
     :hint(bank, options) => hint(bank.path(), options.attempt?.text(), options.outputs)
     :info(bank) => info(bank.path())
+    :puzzle(samples, bank, given, options) =>
+      set_puzzle(samples.path(), bank.path(), given, options)
     :solve(bank, options) => solve(bank.path(), options.outputs)
   }
 }

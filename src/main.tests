@@ -1,4 +1,5 @@
 // These tests run the real main on a simulated machine.
+import system { FakeDisk }
 import server/scenarios { CommandResult, check_all_or_nothing, check_concurrent, run_command }
 
 const samples = "x y\n3 5\n12 4\n7 7\n0 9\n"
@@ -11,10 +12,11 @@ fn with_bank(scene: fn()) {
   })
 }
 
+const lesson = "x y\n3 5\n12 4\n7 7\n0 9\n-6 2\n40 3\n21 -8\n1 1\n"
+
 // The same, with the samples of README.md.
 fn with_example_bank(scene: fn()) {
-  example = "x y\n3 5\n12 4\n7 7\n0 9\n-6 2\n40 3\n21 -8\n1 1\n"
-  scenarios.run(main, autostart: false, files: [("samples", example)], () => {
+  scenarios.run(main, autostart: false, files: [("samples", lesson)], () => {
     built = run_command("build samples b --size 5")
     expect built.exit_code == 0
     expect built.stdout == "1,466 behaviors up to size 5, in 2,908 bytes (1.98 each)\n"
@@ -273,4 +275,135 @@ test "the usual form of a lookup means what std/cli says it does" with scenarios
       }
     }
   })
+}
+
+const tens = "'--answer=x / 10 % 10' '--inputs=y=1..20 x=0..999'"
+const puzzle_caveat = "Other inputs may give other results."
+
+// Starts with the puzzle of the tens digit in the file b.
+fn with_puzzle(scene: fn()) {
+  scenarios.run(main, autostart: false, files: [("samples", lesson)], () => {
+    expect run_command("puzzle samples b {tens} --size 5").exit_code == 0
+    scene()
+  })
+}
+
+// The exit code and the lines of standard output.
+fn outcome(command: Str) -> (Int, List<Text>) {
+  done = run_command(command)
+  (done.exit_code, done.stdout.lines().map(line => "{line}"))
+}
+
+fn lesson_lines(outputs: [Int]) -> List<Text> {
+  List.filled_by(outputs.size, i => {
+    "x = {lesson.lines()[i + 1].replace(" ", ", y = ")} gives {outputs[i]}"
+  })
+}
+
+test "puzzle adds a sample where the offer is wrong, and solve needs no outputs" with scenarios {
+  with_puzzle(() => {
+    solution: List<Text> = [
+      "(x / 10) % 10   (size 5)",
+      "It gives these outputs on the 9 samples, and nothing shorter in the bank's language does.",
+      puzzle_caveat,
+    ]
+
+    added: List<Text> = ["x = 100, y = 1 gives 0   (added)"]
+    expect outcome("puzzle samples b {tens}")
+      == (0, lesson_lines([0, 1, 0, 0, 0, 4, 2, 0]) + added + solution)
+    expect scenarios.read_file("samples") == lesson
+    expect outcome("solve b") == (0, solution)
+    expect outcome("info b").1[..6] == [
+      "answer: (x / 10) % 10",
+      "inputs: x=0..999 y=1..20",
+      "outputs: 0,1,0,0,0,4,2,0,0",
+      "variables: x y",
+      "constants: 1 2 10",
+      "operators: + - * / % neg",
+    ]
+  })
+}
+
+test "puzzle offers its own answer, and takes 100000 inputs" with scenarios {
+  with_puzzle(() => {
+    solution: List<Text> = [
+      "x + x + 1   (size 5)",
+      "It gives these outputs on the 8 samples, and nothing shorter in the bank's language does.",
+      puzzle_caveat,
+    ]
+
+    expect outcome("puzzle samples d '--answer=2 * x + 1' '--inputs=x=-50..49 y=1..1000'")
+      == (0, lesson_lines([7, 25, 15, 1, -11, 81, 43, 3]) + solution)
+  })
+}
+
+const beyond = "'--answer=x / 10 % 10 * y + 1' --inputs=x=0..999,y=1..20 --size=5"
+
+test "a puzzle that's out of reach is written too" with scenarios {
+  with_puzzle(() => {
+    nothing: List<Text> = ["Nothing of size 5 or less in the bank's language gives these outputs."]
+    expect outcome("puzzle samples c {beyond}")
+      == (1, lesson_lines([1, 5, 1, 1, 1, 13, -15, 1]) + nothing)
+    expect outcome("solve c") == (1, nothing)
+  })
+}
+
+test "puzzle takes build's options" with scenarios {
+  with_puzzle(() => {
+    options = "--answer -x*7 --inputs x=0..9,y=0..0 --size 2 --constants 9 --operators '~ +'"
+    expect run_command("puzzle samples b {options}").exit_code == 1
+    expect outcome("info b").1[4..6] == ["constants: 9 7", "operators: ~ +"]
+  })
+}
+
+test "a puzzle that's refused prints nothing, and leaves the old bank" with scenarios {
+  with_puzzle(() => {
+    before = scenarios.read_file_bytes("b")
+    expect run_command("puzzle samples b '--answer=x / y' '--inputs=x=2..9 y=-3..3'")
+      == refused("for x = 2, y = 0, the answer divides by zero or shifts out of range")
+    expect run_command("puzzle samples b --answer x--y --inputs x=0..1,y=0..1")
+      == refused("--answer, at column 2: -- is a decrement, so put a space between the minus signs")
+    expect run_command("puzzle samples b --answer x --inputs x=0..1")
+      == refused("--inputs: y has no range")
+    expect run_command("puzzle samples ./samples {tens}")
+      == refused("the bank would replace the samples")
+    for rest in ["b --answer x", "b --inputs x=0..1,y=0..1", "missing/b {tens} --size 2"] {
+      expect outcome("puzzle samples {rest}") == (2, [])
+    }
+
+    expect scenarios.read_file_bytes("b") == before and scenarios.read_file("samples") == lesson
+  })
+}
+
+test "solve still needs outputs on an ordinary bank" with scenarios {
+  with_bank(() => {
+    expect run_command("solve b") == refused("--outputs is needed (see --help)")
+  })
+}
+
+test "a bank whose offer is wrong on an input is refused, whatever its checksums say"
+    with scenarios {
+  with_puzzle(() => {
+    language = Language.parse(lesson, "10", "/")
+    puzzle = Puzzle.parse("x / 10 % 10", "x=0..999 y=1..20", language.names)
+    content = builder.build(language, 3, (_, _) => {}, puzzle: puzzle)
+    with Fs, Disk, FileInfo, FileControl = FakeDisk.new() {
+      pages.save("weak", content)
+      scenarios.write_file("b", io.read("weak"))
+    }
+
+    expect run_command("solve b") == refused("the bank is damaged, so build it again")
+  })
+}
+
+// This builds two banks, and only the second is strong enough.
+const small_puzzle = "puzzle samples b --answer x%100 --inputs x=99..100,y=0..0 --size 3"
+
+test "whatever fails while a puzzle is set, the bank is the old one or the final one"
+    with scenarios {
+  with_puzzle(() => check_all_or_nothing(small_puzzle, reads: ["info b"]))
+}
+
+test "a lookup while a puzzle is set sees the old bank or the final one" with scenarios {
+  with_puzzle(() => check_concurrent("info b", small_puzzle))
 }

@@ -36,10 +36,20 @@ pub fn description(bank: Bank) -> Text {
   lines.join("\n")
 }
 
+// The samples after the first `given_count` were added.
+pub fn sample_lines(language: Language, outputs: [i32], given_count: Size) -> Text {
+  List
+    .filled_by(outputs.size, i => {
+      mark = if i < given_count { "" } else { "   (added)" }
+      "{language.describe_sample(language.samples[i])} gives {outputs[i]}{mark}"
+    })
+    .join("\n")
+}
+
 pub fn solution(bank: Bank, answer: Formula) -> Text {
   claim result.starts_with(sized(bank, answer))
 
-  "{sized(bank, answer)}\n{nothing_shorter(bank, "these outputs")}\n{caveat}"
+  "{sized(bank, answer)}\n{nothing_shorter(bank, "these outputs")}\n{caveat(bank)}"
 }
 
 pub fn out_of_reach(bank: Bank) -> Text { nothing_up_to_limit(bank, "these outputs") }
@@ -64,12 +74,12 @@ pub fn review(bank: Bank, attempt: Formula, verdict: Review) -> Text {
   match verdict {
     :shorter(offer) =>
       "Your attempt has size {size}, and this is shorter:\n  {sized(bank, offer)}\n"
-        + "{nothing_shorter(bank, "the same results")}\n{caveat}"
+        + "{nothing_shorter(bank, "the same results")}\n{caveat(bank)}"
     :already_shortest => ruled_out
     :shorter_part(part, replacement) => {
       rewrite = "  {sized(bank, part)}\ncan be written as:\n  {sized(bank, replacement)}\n"
       "{ruled_out}\nBut this part of it:\n{rewrite}"
-        + "{nothing_shorter(bank, "the part's results")}\n{caveat}"
+        + "{nothing_shorter(bank, "the part's results")}\n{caveat(bank)}"
     }
     :beyond_bank => "{ruled_out}\nA larger bank might have something shorter than yours."
   }
@@ -116,7 +126,10 @@ fn nothing_up_to_limit(bank: Bank, results: Str) -> Text {
   "Nothing of size {bank.size_limit()} or less in the bank's language gives {results}."
 }
 
-const caveat = "Other inputs weren't tried, and may give other results."
+fn caveat(bank: Bank) -> Str {
+  if bank.puzzle is not none { return "Other inputs may give other results." }
+  "Other inputs weren't tried, and may give other results."
+}
 
 fn nothing_shorter(bank: Bank, results: Str) -> Text {
   "It gives {results} on {the_samples(bank)}, and nothing shorter in the bank's language does."

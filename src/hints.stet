@@ -4,6 +4,22 @@ import ./expressions { Expression }
 import ./formulas { Formula, Sample }
 import ./languages { Language }
 import ./operators { Operator }
+import ./pages { BadFile }
+
+// Returns the first sample, or else the first of a puzzle's inputs, on which the attempt is wrong,
+// and the output that's wanted there.
+pub fn first_mistake(bank: Bank, attempt: Formula, outputs: [i32]) -> (Sample, i32)? {
+  require outputs.size == bank.language.samples.size
+
+  if attempt.first_mismatch(bank.language.samples, outputs) is some(position) {
+    return (bank.language.samples[position], outputs[position])
+  }
+
+  puzzle = try bank.puzzle
+  input = try puzzle.first_miss(attempt)
+  wanted = puzzle.answer.evaluate(input) else fail BadFile.damaged
+  (input, wanted)
+}
 
 // What can be said of an attempt that gives the outputs.
 pub type Review =
@@ -75,6 +91,7 @@ pub fn review(bank: Bank, attempt: Formula, outputs: [i32]) -> Review {
   }
 
   if bank.shortest(outputs) is some(answer) and answer.size() < attempt.size() {
+    bank.check_offer(answer)
     return :shorter(answer)
   }
 
@@ -163,6 +180,7 @@ pub fn lead(bank: Bank, attempt: Formula?, outputs: [i32]) -> Lead? {
   }
 
   answer = try bank.shortest(outputs)
+  bank.check_offer(answer)
   proof languages.has_every_part(bank.language, answer.expression)
   samples = bank.language.samples
 

@@ -44,7 +44,8 @@ BuildOptions is cli.Cli {
 
 data HintOptions {
   attempt: cli.AnyText?,  // the student's expression
-  outputs: Text?,         // one number for each sample, and by default the attempt's own results
+  // one number for each sample, and by default a puzzle's, or else the attempt's own results
+  outputs: Text?,
 }
 
 HintOptions is cli.Cli {
@@ -163,14 +164,14 @@ fn hint(path: Path, attempt_text: Str?, outputs_text: Str?) -> u8 {
   }
 
   bank = open_for(path, outputs_text)
-  samples = bank.language.samples
   attempt = attempt_text.map(text => attempts.parse(text, bank.language.names))
-  outputs = wanted_outputs(bank.language, attempt, outputs_text)
+  wanted = goal(bank, outputs_text)
+  outputs = wanted else own_results(bank.language, attempt)
   if attempt is some(formula) {
-    if formula.first_mismatch(samples, outputs) is some(position) {
-      Console.print(messages.mismatch(bank.language, formula, samples[position], outputs[position]))
+    if hints.first_mistake(bank, formula, outputs) is some((sample, output)) {
+      Console.print(messages.mismatch(bank.language, formula, sample, output))
     } else {
-      if outputs_text is not none { Console.print(messages.correct(bank)) }
+      if wanted is not none { Console.print(messages.correct(bank)) }
       review = hints.review(bank, formula, outputs)
       Console.print(messages.review(bank, formula, review))
       return if review is :beyond_bank { 1 } else { 0 }
@@ -206,8 +207,7 @@ fn goal(bank: Bank, given: Str?) -> List<i32>? {
   if given is some(text) { parse_outputs(bank.language, text) } else { bank.puzzle_outputs() }
 }
 
-fn wanted_outputs(language: Language, attempt: Formula?, given: Str?) -> List<i32> {
-  if given is some(text) { return parse_outputs(language, text) }
+fn own_results(language: Language, attempt: Formula?) -> List<i32> {
   formula = attempt else fail Invalid { message: "a hint needs --attempt, --outputs or both" }
   formula.results(language.samples)
     else fail Invalid { message: "the attempt divides by zero or shifts out of range on a sample" }

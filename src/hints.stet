@@ -1,7 +1,8 @@
 // Decides what to tell a student.
 import ./banks { Bank }
 import ./expressions { Expression }
-import ./formulas { Formula, Sample }
+import ./formulas { Formula, Part, Sample }
+import ./inputs { Inputs }
 import ./languages { Language }
 import ./operators { Operator }
 import ./pages { BadFile }
@@ -102,6 +103,8 @@ pub fn review(bank: Bank, attempt: Formula, outputs: [i32]) -> Review {
   if bank.has_all_below(attempt.size()) { :already_shortest } else { :beyond_bank }
 }
 
+data Rewrite { part: Part, replacement: Formula }
+
 // Returns the part and its replacement.
 fn shorten_largest_part(bank: Bank, attempt: Formula) -> (Formula, Formula)? {
   claim if succeeds and result is some((part, replacement)) {
@@ -116,6 +119,7 @@ fn shorten_largest_part(bank: Bank, attempt: Formula) -> (Formula, Formula)? {
   }
 
   largest_first = attempt.parts(bank.language.samples).sorted_by(part => -part.size())
+  var rewrites = List<Rewrite>()
   for i, part in largest_first {
     invariant if banks.nothing_was_lost() {
       every done in largest_first[..i] {
@@ -126,10 +130,34 @@ fn shorten_largest_part(bank: Bank, attempt: Formula) -> (Formula, Formula)? {
     if part.size() == 1 { continue }
     results = part.results else panic("an attempt that gives the outputs has results in every part")
     replacement = bank.shortest(results) else continue
-    if replacement.size() < part.size() { return (attempt.part(part), replacement) }
+    if replacement.size() >= part.size() { continue }
+    if bank.puzzle is none { return (attempt.part(part), replacement) }
+    rewrites.push(Rewrite { part, replacement })
   }
 
-  none
+  puzzle = try bank.puzzle
+  keep_safe(edit rewrites, attempt, puzzle.inputs)
+  largest = try rewrites.first()
+  (attempt.part(largest.part), largest.replacement)
+}
+
+// All the parts' results are kept for this many inputs at a time.
+const batch_size = 1000
+
+// Keeps the rewrites whose replacement has its part's results on every input. They're tried
+// together, since parts nest, and evaluating each by itself would take the square of the attempt's
+// size.
+fn keep_safe(edit rewrites: List<Rewrite>, attempt: Formula, inputs: Inputs) {
+  var done = 0
+  while done < inputs.count and not rewrites.is_empty() {
+    batch = inputs.batch(done, batch_size)
+    parts = attempt.parts(batch)
+    rewrites.retain(
+      rewrite => parts[rewrite.part.end - 1].results is some(results)
+        and rewrite.replacement.gives(batch, results)
+    )
+    done += batch.size
+  }
 }
 
 // A step toward an answer that never gives all of it away.

@@ -3,6 +3,7 @@ import ./builder
 import ./model
 import ./pages
 import ./parser
+import ./puzzles { Puzzle }
 
 with Fs, Disk, FileInfo, FileControl = FakeDisk.new()
 
@@ -54,6 +55,32 @@ test "a small attempt with a number that the bank lacks has its wasteful part sh
 
   // Here the bank has the whole attempt, as x * 2 + x, but that's no shorter.
   expect reviewed(bank, "(x + 0) * 3") == "x + 0 becomes x"
+}
+
+// The attempt is its own puzzle's answer, and is out of the bank's reach.
+fn reviewed_on_inputs(attempt: Str, ranges: Str) -> Text {
+  language = Language.parse("x y\n3 5\n12 4\n7 7\n40 3", "0 1 10", "+ - * / %")
+  puzzle = Puzzle.parse(attempt, ranges, names)
+  reviewed(banks.of_content(builder.build(language, 3, (_, _) => {}, puzzle: puzzle)), attempt)
+}
+
+test "a part is passed over if its replacement is wrong on even one input" {
+  // Inputs are tried in batches, so these are at the ends of some.
+  wrong_at = each(0, 999, 1000, 2499)
+  attempt = "(y + 0) * 777 + 1 / (1 + (x - {1000 + wrong_at}) * (x - {1000 + wrong_at}))"
+  expect reviewed_on_inputs(attempt, "x=1000..3499 y=1..1") == "y + 0 becomes y"
+  expect reviewed_on_inputs(attempt, "x=4000..6499 y=1..1").ends_with(")) becomes 0")
+}
+
+test "a part is passed over if its replacement has no value on an input" {
+  attempt = "(y * 3 + x) * 777 + x * 2 / (y * 2 + 1 / (1 + y * y))"
+  expect reviewed_on_inputs(attempt, "x=0..9 y=1..9").ends_with("becomes x / y")
+  expect reviewed_on_inputs(attempt, "x=0..9 y=0..9") == "beyond the bank"
+}
+
+test "if no replacement is right on the inputs, none is offered" {
+  expect reviewed_on_inputs("x % 100 * 777", "x=0..99 y=1..1") == "x % 100 becomes x"
+  expect reviewed_on_inputs("x % 100 * 777", "x=0..100 y=1..1") == "beyond the bank"
 }
 
 fn piece_for(bank: Bank, goal: Str, attempt: Str?) -> Text {

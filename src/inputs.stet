@@ -53,6 +53,13 @@ pub fn Inputs.at(self, position: Size) -> Sample {
   input
 }
 
+// The inputs from `start` on, and at most `limit` of them.
+pub fn Inputs.batch(self, start: Size, limit: Size) -> List<Sample> {
+  require start < @count
+
+  List.filled_by(min(limit, @count - start), i => @at(start + i))
+}
+
 fn parse_ranges(text: Str, names: [Text]) -> List<Range> {
   known = Set.of(names)
   var ranges = Map<Text, Range>()

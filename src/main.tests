@@ -479,3 +479,30 @@ test "on a puzzle that's out of reach, an attempt is still tried on the inputs" 
     )
   })
 }
+
+test "a puzzle's hint only replaces a part with what has its results on every input"
+    with scenarios {
+  with_puzzle(() => {
+    expect run_command("puzzle samples c {beyond}").exit_code == 1
+    expect run_command("hint c '--attempt=x / 10 % 10 * (y + 0) + 1'") == printed([
+      "Your attempt gives the outputs on the 8 samples.",
+      "Your attempt has size 11. Nothing of size 5 or less in the bank's language gives the same results.",
+      "But this part of it:",
+      "  y + 0   (size 3)",
+      "can be written as:",
+      "  y   (size 1)",
+      "It gives the part's results on the 8 samples, and nothing shorter in the bank's language does.",
+      puzzle_caveat,
+    ])
+
+    // The samples alone allow a larger part to go.
+    expect outcome(
+      "hint c '--attempt=x / 10 % 10 * (y + 0) + 1' --outputs 1,5,1,1,1,13,-15,1"
+    ).1[3..6]
+      == [
+        "  ((x / 10) % 10) * (y + 0)   (size 9)",
+        "can be written as:",
+        "  (x / 10) * y   (size 5)",
+      ]
+  })
+}

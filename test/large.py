@@ -1,76 +1,15 @@
 #!/usr/bin/env python3
 """Builds a bank of 7 million behaviors with $PROGRAM, and checks its answers with an evaluator that
 shares nothing with it. Then tries the largest inputs of other kinds."""
-import ast
 import os
 import random
-import subprocess
+
+from helpers import random_expression, results, run, size_of
 
 SAMPLES = [(3, 5), (12, 4), (7, 7), (0, 9), (-6, 2), (40, 3), (21, -8), (1, 1)]
 
 # A plain C++ program that kept every list of results in a hash set gave these counts.
 COUNTS = [4, 7, 51, 167, 1237, 5388, 36022, 177553, 1101078, 5746427]
-
-
-def quotient(a, b):
-    return abs(a) // abs(b) * (1 if (a < 0) == (b < 0) else -1)
-
-
-def shift_count(b):
-    if not 0 <= b <= 31:
-        raise ArithmeticError
-    return b
-
-
-OPERATORS = {
-    ast.Add: lambda a, b: a + b,
-    ast.Sub: lambda a, b: a - b,
-    ast.Mult: lambda a, b: a * b,
-    ast.Div: quotient,
-    ast.Mod: lambda a, b: a - b * quotient(a, b),
-    ast.BitAnd: lambda a, b: a & b,
-    ast.BitOr: lambda a, b: a | b,
-    ast.BitXor: lambda a, b: a ^ b,
-    ast.LShift: lambda a, b: a << shift_count(b),
-    ast.RShift: lambda a, b: a >> shift_count(b),
-    ast.USub: lambda a: -a,
-    ast.Invert: lambda a: ~a,
-}
-
-
-def evaluate(node, sample):
-    if isinstance(node, ast.Name):
-        return sample["xy".index(node.id)]
-    if isinstance(node, ast.Constant):
-        return node.value
-    operands = [node.operand] if isinstance(node, ast.UnaryOp) else [node.left, node.right]
-    exact = OPERATORS[type(node.op)](*(evaluate(operand, sample) for operand in operands))
-    return (exact + 2**31) % 2**32 - 2**31
-
-
-def results(text, samples):
-    tree = ast.parse(text, mode="eval").body
-    return [evaluate(tree, sample) for sample in samples]
-
-
-def size_of(text):
-    return sum(isinstance(node, ast.expr) for node in ast.walk(ast.parse(text)))
-
-
-def random_expression(size):
-    if size == 1:
-        return random.choice("xy12")
-    if size == 2 or random.random() < 0.15:
-        return f"{random.choice('-~')}({random_expression(size - 1)})"
-    left_size = random.randrange(1, size - 1)
-    symbol = random.choice("+ - * / % & | ^ << >>".split())
-    return f"({random_expression(left_size)}) {symbol} ({random_expression(size - 1 - left_size)})"
-
-
-def run(*arguments, exit_code=0):
-    done = subprocess.run([os.environ["PROGRAM"], *arguments], capture_output=True, text=True)
-    assert done.returncode == exit_code, (done.returncode, done.stdout[:500], done.stderr[:500])
-    return done
 
 
 def build(samples, *options):

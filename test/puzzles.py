@@ -1,0 +1,162 @@
+#!/usr/bin/env python3
+"""Compares random puzzles and their hints with a plain model, which only uses `build` and ordinary
+lookups. Then tries the largest puzzles."""
+import ast
+import collections
+import os
+import random
+import re
+import subprocess
+
+from helpers import evaluate, random_expression, run, size_of
+
+CAVEAT = "Other inputs weren't tried, and may give other results."
+PUZZLE_CAVEAT = "Other inputs may give other results."
+seen = collections.Counter()
+
+
+def outcome(*arguments):
+    done = subprocess.run([os.environ["PROGRAM"], *arguments], capture_output=True, text=True)
+    return done.returncode, done.stdout
+
+
+def values(text, samples):
+    """Has None where there's no value."""
+    tree, found = ast.parse(text, mode="eval").body, []
+    for sample in samples:
+        try:
+            found.append(evaluate(tree, sample))
+        except ArithmeticError:
+            found.append(None)
+    return found
+
+
+def first_difference(text, other, samples):
+    return next((s for s, a, b in zip(samples, values(text, samples), values(other, samples)) if a != b), None)
+
+
+def outputs_of(text, samples):
+    return "--outputs=" + ",".join(map(str, values(text, samples)))
+
+
+def offer_for(text, samples):
+    exit_code, printed = outcome("solve", "plain.bank", outputs_of(text, samples))
+    return None if exit_code == 1 else printed.split("   ")[0]
+
+
+def write_samples(path, samples):
+    with open(path, "w") as file:
+        file.write("x y\n" + "".join(f"{x} {y}\n" for x, y in samples))
+
+
+def parts_of(node):
+    """In postfix order."""
+    inner = [part for child in ast.iter_child_nodes(node) if isinstance(child, ast.expr) for part in parts_of(child)]
+    return inner + [ast.unparse(node)]
+
+
+def expression(low, high):
+    return re.sub("[12]", lambda _: random.choice("0 1 2 3 5 10".split()), random_expression(random.randint(low, high)))
+
+
+def strengthened(answer, given, inputs):
+    """Leaves the final samples' bank in plain.bank."""
+    operators = [] if re.search("[&|^<>~]", answer) else ["--operators", "+ - * / % neg"]
+    constants = " ".join(["1", "2"] + re.findall(r"\d+", answer))
+    samples = list(given)
+    while True:
+        write_samples("plain", samples)
+        run("build", "plain", "plain.bank", "--size=5", "--constants", constants, *operators)
+        offer = offer_for(answer, samples)
+        miss = offer and first_difference(offer, answer, inputs)
+        if not miss:
+            return samples
+        seen["added sample"] += 1
+        samples.append(miss)
+
+
+def check_hint(attempt, answer, samples, inputs):
+    exit_code, printed = outcome("hint", "puzzle.bank", "--attempt", attempt)
+    if miss := first_difference(attempt, answer, samples + inputs):
+        seen["wrong on a sample" if miss in samples else "wrong on an input"] += 1
+        [value], [wanted] = values(attempt, [miss]), values(answer, [miss])
+        gives = "divides by zero or shifts out of range" if value is None else f"gives {value}"
+        line = f"For x = {miss[0]}, y = {miss[1]}, your attempt {gives}, but the output is {wanted}.\n"
+
+        # This has the attempt's parts, and is wrong on the samples.
+        code, lead = outcome("hint", "plain.bank", "--attempt", f"({attempt}) << 987654", outputs_of(answer, samples))
+        assert (exit_code, printed) == (code, line + lead.split("\n", 1)[1]), (answer, attempt, printed)
+        return
+
+    assert printed.startswith("Your attempt gives the outputs"), (answer, attempt, printed)
+    shown = re.findall(r"^  (.*)   \(size", printed, re.M)
+    for i, part in enumerate(sorted(parts_of(ast.parse(attempt, mode="eval").body), key=lambda part: -size_of(part))):
+        offer = offer_for(part, samples)
+        if offer is None or size_of(offer) >= size_of(part):
+            continue
+        if first_difference(offer, part, inputs):
+            seen["part passed over"] += 1
+            continue
+        seen["replacement" if i else "shorter"] += 1
+        expected = [part, offer] if i else [offer]
+        assert [ast.dump(ast.parse(text)) for text in shown] == [ast.dump(ast.parse(text)) for text in expected]
+        assert exit_code == 0 and printed.endswith(PUZZLE_CAVEAT + "\n"), (answer, attempt, printed)
+        return
+    seen["no offer"] += 1
+    assert (exit_code, shown) == (int(size_of(attempt) > 6), []), (answer, attempt, printed)
+
+
+def check_random_puzzle():
+    answer = expression(3, 11)
+    given = [(random.randint(-9, 30), random.randint(-3, 9)) for _ in range(random.randint(1, 4))]
+    x, y = random.randint(-9, 9), random.randint(-2, 3)
+    inputs = [(x + i, y + k) for i in range(25) for k in range(4)]
+    write_samples("samples", given)
+    ranges = f"y={y}..{y + 3} x={x}..{x + 24}"
+    arguments = ["puzzle", "samples", "puzzle.bank", "--size=5", "--answer", answer, "--inputs", ranges]
+    if None in (found := values(answer, given + inputs)):
+        seen["refused"] += 1
+        done = run(*arguments, exit_code=2)
+        assert done.stdout == "" and "x = {}, y = {},".format(*(given + inputs)[found.index(None)]) in done.stderr
+        return
+
+    samples = strengthened(answer, given, inputs)
+    lines = [
+        f"x = {x}, y = {y} gives {output}{'   (added)' * (i >= len(given))}\n"
+        for i, ((x, y), output) in enumerate(zip(samples, values(answer, samples)))
+    ]
+    exit_code, solution = outcome("solve", "plain.bank", outputs_of(answer, samples))
+    solution = solution.replace(CAVEAT, PUZZLE_CAVEAT)
+    assert outcome(*arguments) == (exit_code, "".join(lines) + solution), (answer, given)
+    assert outcome("solve", "puzzle.bank") == (exit_code, solution), (answer, given)
+    check_hint(expression(1, 7), answer, samples, inputs)
+    for rest in ["", f" + 0 * ({expression(3, 6)})", " + x / 31", " + x % 23 - x % 23"]:
+        check_hint(f"({answer}){rest}", answer, samples, inputs)
+
+
+def check_largest_puzzles():
+    write_samples("samples", [(3, 5), (12, 4), (7, 7), (0, 9), (-6, 2), (40, 3), (21, -8), (1, 1)])
+    puzzle = ["puzzle", "samples", "puzzle.bank", "--inputs=x=0..99999 y=1..1", "--answer"]
+    longest = "-x" + "+0" * 497 + "+x/99999"
+    assert "x = 99999, y = 1 gives -99998   (added)\n" in run(*puzzle, longest).stdout
+    assert "this is shorter" in run("hint", "puzzle.bank", "--attempt", longest).stdout
+
+    # Each of some 500 nested parts has a replacement that's only wrong on the last input.
+    nested = "-(x/99999" + "*1" * 493 + ")+x*x*x*y*y"
+    run(*puzzle, nested, "--size=5", "--constants=0", exit_code=1)
+    printed = run("hint", "puzzle.bank", "--attempt", nested, exit_code=1).stdout
+    assert "size 1000." in printed and printed.endswith("shorter than yours.\n"), printed
+
+    names = [f"v{i}" for i in range(1000)]
+    with open("samples", "w") as file:
+        file.write(" ".join(names) + "\n" + " 0" * 1000)
+    ranges = "v0=0..99999 " + " ".join(f"{name}=7..7" for name in names[1:])
+    printed = run("puzzle", "samples", "puzzle.bank", "--size=2", "--answer=-v0", "--inputs", ranges).stdout
+    assert "\n-v0   (size 2)\n" in printed, printed[-500:]
+
+
+random.seed(1)
+for _ in range(300):
+    check_random_puzzle()
+assert len(seen) == 8 and min(seen.values()) >= 10, seen
+check_largest_puzzles()

@@ -15,6 +15,35 @@ fn Range.size(self) -> Int { Int(@high) - Int(@low) + 1 }
 
 // The ranges are in the variables' order.
 pub type Inputs { ranges: List<Range>, pub readonly count: Size }
+  claim @count == combinations(@ranges, @ranges.size)
+
+// Each variable's value is in its range.
+pub spec fn Inputs.has(self, sample: [i32]) -> Bool { is_within(@ranges, sample) }
+
+// How many inputs come before this one.
+pub spec fn Inputs.position_of(self, sample: [i32]) -> Int {
+  claim if @has(sample) { 0 <= result < @count }
+
+  position_among(@ranges, sample, @ranges.size)
+}
+
+spec fn is_within(ranges: [Range], sample: [i32]) -> Bool {
+  sample.size == ranges.size and every i, range in ranges { range.low <= sample[i] <= range.high }
+}
+
+// This and the next only look at the first `n` variables.
+spec fn combinations(ranges: [Range], n: Int) -> Int {
+  if not 0 < n <= ranges.size { return 1 }
+  combinations(ranges, n - 1) * ranges[n - 1].size()
+}
+
+spec fn position_among(ranges: [Range], sample: [i32], n: Int) -> Int {
+  claim if is_within(ranges, sample) { 0 <= result < combinations(ranges, n) }
+
+  if not 0 < n <= ranges.size or sample.size != ranges.size { return 0 }
+  range = ranges[n - 1]
+  position_among(ranges, sample, n - 1) * range.size() + (Int(sample[n - 1]) - Int(range.low))
+}
 
 // Reads ranges such as "y=1..20 x=0..999".
 pub fn Inputs.parse(text: Str, names: [Text]) -> Inputs {
@@ -23,7 +52,9 @@ pub fn Inputs.parse(text: Str, names: [Text]) -> Inputs {
   }
 
   var count = 1
-  for range in ranges {
+  for i, range in ranges {
+    invariant 1 <= count <= max_count and count == combinations(ranges, i)
+
     count *= range.size()
     if count > max_count {
       fail Invalid { message: "--inputs: the ranges have over {max_count} combinations" }
@@ -43,9 +74,22 @@ pub fn Inputs.text(self, names: [Text]) -> Text {
 // The first variable changes slowest.
 pub fn Inputs.at(self, position: Size) -> Sample {
   require position < @count
+  claim @has(result)
+  claim every other: Sample {
+    if @has(other) and @position_of(other) == position { other == result }
+  }
 
   var input = List.filled(@ranges.size, i32(0)), rest = position
   for i, range in reverse @ranges {
+    invariant input.size == @ranges.size and rest >= 0
+    invariant every k in i..input.size { @ranges[k].low <= input[k] <= @ranges[k].high }
+    invariant every other: Sample {
+      if @has(other) and @position_of(other) == position {
+        position_among(@ranges, other, i) == rest
+          and every k in i..input.size { other[k] == input[k] }
+      }
+    }
+
     input[i] = i32(Int(range.low) + rest % range.size())
     rest /= range.size()
   }
@@ -56,6 +100,12 @@ pub fn Inputs.at(self, position: Size) -> Sample {
 // The inputs from `start` on, and at most `limit` of them.
 pub fn Inputs.batch(self, start: Size, limit: Size) -> List<Sample> {
   require start < @count
+  claim result.size == min(limit, @count - start) and every input in result { @has(input) }
+  claim every input: Sample {
+    if @has(input) and start <= @position_of(input) < start + result.size {
+      result[@position_of(input) - start] == input
+    }
+  }
 
   List.filled_by(min(limit, @count - start), i => @at(start + i))
 }

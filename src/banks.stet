@@ -2,6 +2,7 @@
 must only panic explicitly
 
 import bytes
+import ./expressions { Expression }
 import ./formulas { Formula }
 import ./languages { Invalid, Language }
 import ./layout { Header, SavedPuzzle, Section, directory_pair_size, trailer_size, word_size }
@@ -128,9 +129,19 @@ pub fn Bank.counts(self) -> List<Size> { @levels.map(level => level.span.count()
 
 // What the puzzle's answer gives on the samples, or none if this isn't a puzzle's bank.
 pub fn Bank.puzzle_outputs(self) -> List<i32>? {
+  claim if succeeds { (result is none) == (@puzzle is none) }
+  claim if succeeds and result is some(outputs) and @puzzle is some(puzzle) {
+    puzzle.answer.expression.gives(@language.samples, outputs)
+  }
+
   puzzle = try @puzzle
   outputs = puzzle.answer.results(@language.samples) else fail BadFile.damaged
   outputs
+}
+
+// If this is a puzzle's bank, the expression is right on every input.
+pub spec fn Bank.is_met_by(self, expression: Expression) -> Bool {
+  if @puzzle is some(puzzle) { puzzle.is_met_by(expression) }
 }
 
 // From now on it acts as an ordinary bank of its samples.
@@ -139,6 +150,8 @@ pub fn Bank.forget_puzzle(edit self) { @puzzle = none }
 // A puzzle's samples were strengthened until its offer was right on every input. That's checked
 // again before the offer is used, so that no file can make a student's program wrong.
 pub fn Bank.check_offer(self, offer: Formula) {
+  claim succeeds == @is_met_by(offer.expression)
+
   if @puzzle is some(puzzle) and puzzle.first_miss(offer) is not none { fail BadFile.damaged }
 }
 

@@ -11,6 +11,11 @@ import ./pages { BadFile }
 // and the output that's wanted there.
 pub fn first_mistake(bank: Bank, attempt: Formula, outputs: [i32]) -> (Sample, i32)? {
   require outputs.size == bank.language.samples.size
+  claim if succeeds {
+    (result is none)
+      == (attempt.expression.gives(bank.language.samples, outputs)
+        and bank.is_met_by(attempt.expression))
+  }
 
   if attempt.first_mismatch(bank.language.samples, outputs) is some(position) {
     return (bank.language.samples[position], outputs[position])
@@ -62,6 +67,21 @@ spec fn cannot_shorten(bank: Bank, part: Expression) -> Bool {
   }
 }
 
+// If this is a puzzle's bank, the replacement has the part's results on every input.
+spec fn is_safe(bank: Bank, part: Expression, replacement: Expression) -> Bool {
+  if bank.puzzle is some(puzzle) { puzzle.inputs.agree_on(replacement, part) }
+}
+
+// The bank has nothing shorter for the part, or has something that's wrong on a puzzle's input.
+spec fn may_pass_over(bank: Bank, part: Expression) -> Bool {
+  cannot_shorten(bank, part) or any other: Expression {
+    bank.language.has(other)
+      and other.size() < part.size()
+      and other.agrees_with(part, bank.language.samples)
+      and not is_safe(bank, part, other)
+  }
+}
+
 // The attempt has to give the outputs. It may use numbers and operators that the bank doesn't, and
 // so be shorter than anything in it.
 pub fn review(bank: Bank, attempt: Formula, outputs: [i32]) -> Review {
@@ -72,6 +92,12 @@ pub fn review(bank: Bank, attempt: Formula, outputs: [i32]) -> Review {
 
   claim if succeeds and result is :shorter_part(part, replacement) {
     shortens_a_part(attempt, part, replacement, bank.language.samples)
+  }
+
+  // What's offered is right on a puzzle's inputs too.
+  claim if succeeds and result is :shorter(offer) { bank.is_met_by(offer.expression) }
+  claim if succeeds and result is :shorter_part(part, replacement) {
+    is_safe(bank, part.expression, replacement.expression)
   }
 
   // Whatever is called shortest is, and "beyond the bank" is only said of what is.
@@ -86,9 +112,9 @@ pub fn review(bank: Bank, attempt: Formula, outputs: [i32]) -> Review {
     }
   }
 
-  // A student is only left without an offer if the bank can't shorten any part of the attempt.
+  // A student is only left without an offer if every part of the attempt may be passed over.
   claim if succeeds and banks.nothing_was_lost() and result is :already_shortest | :beyond_bank {
-    every part in attempt.expression.parts() { cannot_shorten(bank, part) }
+    every part in attempt.expression.parts() { may_pass_over(bank, part) }
   }
 
   if bank.shortest(outputs) is some(answer) and answer.size() < attempt.size() {
@@ -105,25 +131,51 @@ pub fn review(bank: Bank, attempt: Formula, outputs: [i32]) -> Review {
 
 data Rewrite { part: Part, replacement: Formula }
 
+spec fn Rewrite.original(self, attempt: Formula) -> Expression {
+  attempt.expression.parts().get(@part.end - 1) else attempt.expression
+}
+
+// The replacement is in the language, is smaller than the part, and has its results on the samples.
+spec fn Rewrite.shortens(self, attempt: Formula, language: Language) -> Bool {
+  replacement = @replacement.expression
+  attempt.has_part(@part)
+    and language.has(replacement)
+    and replacement.size() < @original(attempt).size()
+    and replacement.has_behavior(language.samples)
+    and replacement.agrees_with(@original(attempt), language.samples)
+}
+
+spec fn Rewrite.holds_on(self, inputs: Inputs, attempt: Formula) -> Bool {
+  inputs.agree_on(@replacement.expression, @original(attempt))
+}
+
 // Returns the part and its replacement.
 fn shorten_largest_part(bank: Bank, attempt: Formula) -> (Formula, Formula)? {
   claim if succeeds and result is some((part, replacement)) {
     shortens_a_part(attempt, part, replacement, bank.language.samples)
+      and is_safe(bank, part.expression, replacement.expression)
   }
 
   claim if succeeds and banks.nothing_was_lost() {
     match result {
       some((_, replacement)) => is_shortest(replacement, bank.language)
-      none => every part in attempt.expression.parts() { cannot_shorten(bank, part) }
+      none => every part in attempt.expression.parts() { may_pass_over(bank, part) }
     }
   }
 
   largest_first = attempt.parts(bank.language.samples).sorted_by(part => -part.size())
   var rewrites = List<Rewrite>()
   for i, part in largest_first {
+    invariant bank.puzzle is not none or rewrites.is_empty()
+    invariant every rewrite in rewrites { rewrite.shortens(attempt, bank.language) }
+    invariant if banks.nothing_was_lost() {
+      every rewrite in rewrites { is_shortest(rewrite.replacement, bank.language) }
+    }
+
     invariant if banks.nothing_was_lost() {
       every done in largest_first[..i] {
         cannot_shorten(bank, attempt.expression.parts()[done.end - 1])
+          or any rewrite in rewrites { rewrite.part.end == done.end }
       }
     }
 
@@ -136,27 +188,54 @@ fn shorten_largest_part(bank: Bank, attempt: Formula) -> (Formula, Formula)? {
   }
 
   puzzle = try bank.puzzle
-  keep_safe(edit rewrites, attempt, puzzle.inputs)
-  largest = try rewrites.first()
+  largest = rewrites[try first_safe(rewrites, attempt, puzzle.inputs)]
   (attempt.part(largest.part), largest.replacement)
 }
 
 // All the parts' results are kept for this many inputs at a time.
 const batch_size = 1000
 
-// Keeps the rewrites whose replacement has its part's results on every input. They're tried
-// together, since parts nest, and evaluating each by itself would take the square of the attempt's
-// size.
-fn keep_safe(edit rewrites: List<Rewrite>, attempt: Formula, inputs: Inputs) {
-  var done = 0
-  while done < inputs.count and not rewrites.is_empty() {
+// Returns the position of the first rewrite whose replacement has its part's results on every
+// input. They're tried together, since parts nest, and evaluating each by itself would take the
+// square of the attempt's size.
+fn first_safe(rewrites: [Rewrite], attempt: Formula, inputs: Inputs) -> Size? {
+  proved require every rewrite in rewrites { attempt.has_part(rewrite.part) }
+  claim if result is some(i) { i < rewrites.size and rewrites[i].holds_on(inputs, attempt) }
+  claim every rewrite in rewrites[..result else rewrites.size] {
+    not rewrite.holds_on(inputs, attempt)
+  }
+
+  var is_left = List.filled(rewrites.size, true), done = 0
+  while done < inputs.count and is_left.has(true) {
+    invariant is_left.size == rewrites.size and done >= 0
+    invariant every i, rewrite in rewrites {
+      if is_left[i] {
+        rewrite.holds_before(done, inputs, attempt)
+      } else {
+        not rewrite.holds_on(inputs, attempt)
+      }
+    }
+
     batch = inputs.batch(done, batch_size)
     parts = attempt.parts(batch)
-    rewrites.retain(
-      rewrite => parts[rewrite.part.end - 1].results is some(results)
-        and rewrite.replacement.gives(batch, results)
+    is_left = List.filled_by(
+      rewrites.size,
+      i => is_left[i]
+        and parts[rewrites[i].part.end - 1].results is some(results)
+        and rewrites[i].replacement.gives(batch, results),
     )
     done += batch.size
+  }
+
+  is_left.find(true)
+}
+
+spec fn Rewrite.holds_before(self, end: Int, inputs: Inputs, attempt: Formula) -> Bool {
+  every input: Sample {
+    if inputs.has(input) and inputs.position_of(input) < end {
+      value = @replacement.expression.value(input)
+      value is not none and value == @original(attempt).value(input)
+    }
   }
 }
 
@@ -191,6 +270,7 @@ pub data Lead { answer: Formula, piece: Piece }
 pub fn lead(bank: Bank, attempt: Formula?, outputs: [i32]) -> Lead? {
   require outputs.size == bank.language.samples.size
   claim if succeeds and result is some(found) { found.answer.gives(bank.language.samples, outputs) }
+  claim if succeeds and result is some(found) { bank.is_met_by(found.answer.expression) }
   claim if succeeds and result is some(found) {
     found.piece.is_step_toward(found.answer.expression)
   }

@@ -3,22 +3,32 @@
 // it's needed.
 must only panic explicitly
 
+import ./expressions { Expression }
 import ./formulas { Sample }
 import ./languages { Invalid }
 
 const max_count = 100_000
 
 // Both ends are included.
-data Range { low: i32, high: i32 } where low <= high
+pub data Range { low: i32, high: i32 } where low <= high
 
 fn Range.size(self) -> Int { Int(@high) - Int(@low) + 1 }
 
 // The ranges are in the variables' order.
-pub type Inputs { ranges: List<Range>, pub readonly count: Size }
+pub type Inputs { pub readonly ranges: List<Range>, pub readonly count: Size }
   claim @count == combinations(@ranges, @ranges.size)
 
 // Each variable's value is in its range.
 pub spec fn Inputs.has(self, sample: [i32]) -> Bool { is_within(@ranges, sample) }
+
+// On every input, both have a value, and it's the same one.
+pub spec fn Inputs.agree_on(self, one: Expression, other: Expression) -> Bool {
+  every input: Sample {
+    if @has(input) {
+      one.value(input) is not none and one.value(input) == other.value(input)
+    }
+  }
+}
 
 // How many inputs come before this one.
 pub spec fn Inputs.position_of(self, sample: [i32]) -> Int {

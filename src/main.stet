@@ -104,7 +104,8 @@ fn info(path: Path) -> u8 {
 
 fn solve(path: Path, outputs_text: Str?) -> u8 {
   claim never uses files except [files.read]
-  claim before Bank.shortest(bank, outputs) { are_wanted(outputs, bank.language, outputs_text) }
+  claim before Bank.shortest(bank, outputs) { are_wanted(outputs, bank, outputs_text) }
+  claim before messages.solution(_, answer) { is_right_on_inputs(answer, outputs_text) }
 
   claim before Console.print(message) {
     last Bank.shortest(bank, _) returned found
@@ -135,19 +136,22 @@ fn print_solution(bank: Bank, outputs: [i32]) -> u8 {
 
 fn hint(path: Path, attempt_text: Str?, outputs_text: Str?) -> u8 {
   claim never uses files except [files.read]
-  claim before hints.lead(bank, _, outputs) { are_wanted(outputs, bank.language, outputs_text) }
+  claim before hints.lead(bank, _, outputs) { are_wanted(outputs, bank, outputs_text) }
   claim before hints.review(bank, attempt, outputs) {
-    are_wanted(outputs, bank.language, outputs_text)
+    are_wanted(outputs, bank, outputs_text)
       and last attempts.parse(text, _) returned parsed
       and text == attempt_text
       and parsed.steps == attempt.steps
       and attempt.expression.gives(bank.language.samples, outputs)
+      and is_right_on_inputs(attempt, outputs_text)
   }
 
   claim before messages.correct(bank) {
     last attempts.parse(_, _) returned attempt
-      and last parse_outputs(_, _) returned outputs
+      and last goal(_, _) returned some(outputs)
+      and are_wanted(outputs, bank, outputs_text)
       and attempt.expression.gives(bank.language.samples, outputs)
+      and is_right_on_inputs(attempt, outputs_text)
   }
 
   claim before Console.print(message) {
@@ -187,11 +191,25 @@ fn hint(path: Path, attempt_text: Str?, outputs_text: Str?) -> u8 {
   0
 }
 
-// These are the outputs that were read from the text, if there was one.
-spec fn are_wanted(outputs: [i32], language: Language, given: Str?) -> Bool {
+// These are the outputs that were read from the text, if there was one. Otherwise the bank still
+// has any puzzle that it was opened with, and these are its answer's outputs.
+spec fn are_wanted(outputs: [i32], bank: Bank, given: Str?) -> Bool {
   if given is some(wanted) {
     last parse_outputs(read_for, text) returned asked
-      and (read_for, text, asked) == (language, wanted, outputs)
+      and (read_for, text, asked) == (bank.language, wanted, outputs)
+  } else {
+    every banks.open(_) returned opened { identical(opened.puzzle, bank.puzzle) }
+      and if bank.puzzle is some(puzzle) {
+        puzzle.answer.expression.gives(bank.language.samples, outputs)
+      }
+  }
+}
+
+// Without --outputs, the formula is right on every input of any puzzle in the file.
+spec fn is_right_on_inputs(formula: Formula, given: Str?) -> Bool {
+  if given is none {
+    banks.open returned _
+      and every banks.open(_) returned opened { opened.is_met_by(formula.expression) }
   }
 }
 

@@ -22,6 +22,7 @@ pub fn draft(
     bank = banks.of_content(content)
     outputs = bank.puzzle_outputs() else panic("it was built with a puzzle")
     if bank.shortest(outputs) is some(offer) and puzzle.first_miss(offer) is some(input) {
+      // allow(slow-guard): the build that follows does far more for each sample.
       language.samples.push(input)
     } else {
       return Draft { bank, content }

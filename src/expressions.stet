@@ -83,6 +83,32 @@ pub spec fn Expression.parts(self) -> [Expression] {
 
 pub spec fn Expression.has_part(self, part: Expression) -> Bool { @parts().has(part) }
 
+// `edited` is this expression with the replacement put in some of the places where it has the part.
+pub spec fn Expression.can_become(
+  self,
+  edited: Expression,
+  part: Expression,
+  replacement: Expression,
+) -> Bool {
+  claim every sample: Sample {
+    if result and replacement.value(sample) == part.value(sample) {
+      edited.value(sample) == @value(sample)
+    }
+  }
+
+  if self == part and edited == replacement { return true }
+  match self {
+    :variable(_) | :constant(_) => edited == self
+    :unary(operator, operand) => edited is :unary(same, inner)
+      and same == operator
+      and operand.can_become(inner, part, replacement)
+    :binary(operator, left, right) => edited is :binary(same, first, second)
+      and same == operator
+      and left.can_become(first, part, replacement)
+      and right.can_become(second, part, replacement)
+  }
+}
+
 pub proof fn order_is_irrelevant(
   operator: Operator,
   left: Expression,

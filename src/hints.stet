@@ -100,6 +100,16 @@ pub fn review(bank: Bank, attempt: Formula, outputs: [i32]) -> Review {
     is_safe(bank, part.expression, replacement.expression)
   }
 
+  // A student whose program is right, and who makes the replacement, still has a right program.
+  claim every edited: Expression {
+    if succeeds
+        and result is :shorter_part(part, replacement)
+        and bank.is_met_by(attempt.expression)
+        and attempt.expression.can_become(edited, part.expression, replacement.expression) {
+      bank.is_met_by(edited)
+    }
+  }
+
   // Whatever is called shortest is, and "beyond the bank" is only said of what is.
   claim if succeeds and banks.nothing_was_lost() {
     language = bank.language

@@ -85,6 +85,12 @@ fn build(samples: Path, bank: Path, options: BuildOptions) -> u8 {
 }
 
 fn set_puzzle(samples: Path, path: Path, given: PuzzleOptions, options: BuildOptions) -> u8 {
+  // Only the final bank is written, and nothing is printed until it has been.
+  claim never uses files except [files.read, pages.save]
+  claim pages.save.calls.size <= 1
+  claim before pages.save(_, _) { setter.draft returned _ }
+  claim before Console.print(_) { pages.save returned _ }
+
   var language = read_language(samples, path, options)
   puzzle = Puzzle.parse(given.answer.text(), given.inputs, language.names)
   puzzle.fit(edit language, keeps_operators: options.operators is not none)

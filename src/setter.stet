@@ -16,6 +16,11 @@ pub fn draft(
   puzzle: Puzzle,
   on_level: fn(Size, Size),
 ) -> Draft {
+  claim if succeeds {
+    puzzle.answer.expression.has_behavior((old language).samples)
+      and puzzle.is_met_by(puzzle.answer.expression)
+  }
+
   puzzle.check_values(language)
   loop {
     content = builder.build(language, size_limit, on_level, puzzle: puzzle)

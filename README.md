@@ -38,6 +38,59 @@ A teacher can ask for the whole answer, and `info BANK` shows a bank's language 
 
 The exit code is 1 if the bank has nothing to offer, and 2 for a mistake or a file that can't be used. It's 101 if standard output can't be written.
 
+## Setting a puzzle
+`puzzle` works out the outputs and constants from a teacher's own formula. `--inputs` gives each variable's range, ends included, and students' programs will be run on every combination, of which there may be up to 100000.
+
+    $ tmp/main puzzle examples/samples.txt tmp/tens.bank --answer 'x / 10 % 10' --inputs 'x=0..999 y=1..20'
+    x = 3, y = 5 gives 0
+    x = 12, y = 4 gives 1
+    x = 7, y = 7 gives 0
+    x = 0, y = 9 gives 0
+    x = -6, y = 2 gives 0
+    x = 40, y = 3 gives 4
+    x = 21, y = -8 gives 2
+    x = 1, y = 1 gives 0
+    x = 100, y = 1 gives 0   (added)
+    (x / 10) % 10   (size 5)
+    It gives these outputs on the 9 samples, and nothing shorter in the bank's language does.
+    Other inputs may give other results.
+
+The first eight samples would have let `x / 10` pass. As long as the bank's offer is wrong on an input, the first such input is added as a sample, and the bank is built again. The file of samples isn't changed. The bank is written even if the outputs are out of reach, and then the exit code is 1.
+
+`puzzle` also takes `build`'s options. The answer's numbers are added to the constants, and without `--operators`, an answer with no bit operator gets just `+ - * / % neg`. The answer is refused as an attempt would be, or if it has no value on a sample or an input.
+
+On this bank, `solve` and `hint` don't need `--outputs`. A student can start with nothing,
+
+    $ tmp/main hint tmp/tens.bank
+    A shortest answer for the 9 samples has size 5. Here's a piece of it:
+      x / 10
+    That piece gives 0, 1, 0, 0, 0, 4, 2, 0, 10.
+
+is told of the first input on which an attempt is wrong, even if it's right on the samples,
+
+    $ tmp/main hint tmp/tens.bank --attempt 'x / 10 % 5'
+    For x = 50, y = 1, your attempt gives 0, but the output is 5.
+    A shortest answer for the 9 samples has size 5. Fill in the blank:
+      (x / 10) % ?
+
+and is only offered what's right on every input.
+
+    $ tmp/main hint tmp/tens.bank --attempt '(x % 100 - x % 10) / 10'
+    Your attempt gives the outputs on the 9 samples.
+    Your attempt has size 9, and this is shorter:
+      (x / 10) % 10   (size 5)
+    It gives the same results on the 9 samples, and nothing shorter in the bank's language does.
+    Other inputs may give other results.
+
+With `--outputs`, it's an ordinary bank of the nine samples. `info` begins with the puzzle.
+
+    $ tmp/main info tmp/tens.bank | head -3
+    answer: (x / 10) % 10
+    inputs: x=0..999 y=1..20
+    outputs: 0,1,0,0,0,4,2,0,0
+
+Setting a puzzle takes one build, and one more for each sample that's added. With 100000 inputs, a hint takes about 10 ms, or up to about 1.5 s if the answer and the attempt have size 1000.
+
 ## The language
 Values are 32-bit integers that wrap, and operators work and bind as Java's do. An expression that divides by zero, or shifts by a count outside 0 to 31, on any sample has no behavior. Each variable, constant and operator counts 1 toward the size, so `-1` has size 2.
 
@@ -69,6 +122,7 @@ Each size takes about five times as much as the last, and a build has to fit in 
 - src/numbering.stet packs an operator and two earlier entry numbers into one code.
 - src/perfect_hash.stet gives each behavior of a size its own slot, which is also its entry number. No results are saved.
 - src/banks.stet tries one slot for each size, smallest first, and evaluates the expression that it finds there.
+- src/puzzles.stet compares a formula with a puzzle's answer, on the inputs that src/inputs.stet numbers. src/setter.stet adds samples, and tries each bank in memory.
 - src/layout.stet and src/pages.stet describe the file.
 - src/expressions.stet, src/grammar.stet and src/catalogs.stet define the words that the claims use, and src/proofs/ has the longer proofs. None of that runs.
 
@@ -82,7 +136,7 @@ The proofs are about runs that finish. They don't rule out a panic, or running o
    - Banks up to size 7 are compared with a plain model, and every entry of one is looked up again.
    - Small banks are compared byte for byte with src/plain.tests, and test/term.py checks the digests of eight others, of up to 41 million behaviors.
    - At size 10, a script checks the counts and 500 random expressions with an evaluator of its own.
-3. *Proved, given link 2: what's called shortest is.* Nothing smaller in the bank's language gives the results of an answer, a shorter equivalent, a part's replacement or an attempt that's called shortest. If a lookup finds nothing, nothing up to the size limit gives those outputs. A right attempt only gets no offer if the bank can't shorten any part of it. A part that's shown as a piece doesn't give the outputs by itself.
+3. *Proved, given link 2: what's called shortest is.* Nothing smaller in the bank's language gives the results of an answer, a shorter equivalent, a part's replacement or an attempt that's called shortest. If a lookup finds nothing, nothing up to the size limit gives those outputs. A right attempt only gets no offer if the bank can't shorten any part of it, except, in a puzzle, parts for which something shorter fits the samples but not the inputs. A part that's shown as a piece doesn't give the outputs by itself.
 
 **Also proved:**
 - The evaluator gives an expression's value, where each operator's result is the exact one wrapped to 32 bits. There's no result only for a division by zero or a shift out of range.
@@ -90,21 +144,25 @@ The proofs are about runs that finish. They don't rule out a panic, or running o
 - An equivalent that's offered as shorter is shorter. A shortened part is in the attempt, and its replacement is smaller and has its results.
 - A piece is a part of its answer and less than all of it, or else the answer's last step without its last operand.
 - An expression's text means that expression by Java's grammar. Once `solve` or `hint` has its verdict, it only prints the message for that, which has the text of what's offered.
-- The outputs that `solve` and `hint` look up are the ones that were read from `--outputs`, and an attempt is only called right if it gives them.
+- The outputs that `solve` and `hint` look up are the ones that were read from `--outputs`, or else those of the puzzle's answer, and an attempt is only called right if it gives them.
+- On a puzzle's bank without `--outputs`, an attempt is only called right if it has the answer's value on every combination in the ranges. A replacement has its part's value on all of them, so a right program stays right when the replacement becomes that operand. It may need parentheses there.
+- `puzzle` only accepts an answer that has a value on every sample and input. It saves at most once, and prints nothing on standard output until it has.
 - An attempt that's read as having a size over 1000 is refused before it's evaluated, and one of 1000 or less passes that check.
 - A build and a lookup turn a code into the same recipe, given the same operators and counts of entries.
 - `hint`, `solve` and `info` never change a file.
 
 **Checked on every run,** and it's proved that none skips the check:
 - An answer, a shorter equivalent or a replacement is evaluated on every sample, and is only offered if it gives exactly the requested outputs. So is the answer that a piece is taken from.
+- On a puzzle's bank without `--outputs`, the answer that `solve` prints, a shorter equivalent and the answer that a piece is taken from are also compared with the teacher's on every input. If one differs, the bank is refused as damaged.
 - Each expression that's shown is read again as an attempt, and has to be accepted as the same one. One with a blank in it isn't, and is only tested.
 - Every byte of content that's read from a bank comes from the right place in a page that passed its checksum, as long as the file doesn't change while it's open.
 - A build only drops a candidate as a repeat after comparing all its results.
 
 **Only tested:**
-- Reading the command line, the samples, the outputs and an attempt. Short and random attempts are compared with src/java.tests, a model of how Java reads them.
+- Reading the command line, the samples, the outputs, the ranges and an attempt. Short and random attempts are compared with src/java.tests, a model of how Java reads them.
 - The rest of each message, including how the blank is put in, and that agreement is only claimed on the samples.
 - Which of several shortest expressions is kept, and that no behavior is kept twice.
 - Which piece or part is chosen.
+- A puzzle's constants and operators, the order of its inputs, which samples are added and that they're enough, and that its answer and ranges come back from the file. test/puzzles.py compares 300 random puzzles and their hints with a plain model.
 - That the checksums catch damage, and that a crash during a build leaves the old bank or the new one. They only catch accidents. Someone who forges a bank can make it miss an answer or offer a longer one.
 - That a behavior takes only a few bytes.

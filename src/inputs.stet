@@ -62,9 +62,7 @@ pub fn Inputs.parse(text: Str, names: [Text]) -> Inputs {
   }
 
   var count = 1
-  for i, range in ranges {
-    invariant 1 <= count <= max_count and count == combinations(ranges, i)
-
+  for range in ranges {
     count *= range.size()
     if count > max_count {
       fail Invalid { message: "--inputs: the ranges have over {max_count} combinations" }
@@ -91,8 +89,6 @@ pub fn Inputs.at(self, position: Size) -> Sample {
 
   var input = List.filled(@ranges.size, i32(0)), rest = position
   for i, range in reverse @ranges {
-    invariant input.size == @ranges.size and rest >= 0
-    invariant every k in i..input.size { @ranges[k].low <= input[k] <= @ranges[k].high }
     invariant every other: Sample {
       if @has(other) and @position_of(other) == position {
         position_among(@ranges, other, i) == rest

@@ -1,8 +1,9 @@
 # Notes
 
 ## Open questions
-1. `info` writes a puzzle's answer "as offers are". Should that include the size? For now it's the expression alone, as in `answer: (x / 10) % 10`.
-2. `info` writes a puzzle's outputs "with commas". Should a space follow each? For now none does, as in `outputs: 0,1,0`, so the list can be pasted after `--outputs`.
+1. A teacher's formula needn't be a shortest one, so choosing its piece "as pieces are today" can give the whole answer away, as with `x % 10 * y + 0`. Rule 4 forbids that, so it outranks the ticket on just those hints. Is what's shown instead what you want?
+   - If a piece, or the text beside a blank, would contain a right answer, the hint is taken from that shorter answer. So the student sees `(x % 10) * ?`, and not `(x % 10) * y` or `((x % 10) * y) + ?`.
+   - A piece that gives the outputs on the samples gets a blank for its last operand, even if it's wrong on one of the puzzle's inputs.
 
 ## Rules that must always hold
 1. An answer that I'm offered gives exactly the outputs that I asked for, on every sample.
@@ -21,7 +22,8 @@ Rules 1 to 9 hold for a puzzle's bank too.
 
 ## Other rules
 - An attempt may use any operator, and any number up to 2147483647, even if the bank's language doesn't. "Nothing shorter" is only ever said of the bank's language.
-- What's offered keeps to the bank's language, even where the attempt has other numbers. So `x * 3 + 0` only becomes `x * 3` if 3 is in `--constants`.
+- What's offered keeps to the bank's language, even where the attempt has other numbers. So `x * 3 + 0` only becomes `x * 3` if 3 is in `--constants`. Only a piece of the teacher's formula may go outside the language.
+- If a puzzle is out of reach, `hint` without `--outputs` takes the piece for a missing or wrong attempt from the teacher's formula, and exits with 0. The piece keeps the teacher's operators and order of operands, and the results that are listed are the ones that it gives on the samples. A puzzle that's within reach never gets such a piece.
 - A piece doesn't give the requested outputs by itself. It's offered as part of an answer that was evaluated and gives them. A part's replacement gives that part's results.
 - If the bank has nothing shorter for a right attempt, the attempt's largest part that the bank can shorten is shown with its replacement. On a puzzle's bank without `--outputs`, a part is passed over if its replacement lacks its results on an input.
 - A right attempt with no such part is called shortest if it's at most one larger than the size limit, since every smaller size has been ruled out.
@@ -30,6 +32,7 @@ Rules 1 to 9 hold for a puzzle's bank too.
 - In samples and lists, commas or spaces separate the items. In a file of samples, `#` starts a comment.
 - `build` shows each size's count on standard error as it goes, and `puzzle` does so each time that it starts again. Both replace the file that they're given for the bank, unless that's the file of samples. `puzzle` only writes its final bank.
 - A range is written with no spaces, as in `x=-5..5`, and its ends are decimal.
+- `info` writes a puzzle's answer with no size, and its outputs with no spaces.
 - If a puzzle's answer has no value on both a sample and an input, the sample is the one that's named.
 - `--operators` is used as it's given, even if it lacks an operator of the puzzle's answer.
 - A bank holds at most 2^30 behaviors, and a build that would pass that fails.

@@ -6,6 +6,7 @@ import ./inputs { Inputs }
 import ./languages { Language }
 import ./operators { Operator }
 import ./pages { BadFile }
+import ./puzzles { Puzzle }
 
 // Returns the first sample, or else the first of a puzzle's inputs, on which the attempt is wrong,
 // and the output that's wanted there.
@@ -301,10 +302,17 @@ pub fn lead(bank: Bank, attempt: Formula?, outputs: [i32]) -> Lead? {
   bank.check_offer(answer)
   proof languages.has_every_part(bank.language, answer.expression)
   samples = bank.language.samples
+  Lead { piece: next_piece(answer, samples, known_results(attempt, samples)), answer }
+}
 
-  // Parts are compared by their results, so a student who wrote one another way has it too.
-  known = Set.of((attempt?.parts(samples) else []).filter_map(part => part.results))
-  Lead { piece: next_piece(answer, samples, known), answer }
+// The first piece of a puzzle's own answer that the attempt doesn't work out yet.
+pub fn teachers_piece(puzzle: Puzzle, attempt: Formula?, samples: [Sample]) -> Piece {
+  next_piece(puzzle.answer, samples, known_results(attempt, samples))
+}
+
+// Parts are compared by their results, so a student who wrote one another way has it too.
+fn known_results(attempt: Formula?, samples: [Sample]) -> Set<List<i32>> {
+  Set.of((attempt?.parts(samples) else []).filter_map(part => part.results))
 }
 
 fn next_piece(answer: Formula, samples: [Sample], known: Set<List<i32>>) -> Piece {

@@ -3,7 +3,6 @@ import ./builder
 import ./model
 import ./pages
 import ./parser
-import ./puzzles { Puzzle }
 
 with Fs, Disk, FileInfo, FileControl = FakeDisk.new()
 
@@ -86,7 +85,11 @@ test "if no replacement is right on the inputs, none is offered" {
 fn piece_for(bank: Bank, goal: Str, attempt: Str?) -> Text {
   formula = attempt.map(text => parser.parse(text, names))
   found = lead(bank, formula, outputs_of(bank, goal)) else return "none"
-  match found.piece {
+  described(found.piece)
+}
+
+fn described(piece: Piece) -> Text {
+  match piece {
     :part(part) => part.text(names)
     :last_step(operator, left) => "{left?.text(names) else ""} {operator.word} ?"
     :leaf => "a leaf"
@@ -125,4 +128,20 @@ test "a student who follows the pieces reaches the last step of any answer" {
 
     expect lead(bank, attempt, outputs) is some(found) and (found.piece is :leaf) == (size == 1)
   }
+}
+
+fn taught(answer: Str, attempt: Str?, ranges: Str = "x=0..99 y=1..3") -> Text {
+  samples: List<Sample> = [[3, 5], [12, 4], [7, 7], [0, 9], [-6, 2], [40, 3]]
+  formula = attempt.map(text => parser.parse(text, names))
+  described(teachers_piece(Puzzle.parse(answer, ranges, names), formula, samples))
+}
+
+test "a piece of the teacher's formula builds on the attempt, and keeps the teacher's order" {
+  answer = "(1 + x) * (y << 2) / 6"
+  expect taught(answer, each(none, "y * 4", "y / 0")) == "1 + x"
+  expect taught(answer, each("x + 1", "(x + 1) / 0")) == "y << 2"
+  expect taught(answer, "x + 1 + y * 4") == "(1 + x) * (y << 2)"
+  expect taught(answer, "4 * (x * y + y)") == "(1 + x) * (y << 2) / ?"
+  expect taught("~(x * 7)", "7 * x") == " ~ ?"
+  expect taught("7 % y", none) == "7 % ?"
 }

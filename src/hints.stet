@@ -305,9 +305,51 @@ pub fn lead(bank: Bank, attempt: Formula?, outputs: [i32]) -> Lead? {
   Lead { piece: next_piece(answer, samples, known_results(attempt, samples)), answer }
 }
 
-// The first piece of a puzzle's own answer that the attempt doesn't work out yet.
-pub fn teachers_piece(puzzle: Puzzle, attempt: Formula?, samples: [Sample]) -> Piece {
-  next_piece(puzzle.answer, samples, known_results(attempt, samples))
+// The first piece of a puzzle's own answer that the attempt doesn't work out yet. That answer may
+// not be a shortest one, so a part of it can be an answer too, which mustn't be given away.
+pub fn teachers_piece(
+  puzzle: Puzzle,
+  attempt: Formula?,
+  samples: [Sample],
+  outputs: [i32],
+) -> Piece {
+  known = known_results(attempt, samples)
+  var source = copy puzzle.answer
+  loop {
+    var piece = next_piece(source, samples, known)
+    if piece is :part(part) and part.gives(samples, outputs) { piece = last_step_of(part) }
+    shown = piece.shown() else return piece
+    source = first_right_part(puzzle, shown, samples, outputs) else return piece
+  }
+}
+
+// What the student sees written out in full.
+fn Piece.shown(self) -> Formula? {
+  match self {
+    :part(part) => part
+    :last_step(_, left) => left
+    :leaf => none
+  }
+}
+
+// Returns the first part of the formula, or all of it, that would be called right as an attempt.
+// The parts are tried together, as in `first_safe`.
+fn first_right_part(
+  puzzle: Puzzle,
+  formula: Formula,
+  samples: [Sample],
+  outputs: [i32],
+) -> Formula? {
+  var left = formula.parts(samples).filter(part => part.results == outputs), done = 0
+  while done < puzzle.inputs.count and not left.is_empty() {
+    batch = puzzle.inputs.batch(done, batch_size)
+    wanted = try puzzle.answer.results(batch)
+    parts = formula.parts(batch)
+    left.retain(part => parts[part.end - 1].results == wanted)
+    done += batch.size
+  }
+
+  formula.part(try left.first())
 }
 
 // Parts are compared by their results, so a student who wrote one another way has it too.
@@ -319,7 +361,11 @@ fn next_piece(answer: Formula, samples: [Sample], known: Set<List<i32>>) -> Piec
   claim result.is_step_toward(answer.expression)
 
   if first_missing_part(answer, samples, known) is some(part) { return :part(part) }
-  (operator, operands) = answer.split() else return :leaf
+  last_step_of(answer)
+}
+
+fn last_step_of(formula: Formula) -> Piece {
+  (operator, operands) = formula.split() else return :leaf
   :last_step(operator, if operator.is_unary { none } else { operands[0] })
 }
 

@@ -133,7 +133,9 @@ test "a student who follows the pieces reaches the last step of any answer" {
 fn taught(answer: Str, attempt: Str?, ranges: Str = "x=0..99 y=1..3") -> Text {
   samples: List<Sample> = [[3, 5], [12, 4], [7, 7], [0, 9], [-6, 2], [40, 3]]
   formula = attempt.map(text => parser.parse(text, names))
-  described(teachers_piece(Puzzle.parse(answer, ranges, names), formula, samples))
+  puzzle = Puzzle.parse(answer, ranges, names)
+  outputs = puzzle.answer.results(samples) else panic("it has results")
+  described(teachers_piece(puzzle, formula, samples, outputs))
 }
 
 test "a piece of the teacher's formula builds on the attempt, and keeps the teacher's order" {
@@ -144,4 +146,35 @@ test "a piece of the teacher's formula builds on the attempt, and keeps the teac
   expect taught(answer, "4 * (x * y + y)") == "(1 + x) * (y << 2) / ?"
   expect taught("~(x * 7)", "7 * x") == " ~ ?"
   expect taught("7 % y", none) == "7 % ?"
+}
+
+test "a right answer inside the teacher's formula isn't shown, as a piece or beside a blank" {
+  answer = each("x % 10 * y + 0", "x % 10 * y * 1 % 1000", "-(-(x % 10 * y))", "x % 10 * y + 1 - 1")
+  expect taught(answer, none) == "x % 10"
+  expect taught(answer, each("x % 10", "x % 10 * y + 1", "x % 10 * y + x / 41")) == "x % 10 * ?"
+}
+
+test "the teacher's pieces only change where they'd show a right answer" {
+  expect taught("y * 0 + x % 10 * y", none) == "y * 0"
+  expect taught("y * 0 + x % 10 * y", "0") == "x % 10"
+  expect taught("y * 0 + x % 10 * y", "x % 10 + 0") == "x % 10 * ?"
+  expect taught("x % 10 * y + y * 0", "x % 10 * y + 1") == "y * 0"
+
+  // This part is right on every input, but wrong on a sample.
+  expect taught("(x % 7 + 7) % 7", none) == "x % 7"
+}
+
+test "a part that only gives the outputs on the samples gets a blank, and is then built on" {
+  answer = "x % 10 * y + x / 50"
+  expect taught(answer, "x % 10") == "x % 10 * ?"
+  expect taught(answer, "x % 10 * y") == "x / 50"
+  expect taught(answer, "x % 10 * y + x / 60") == "(x % 10) * y + ?"
+}
+
+test "a part that's wrong on even one input isn't taken for a right answer" {
+  // Inputs are tried in batches, so these are at the ends of some.
+  at = 1000 + each(0, 999, 1000, 2499)
+  answer = "x * y + 1 / (1 + (x - {at}) * (x - {at}))"
+  expect taught(answer, "x * y + 0 + 7", "x=1000..3499 y=1..1") == "x * y + ?"
+  expect taught(answer, "x * y + 0 + 7", "x=4000..6499 y=1..1") == "x * ?"
 }

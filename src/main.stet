@@ -168,8 +168,14 @@ fn hint(path: Path, attempt_text: Str?, outputs_text: Str?) -> u8 {
 
   claim before Console.print(message) {
     every hints.lead(bank, _, _) returned found {
-      message
-        == if found is some(lead) { messages.lead(bank, lead) } else { messages.out_of_reach(bank) }
+      if found is some(lead) {
+        message == messages.lead(bank, lead)
+      } else if bank.puzzle is none {
+        message == messages.out_of_reach(bank)
+      } else {
+        last hints.teachers_piece(_, _, _, _) returned piece
+          and message == messages.teachers_piece(bank, piece)
+      }
     }
   }
 
@@ -188,12 +194,18 @@ fn hint(path: Path, attempt_text: Str?, outputs_text: Str?) -> u8 {
     }
   }
 
-  lead = hints.lead(bank, attempt, outputs) else {
+  if hints.lead(bank, attempt, outputs) is some(lead) {
+    Console.print(messages.lead(bank, lead))
+    return 0
+  }
+
+  puzzle = bank.puzzle else {
     Console.print(messages.out_of_reach(bank))
     return 1
   }
 
-  Console.print(messages.lead(bank, lead))
+  piece = hints.teachers_piece(puzzle, attempt, bank.language.samples, outputs)
+  Console.print(messages.teachers_piece(bank, piece))
   0
 }
 

@@ -470,13 +470,12 @@ test "with --outputs, a puzzle's bank is an ordinary one" with scenarios {
 test "on a puzzle that's out of reach, an attempt is still tried on the inputs" with scenarios {
   with_puzzle(() => {
     expect run_command("puzzle samples c {beyond}").exit_code == 1
-    expect run_command("hint c '--attempt=x / 10 * y + 1'") == printed(
-      [
-        "For x = 100, y = 1, your attempt gives 11, but the output is 1.",
-        "Nothing of size 5 or less in the bank's language gives these outputs.",
-      ],
-      1,
-    )
+    expect run_command("hint c '--attempt=x / 10 * y + 1'") == printed([
+      "For x = 100, y = 1, your attempt gives 11, but the output is 1.",
+      "Nothing of size 5 or less in the bank's language gives these outputs.",
+      "Fill in the blank from the teacher's formula:",
+      "  ((x / 10) % 10) * y + ?",
+    ])
   })
 }
 
@@ -504,5 +503,69 @@ test "a puzzle's hint only replaces a part with what has its results on every in
         "can be written as:",
         "  (x / 10) * y   (size 5)",
       ]
+  })
+}
+
+const ranges = "'--inputs=x=0..999 y=1..20'"
+
+test "a puzzle that's out of reach gets its hints from the teacher's formula" with scenarios {
+  with_puzzle(() => {
+    nothing = "Nothing of size 9 or less in the bank's language gives these outputs."
+    expect outcome("puzzle samples b '--answer=x * (x + 1) * (2 * x + 1) / 6' {ranges}")
+      == (1, lesson_lines([14, 650, 140, 0, -55, 22140, 3311, 1]) + [nothing])
+    expect run_command("hint b") == printed([
+      nothing,
+      "Here's a piece of the teacher's formula:",
+      "  x + 1",
+      "That piece gives 4, 13, 8, 1, -5, 41, 22, 2.",
+    ])
+    expect run_command("hint b '--attempt=x * x + x'") == printed([
+      "For x = 3, y = 5, your attempt gives 12, but the output is 14.",
+      nothing,
+      "Here's a piece of the teacher's formula:",
+      "  2 * x",
+      "That piece gives 6, 24, 14, 0, -12, 80, 42, 2.",
+    ])
+
+    blank = [
+      nothing,
+      "Fill in the blank from the teacher's formula:",
+      "  (x * (x + 1) * (2 * x + 1)) / ?",
+    ]
+
+    expect run_command("hint b '--attempt=(x + x + 1) * (x * x + x)'")
+      == printed(["For x = 3, y = 5, your attempt gives 84, but the output is 14."] + blank)
+    expect run_command("hint b '--attempt=(x * x * x * 2 + x * x * 3 + x) / 6 + x / 500'")
+      == printed(
+        ["For x = 500, y = 1, your attempt gives 41791751, but the output is 41791750."] + blank
+      )
+    expect run_command("hint b --outputs=14,650,140,0,-55,22140,3311,1") == printed([nothing], 1)
+    expect run_command("solve b") == printed([nothing], 1)
+  })
+}
+
+test "a piece of the teacher's formula may have an operator that was left out" with scenarios {
+  with_puzzle(() => {
+    nothing = "Nothing of size 5 or less in the bank's language gives these outputs."
+    expect outcome("puzzle samples c '--answer=x % 10 * y' {ranges} --size=5 '--operators=+ - *'")
+      == (1, lesson_lines([15, 8, 49, 0, -12, 0, -8, 1]) + [nothing])
+    expect run_command("hint c '--attempt=x / (y - 5)'") == printed([
+      "For x = 3, y = 5, your attempt divides by zero or shifts out of range, but the output is 15.",
+      nothing,
+      "Here's a piece of the teacher's formula:",
+      "  x % 10",
+      "That piece gives 3, 2, 7, 0, -6, 0, 1, 1.",
+    ])
+  })
+}
+
+test "a teacher's formula with a needless last step doesn't give the answer away" with scenarios {
+  with_puzzle(() => {
+    expect outcome("puzzle samples c '--answer=x % 10 * y % 1000' {ranges} --size=3").0 == 1
+    for attempt in ["x%10", "x%10*y+1"] {
+      (exit_code, lines) = outcome("hint c --attempt={attempt}")
+      expect exit_code == 0
+      expect lines[2..] == ["Fill in the blank from the teacher's formula:", "  (x % 10) * ?"]
+    }
   })
 }

@@ -4,7 +4,7 @@ import ./attempts
 import ./banks { Bank }
 import ./formulas { Formula }
 import ./grammar
-import ./hints { Lead, Review }
+import ./hints { Lead, Piece, Review }
 import ./languages { Language }
 
 pub fn level_line(size: Size, count: Size) -> Text { "size {size}: {behaviors(count)}" }
@@ -101,12 +101,24 @@ pub fn lead(bank: Bank, found: Lead) -> Text {
     result.contains("piece of it:\n  {written(part, bank.language.names)}\n")
   }
 
-  language = bank.language
-  opening = "A shortest answer for {the_samples(bank)} has size {found.answer.size()}."
-  match found.piece {
+  "A shortest answer for {the_samples(bank)} has size {found.answer.size()}. "
+    + piece_lines(bank.language, found.piece, "a piece of it", "the blank")
+}
+
+pub fn teachers_piece(bank: Bank, piece: Piece) -> Text {
+  "{out_of_reach(bank)}\n" + piece_lines(
+    bank.language,
+    piece,
+    "a piece of the teacher's formula",
+    "the blank from the teacher's formula",
+  )
+}
+
+fn piece_lines(language: Language, piece: Piece, a_piece: Str, the_blank: Str) -> Text {
+  match piece {
     :part(part) => {
       results = part.results(language.samples) else panic("an answer has results in every part")
-      "{opening} Here's a piece of it:\n  {written(part, language.names)}\n"
+      "Here's {a_piece}:\n  {written(part, language.names)}\n"
         + "That piece gives {results.map(value => "{value}").join(", ")}."
     }
     :last_step(operator, left) => {
@@ -116,9 +128,9 @@ pub fn lead(bank: Bank, found: Lead) -> Text {
         none => Formula.unary(operator, blank)
       }
 
-      "{opening} Fill in the blank:\n  {outline.text(language.names + ["?"])}"
+      "Fill in {the_blank}:\n  {outline.text(language.names + ["?"])}"
     }
-    :leaf => "{opening} One variable or constant is enough."
+    :leaf => "One variable or constant is enough."
   }
 }
 

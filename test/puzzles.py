@@ -75,6 +75,58 @@ def strengthened(answer, given, inputs):
         samples.append(miss)
 
 
+def tree_of(text):
+    return ast.parse(text, mode="eval").body
+
+
+def operands_of(text):
+    return [ast.unparse(child) for child in ast.iter_child_nodes(tree_of(text)) if isinstance(child, ast.expr)]
+
+
+def first_missing(text, known, samples):
+    for operand in operands_of(text):
+        if size_of(operand) > 1 and values(operand, samples) not in known:
+            return first_missing(operand, known, samples) or operand
+
+
+def teachers_piece(answer, known, samples, inputs):
+    """Returns a part, and whether its last operand is left blank."""
+    missing = first_missing(answer, known, samples)
+    part, has_blank = missing or answer, not missing or not first_difference(missing, answer, samples)
+    for shown in operands_of(part)[:-1] if has_blank else [part]:
+        for inner in parts_of(tree_of(shown)):
+            if not first_difference(inner, answer, samples + inputs):
+                seen["answer kept back"] += 1
+                return teachers_piece(inner, known, samples, inputs)
+    return part, has_blank
+
+
+def check_teachers_piece(printed, attempt, answer, samples, inputs):
+    known = [values(part, samples) for part in parts_of(tree_of(attempt))] if attempt else []
+    part, has_blank = teachers_piece(answer, known, samples, inputs)
+    opening, shown, *rest = printed.splitlines()
+    expected = tree_of(part)
+    if has_blank:
+        seen["teacher's blank"] += 1
+        setattr(expected, "right" if isinstance(expected, ast.BinOp) else "operand", tree_of("blank"))
+        lines = ["Fill in the blank from the teacher's formula:"]
+    else:
+        seen["teacher's piece"] += 1
+        results = ", ".join(map(str, values(shown.strip(), samples)))
+        lines = ["Here's a piece of the teacher's formula:", f"That piece gives {results}."]
+    assert [opening, *rest] == lines, (answer, attempt, printed)
+    assert ast.dump(tree_of(shown.strip().replace("?", "blank"))) == ast.dump(expected), (answer, attempt, printed)
+    return part
+
+
+def check_lead(exit_code, printed, plain, attempt, answer, samples, inputs):
+    """`plain` is what an ordinary bank says. Returns the teacher's part, if one was used."""
+    assert exit_code == 0 and printed.startswith(plain), (answer, attempt, printed)
+    if plain.endswith("gives these outputs.\n"):
+        return check_teachers_piece(printed[len(plain):], attempt, answer, samples, inputs)
+    assert printed == plain, (answer, attempt, printed)
+
+
 def check_hint(attempt, answer, samples, inputs):
     exit_code, printed = outcome("hint", "puzzle.bank", "--attempt", attempt)
     if miss := first_difference(attempt, answer, samples + inputs):
@@ -84,13 +136,12 @@ def check_hint(attempt, answer, samples, inputs):
         line = f"For x = {miss[0]}, y = {miss[1]}, your attempt {gives}, but the output is {wanted}.\n"
 
         # This has the attempt's parts, and is wrong on the samples.
-        code, lead = outcome("hint", "plain.bank", "--attempt", f"({attempt}) << 987654", outputs_of(answer, samples))
-        assert (exit_code, printed) == (code, line + lead.split("\n", 1)[1]), (answer, attempt, printed)
-        return
+        _, lead = outcome("hint", "plain.bank", "--attempt", f"({attempt}) << 987654", outputs_of(answer, samples))
+        return check_lead(exit_code, printed, line + lead.split("\n", 1)[1], attempt, answer, samples, inputs)
 
     assert printed.startswith("Your attempt gives the outputs"), (answer, attempt, printed)
     shown = re.findall(r"^  (.*)   \(size", printed, re.M)
-    for i, part in enumerate(sorted(parts_of(ast.parse(attempt, mode="eval").body), key=lambda part: -size_of(part))):
+    for i, part in enumerate(sorted(parts_of(tree_of(attempt)), key=lambda part: -size_of(part))):
         offer = offer_for(part, samples)
         if offer is None or size_of(offer) >= size_of(part):
             continue
@@ -106,8 +157,18 @@ def check_hint(attempt, answer, samples, inputs):
     assert (exit_code, shown) == (int(size_of(attempt) > 6), []), (answer, attempt, printed)
 
 
-def check_random_puzzle():
-    answer = expression(3, 11)
+def follow_hints(answer, samples, inputs):
+    """A student who works out each of the teacher's pieces ends up with a right answer."""
+    _, plain = outcome("hint", "plain.bank", outputs_of(answer, samples))
+    part = check_lead(*outcome("hint", "puzzle.bank"), plain, None, answer, samples, inputs)
+    done = []
+    while part and first_difference(part, answer, samples + inputs):
+        assert part not in done, (answer, done)
+        done.append(part)
+        part = check_hint(" + ".join(f"({text})" for text in done) + " + 1 / 0", answer, samples, inputs)
+
+
+def check_random_puzzle(answer):
     given = [(random.randint(-9, 30), random.randint(-3, 9)) for _ in range(random.randint(1, 4))]
     x, y = random.randint(-9, 9), random.randint(-2, 3)
     inputs = [(x + i, y + k) for i in range(25) for k in range(4)]
@@ -129,8 +190,9 @@ def check_random_puzzle():
     solution = solution.replace(CAVEAT, PUZZLE_CAVEAT)
     assert outcome(*arguments) == (exit_code, "".join(lines) + solution), (answer, given)
     assert outcome("solve", "puzzle.bank") == (exit_code, solution), (answer, given)
+    follow_hints(answer, samples, inputs)
     check_hint(expression(1, 7), answer, samples, inputs)
-    for rest in ["", f" + 0 * ({expression(3, 6)})", " + x / 31", " + x % 23 - x % 23"]:
+    for rest in ["", f" + 0 * ({expression(3, 6)})", " + x / 31", " + x % 23 - x % 23", " + 1"]:
         check_hint(f"({answer}){rest}", answer, samples, inputs)
 
 
@@ -147,6 +209,13 @@ def check_largest_puzzles():
     printed = run("hint", "puzzle.bank", "--attempt", nested, exit_code=1).stdout
     assert "size 1000." in printed and printed.endswith("shorter than yours.\n"), printed
 
+    # Each of some 500 nested parts of the teacher's formula is only wrong on the last input.
+    nested = "x*x*x*y*y" + "*1" * 493 + "+x/99999"
+    run(*puzzle, nested, "--size=3", exit_code=1)
+    assert run("hint", "puzzle.bank").stdout.splitlines()[2] == "  x * x"
+    printed = run("hint", "puzzle.bank", "--attempt", nested.replace("99999", "100000")).stdout
+    assert printed.endswith("formula:\n  x * x * x * y * y" + " * 1" * 493 + " + ?\n"), printed
+
     names = [f"v{i}" for i in range(1000)]
     with open("samples", "w") as file:
         file.write(" ".join(names) + "\n" + " 0" * 1000)
@@ -157,6 +226,9 @@ def check_largest_puzzles():
 
 random.seed(1)
 for _ in range(300):
-    check_random_puzzle()
-assert len(seen) == 8 and min(seen.values()) >= 10, seen
+    check_random_puzzle(expression(3, 11))
+for _ in range(100):
+    needless = random.choice(["({}) * 1", "-(-({}))", "({}) + y - y", "0 * x + ({})", "({}) + x / 31"])
+    check_random_puzzle(needless.format(expression(7, 13)))
+assert len(seen) == 11 and min(seen.values()) >= 10, seen
 check_largest_puzzles()

@@ -373,12 +373,23 @@ fn last_step_of(formula: Formula) -> Piece {
 fn first_missing_part(formula: Formula, samples: [Sample], known: Set<List<i32>>) -> Formula? {
   claim if result is some(part) { is_inner_part(part.expression, formula.expression) }
 
-  (_, operands) = try formula.split()
-  for operand in operands {
-    results = operand.results(samples) else panic("an answer has results in every part")
-    if operand.size() > 1 and not known.has(results) {
-      return first_missing_part(operand, samples, known) else operand
-    }
+  // A teacher's formula can nest deeply, so all the parts are evaluated in one pass.
+  parts = formula.parts(samples)
+  var at = parts.size - 1
+  while missing_operand(parts, at, known) is some(operand) { at = operand }
+  if at == parts.size - 1 { none } else { formula.part(parts[at]) }
+}
+
+// Returns the position of this part's first operand that has an operator and isn't known.
+fn missing_operand(parts: [Part], at: Size, known: Set<List<i32>>) -> Size? {
+  if parts[at].size() == 1 { return none }
+
+  // The last operand ends just before its operator, and any other just before that one starts.
+  last = at - 1
+  first = if parts[last].start == parts[at].start { last } else { parts[last].start - 1 }
+  for operand in [first, last] {
+    results = parts[operand].results else panic("an answer has results in every part")
+    if parts[operand].size() > 1 and not known.has(results) { return operand }
   }
 
   none

@@ -216,6 +216,12 @@ def check_largest_puzzles():
     printed = run("hint", "puzzle.bank", "--attempt", nested.replace("99999", "100000")).stdout
     assert printed.endswith("formula:\n  x * x * x * y * y" + " * 1" * 493 + " + ?\n"), printed
 
+    # The first piece is under some 500 operators, and has many results to list.
+    write_samples("samples", [(x, 1) for x in range(20000)])
+    run(*puzzle, "x*x*y" + "+x+y" * 248, "--size=2", exit_code=1)
+    squares = ", ".join(str(x * x) for x in range(20000))
+    assert run("hint", "puzzle.bank").stdout.endswith(f"\n  x * x\nThat piece gives {squares}.\n")
+
     names = [f"v{i}" for i in range(1000)]
     with open("samples", "w") as file:
         file.write(" ".join(names) + "\n" + " 0" * 1000)

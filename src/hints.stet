@@ -313,12 +313,31 @@ pub fn teachers_piece(
   samples: [Sample],
   outputs: [i32],
 ) -> Piece {
+  proved require puzzle.answer.expression.gives(samples, outputs)
+
+  // It's a step toward the teacher's formula, or toward a part of it that gives the outputs too.
+  claim any goal in puzzle.answer.expression.parts() {
+    goal.gives(samples, outputs) and result.is_step_toward(goal)
+  }
+
+  claim if result is :part(part) { not part.expression.gives(samples, outputs) }
+
+  // No right answer can be copied out of it.
+  claim if result is :part(written) | :last_step(_, some(written)) {
+    every part in written.expression.parts() { not is_right(puzzle, part, samples, outputs) }
+  }
+
   known = known_results(attempt, samples)
   var source = copy puzzle.answer
   loop {
+    invariant puzzle.answer.expression.has_part(source.expression)
+    invariant source.expression.gives(samples, outputs)
+
+    proof expressions.has_parts_of_part(puzzle.answer.expression, source.expression)
     var piece = next_piece(source, samples, known)
     if piece is :part(part) and part.gives(samples, outputs) { piece = last_step_of(part) }
     shown = piece.shown() else return piece
+    proof expressions.has_parts_of_part(puzzle.answer.expression, shown.expression)
     source = first_right_part(puzzle, shown, samples, outputs) else return piece
   }
 }
@@ -332,24 +351,54 @@ fn Piece.shown(self) -> Formula? {
   }
 }
 
-// Returns the first part of the formula, or all of it, that would be called right as an attempt.
-// The parts are tried together, as in `first_safe`.
+// It would be called right as an attempt.
+spec fn is_right(puzzle: Puzzle, part: Expression, samples: [Sample], outputs: [i32]) -> Bool {
+  part.gives(samples, outputs) and puzzle.is_met_by(part)
+}
+
+// Returns the first part of the formula that's right, which may be all of it. The parts are tried
+// together, as in `first_safe`.
 fn first_right_part(
   puzzle: Puzzle,
   formula: Formula,
   samples: [Sample],
   outputs: [i32],
 ) -> Formula? {
-  var left = formula.parts(samples).filter(part => part.results == outputs), done = 0
-  while done < puzzle.inputs.count and not left.is_empty() {
+  claim if result is some(part) {
+    formula.expression.has_part(part.expression)
+      and is_right(puzzle, part.expression, samples, outputs)
+  } else {
+    every part in formula.expression.parts() { not is_right(puzzle, part, samples, outputs) }
+  }
+
+  on_samples = formula.parts(samples)
+  var is_left = on_samples.map(part => part.results == outputs), done = 0
+  while done < puzzle.inputs.count and is_left.has(true) {
+    invariant is_left.size == formula.size() and done >= 0
+    invariant every i, part in formula.expression.parts() {
+      if is_left[i] {
+        part.gives(samples, outputs) and is_right_before(done, puzzle, part)
+      } else {
+        not is_right(puzzle, part, samples, outputs)
+      }
+    }
+
     batch = puzzle.inputs.batch(done, batch_size)
     wanted = try puzzle.answer.results(batch)
     parts = formula.parts(batch)
-    left.retain(part => parts[part.end - 1].results == wanted)
+    is_left = List.filled_by(parts.size, i => is_left[i] and parts[i].results == wanted)
     done += batch.size
   }
 
-  formula.part(try left.first())
+  formula.part(on_samples[try is_left.find(true)])
+}
+
+spec fn is_right_before(end: Int, puzzle: Puzzle, part: Expression) -> Bool {
+  every input: Sample {
+    if puzzle.inputs.has(input) and puzzle.inputs.position_of(input) < end {
+      part.value(input) is not none and part.value(input) == puzzle.answer.expression.value(input)
+    }
+  }
 }
 
 // Parts are compared by their results, so a student who wrote one another way has it too.
@@ -376,12 +425,19 @@ fn first_missing_part(formula: Formula, samples: [Sample], known: Set<List<i32>>
   // A teacher's formula can nest deeply, so all the parts are evaluated in one pass.
   parts = formula.parts(samples)
   var at = parts.size - 1
-  while missing_operand(parts, at, known) is some(operand) { at = operand }
+  while missing_operand(parts, at, known) is some(operand) {
+    invariant at == parts.size - 1 or (0 <= at < parts.size and parts[at].size() > 1)
+
+    at = operand
+  }
+
   if at == parts.size - 1 { none } else { formula.part(parts[at]) }
 }
 
 // Returns the position of this part's first operand that has an operator and isn't known.
 fn missing_operand(parts: [Part], at: Size, known: Set<List<i32>>) -> Size? {
+  claim if result is some(operand) { operand < parts.size and parts[operand].size() > 1 }
+
   if parts[at].size() == 1 { return none }
 
   // The last operand ends just before its operator, and any other just before that one starts.

@@ -152,6 +152,14 @@ fn hint(path: Path, attempt_text: Str?, outputs_text: Str?) -> u8 {
       and is_right_on_inputs(attempt, outputs_text)
   }
 
+  // The teacher's formula is only used without --outputs, and if the bank has no answer.
+  claim before hints.teachers_piece(puzzle, _, samples, outputs) {
+    outputs_text is none
+      and last hints.lead(bank, _, wanted) returned none
+      and identical(bank.puzzle, some(puzzle))
+      and (samples, outputs) == (bank.language.samples, wanted)
+  }
+
   claim before messages.correct(bank) {
     last attempts.parse(_, _) returned attempt
       and last goal(_, _) returned some(outputs)

@@ -106,6 +106,17 @@ pub fn lead(bank: Bank, found: Lead) -> Text {
 }
 
 pub fn teachers_piece(bank: Bank, piece: Piece) -> Text {
+  claim result.starts_with("{out_of_reach(bank)}\n")
+
+  // The results that are listed are the piece's own.
+  claim if piece is :part(part) {
+    part.results(bank.language.samples) is some(results)
+      and part.expression.gives(bank.language.samples, results)
+      and result.ends_with(
+        "\n  {written(part, bank.language.names)}\nThat piece gives {listed(results)}."
+      )
+  }
+
   "{out_of_reach(bank)}\n" + piece_lines(
     bank.language,
     piece,
@@ -119,7 +130,7 @@ fn piece_lines(language: Language, piece: Piece, a_piece: Str, the_blank: Str) -
     :part(part) => {
       results = part.results(language.samples) else panic("an answer has results in every part")
       "Here's {a_piece}:\n  {written(part, language.names)}\n"
-        + "That piece gives {results.map(value => "{value}").join(", ")}."
+        + "That piece gives {listed(results)}."
     }
     :last_step(operator, left) => {
       blank = Formula.variable(language.names.size)
@@ -133,6 +144,8 @@ fn piece_lines(language: Language, piece: Piece, a_piece: Str, the_blank: Str) -
     :leaf => "One variable or constant is enough."
   }
 }
+
+fn listed(results: [i32]) -> Text { results.map(value => "{value}").join(", ") }
 
 fn nothing_up_to_limit(bank: Bank, results: Str) -> Text {
   "Nothing of size {bank.size_limit()} or less in the bank's language gives {results}."

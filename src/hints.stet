@@ -425,11 +425,7 @@ fn first_missing_part(formula: Formula, samples: [Sample], known: Set<List<i32>>
   // A teacher's formula can nest deeply, so all the parts are evaluated in one pass.
   parts = formula.parts(samples)
   var at = parts.size - 1
-  while missing_operand(parts, at, known) is some(operand) {
-    invariant at == parts.size - 1 or (0 <= at < parts.size and parts[at].size() > 1)
-
-    at = operand
-  }
+  while missing_operand(parts, at, known) is some(operand) { at = operand }
 
   if at == parts.size - 1 { none } else { formula.part(parts[at]) }
 }

@@ -89,7 +89,21 @@ With `--outputs`, it's an ordinary bank of the nine samples. `info` begins with 
     inputs: x=0..999 y=1..20
     outputs: 0,1,0,0,0,4,2,0,0
 
-Setting a puzzle takes one build, and one more for each sample that's added. With 100000 inputs, a hint takes about 10 ms, or up to about 1.5 s if the answer and the attempt have size 1000.
+If a puzzle is out of the bank's reach, `hint` without `--outputs` takes its piece or its blank from the teacher's formula, and exits with 0. The piece keeps the teacher's operators, even one that `--operators` left out.
+
+    $ tmp/main puzzle examples/samples.txt tmp/squares.bank --answer 'x * (x + 1) * (2 * x + 1) / 6' --inputs 'x=0..999 y=1..20' | tail -1
+    Nothing of size 9 or less in the bank's language gives these outputs.
+
+    $ tmp/main hint tmp/squares.bank --attempt 'x * x + x'
+    For x = 3, y = 5, your attempt gives 12, but the output is 14.
+    Nothing of size 9 or less in the bank's language gives these outputs.
+    Here's a piece of the teacher's formula:
+      2 * x
+    That piece gives 6, 24, 14, 0, -12, 80, 42, 2.
+
+A part of the formula may be a whole answer, as in `x % 10 * y + 0`. That part isn't shown in full, and the student gets `(x % 10) * ?`.
+
+Setting a puzzle takes one build, and one more for each sample that's added. With 100000 inputs, a hint takes about 10 ms, or up to about 2 s if the answer and the attempt have size 1000.
 
 ## The language
 Values are 32-bit integers that wrap, and operators work and bind as Java's do. An expression that divides by zero, or shifts by a count outside 0 to 31, on any sample has no behavior. Each variable, constant and operator counts 1 toward the size, so `-1` has size 2.
@@ -142,7 +156,8 @@ The proofs are about runs that finish. They don't rule out a panic, or running o
 - The evaluator gives an expression's value, where each operator's result is the exact one wrapped to 32 bits. There's no result only for a division by zero or a shift out of range.
 - What a lookup finds is in the bank's language, and within its size limit.
 - An equivalent that's offered as shorter is shorter. A shortened part is in the attempt, and its replacement is smaller and has its results.
-- A piece is a part of its answer and less than all of it, or else the answer's last step without its last operand.
+- A piece is a part of its answer and less than all of it, or else the answer's last step without its last operand. For a piece of the teacher's formula, that answer is the formula, or a part of it that gives the outputs on the samples.
+- The teacher's formula is only used for a hint without `--outputs`, and only if the lookup finds no answer. The results that are listed for its piece are the ones that the piece gives on the samples, and they aren't the outputs. No part of the piece, or of the operand beside a blank, is right on all the samples and inputs.
 - An expression's text means that expression by Java's grammar. Once `solve` or `hint` has its verdict, it only prints the message for that, which has the text of what's offered.
 - The outputs that `solve` and `hint` look up are the ones that were read from `--outputs`, or else those of the puzzle's answer, and an attempt is only called right if it gives them.
 - On a puzzle's bank without `--outputs`, an attempt is only called right if it has the answer's value on every combination in the ranges. A replacement has its part's value on all of them, so a right program stays right when the replacement becomes that operand. It may need parentheses there.
@@ -153,16 +168,16 @@ The proofs are about runs that finish. They don't rule out a panic, or running o
 
 **Checked on every run,** and it's proved that none skips the check:
 - An answer, a shorter equivalent or a replacement is evaluated on every sample, and is only offered if it gives exactly the requested outputs. So is the answer that a piece is taken from.
-- On a puzzle's bank without `--outputs`, the answer that `solve` prints, a shorter equivalent and the answer that a piece is taken from are also compared with the teacher's on every input. If one differs, the bank is refused as damaged.
+- On a puzzle's bank without `--outputs`, the answer that `solve` prints, a shorter equivalent and the bank's answer that a piece is taken from are also compared with the teacher's on every input. If one differs, the bank is refused as damaged.
 - Each expression that's shown is read again as an attempt, and has to be accepted as the same one. One with a blank in it isn't, and is only tested.
 - Every byte of content that's read from a bank comes from the right place in a page that passed its checksum, as long as the file doesn't change while it's open.
 - A build only drops a candidate as a repeat after comparing all its results.
 
 **Only tested:**
 - Reading the command line, the samples, the outputs, the ranges and an attempt. Short and random attempts are compared with src/java.tests, a model of how Java reads them.
-- The rest of each message, including how the blank is put in, and that agreement is only claimed on the samples.
+- The rest of each message, including how the blank is put in, how a list of results is written, and that agreement is only claimed on the samples.
 - Which of several shortest expressions is kept, and that no behavior is kept twice.
-- Which piece or part is chosen.
-- A puzzle's constants and operators, the order of its inputs, which samples are added and that they're enough, and that its answer and ranges come back from the file. test/puzzles.py compares 300 random puzzles and their hints with a plain model.
+- Which piece or part is chosen, and that following the teacher's pieces ends in a right answer.
+- A puzzle's constants and operators, the order of its inputs, which samples are added and that they're enough, and that its answer and ranges come back from the file. test/puzzles.py compares 400 random puzzles and their hints with a plain model.
 - That the checksums catch damage, and that a crash during a build leaves the old bank or the new one. They only catch accidents. Someone who forges a bank can make it miss an answer or offer a longer one.
 - That a behavior takes only a few bytes.

@@ -101,7 +101,7 @@ If a puzzle is out of the bank's reach, `hint` without `--outputs` takes its pie
       2 * x
     That piece gives 6, 24, 14, 0, -12, 80, 42, 2.
 
-A part of the formula may be a whole answer, as in `x % 10 * y + 0`. That part isn't shown in full, and the student gets `(x % 10) * ?`.
+A part of the formula may be a whole answer, as in `x % 10 * y + 0`. That part isn't shown in full, and the student gets `(x % 10) * ?`. A part that's wrong on a sample can be shown, even if it's right on every input.
 
 Setting a puzzle takes one build, and one more for each sample that's added. With 100000 inputs, a hint takes about 10 ms, or up to about 2 s if the answer and the attempt have size 1000.
 
@@ -141,43 +141,55 @@ Each size takes about five times as much as the last, and a build has to fit in 
 - src/expressions.stet, src/grammar.stet and src/catalogs.stet define the words that the claims use, and src/proofs/ has the longer proofs. None of that runs.
 
 ## What's proved, checked and tested
-The proofs are about runs that finish. They don't rule out a panic, or running out of memory.
+The proofs are about runs that finish. They don't rule out a panic, or running out of memory. Below, a *right* formula is one that gives the outputs on every sample. On a puzzle's bank without `--outputs`, it also has to match the teacher's formula on every input.
 
 **That nothing shorter exists** has three links. The first and the last are proved.
 
-1. *Proved: the search misses nothing.* For any samples, language and size limit, every expression up to the limit that has a behavior shares it with an entry that's no larger. Every entry is an expression in the language. This is a claim on `search.find_levels`, and so covers the tuned code itself: the identities and how they're applied, the operators on rows, the parcels, the sifting and the packed codes.
-2. *Only tested: a lookup gets back the entry that the search kept.* That takes the fingerprint, finding a slot in the perfect hash, and writing and reading the file's layout. The claims call it `banks.nothing_was_lost`.
+1. *Proved: the search misses nothing.* For any samples, language and size limit, every expression up to the limit that has a behavior shares it with an entry that's no larger. Every entry is an expression in the language. This is a claim on `search.find_levels`, and so covers the tuned code itself.
+2. *Only tested: a lookup gets back the entry that the search kept.* That takes the fingerprint, finding a slot in the perfect hash, and writing and reading the file's layout. The claims call it `banks.nothing_was_lost`. One step of it is proved: a build and a lookup read a stored code as the same operator and operands.
    - Banks up to size 7 are compared with a plain model, and every entry of one is looked up again.
    - Small banks are compared byte for byte with src/plain.tests, and test/term.py checks the digests of eight others, of up to 41 million behaviors.
    - At size 10, a script checks the counts and 500 random expressions with an evaluator of its own.
-3. *Proved, given link 2: what's called shortest is.* Nothing smaller in the bank's language gives the results of an answer, a shorter equivalent, a part's replacement or an attempt that's called shortest. If a lookup finds nothing, nothing up to the size limit gives those outputs. A right attempt only gets no offer if the bank can't shorten any part of it, except, in a puzzle, parts for which something shorter fits the samples but not the inputs. A part that's shown as a piece doesn't give the outputs by itself.
+3. *Proved, given link 2: what's called shortest is.*
+   - Nothing smaller in the bank's language gives the results of an answer, a shorter equivalent, a part's replacement or an attempt that's called shortest.
+   - If a lookup finds nothing, nothing up to the size limit gives those outputs.
+   - A right attempt only gets no offer if the bank can't shorten any part of it. In a puzzle, a part may also be passed over if something shorter fits it on the samples but not on the inputs.
+   - A piece of the bank's answer doesn't give the outputs by itself.
 
-**Also proved:**
-- The evaluator gives an expression's value, where each operator's result is the exact one wrapped to 32 bits. There's no result only for a division by zero or a shift out of range.
+**Also proved, of attempts and offers:**
+- `solve` and `hint` look up the outputs that were read from `--outputs`, or else the puzzle's.
+- An attempt is only called right if it is.
 - What a lookup finds is in the bank's language, and within its size limit.
-- An equivalent that's offered as shorter is shorter. A shortened part is in the attempt, and its replacement is smaller and has its results.
-- A piece is a part of its answer and less than all of it, or else the answer's last step without its last operand. For a piece of the teacher's formula, that answer is the formula, or a part of it that gives the outputs on the samples.
-- The teacher's formula is only used for a hint without `--outputs`, and only if the lookup finds no answer. The results that are listed for its piece are the ones that the piece gives on the samples, and they aren't the outputs. No part of the piece, or of the operand beside a blank, is right on all the samples and inputs.
-- An expression's text means that expression by Java's grammar. Once `solve` or `hint` has its verdict, it only prints the message for that, which has the text of what's offered.
-- The outputs that `solve` and `hint` look up are the ones that were read from `--outputs`, or else those of the puzzle's answer, and an attempt is only called right if it gives them.
-- On a puzzle's bank without `--outputs`, an attempt is only called right if it has the answer's value on every combination in the ranges. A replacement has its part's value on all of them, so a right program stays right when the replacement becomes that operand. It may need parentheses there.
-- `puzzle` only accepts an answer that has a value on every sample and input. It saves at most once, and prints nothing on standard output until it has.
+- An equivalent that's offered as shorter is shorter. A shortened part is in the attempt, and its replacement is smaller and has its results on the samples.
+- On a puzzle's bank without `--outputs`, a replacement also has its part's results on every input. So a right program stays right if the replacement is put in with parentheses around it. The hint doesn't show those, and the program can be wrong without them.
 - An attempt that's read as having a size over 1000 is refused before it's evaluated, and one of 1000 or less passes that check.
-- A build and a lookup turn a code into the same recipe, given the same operators and counts of entries.
+
+**Of pieces:**
+- A piece is a part of an answer and less than all of it, or else that answer's last step with a blank for its last operand.
+- A piece only comes from the teacher's formula if there's no `--outputs` and the lookup finds nothing.
+- Such a piece leads to the teacher's formula, or to a part of it that gives the outputs on the samples. That part may be wrong on an input, so filling in a blank doesn't always finish the puzzle.
+- The results that are listed for a teacher's piece are the ones that it gives on the samples, and they aren't the outputs.
+- Neither a teacher's piece nor the operand beside its blank contains a right formula.
+
+**Of the rest:**
+- The evaluator gives each operator's exact result, wrapped to 32 bits. There's no result only for a division by zero or a shift out of range.
+- An expression's text means that expression by Java's grammar.
+- Once `solve` or `hint` has chosen an offer or a piece, it only prints the message for that choice. The message has that expression's text, unless it's a blank, which is only tested.
+- `puzzle` only accepts an answer that has a value on every sample and input. It saves at most once, and prints nothing on standard output until it has.
 - `hint`, `solve` and `info` never change a file.
 
 **Checked on every run,** and it's proved that none skips the check:
-- An answer, a shorter equivalent or a replacement is evaluated on every sample, and is only offered if it gives exactly the requested outputs. So is the answer that a piece is taken from.
+- An answer, a shorter equivalent or a replacement is evaluated on every sample, and is only offered if it gives exactly the requested outputs, or its part's results. So is the answer that a piece is taken from.
 - On a puzzle's bank without `--outputs`, the answer that `solve` prints, a shorter equivalent and the bank's answer that a piece is taken from are also compared with the teacher's on every input. If one differs, the bank is refused as damaged.
-- Each expression that's shown is read again as an attempt, and has to be accepted as the same one. One with a blank in it isn't, and is only tested.
+- Each expression that `solve` or `hint` shows without a blank is read again as an attempt, and has to be accepted as the same one.
 - Every byte of content that's read from a bank comes from the right place in a page that passed its checksum, as long as the file doesn't change while it's open.
 - A build only drops a candidate as a repeat after comparing all its results.
 
 **Only tested:**
 - Reading the command line, the samples, the outputs, the ranges and an attempt. Short and random attempts are compared with src/java.tests, a model of how Java reads them.
-- The rest of each message, including how the blank is put in, how a list of results is written, and that agreement is only claimed on the samples.
+- The rest of what's printed. That includes the line that says where an attempt is wrong, a blank, the results listed for a piece of the bank's answer, how any list of results is written, all of `info`, and that agreement is only claimed on the samples.
 - Which of several shortest expressions is kept, and that no behavior is kept twice.
-- Which piece or part is chosen, and that following the teacher's pieces ends in a right answer.
+- Which piece or part is chosen, and that following the teacher's pieces ends in a right answer. That takes attempts that keep the earlier pieces.
 - A puzzle's constants and operators, the order of its inputs, which samples are added and that they're enough, and that its answer and ranges come back from the file. test/puzzles.py compares 400 random puzzles and their hints with a plain model.
 - That the checksums catch damage, and that a crash during a build leaves the old bank or the new one. They only catch accidents. Someone who forges a bank can make it miss an answer or offer a longer one.
 - That a behavior takes only a few bytes.

@@ -569,3 +569,28 @@ test "a teacher's formula with a needless last step doesn't give the answer away
     }
   })
 }
+
+const squares = "x * (x + 1) * (2 * x + 1) / 6"
+
+test "a replacement is shown in parentheses, so that it can be pasted over its part"
+    with scenarios {
+  with_puzzle(() => {
+    expect outcome("puzzle samples b '--answer=2 * x / (y * y * y + 7)' {ranges} --size=5").0 == 1
+    (replacement, _) =
+      outcome("hint b '--attempt=x * 2 * 1 / (y * y * y + 7)'").1[5].cut_text("   ")
+    expect outcome("hint b '--attempt={replacement} / (y * y * y + 7)'").1[0]
+      == "Your attempt gives the outputs on the 8 samples."
+
+    expect outcome("puzzle samples b '--answer={squares} + (x / 100 - x / 400)' {ranges}").0 == 1
+    expect run_command("hint b '--attempt={squares} + x / 100 - x * 2 * 1 / 800'") == printed([
+      "Your attempt gives the outputs on the 8 samples.",
+      "Your attempt has size 25. Nothing of size 9 or less in the bank's language gives the same results.",
+      "But this part of it:",
+      "  x * 2 * 1   (size 5)",
+      "can be written as:",
+      "  (x + x)   (size 3)",
+      "It gives the part's results on the 8 samples, and nothing shorter in the bank's language does.",
+      puzzle_caveat,
+    ])
+  })
+}

@@ -6,6 +6,7 @@ import ./formulas { Formula }
 import ./grammar
 import ./hints { Lead, Piece, Review }
 import ./languages { Language }
+import ./operators { Operator }
 
 pub fn level_line(size: Size, count: Size) -> Text { "size {size}: {behaviors(count)}" }
 
@@ -60,7 +61,7 @@ pub fn review(bank: Bank, attempt: Formula, verdict: Review) -> Text {
   }
 
   claim if verdict is :shorter_part(part, replacement) {
-    result.contains("  {sized(bank, part)}\ncan be written as:\n  {sized(bank, replacement)}\n")
+    result.contains("  {sized(bank, part)}\ncan be written as:\n  {to_paste(bank, replacement)}\n")
   }
 
   size = attempt.size()
@@ -77,7 +78,7 @@ pub fn review(bank: Bank, attempt: Formula, verdict: Review) -> Text {
         + "{nothing_shorter(bank, "the same results")}\n{caveat(bank)}"
     :already_shortest => ruled_out
     :shorter_part(part, replacement) => {
-      rewrite = "  {sized(bank, part)}\ncan be written as:\n  {sized(bank, replacement)}\n"
+      rewrite = "  {sized(bank, part)}\ncan be written as:\n  {to_paste(bank, replacement)}\n"
       "{ruled_out}\nBut this part of it:\n{rewrite}"
         + "{nothing_shorter(bank, "the part's results")}\n{caveat(bank)}"
     }
@@ -168,6 +169,21 @@ fn sized(bank: Bank, formula: Formula) -> Text {
   claim result == "{written(formula, bank.language.names)}   (size {formula.expression.size()})"
 
   "{written(formula, bank.language.names)}   (size {formula.size()})"
+}
+
+fn to_paste(bank: Bank, replacement: Formula) -> Text {
+  "{as_operand(replacement, bank.language.names)}   (size {replacement.size()})"
+}
+
+fn as_operand(formula: Formula, names: [Text]) -> Text {
+  // Whatever operator is beside it, it's still read as one operand, which is this formula.
+  claim every outer: Operator {
+    grammar.spells(result.bytes, formula.expression, names, grammar.tightness(outer) + 1)
+  }
+
+  claim attempts.parse(result, names).steps == formula.steps
+
+  written(formula, names)
 }
 
 // A student may copy this into an attempt, so it's read back before it's shown.

@@ -161,7 +161,8 @@ The proofs are about runs that finish. They don't rule out a panic, or running o
 - An attempt is only called right if it is.
 - What a lookup finds is in the bank's language, and within its size limit.
 - An equivalent that's offered as shorter is shorter. A shortened part is in the attempt, and its replacement is smaller and has its results on the samples.
-- On a puzzle's bank without `--outputs`, a replacement also has its part's results on every input. So a right program stays right if the replacement is put in with parentheses around it. The hint doesn't show those, and the program can be wrong without them.
+- On a puzzle's bank without `--outputs`, a replacement also has its part's results on every input. So a right program stays right when it takes the part's place.
+- A replacement's text, as it's shown, is read as one operand whatever operator is beside it. So it can be pasted over its part.
 - An attempt that's read as having a size over 1000 is refused before it's evaluated, and one of 1000 or less passes that check.
 
 **Of pieces:**

@@ -79,7 +79,7 @@ test "hint shortens an attempt, or a part of one, or says that it can't" with sc
       "But this part of it:",
       "  ~x + 1   (size 4)",
       "can be written as:",
-      "  -x   (size 2)",
+      "  (-x)   (size 2)",
       "It gives the part's results on the 4 samples, and nothing shorter in the bank's language does.",
       caveat,
     ])
@@ -501,7 +501,7 @@ test "a puzzle's hint only replaces a part with what has its results on every in
       == [
         "  ((x / 10) % 10) * (y + 0)   (size 9)",
         "can be written as:",
-        "  (x / 10) * y   (size 5)",
+        "  ((x / 10) * y)   (size 5)",
       ]
   })
 }

@@ -183,15 +183,19 @@ fn as_operand(formula: Formula, names: [Text]) -> Text {
 
   claim attempts.parse(result, names).steps == formula.steps
 
-  written(formula, names)
+  text = formula.text(names)
+  checked(if formula.size() == 1 { text } else { "({text})" }, formula, names)
 }
 
-// A student may copy this into an attempt, so it's read back before it's shown.
 fn written(formula: Formula, names: [Text]) -> Text {
   claim grammar.spells(result.bytes, formula.expression, names, 0)
   claim attempts.parse(result, names).steps == formula.steps
 
-  text = formula.text(names)
+  checked(formula.text(names), formula, names)
+}
+
+// A student may copy the text into an attempt, so it's read back before it's shown.
+fn checked(take text: Text, formula: Formula, names: [Text]) -> Text {
   read_back = attempts.parse(text, names) catch _ { panic("a formula's text can be read") }
   if read_back.steps != formula.steps { panic("a formula's text reads back as that formula") }
   text

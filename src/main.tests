@@ -594,3 +594,23 @@ test "a replacement is shown in parentheses, so that it can be pasted over its p
     ])
   })
 }
+
+test "a slip in the bank's name is refused before the search, and changes nothing" with scenarios {
+  with_bank(() => {
+    scenarios.write_file("other", "n\n1\n2\n3\n")
+    scenarios.write_file("folder/notes", "kept")
+    for (name, message) in [
+      ("other", "this isn't a bank"),
+      ("missing/b", "\"missing/b\": no such file or folder"),
+      ("other/b", "\"other/b\": it isn't a folder"),
+      ("folder", "\"folder\": it's a folder"),
+    ] {
+      // A search would have shown its counts on standard error.
+      expect run_command("build samples {name} --size=5") == refused(message)
+      expect run_command("puzzle samples {name} {tens} --size=5") == refused(message)
+    }
+
+    expect scenarios.read_file("other") == "n\n1\n2\n3\n"
+    expect scenarios.read_file("folder/notes") == "kept"
+  })
+}

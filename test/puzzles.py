@@ -230,6 +230,15 @@ def check_largest_puzzles():
     assert "\n-v0   (size 2)\n" in printed, printed[-500:]
 
 
+def check_missing_folder():
+    """This puzzle's search takes minutes."""
+    with open("colors", "w") as file:
+        file.write("r g b\n0 0 0\n31 31 31\n12 4 20\n7 25 9\n18 0 1\n9 15 0\n1 1 1\n13 20 30\n")
+    answer = "--answer=(r * 299 + g * 587 + b * 114 + 500) / 1000 >> 4"
+    done = run("puzzle", "colors", "missing/b", answer, "--inputs=r=0..31 g=0..31 b=0..31", exit_code=2)
+    assert (done.stdout, done.stderr) == ("", 'bank: "missing/b": no such file or folder\n'), done
+
+
 random.seed(1)
 for _ in range(300):
     check_random_puzzle(expression(3, 11))
@@ -238,3 +247,4 @@ for _ in range(100):
     check_random_puzzle(needless.format(expression(7, 13)))
 assert len(seen) == 11 and min(seen.values()) >= 10, seen
 check_largest_puzzles()
+check_missing_folder()

@@ -614,3 +614,29 @@ test "a slip in the bank's name is refused before the search, and changes nothin
     expect scenarios.read_file("folder/notes") == "kept"
   })
 }
+
+// The file has some of a bank's first bytes, and then any others.
+test "a file is only replaced if it's empty, or info takes it for a bank" (
+  kept: u8,
+  rest: List<u8>,
+  is_puzzle: Bool,
+) with scenarios {
+  with_bank(() => {
+    file = concat([(scenarios.read_file_bytes("b") else []).first_items(kept), rest])
+    scenarios.write_file("c", file)
+    is_other = not file.is_empty() and run_command("info c") == refused("this isn't a bank")
+    done = run_command(
+      if is_puzzle {
+        "puzzle samples c --size=1 --answer=x --inputs=x=0..1,y=0..1"
+      } else {
+        "build samples c --size=1"
+      }
+    )
+
+    if is_other {
+      expect scenarios.read_file_bytes("c") == file and done == refused("this isn't a bank")
+    } else {
+      expect done.exit_code == 0 and run_command("info c").exit_code == 0
+    }
+  })
+}

@@ -18,6 +18,7 @@
 10. On a puzzle's bank without `--outputs`, no answer, shorter equivalent or replacement that I'm offered makes my program wrong on any of the puzzle's inputs.
 11. On a puzzle's bank without `--outputs`, an attempt that's wrong on one of the puzzle's inputs is never called right.
 12. A right program stays right when I paste a replacement, exactly as shown, over its part.
+13. Making a bank never destroys the contents of a file that isn't a bank.
 
 Rules 1 to 9 hold for a puzzle's bank too.
 
@@ -31,7 +32,8 @@ Rules 1 to 9 hold for a puzzle's bank too.
 - An attempt has a piece if any part of it gives that piece's results, however it's written.
 - Among the shortest expressions, one that's all arithmetic is preferred to one with bit operators. The same samples and options always give the same bank.
 - In samples and lists, commas or spaces separate the items. In a file of samples, `#` starts a comment.
-- `build` shows each size's count on standard error as it goes, and `puzzle` does so each time that it starts again. Both replace the file that they're given for the bank, unless that's the file of samples. `puzzle` only writes its final bank.
+- `build` shows each size's count on standard error as it goes, and `puzzle` does so each time that it starts again. `puzzle` only writes its final bank.
+- A file that's named as the bank is refused if it can't be read, since it may not be a bank. It's looked at again when the search is over, and is refused then if something else has been put there.
 - A range is written with no spaces, as in `x=-5..5`, and its ends are decimal.
 - `info` writes a puzzle's answer with no size, and its outputs with no spaces.
 - If a puzzle's answer has no value on both a sample and an input, the sample is the one that's named.

@@ -8,6 +8,8 @@ A command that stores the shortest small expression for each distinct behavior, 
     $ tmp/main build examples/samples.txt tmp/lesson.bank
     1,321,507 behaviors up to size 9, in 4,164,140 bytes (3.15 each)
 
+The bank may replace an empty file or another bank, even a damaged one. Any other file, a folder or a name in a missing folder is refused before the search starts.
+
 An attempt that's right but long gets a shorter equivalent.
 
     $ tmp/main hint tmp/lesson.bank --attempt '(x | y) - (x & y)'
@@ -184,6 +186,7 @@ The proofs are about runs that finish. They don't rule out a panic, or running o
 - On a puzzle's bank without `--outputs`, the answer that `solve` prints, a shorter equivalent and the bank's answer that a piece is taken from are also compared with the teacher's on every input. If one differs, the bank is refused as damaged.
 - Each expression that `solve` or `hint` shows without a blank is read again as an attempt, and has to be accepted as the same one.
 - Every byte of content that's read from a bank comes from the right place in a page that passed its checksum, as long as the file doesn't change while it's open.
+- `build` and `puzzle` check the bank's name before they search. Just before they save, an ordinary file that's there has to be empty, or to open as a bank or a damaged one. They change files in no other way. A file that another program puts there during the save itself can still be lost.
 - A build only drops a candidate as a repeat after comparing all its results.
 
 **Only tested:**
@@ -192,5 +195,6 @@ The proofs are about runs that finish. They don't rule out a panic, or running o
 - Which of several shortest expressions is kept, and that no behavior is kept twice.
 - Which piece or part is chosen, and that following the teacher's pieces ends in a right answer. That takes attempts that keep the earlier pieces.
 - A puzzle's constants and operators, the order of its inputs, which samples are added and that they're enough, and that its answer and ranges come back from the file. test/puzzles.py compares 400 random puzzles and their hints with a plain model.
+- That a file is taken for a bank just when `info` takes it for one, and that the first check finds a missing folder.
 - That the checksums catch damage, and that a crash during a build leaves the old bank or the new one. They only catch accidents. Someone who forges a bank can make it miss an answer or offer a longer one.
 - That a behavior takes only a few bytes.

@@ -21,6 +21,9 @@ import ./usual
 // A text only becomes a formula by being accepted as an attempt, which limits its size.
 claim never uses parser.parse except [attempts.parse]
 
+// Nothing else changes a file, so none that isn't a bank is lost.
+claim never uses files except [files.read, pages.check_place, pages.save]
+
 // Stores the shortest expression for each behavior on some sample inputs, and offers hints from it.
 type Command =
   | build(samples: cli.File, bank: cli.File, BuildOptions)  // build a bank for a file of samples
@@ -78,7 +81,10 @@ fn read_language(samples: Path, bank: Path, options: BuildOptions) -> Language {
 fn show_level(size: Size, count: Size) { io.print_error(messages.level_line(size, count)) }
 
 fn build(samples: Path, bank: Path, options: BuildOptions) -> u8 {
+  claim before builder.build(_, _, _, _, _) { pages.check_place(bank) returned _ }
+
   language = read_language(samples, bank, options)
+  pages.check_place(bank)
   pages.save(bank, builder.build(language, options.size, show_level))
   Console.print(messages.summary(banks.open(bank)))
   0
@@ -86,14 +92,16 @@ fn build(samples: Path, bank: Path, options: BuildOptions) -> u8 {
 
 fn set_puzzle(samples: Path, path: Path, given: PuzzleOptions, options: BuildOptions) -> u8 {
   // Only the final bank is written, and nothing is printed until it has been.
-  claim never uses files except [files.read, pages.save]
+  claim never uses files except [files.read, pages.check_place, pages.save]
   claim pages.save.calls.size <= 1
+  claim before setter.draft(_, _, _, _) { pages.check_place(path) returned _ }
   claim before pages.save(_, _) { setter.draft returned _ }
   claim before Console.print(_) { pages.save returned _ }
 
   var language = read_language(samples, path, options)
   puzzle = Puzzle.parse(given.answer.text(), given.inputs, language.names)
   puzzle.fit(edit language, keeps_operators: options.operators is not none)
+  pages.check_place(path)
   setter.Draft { bank, content } = setter.draft(language, options.size, puzzle, show_level)
   outputs = bank.puzzle_outputs() else panic("it was built with a puzzle")
   pages.save(path, content)

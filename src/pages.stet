@@ -19,17 +19,49 @@ pub table BadFile | message: LogLine {
   damaged         | "the bank is damaged, so build it again"
 }
 
+// Fails as `save` would, if that can be known before there's anything to save.
+pub fn check_place(path: Path) {
+  claim never uses files except [files.read, io.save_with]
+  claim io.save_with never returned _
+
+  refuse_other_file(path)
+
+  // The bank's folder is outside the program's limits, so only a save can tell if it's there.
+  io.save_with(path, _ => { fail CalledOff {} }) catch CalledOff(_) {}
+}
+
+type CalledOff {}
+
+// An empty file has nothing to lose, and a damaged bank is mended by building it again.
+fn refuse_other_file(path: Path) {
+  claim if succeeds {
+    last io.stat(path) returned found
+      and if found is some(file) and file.kind == :file {
+        file.size <= 0 or open(path) returned _ or open(path) failed BadFile.damaged
+      }
+  }
+
+  if io.stat(path) is some(found) and found.kind == :file and found.size > 0 {
+    _ = open(path) catch BadFile.damaged { return }
+  }
+}
+
 // Pages are written about this many bytes at a time.
 const write_size = 1 << 18
 
 // The content is the pieces, one after another.
 pub fn save(path: Path, pieces: [List<u8>]) {
+  claim never uses files except [files.read, io.save_with]
+  claim before io.save_with(saved, _, _) { refuse_other_file(saved) returned _ }
+
   var identity: u32 = 0, size: Size = 0
   for piece in pieces {
     identity = crc.crc32(identity, piece)
     size = Size.of(size + piece.size) else panic("the pieces fit in memory together")
   }
 
+  // A search can take minutes, so the file may not be the one that `check_place` saw.
+  refuse_other_file(path)
   io.save_with(path, add => {
     var out = concat([magic, u64(size).le_bytes(), identity.le_bytes()]), done: Size = 0
     for piece in pieces {

@@ -87,3 +87,19 @@ test "a file is the same however its content is cut into pieces" (cuts: List<u16
 
   expect io.read("bank") == expected
 }
+
+test "a file that appears after its place was checked isn't replaced" {
+  check_place("bank")
+  expect Fs.files.is_empty()
+  io.save("bank", "x y\n3 5\n")
+  expect save("bank", [pattern(9)]) fails BadFile.not_a_bank
+  expect io.read_text("bank") == "x y\n3 5\n"
+}
+
+test "an empty file or a damaged bank is replaced" {
+  save("bank", [pattern(5000)])
+  Fs.files["bank"] = io.read("bank")[..each(0, prefix_size, 3000)]
+  check_place("bank")
+  save("bank", [pattern(9)])
+  expect read_whole() == pattern(9)
+}

@@ -640,3 +640,42 @@ test "a file is only replaced if it's empty, or info takes it for a bank" (
     }
   })
 }
+
+test "a teacher's formula that's as short as the bank's answer gives the hints" with scenarios {
+  with_puzzle(() => {
+    solution: List<Text> = [
+      "x / (1000 - y)   (size 5)",
+      "It gives these outputs on the 11 samples, and nothing shorter in the bank's language does.",
+      puzzle_caveat,
+    ]
+
+    added: List<Text> = [
+      "x = 980, y = 20 gives 1   (added)",
+      "x = 990, y = 20 gives 1   (added)",
+      "x = 500, y = 1 gives 0   (added)",
+    ]
+
+    expect outcome("puzzle samples b '--answer=(x + y) / 1000' {ranges}")
+      == (0, lesson_lines([0; 8]) + added + solution)
+    expect run_command("hint b '--attempt=x + y'") == printed([
+      "For x = 3, y = 5, your attempt gives 8, but the output is 0.",
+      "A shortest answer for the 11 samples has size 5. Fill in the blank:",
+      "  (x + y) / ?",
+    ])
+    expect outcome("hint b").1[1] == "  x + y"
+
+    // Everything else still comes from the bank's answer.
+    expect outcome("solve b") == (0, solution)
+    expect outcome("hint b '--attempt=(x + y + 0) / 1000'").1[2] == "  x / (1000 - y)   (size 5)"
+    expect outcome("hint b --outputs=0,0,0,0,0,0,0,0,1,1,0").1[1] == "  1000 - y"
+  })
+}
+
+test "a teacher's formula that's longer, or outside the language, isn't used" with scenarios {
+  with_puzzle(() => {
+    for answer in ["'(x + y) / 1000 * 1'", "'(x + y) / 1000' '--operators=- /'"] {
+      expect outcome("puzzle samples b --answer {answer} {ranges} --size=5").0 == 0
+      expect outcome("hint b '--attempt=x + y'").1[2] == "  1000 - y"
+    }
+  })
+}

@@ -286,6 +286,14 @@ pub fn lead(bank: Bank, attempt: Formula?, outputs: [i32]) -> Lead? {
     found.piece.is_step_toward(found.answer.expression)
   }
 
+  // A student is only led away from the teacher's formula if the language lacks it, or has better.
+  claim if succeeds and result is some(found) and bank.puzzle is some(puzzle) {
+    teachers = puzzle.answer.expression
+    found.piece.is_step_toward(teachers)
+      or not bank.language.has(teachers)
+      or found.answer.size() < teachers.size()
+  }
+
   claim if succeeds and banks.nothing_was_lost() {
     bank.language.has_nothing_below(result?.answer.size() else bank.size_limit() + 1, outputs)
   }

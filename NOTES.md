@@ -25,7 +25,7 @@ Rules 1 to 9 hold for a puzzle's bank too.
 ## Other rules
 - An attempt may use any operator, and any number up to 2147483647, even if the bank's language doesn't. "Nothing shorter" is only ever said of the bank's language.
 - What's offered keeps to the bank's language, even where the attempt has other numbers. So `x * 3 + 0` only becomes `x * 3` if 3 is in `--constants`. Only a piece of the teacher's formula may go outside the language.
-- If a puzzle is out of reach, `hint` without `--outputs` takes the piece for a missing or wrong attempt from the teacher's formula, and exits with 0. The piece keeps the teacher's operators and order of operands, and the results that are listed are the ones that it gives on the samples. A puzzle that's within reach never gets such a piece.
+- If a puzzle is out of reach, `hint` without `--outputs` takes the piece for a missing or wrong attempt from the teacher's formula, and exits with 0. The piece keeps the teacher's operators and order of operands, and the results that are listed are the ones that it gives on the samples.
 - A piece doesn't give the requested outputs by itself. It's offered as part of an answer that was evaluated and gives them. A part's replacement gives that part's results.
 - If the bank has nothing shorter for a right attempt, the attempt's largest part that the bank can shorten is shown with its replacement, which is in parentheses unless it's one variable or number. On a puzzle's bank without `--outputs`, a part is passed over if its replacement lacks its results on an input.
 - A right attempt with no such part is called shortest if it's at most one larger than the size limit, since every smaller size has been ruled out.

@@ -91,6 +91,8 @@ With `--outputs`, it's an ordinary bank of the nine samples. `info` begins with 
     inputs: x=0..999 y=1..20
     outputs: 0,1,0,0,0,4,2,0,0
 
+Without `--outputs`, pieces and blanks come from the teacher's formula if it's in the bank's language and is as short as the bank's answer. So for `(x + y) / 1000`, the attempt `x + y` gets `(x + y) / ?`, though `solve`, `puzzle` and shorter equivalents show `x / (1000 - y)`. A longer formula isn't used, so its students can still be led to a trick that only fits the ranges.
+
 If a puzzle is out of the bank's reach, `hint` without `--outputs` takes its piece or its blank from the teacher's formula, and exits with 0. The piece keeps the teacher's operators, even one that `--operators` left out.
 
     $ tmp/main puzzle examples/samples.txt tmp/squares.bank --answer 'x * (x + 1) * (2 * x + 1) / 6' --inputs 'x=0..999 y=1..20' | tail -1
@@ -156,7 +158,7 @@ The proofs are about runs that finish. They don't rule out a panic, or running o
    - Nothing smaller in the bank's language gives the results of an answer, a shorter equivalent, a part's replacement or an attempt that's called shortest.
    - If a lookup finds nothing, nothing up to the size limit gives those outputs.
    - A right attempt only gets no offer if the bank can't shorten any part of it. In a puzzle, a part may also be passed over if something shorter fits it on the samples but not on the inputs.
-   - A piece of the bank's answer doesn't give the outputs by itself.
+   - If a piece is said to be from a shortest answer, nothing smaller gives the outputs, and nor does the piece by itself.
 
 **Also proved, of attempts and offers:**
 - `solve` and `hint` look up the outputs that were read from `--outputs`, or else the puzzle's.
@@ -169,8 +171,9 @@ The proofs are about runs that finish. They don't rule out a panic, or running o
 
 **Of pieces:**
 - A piece is a part of an answer and less than all of it, or else that answer's last step with a blank for its last operand.
-- A piece only comes from the teacher's formula if there's no `--outputs` and the lookup finds nothing.
-- Such a piece leads to the teacher's formula, or to a part of it that gives the outputs on the samples. That part may be wrong on an input, so filling in a blank doesn't always finish the puzzle.
+- If the lookup finds an answer, the piece is from one that's in the bank's language and is right. On a puzzle's bank without `--outputs`, it leads to the teacher's formula, unless that's outside the language or longer.
+- A hint only says that it's from the teacher's formula if there's no `--outputs` and the lookup finds nothing.
+- Such a *teacher's piece* leads to the teacher's formula, or to a part of it that gives the outputs on the samples. That part may be wrong on an input, so filling in a blank doesn't always finish the puzzle.
 - The results that are listed for a teacher's piece are the ones that it gives on the samples, and they aren't the outputs.
 - Neither a teacher's piece nor the operand beside its blank contains a right formula.
 
@@ -182,8 +185,8 @@ The proofs are about runs that finish. They don't rule out a panic, or running o
 - `hint`, `solve` and `info` never change a file.
 
 **Checked on every run,** and it's proved that none skips the check:
-- An answer, a shorter equivalent or a replacement is evaluated on every sample, and is only offered if it gives exactly the requested outputs, or its part's results. So is the answer that a piece is taken from.
-- On a puzzle's bank without `--outputs`, the answer that `solve` prints, a shorter equivalent and the bank's answer that a piece is taken from are also compared with the teacher's on every input. If one differs, the bank is refused as damaged.
+- An answer, a shorter equivalent or a replacement is evaluated on every sample, and is only offered if it gives exactly the requested outputs, or its part's results. So is the bank's answer, before a piece is chosen.
+- On a puzzle's bank without `--outputs`, the answer that `solve` prints, a shorter equivalent and the bank's answer for a piece are also compared with the teacher's on every input. If one differs, the bank is refused as damaged.
 - Each expression that `solve` or `hint` shows without a blank is read again as an attempt, and has to be accepted as the same one.
 - Every byte of content that's read from a bank comes from the right place in a page that passed its checksum, as long as the file doesn't change while it's open.
 - `build` and `puzzle` check the bank's name before they search. Just before they save, an ordinary file that's there has to be empty, or to open as a bank or a damaged one. They change files in no other way. A file that another program puts there during the save itself can still be lost.
@@ -191,7 +194,7 @@ The proofs are about runs that finish. They don't rule out a panic, or running o
 
 **Only tested:**
 - Reading the command line, the samples, the outputs, the ranges and an attempt. Short and random attempts are compared with src/java.tests, a model of how Java reads them.
-- The rest of what's printed. That includes the line that says where an attempt is wrong, a blank, the results listed for a piece of the bank's answer, how any list of results is written, all of `info`, and that agreement is only claimed on the samples.
+- The rest of what's printed. That includes the line that says where an attempt is wrong, a blank, the results listed for a piece of a shortest answer, how any list of results is written, all of `info`, and that agreement is only claimed on the samples.
 - Which of several shortest expressions is kept, and that no behavior is kept twice.
 - Which piece or part is chosen, and that following the teacher's pieces ends in a right answer. That takes attempts that keep the earlier pieces.
 - A puzzle's constants and operators, the order of its inputs, which samples are added and that they're enough, and that its answer and ranges come back from the file. test/puzzles.py compares 400 random puzzles and their hints with a plain model.

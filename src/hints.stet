@@ -277,10 +277,19 @@ spec fn is_inner_part(part: Expression, whole: Expression) -> Bool {
 
 pub data Lead { answer: Formula, piece: Piece }
 
-// Finds a shortest answer, and the first piece of it that the attempt doesn't work out yet.
+// Finds a shortest answer, and the first piece of it that the attempt doesn't work out yet. That's
+// the teacher's formula if it's one, since the bank's may be a trick that only fits the ranges.
 pub fn lead(bank: Bank, attempt: Formula?, outputs: [i32]) -> Lead? {
   require outputs.size == bank.language.samples.size
-  claim if succeeds and result is some(found) { found.answer.gives(bank.language.samples, outputs) }
+  proved require if bank.puzzle is some(puzzle) {
+    puzzle.answer.expression.gives(bank.language.samples, outputs)
+  }
+
+  claim if succeeds and result is some(found) { bank.language.has(found.answer.expression) }
+  claim if succeeds and result is some(found) {
+    found.answer.expression.gives(bank.language.samples, outputs)
+  }
+
   claim if succeeds and result is some(found) { bank.is_met_by(found.answer.expression) }
   claim if succeeds and result is some(found) {
     found.piece.is_step_toward(found.answer.expression)
@@ -306,8 +315,14 @@ pub fn lead(bank: Bank, attempt: Formula?, outputs: [i32]) -> Lead? {
     not part.expression.gives(bank.language.samples, outputs)
   }
 
-  answer = try bank.shortest(outputs)
+  var answer = try bank.shortest(outputs)
   bank.check_offer(answer)
+  if bank.puzzle is some(puzzle)
+      and puzzle.answer.size() <= answer.size()
+      and bank.language.can_write(puzzle.answer) {
+    answer = puzzle.answer
+  }
+
   proof languages.has_every_part(bank.language, answer.expression)
   samples = bank.language.samples
   Lead { piece: next_piece(answer, samples, known_results(attempt, samples)), answer }

@@ -3,7 +3,7 @@ must only panic explicitly
 
 import system
 import ./expressions { Expression }
-import ./formulas { Formula, Sample }
+import ./formulas { Formula, Sample, Step }
 import ./operators { Operator }
 import ./parser
 
@@ -25,6 +25,26 @@ pub spec fn Language.has(self, expression: Expression) -> Bool {
     :binary(operator, left, right) =>
       not operator.is_unary and @operators.has(operator) and @has(left) and @has(right)
   }
+}
+
+pub fn Language.can_write(self, formula: Formula) -> Bool {
+  claim result == @has(formula.expression)
+
+  proof has_every_step(self, formula.expression)
+  formula.steps.all(step => @has_step(step))
+}
+
+fn Language.has_step(self, step: Step) -> Bool {
+  match step {
+    :variable(position) => position < @names.size
+    :constant(number) => @constants.any(constant => constant == number)
+    :apply(operator) => @operators.has(operator)
+  }
+}
+
+proof fn has_every_step(language: Language, whole: Expression) {
+  require whole.is_well_formed()
+  claim language.has(whole) == every step in whole.steps() { language.has_step(step) }
 }
 
 pub proof fn has_every_part(language: Language, whole: Expression) {

@@ -160,7 +160,7 @@ fn hint(path: Path, attempt_text: Str?, outputs_text: Str?) -> u8 {
       and is_right_on_inputs(attempt, outputs_text)
   }
 
-  // The teacher's formula is only used without --outputs, and if the bank has no answer.
+  // A hint only names the teacher's formula without --outputs, and if the bank has no answer.
   claim before hints.teachers_piece(puzzle, _, samples, outputs) {
     outputs_text is none
       and last hints.lead(bank, _, wanted) returned none

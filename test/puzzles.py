@@ -89,7 +89,7 @@ def first_missing(text, known, samples):
             return first_missing(operand, known, samples) or operand
 
 
-def teachers_piece(answer, known, samples, inputs):
+def next_piece(answer, known, samples, inputs):
     """Returns a part, and whether its last operand is left blank."""
     missing = first_missing(answer, known, samples)
     part, has_blank = missing or answer, not missing or not first_difference(missing, answer, samples)
@@ -97,34 +97,42 @@ def teachers_piece(answer, known, samples, inputs):
         for inner in parts_of(tree_of(shown)):
             if not first_difference(inner, answer, samples + inputs):
                 seen["answer kept back"] += 1
-                return teachers_piece(inner, known, samples, inputs)
+                return next_piece(inner, known, samples, inputs)
     return part, has_blank
 
 
-def check_teachers_piece(printed, attempt, answer, samples, inputs):
+def check_lead(exit_code, printed, attempt, answer, samples, inputs):
+    """Returns the part that the hint is about."""
+    offer = offer_for(answer, samples)
+    if offer is None:
+        source, kind = answer, "teacher's"
+        opening = "Nothing of size 5 or less in the bank's language gives these outputs.\n"
+        a_piece, the_blank = "a piece of the teacher's formula", "the blank from the teacher's formula"
+    else:
+        source, kind = (answer, "shortest teacher's") if size_of(answer) == size_of(offer) else (offer, "bank's")
+        opening = f"A shortest answer for the {len(samples)} sample{'s' * (len(samples) > 1)} has size {size_of(offer)}. "
+        a_piece, the_blank = "a piece of it", "the blank"
+
+    assert exit_code == 0 and printed.startswith(opening), (answer, attempt, printed)
+    if size_of(source) == 1:
+        assert printed == opening + "One variable or constant is enough.\n", (answer, attempt, printed)
+        return source
+
     known = [values(part, samples) for part in parts_of(tree_of(attempt))] if attempt else []
-    part, has_blank = teachers_piece(answer, known, samples, inputs)
-    opening, shown, *rest = printed.splitlines()
+    part, has_blank = next_piece(source, known, samples, inputs)
+    first, shown, *rest = printed[len(opening):].splitlines()
     expected = tree_of(part)
     if has_blank:
-        seen["teacher's blank"] += 1
+        seen[f"{kind} blank"] += 1
         setattr(expected, "right" if isinstance(expected, ast.BinOp) else "operand", tree_of("blank"))
-        lines = ["Fill in the blank from the teacher's formula:"]
+        lines = [f"Fill in {the_blank}:"]
     else:
-        seen["teacher's piece"] += 1
+        seen[f"{kind} piece"] += 1
         results = ", ".join(map(str, values(shown.strip(), samples)))
-        lines = ["Here's a piece of the teacher's formula:", f"That piece gives {results}."]
-    assert [opening, *rest] == lines, (answer, attempt, printed)
+        lines = [f"Here's {a_piece}:", f"That piece gives {results}."]
+    assert [first, *rest] == lines, (answer, attempt, printed)
     assert ast.dump(tree_of(shown.strip().replace("?", "blank"))) == ast.dump(expected), (answer, attempt, printed)
     return part
-
-
-def check_lead(exit_code, printed, plain, attempt, answer, samples, inputs):
-    """`plain` is what an ordinary bank says. Returns the teacher's part, if one was used."""
-    assert exit_code == 0 and printed.startswith(plain), (answer, attempt, printed)
-    if plain.endswith("gives these outputs.\n"):
-        return check_teachers_piece(printed[len(plain):], attempt, answer, samples, inputs)
-    assert printed == plain, (answer, attempt, printed)
 
 
 def check_hint(attempt, answer, samples, inputs):
@@ -134,10 +142,8 @@ def check_hint(attempt, answer, samples, inputs):
         [value], [wanted] = values(attempt, [miss]), values(answer, [miss])
         gives = "divides by zero or shifts out of range" if value is None else f"gives {value}"
         line = f"For x = {miss[0]}, y = {miss[1]}, your attempt {gives}, but the output is {wanted}.\n"
-
-        # This has the attempt's parts, and is wrong on the samples.
-        _, lead = outcome("hint", "plain.bank", "--attempt", f"({attempt}) << 987654", outputs_of(answer, samples))
-        return check_lead(exit_code, printed, line + lead.split("\n", 1)[1], attempt, answer, samples, inputs)
+        assert printed.startswith(line), (answer, attempt, printed)
+        return check_lead(exit_code, printed[len(line):], attempt, answer, samples, inputs)
 
     assert printed.startswith("Your attempt gives the outputs"), (answer, attempt, printed)
     shown = re.findall(r"^  (.*)   \(size", printed, re.M)
@@ -158,9 +164,8 @@ def check_hint(attempt, answer, samples, inputs):
 
 
 def follow_hints(answer, samples, inputs):
-    """A student who works out each of the teacher's pieces ends up with a right answer."""
-    _, plain = outcome("hint", "plain.bank", outputs_of(answer, samples))
-    part = check_lead(*outcome("hint", "puzzle.bank"), plain, None, answer, samples, inputs)
+    """A student who works out each piece ends up with a right answer."""
+    part = check_lead(*outcome("hint", "puzzle.bank"), None, answer, samples, inputs)
     done = []
     while part and first_difference(part, answer, samples + inputs):
         assert part not in done, (answer, done)
@@ -245,6 +250,6 @@ for _ in range(300):
 for _ in range(100):
     needless = random.choice(["({}) * 1", "-(-({}))", "({}) + y - y", "0 * x + ({})", "({}) + x / 31"])
     check_random_puzzle(needless.format(expression(7, 13)))
-assert len(seen) == 11 and min(seen.values()) >= 10, seen
+assert len(seen) == 15 and min(seen.values()) >= 10, seen
 check_largest_puzzles()
 check_missing_folder()

@@ -679,3 +679,21 @@ test "a teacher's formula that's longer, or outside the language, isn't used" wi
     }
   })
 }
+
+test "a part that only matches a piece on the samples doesn't count as that piece" with scenarios {
+  with_puzzle(() => {
+    expect outcome("puzzle samples b '--answer={squares} + (x / 100 - x / 400)' {ranges}")
+      == (
+        1,
+        lesson_lines([14, 650, 140, 0, -55, 22140, 3311, 1])
+          + ["Nothing of size 9 or less in the bank's language gives these outputs."],
+      )
+    expect run_command("hint b '--attempt={squares} + x / 100'") == printed([
+      "For x = 400, y = 1, your attempt gives 21413404, but the output is 21413403.",
+      "Nothing of size 9 or less in the bank's language gives these outputs.",
+      "Here's a piece of the teacher's formula:",
+      "  x / 400",
+      "That piece gives 0, 0, 0, 0, 0, 0, 0, 0.",
+    ])
+  })
+}

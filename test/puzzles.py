@@ -91,7 +91,7 @@ def first_missing(text, known, samples):
 
 def next_piece(answer, known, samples, inputs):
     """Returns a part, and whether its last operand is left blank."""
-    missing = first_missing(answer, known, samples)
+    missing = first_missing(answer, known, samples + inputs)
     part, has_blank = missing or answer, not missing or not first_difference(missing, answer, samples)
     for shown in operands_of(part)[:-1] if has_blank else [part]:
         for inner in parts_of(tree_of(shown)):
@@ -118,7 +118,7 @@ def check_lead(exit_code, printed, attempt, answer, samples, inputs):
         assert printed == opening + "One variable or constant is enough.\n", (answer, attempt, printed)
         return source
 
-    known = [values(part, samples) for part in parts_of(tree_of(attempt))] if attempt else []
+    known = [values(part, samples + inputs) for part in parts_of(tree_of(attempt))] if attempt else []
     part, has_blank = next_piece(source, known, samples, inputs)
     first, shown, *rest = printed[len(opening):].splitlines()
     expected = tree_of(part)
@@ -128,7 +128,7 @@ def check_lead(exit_code, printed, attempt, answer, samples, inputs):
         lines = [f"Fill in {the_blank}:"]
     else:
         seen[f"{kind} piece"] += 1
-        results = ", ".join(map(str, values(shown.strip(), samples)))
+        results = ", ".join(map(str, values(part, samples)))
         lines = [f"Here's {a_piece}:", f"That piece gives {results}."]
     assert [first, *rest] == lines, (answer, attempt, printed)
     assert ast.dump(tree_of(shown.strip().replace("?", "blank"))) == ast.dump(expected), (answer, attempt, printed)
@@ -250,6 +250,10 @@ for _ in range(300):
 for _ in range(100):
     needless = random.choice(["({}) * 1", "-(-({}))", "({}) + y - y", "0 * x + ({})", "({}) + x / 31"])
     check_random_puzzle(needless.format(expression(7, 13)))
+for _ in range(40):
+    # These two parts are often 0 on every sample, but not on every input.
+    first, second = (f"x / {random.randint(12, 33)}" for _ in range(2))
+    check_random_puzzle(f"({expression(1, 5)}) + ({first} - {second})")
 assert len(seen) == 15 and min(seen.values()) >= 10, seen
 check_largest_puzzles()
 check_missing_folder()

@@ -136,12 +136,12 @@ pub fn Formula.parts(self, samples: [Sample]) -> List<Part> {
       :variable(position) => Part {
         start: at,
         end: at + 1,
-        results: Formula.variable(position).results(samples),
+        results: samples.map(sample => sample[position]),
       }
       :constant(number) => Part {
         start: at,
         end: at + 1,
-        results: Formula.constant(number).results(samples),
+        results: List.filled(samples.size, number),
       }
       :apply(operator) => {
         right = parts[at - 1]

@@ -29,7 +29,7 @@ Rules 1 to 9 hold for a puzzle's bank too.
 - A piece doesn't give the requested outputs by itself. It's offered as part of an answer that was evaluated and gives them. A part's replacement gives that part's results.
 - If the bank has nothing shorter for a right attempt, the attempt's largest part that the bank can shorten is shown with its replacement, which is in parentheses unless it's one variable or number. On a puzzle's bank without `--outputs`, a part is passed over if its replacement lacks its results on an input.
 - A right attempt with no such part is called shortest if it's at most one larger than the size limit, since every smaller size has been ruled out.
-- An attempt has a piece if any part of it gives that piece's results, however it's written.
+- An attempt has a piece if any part of it gives that piece's results, however it's written. On a puzzle's bank without `--outputs`, that's on every input as well as on the samples.
 - Among the shortest expressions, one that's all arithmetic is preferred to one with bit operators. The same samples and options always give the same bank.
 - In samples and lists, commas or spaces separate the items. In a file of samples, `#` starts a comment.
 - `build` shows each size's count on standard error as it goes, and `puzzle` does so each time that it starts again. `puzzle` only writes its final bank.

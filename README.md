@@ -105,6 +105,8 @@ If a puzzle is out of the bank's reach, `hint` without `--outputs` takes its pie
       2 * x
     That piece gives 6, 24, 14, 0, -12, 80, 42, 2.
 
+On a puzzle's bank without `--outputs`, an attempt only has a piece if some part of it gives that piece's results on every input too. So `x / 100` doesn't pass for `x / 400`, even if both are 0 on every sample.
+
 A part of the formula may be a whole answer, as in `x % 10 * y + 0`. That part isn't shown in full, and the student gets `(x % 10) * ?`. A part that's wrong on a sample can be shown, even if it's right on every input.
 
 Setting a puzzle takes one build, and one more for each sample that's added. With 100000 inputs, a hint takes about 10 ms, or up to about 2 s if the answer and the attempt have size 1000.
@@ -141,6 +143,7 @@ Each size takes about five times as much as the last, and a build has to fit in 
 - src/perfect_hash.stet gives each behavior of a size its own slot, which is also its entry number. No results are saved.
 - src/banks.stet tries one slot for each size, smallest first, and evaluates the expression that it finds there.
 - src/puzzles.stet compares a formula with a puzzle's answer, on the inputs that src/inputs.stet numbers. src/setter.stet adds samples, and tries each bank in memory.
+- src/kinds.stet finds which parts of an answer and an attempt give the same results, and src/routes.stet chooses the next piece from that.
 - src/layout.stet and src/pages.stet describe the file.
 - src/expressions.stet, src/grammar.stet and src/catalogs.stet define the words that the claims use, and src/proofs/ has the longer proofs. None of that runs.
 
@@ -175,6 +178,7 @@ The proofs are about runs that finish. They don't rule out a panic, or running o
 - A hint only says that it's from the teacher's formula if there's no `--outputs` and the lookup finds nothing.
 - Such a *teacher's piece* leads to the teacher's formula, or to a part of it that gives the outputs on the samples. That part may be wrong on an input, so filling in a blank doesn't always finish the puzzle.
 - The results that are listed for a teacher's piece are the ones that it gives on the samples, and they aren't the outputs.
+- A part of the answer that has an operator is taken to match another part, or a part of the attempt, exactly when both give the same results on the samples, and on a puzzle's inputs if there's no `--outputs`. How the piece is chosen from those matches is only tested.
 - Neither a teacher's piece nor the operand beside its blank contains a right formula.
 
 **Of the rest:**

@@ -83,12 +83,6 @@ pub spec fn Expression.parts(self) -> [Expression] {
 
 pub spec fn Expression.has_part(self, part: Expression) -> Bool { @parts().has(part) }
 
-pub proof fn has_parts_of_part(whole: Expression, part: Expression) {
-  claim if whole.has_part(part) {
-    every inner in part.parts() { whole.has_part(inner) }
-  }
-}
-
 // `edited` is this expression with the replacement put in some of the places where it has the part.
 pub spec fn Expression.can_become(
   self,

@@ -2,11 +2,12 @@
 import ./banks { Bank }
 import ./expressions { Expression }
 import ./formulas { Formula, Part, Sample }
-import ./inputs { Inputs }
+import ./inputs { Inputs, batch_size }
 import ./languages { Language }
 import ./operators { Operator }
 import ./pages { BadFile }
 import ./puzzles { Puzzle }
+import ./routes { Route }
 
 // Returns the first sample, or else the first of a puzzle's inputs, on which the attempt is wrong,
 // and the output that's wanted there.
@@ -203,9 +204,6 @@ fn shorten_largest_part(bank: Bank, attempt: Formula) -> (Formula, Formula)? {
   (attempt.part(largest.part), largest.replacement)
 }
 
-// All the parts' results are kept for this many inputs at a time.
-const batch_size = 1000
-
 // Returns the position of the first rewrite whose replacement has its part's results on every
 // input. They're tried together, since parts nest, and evaluating each by itself would take the
 // square of the attempt's size.
@@ -221,7 +219,7 @@ fn first_safe(rewrites: [Rewrite], attempt: Formula, inputs: Inputs) -> Size? {
     invariant is_left.size == rewrites.size and done >= 0
     invariant every i, rewrite in rewrites {
       if is_left[i] {
-        rewrite.holds_before(done, inputs, attempt)
+        inputs.agree_before(done, rewrite.replacement.expression, rewrite.original(attempt))
       } else {
         not rewrite.holds_on(inputs, attempt)
       }
@@ -239,15 +237,6 @@ fn first_safe(rewrites: [Rewrite], attempt: Formula, inputs: Inputs) -> Size? {
   }
 
   is_left.find(true)
-}
-
-spec fn Rewrite.holds_before(self, end: Int, inputs: Inputs, attempt: Formula) -> Bool {
-  every input: Sample {
-    if inputs.has(input) and inputs.position_of(input) < end {
-      value = @replacement.expression.value(input)
-      value is not none and value == @original(attempt).value(input)
-    }
-  }
 }
 
 // A step toward an answer that never gives all of it away.
@@ -324,8 +313,10 @@ pub fn lead(bank: Bank, attempt: Formula?, outputs: [i32]) -> Lead? {
   }
 
   proof languages.has_every_part(bank.language, answer.expression)
-  samples = bank.language.samples
-  Lead { piece: next_piece(answer, samples, known_results(attempt, samples)), answer }
+  route = Route.new(answer, attempt, bank.language.samples, bank.puzzle?.inputs)
+  at = route.first_missing(route.whole())
+  if at == route.whole() { return Lead { piece: last_step_of(answer), answer } }
+  Lead { piece: :part(answer.part(route.parts[at])), answer }
 }
 
 // The first piece of a puzzle's own answer that the attempt doesn't work out yet. That answer may
@@ -350,28 +341,13 @@ pub fn teachers_piece(
     every part in written.expression.parts() { not is_right(puzzle, part, samples, outputs) }
   }
 
-  known = known_results(attempt, samples)
-  var source = copy puzzle.answer
-  loop {
-    invariant puzzle.answer.expression.has_part(source.expression)
-    invariant source.expression.gives(samples, outputs)
-
-    proof expressions.has_parts_of_part(puzzle.answer.expression, source.expression)
-    var piece = next_piece(source, samples, known)
-    if piece is :part(part) and part.gives(samples, outputs) { piece = last_step_of(part) }
-    shown = piece.shown() else return piece
-    proof expressions.has_parts_of_part(puzzle.answer.expression, shown.expression)
-    source = first_right_part(puzzle, shown, samples, outputs) else return piece
-  }
-}
-
-// What the student sees written out in full.
-fn Piece.shown(self) -> Formula? {
-  match self {
-    :part(part) => part
-    :last_step(_, left) => left
-    :leaf => none
-  }
+  route = Route.new(puzzle.answer, attempt, samples, puzzle.inputs)
+  at = route.next()
+  part = puzzle.answer.part(route.parts[at])
+  proof formulas.parts_lie_together(puzzle.answer.expression, at)
+  spec shown = puzzle.answer.expression.parts()[route.parts[at].start..route.shown_end(at)]
+  prove every inner in shown { not is_right(puzzle, inner, samples, outputs) }
+  if route.has_blank(at) { last_step_of(part) } else { :part(part) }
 }
 
 // It would be called right as an attempt.
@@ -379,93 +355,7 @@ spec fn is_right(puzzle: Puzzle, part: Expression, samples: [Sample], outputs: [
   part.gives(samples, outputs) and puzzle.is_met_by(part)
 }
 
-// Returns the first part of the formula that's right, which may be all of it. The parts are tried
-// together, as in `first_safe`.
-fn first_right_part(
-  puzzle: Puzzle,
-  formula: Formula,
-  samples: [Sample],
-  outputs: [i32],
-) -> Formula? {
-  claim if result is some(part) {
-    formula.expression.has_part(part.expression)
-      and is_right(puzzle, part.expression, samples, outputs)
-  } else {
-    every part in formula.expression.parts() { not is_right(puzzle, part, samples, outputs) }
-  }
-
-  on_samples = formula.parts(samples)
-  var is_left = on_samples.map(part => part.results == outputs), done = 0
-  while done < puzzle.inputs.count and is_left.has(true) {
-    invariant is_left.size == formula.size() and done >= 0
-    invariant every i, part in formula.expression.parts() {
-      if is_left[i] {
-        part.gives(samples, outputs) and is_right_before(done, puzzle, part)
-      } else {
-        not is_right(puzzle, part, samples, outputs)
-      }
-    }
-
-    batch = puzzle.inputs.batch(done, batch_size)
-    wanted = try puzzle.answer.results(batch)
-    parts = formula.parts(batch)
-    is_left = List.filled_by(parts.size, i => is_left[i] and parts[i].results == wanted)
-    done += batch.size
-  }
-
-  formula.part(on_samples[try is_left.find(true)])
-}
-
-spec fn is_right_before(end: Int, puzzle: Puzzle, part: Expression) -> Bool {
-  every input: Sample {
-    if puzzle.inputs.has(input) and puzzle.inputs.position_of(input) < end {
-      part.value(input) is not none and part.value(input) == puzzle.answer.expression.value(input)
-    }
-  }
-}
-
-// Parts are compared by their results, so a student who wrote one another way has it too.
-fn known_results(attempt: Formula?, samples: [Sample]) -> Set<List<i32>> {
-  Set.of((attempt?.parts(samples) else []).filter_map(part => part.results))
-}
-
-fn next_piece(answer: Formula, samples: [Sample], known: Set<List<i32>>) -> Piece {
-  claim result.is_step_toward(answer.expression)
-
-  if first_missing_part(answer, samples, known) is some(part) { return :part(part) }
-  last_step_of(answer)
-}
-
 fn last_step_of(formula: Formula) -> Piece {
   (operator, operands) = formula.split() else return :leaf
   :last_step(operator, if operator.is_unary { none } else { operands[0] })
-}
-
-// Returns the first part inside the formula that isn't known, but whose own operands all are.
-fn first_missing_part(formula: Formula, samples: [Sample], known: Set<List<i32>>) -> Formula? {
-  claim if result is some(part) { is_inner_part(part.expression, formula.expression) }
-
-  // A teacher's formula can nest deeply, so all the parts are evaluated in one pass.
-  parts = formula.parts(samples)
-  var at = parts.size - 1
-  while missing_operand(parts, at, known) is some(operand) { at = operand }
-
-  if at == parts.size - 1 { none } else { formula.part(parts[at]) }
-}
-
-// Returns the position of this part's first operand that has an operator and isn't known.
-fn missing_operand(parts: [Part], at: Size, known: Set<List<i32>>) -> Size? {
-  claim if result is some(operand) { operand < parts.size and parts[operand].size() > 1 }
-
-  if parts[at].size() == 1 { return none }
-
-  // The last operand ends just before its operator, and any other just before that one starts.
-  last = at - 1
-  first = if parts[last].start == parts[at].start { last } else { parts[last].start - 1 }
-  for operand in [first, last] {
-    results = parts[operand].results else panic("an answer has results in every part")
-    if parts[operand].size() > 1 and not known.has(results) { return operand }
-  }
-
-  none
 }

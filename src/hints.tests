@@ -168,13 +168,22 @@ test "a part that only gives the outputs on the samples gets a blank, and is the
   answer = "x % 10 * y + x / 50"
   expect taught(answer, "x % 10") == "x % 10 * ?"
   expect taught(answer, "x % 10 * y") == "x / 50"
-  expect taught(answer, "x % 10 * y + x / 60") == "(x % 10) * y + ?"
+  expect taught(answer, "x % 10 * y + x / 60") == "x / 50"
+  expect taught(answer, "x % 10 * y - x / 5 / 10") == "(x % 10) * y + ?"
 }
 
 test "a part that's wrong on even one input isn't taken for a right answer" {
   // Inputs are tried in batches, so these are at the ends of some.
   at = 1000 + each(0, 999, 1000, 2499)
   answer = "x * y + 1 / (1 + (x - {at}) * (x - {at}))"
-  expect taught(answer, "x * y + 0 + 7", "x=1000..3499 y=1..1") == "x * y + ?"
+  expect taught(answer, "x * y + 0 + 7", "x=1000..3499 y=1..1") == "x - {at}"
+  expect taught(answer, "{answer} + 7", "x=1000..3499 y=1..1") == "x * y + ?"
   expect taught(answer, "x * y + 0 + 7", "x=4000..6499 y=1..1") == "x * ?"
+}
+
+test "a part that differs from a piece on even one input, or has no value there, isn't that piece" {
+  at = 1000 + each(0, 999, 1000, 2499)
+  attempt = each("x * (y + 1 / (1 + (x - {at}) * (x - {at})))", "x * (y + 0 / (x - {at}))")
+  expect taught("x * y + 7", attempt, "x=1000..3499 y=1..1") == "x * y"
+  expect taught("x * y + 7", attempt, "x=4000..6499 y=1..1") == "x * y + ?"
 }

@@ -9,6 +9,9 @@ import ./languages { Invalid }
 
 const max_count = 100_000
 
+// All of a formula's parts have their results kept for this many inputs at a time.
+pub const batch_size = 1000
+
 // Both ends are included.
 pub data Range { low: i32, high: i32 } where low <= high
 
@@ -25,6 +28,15 @@ pub spec fn Inputs.has(self, sample: [i32]) -> Bool { is_within(@ranges, sample)
 pub spec fn Inputs.agree_on(self, one: Expression, other: Expression) -> Bool {
   every input: Sample {
     if @has(input) {
+      one.value(input) is not none and one.value(input) == other.value(input)
+    }
+  }
+}
+
+// The same, of the first `count` inputs.
+pub spec fn Inputs.agree_before(self, count: Int, one: Expression, other: Expression) -> Bool {
+  every input: Sample {
+    if @has(input) and @position_of(input) < count {
       one.value(input) is not none and one.value(input) == other.value(input)
     }
   }

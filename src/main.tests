@@ -473,8 +473,9 @@ test "on a puzzle that's out of reach, an attempt is still tried on the inputs" 
     expect run_command("hint c '--attempt=x / 10 * y + 1'") == printed([
       "For x = 100, y = 1, your attempt gives 11, but the output is 1.",
       "Nothing of size 5 or less in the bank's language gives these outputs.",
-      "Fill in the blank from the teacher's formula:",
-      "  ((x / 10) % 10) * y + ?",
+      "Here's a piece of the teacher's formula:",
+      "  (x / 10) % 10",
+      "That piece gives 0, 1, 0, 0, 0, 4, 2, 0.",
     ])
   })
 }
@@ -695,5 +696,14 @@ test "a part that only matches a piece on the samples doesn't count as that piec
       "  x / 400",
       "That piece gives 0, 0, 0, 0, 0, 0, 0, 0.",
     ])
+  })
+}
+
+test "a piece of a shortest answer is compared on the inputs too, unless there's --outputs"
+    with scenarios {
+  with_puzzle(() => {
+    hint = "hint b '--attempt=x / (10 + x / 500)'"
+    expect outcome(hint).1[2] == "  x / 10"
+    expect outcome("{hint} --outputs=0,1,0,0,0,4,2,0,0").1[2] == "  (x / 10) % ?"
   })
 }

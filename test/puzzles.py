@@ -219,6 +219,8 @@ def check_largest_puzzles():
     run(*puzzle, nested, "--size=3", exit_code=1)
     assert run("hint", "puzzle.bank").stdout.splitlines()[2] == "  x * x"
     printed = run("hint", "puzzle.bank", "--attempt", nested.replace("99999", "100000")).stdout
+    assert printed.splitlines()[3] == "  x / 99999", printed
+    printed = run("hint", "puzzle.bank", "--attempt", nested.replace("+", "-")).stdout
     assert printed.endswith("formula:\n  x * x * x * y * y" + " * 1" * 493 + " + ?\n"), printed
 
     # The first piece is under some 500 operators, and has many results to list.

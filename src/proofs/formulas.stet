@@ -69,6 +69,27 @@ proof fn layout_of_part(whole: Expression, at: Int) {
   }
 }
 
+// A part's own parts end at its steps, and its last operand ends just before it.
+pub proof fn parts_lie_together(whole: Expression, at: Int) {
+  require whole.is_well_formed(), 0 <= at < whole.size()
+  decreases whole.size()
+
+  spec part = whole.parts()[at]
+  claim part.size() <= at + 1 and whole.parts()[at + 1 - part.size()..at + 1] == part.parts()
+  claim if part is :binary(_, _, right) { whole.parts()[at - 1] == right }
+
+  layout_of_part(whole, at)
+  if at == whole.size() - 1 { return }
+  if whole is :unary(_, operand) { parts_lie_together(operand, at) }
+  if whole is :binary(_, left, right) {
+    if at < left.size() {
+      parts_lie_together(left, at)
+    } else {
+      parts_lie_together(right, at - left.size())
+    }
+  }
+}
+
 // The parts that aren't yet the operands of anything, after `count` steps.
 spec fn waiting_after(whole: Expression, count: Int) -> [Expression] {
   decreases max(count, 0)

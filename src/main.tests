@@ -707,3 +707,32 @@ test "a piece of a shortest answer is compared on the inputs too, unless there's
     expect outcome("{hint} --outputs=0,1,0,0,0,4,2,0,0").1[2] == "  (x / 10) % ?"
   })
 }
+
+test "a student who types each piece as the next attempt gets to the last step" with scenarios {
+  with_puzzle(() => {
+    expect outcome("puzzle samples b '--answer={squares} + (x / 100 - x / 400)' {ranges}").0 == 1
+    expect run_command("hint b '--attempt=2 * x'") == printed([
+      "For x = 3, y = 5, your attempt gives 6, but the output is 14.",
+      "Nothing of size 9 or less in the bank's language gives these outputs.",
+      "Here's a piece of the teacher's formula:",
+      "  2 * x + 1",
+      "That piece gives 7, 25, 15, 1, -11, 81, 43, 3.",
+    ])
+
+    var attempt = "x + 1"
+    for piece in [
+      "x * (x + 1)",
+      "2 * x",
+      "2 * x + 1",
+      "x * (x + 1) * (2 * x + 1)",
+      "(x * (x + 1) * (2 * x + 1)) / ?",
+      "x / 100",
+      "x / 400",
+      "x / 100 - x / 400",
+      "(x * (x + 1) * (2 * x + 1)) / 6 + ?",
+    ] {
+      expect outcome("hint b '--attempt={attempt}'").1[3] == "  {piece}"
+      attempt = piece.replace("?", "6")
+    }
+  })
+}

@@ -1,3 +1,4 @@
+import random
 import system { FakeDisk }
 import ./builder
 import ./model
@@ -186,4 +187,61 @@ test "a part that differs from a piece on even one input, or has no value there,
   attempt = each("x * (y + 1 / (1 + (x - {at}) * (x - {at})))", "x * (y + 0 / (x - {at}))")
   expect taught("x * y + 7", attempt, "x=1000..3499 y=1..1") == "x * y"
   expect taught("x * y + 7", attempt, "x=4000..6499 y=1..1") == "x * y + ?"
+}
+
+// With so few leaves and operators, its parts often give the same results.
+fn drawn_formula(edit rng: random.Rng, size: Int) -> Formula {
+  if size == 1 {
+    return parser.parse(["x", "y", "0", "1"][rng.below(4)], names)
+  }
+
+  if size == 2 or rng.below(10) == 0 {
+    return Formula.unary(:negate, drawn_formula(edit rng, size - 1))
+  }
+
+  operators: List<Operator> = [:add, :subtract, :multiply]
+  left = drawn_formula(edit rng, 1 + rng.below(size - 2))
+  right = drawn_formula(edit rng, size - 1 - left.size())
+  Formula.binary(operators[rng.below(3)], left, right)
+}
+
+// Tries a student who keeps every piece, and then one who starts from each of the answer's parts.
+fn expect_no_circle(answer: Formula, hint: fn(Formula?) -> Piece) {
+  var kept: Formula? = none
+  while hint(kept) is :part(piece) {
+    // This shift has no results, so the sum has no parts to match but the pieces' own.
+    hidden = Formula.binary(:shift_left, piece, Formula.constant(987654))
+    kept = if kept is some(earlier) { Formula.binary(:add, earlier, hidden) } else { hidden }
+    expect described(hint(piece)) == described(hint(kept))
+  }
+
+  for start in answer.parts([]) {
+    var attempt = answer.part(start), seen = List<Text>()
+    while hint(attempt) is :part(piece) {
+      expect not seen.has(piece.text(names))
+      seen.push(piece.text(names))
+      attempt = piece
+    }
+  }
+}
+
+test "typing each piece of a teacher's formula is as good as keeping them, and none comes twice" {
+  var rng = random.new(1)
+  inputs = Inputs.parse("x=1..2 y=3..3", names)
+  samples: List<Sample> = [[2, 3]]
+  for _ in 0..3000 {
+    puzzle = Puzzle { answer: drawn_formula(edit rng, 7 + rng.below(30)), inputs }
+    outputs = puzzle.answer.results(samples) else panic("it has results")
+    expect_no_circle(puzzle.answer, attempt => teachers_piece(puzzle, attempt, samples, outputs))
+  }
+}
+
+test "typing each piece of an ordinary bank's answer is as good too" {
+  var rng = random.new(1)
+  bank = bank_of_size(8)
+  for _ in 0..1000 {
+    outputs = drawn_formula(edit rng, 8).results(bank.language.samples) else panic("it has results")
+    answer = bank.shortest(outputs) else continue
+    expect_no_circle(answer, attempt => lead(bank, attempt, outputs)?.piece else :leaf)
+  }
 }

@@ -101,6 +101,20 @@ def next_piece(answer, known, samples, inputs):
     return part, has_blank
 
 
+def known_to(attempt, answer, samples, inputs):
+    """The results of the attempt's parts, and of the pieces that come before it if it's one."""
+    if not attempt:
+        return []
+    points, kept = samples + inputs, []
+    own = [values(part, points) for part in parts_of(tree_of(attempt))]
+    while first_difference(piece := next_piece(answer, kept, samples, inputs)[0], answer, points):
+        if values(piece, points) == own[-1]:
+            seen["attempt is a piece"] += 1
+            return kept + own
+        kept += [values(part, points) for part in parts_of(tree_of(piece))]
+    return own
+
+
 def check_lead(exit_code, printed, attempt, answer, samples, inputs):
     """Returns the part that the hint is about."""
     offer = offer_for(answer, samples)
@@ -118,8 +132,7 @@ def check_lead(exit_code, printed, attempt, answer, samples, inputs):
         assert printed == opening + "One variable or constant is enough.\n", (answer, attempt, printed)
         return source
 
-    known = [values(part, samples + inputs) for part in parts_of(tree_of(attempt))] if attempt else []
-    part, has_blank = next_piece(source, known, samples, inputs)
+    part, has_blank = next_piece(source, known_to(attempt, source, samples, inputs), samples, inputs)
     first, shown, *rest = printed[len(opening):].splitlines()
     expected = tree_of(part)
     if has_blank:
@@ -136,7 +149,7 @@ def check_lead(exit_code, printed, attempt, answer, samples, inputs):
 
 
 def check_hint(attempt, answer, samples, inputs):
-    exit_code, printed = outcome("hint", "puzzle.bank", "--attempt", attempt)
+    exit_code, printed = outcome("hint", "puzzle.bank", "--attempt", attempt.replace("-", "- "))
     if miss := first_difference(attempt, answer, samples + inputs):
         seen["wrong on a sample" if miss in samples else "wrong on an input"] += 1
         [value], [wanted] = values(attempt, [miss]), values(answer, [miss])
@@ -163,14 +176,15 @@ def check_hint(attempt, answer, samples, inputs):
     assert (exit_code, shown) == (int(size_of(attempt) > 6), []), (answer, attempt, printed)
 
 
-def follow_hints(answer, samples, inputs):
+def follow_hints(answer, samples, inputs, keeps_pieces):
     """A student who works out each piece ends up with a right answer."""
     part = check_lead(*outcome("hint", "puzzle.bank"), None, answer, samples, inputs)
     done = []
-    while part and first_difference(part, answer, samples + inputs):
+    while first_difference(part, answer, samples + inputs):
         assert part not in done, (answer, done)
         done.append(part)
-        part = check_hint(" + ".join(f"({text})" for text in done) + " + 1 / 0", answer, samples, inputs)
+        attempt = " + ".join(f"({text})" for text in done) + " + 1 / 0" if keeps_pieces else part
+        part = check_hint(attempt, answer, samples, inputs)
 
 
 def check_random_puzzle(answer):
@@ -195,7 +209,8 @@ def check_random_puzzle(answer):
     solution = solution.replace(CAVEAT, PUZZLE_CAVEAT)
     assert outcome(*arguments) == (exit_code, "".join(lines) + solution), (answer, given)
     assert outcome("solve", "puzzle.bank") == (exit_code, solution), (answer, given)
-    follow_hints(answer, samples, inputs)
+    follow_hints(answer, samples, inputs, keeps_pieces=True)
+    follow_hints(answer, samples, inputs, keeps_pieces=False)
     check_hint(expression(1, 7), answer, samples, inputs)
     for rest in ["", f" + 0 * ({expression(3, 6)})", " + x / 31", " + x % 23 - x % 23", " + 1"]:
         check_hint(f"({answer}){rest}", answer, samples, inputs)
@@ -256,6 +271,6 @@ for _ in range(40):
     # These two parts are often 0 on every sample, but not on every input.
     first, second = (f"x / {random.randint(12, 33)}" for _ in range(2))
     check_random_puzzle(f"({expression(1, 5)}) + ({first} - {second})")
-assert len(seen) == 15 and min(seen.values()) >= 10, seen
+assert len(seen) == 16 and min(seen.values()) >= 10, seen
 check_largest_puzzles()
 check_missing_folder()

@@ -19,6 +19,7 @@
 11. On a puzzle's bank without `--outputs`, an attempt that's wrong on one of the puzzle's inputs is never called right.
 12. A right program stays right when I paste a replacement, exactly as shown, over its part.
 13. Making a bank never destroys the contents of a file that isn't a bank.
+14. If I type each piece as my next attempt, I never get the same piece twice.
 
 Rules 1 to 9 hold for a puzzle's bank too.
 
@@ -30,6 +31,8 @@ Rules 1 to 9 hold for a puzzle's bank too.
 - If the bank has nothing shorter for a right attempt, the attempt's largest part that the bank can shorten is shown with its replacement, which is in parentheses unless it's one variable or number. On a puzzle's bank without `--outputs`, a part is passed over if its replacement lacks its results on an input.
 - A right attempt with no such part is called shortest if it's at most one larger than the size limit, since every smaller size has been ruled out.
 - An attempt has a piece if any part of it gives that piece's results, however it's written. On a puzzle's bank without `--outputs`, that's on every input as well as on the samples.
+- The order of the pieces is the one that a student gets who starts with nothing, keeps every piece, and fills in each blank as the answer does. An attempt that as a whole gives a piece's results has the earlier pieces too, with all of their parts.
+- A teacher's formula may have parts that this order skips, such as those of a factor that's multiplied by 0. If typing each piece would lead from one of those back to itself, an attempt that's written as that part gets the order's next piece instead, or its first (rule 14).
 - Among the shortest expressions, one that's all arithmetic is preferred to one with bit operators. The same samples and options always give the same bank.
 - In samples and lists, commas or spaces separate the items. In a file of samples, `#` starts a comment.
 - `build` shows each size's count on standard error as it goes, and `puzzle` does so each time that it starts again. `puzzle` only writes its final bank.

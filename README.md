@@ -31,6 +31,8 @@ Given a puzzle's outputs, an attempt that's wrong or missing gets the first piec
     A shortest answer for the 8 samples has size 7. Fill in the blank:
       (x * x + x) / ?
 
+A student who starts with nothing and keeps every piece gets the pieces in a certain order. An attempt that as a whole gives one piece's results counts as having the earlier ones too, so it's enough to type each piece as the next attempt.
+
 A teacher can ask for the whole answer, and `info BANK` shows a bank's language and samples.
 
     $ tmp/main solve tmp/lesson.bank --outputs 6,78,28,0,15,820,231,1
@@ -200,8 +202,8 @@ The proofs are about runs that finish. They don't rule out a panic, or running o
 - Reading the command line, the samples, the outputs, the ranges and an attempt. Short and random attempts are compared with src/java.tests, a model of how Java reads them.
 - The rest of what's printed. That includes the line that says where an attempt is wrong, a blank, the results listed for a piece of a shortest answer, how any list of results is written, all of `info`, and that agreement is only claimed on the samples.
 - Which of several shortest expressions is kept, and that no behavior is kept twice.
-- Which piece or part is chosen, and that following the teacher's pieces ends in a right answer. That takes attempts that keep the earlier pieces.
-- A puzzle's constants and operators, the order of its inputs, which samples are added and that they're enough, and that its answer and ranges come back from the file. test/puzzles.py compares 400 random puzzles and their hints with a plain model.
+- Which piece or part is chosen, that following the pieces ends in a right answer, and that a student who types each piece as the next attempt never gets one twice.
+- A puzzle's constants and operators, the order of its inputs, which samples are added and that they're enough, and that its answer and ranges come back from the file. test/puzzles.py compares 440 random puzzles and their hints with a plain model.
 - That a file is taken for a bank just when `info` takes it for one, and that the first check finds a missing folder.
 - That the checksums catch damage, and that a crash during a build leaves the old bank or the new one. They only catch accidents. Someone who forges a bank can make it miss an answer or offer a longer one.
 - That a behavior takes only a few bytes.

@@ -7,7 +7,7 @@ import ./languages { Language }
 import ./operators { Operator }
 import ./pages { BadFile }
 import ./puzzles { Puzzle }
-import ./routes { Route }
+import ./routes
 
 // Returns the first sample, or else the first of a puzzle's inputs, on which the attempt is wrong,
 // and the output that's wanted there.
@@ -313,8 +313,8 @@ pub fn lead(bank: Bank, attempt: Formula?, outputs: [i32]) -> Lead? {
   }
 
   proof languages.has_every_part(bank.language, answer.expression)
-  route = Route.new(answer, attempt, bank.language.samples, bank.puzzle?.inputs)
-  at = route.first_missing(route.whole())
+  (route, known) = routes.plan(answer, attempt, bank.language.samples, bank.puzzle?.inputs)
+  at = route.first_missing(route.whole(), known)
   if at == route.whole() { return Lead { piece: last_step_of(answer), answer } }
   Lead { piece: :part(answer.part(route.parts[at])), answer }
 }
@@ -341,8 +341,8 @@ pub fn teachers_piece(
     every part in written.expression.parts() { not is_right(puzzle, part, samples, outputs) }
   }
 
-  route = Route.new(puzzle.answer, attempt, samples, puzzle.inputs)
-  at = route.next()
+  (route, known) = routes.plan(puzzle.answer, attempt, samples, puzzle.inputs)
+  at = route.next(known)
   part = puzzle.answer.part(route.parts[at])
   proof formulas.parts_lie_together(puzzle.answer.expression, at)
   spec shown = puzzle.answer.expression.parts()[route.parts[at].start..route.shown_end(at)]

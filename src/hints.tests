@@ -141,9 +141,9 @@ fn taught(answer: Str, attempt: Str?, ranges: Str = "x=0..99 y=1..3") -> Text {
 
 test "a piece of the teacher's formula builds on the attempt, and keeps the teacher's order" {
   answer = "(1 + x) * (y << 2) / 6"
-  expect taught(answer, each(none, "y * 4", "y / 0")) == "1 + x"
+  expect taught(answer, each(none, "y * 4 + 1", "y / 0")) == "1 + x"
   expect taught(answer, each("x + 1", "(x + 1) / 0")) == "y << 2"
-  expect taught(answer, "x + 1 + y * 4") == "(1 + x) * (y << 2)"
+  expect taught(answer, each("x + 1 + y * 4", "y * 4")) == "(1 + x) * (y << 2)"
   expect taught(answer, "4 * (x * y + y)") == "(1 + x) * (y << 2) / ?"
   expect taught("~(x * 7)", "7 * x") == " ~ ?"
   expect taught("7 % y", none) == "7 % ?"
@@ -244,4 +244,11 @@ test "typing each piece of an ordinary bank's answer is as good too" {
     answer = bank.shortest(outputs) else continue
     expect_no_circle(answer, attempt => lead(bank, attempt, outputs)?.piece else :leaf)
   }
+}
+
+test "a piece that's skipped on the way from nothing doesn't start a circle" {
+  // Whoever keeps y + 0 has a 0, and skips the rest. Each of these would get the other.
+  answer = "(y + 0) * (0 * (y * y * -y)) + x * 7"
+  expect taught(answer, "y + 1") == "y * y"
+  expect taught(answer, each("y * y", "-y")) == "y + 0"
 }

@@ -3,6 +3,7 @@
 lookups. Then tries the largest puzzles."""
 import ast
 import collections
+import functools
 import os
 import random
 import re
@@ -22,6 +23,11 @@ def outcome(*arguments):
 
 def values(text, samples):
     """Has None where there's no value."""
+    return cached_values(text, tuple(samples))
+
+
+@functools.lru_cache(1000)
+def cached_values(text, samples):
     tree, found = ast.parse(text, mode="eval").body, []
     for sample in samples:
         try:
@@ -40,7 +46,12 @@ def outputs_of(text, samples):
 
 
 def offer_for(text, samples):
-    exit_code, printed = outcome("solve", "plain.bank", outputs_of(text, samples))
+    return offer_for_outputs(outputs_of(text, samples))
+
+
+@functools.cache
+def offer_for_outputs(outputs):
+    exit_code, printed = outcome("solve", "plain.bank", outputs)
     return None if exit_code == 1 else printed.split("   ")[0]
 
 
@@ -67,6 +78,7 @@ def strengthened(answer, given, inputs):
     while True:
         write_samples("plain", samples)
         run("build", "plain", "plain.bank", "--size=5", "--constants", constants, *operators)
+        offer_for_outputs.cache_clear()
         offer = offer_for(answer, samples)
         miss = offer and first_difference(offer, answer, inputs)
         if not miss:
@@ -237,6 +249,10 @@ def check_largest_puzzles():
     assert printed.splitlines()[3] == "  x / 99999", printed
     printed = run("hint", "puzzle.bank", "--attempt", nested.replace("+", "-")).stdout
     assert printed.endswith("formula:\n  x * x * x * y * y" + " * 1" * 493 + " + ?\n"), printed
+
+    # There are some 1000 pieces, and the attempt is the second.
+    run(*puzzle, "-~" * 498 + "(x*y)", "--size=2", exit_code=1)
+    assert run("hint", "puzzle.bank", "--attempt=-1-x*y").stdout.splitlines()[3] == "  -(~(x * y))"
 
     # The first piece is under some 500 operators, and has many results to list.
     write_samples("samples", [(x, 1) for x in range(20000)])

@@ -1,9 +1,7 @@
 # Notes
 
 ## Open questions
-1. A teacher's formula needn't be a shortest one, so choosing its piece "as pieces are today" can give the whole answer away, as with `x % 10 * y + 0`. Rule 4 forbids that, so it outranks the ticket on just those hints. Is what's shown instead what you want?
-   - If a piece, or the text beside a blank, would contain a right answer, the hint is taken from that shorter answer. So the student sees `(x % 10) * ?`, and not `(x % 10) * y` or `((x % 10) * y) + ?`.
-   - A piece that gives the outputs on the samples gets a blank for its last operand, even if it's wrong on one of the puzzle's inputs.
+None.
 
 ## Rules that must always hold
 1. An answer that I'm offered gives exactly the outputs that I asked for, on every sample.
@@ -27,6 +25,10 @@ Rules 1 to 9 hold for a puzzle's bank too.
 - An attempt may use any operator, and any number up to 2147483647, even if the bank's language doesn't. "Nothing shorter" is only ever said of the bank's language.
 - What's offered keeps to the bank's language, even where the attempt has other numbers. So `x * 3 + 0` only becomes `x * 3` if 3 is in `--constants`. Only a piece of the teacher's formula may go outside the language.
 - If a puzzle is out of reach, `hint` without `--outputs` takes the piece for a missing or wrong attempt from the teacher's formula, and exits with 0. The piece keeps the teacher's operators and order of operands, and the results that are listed are the ones that it gives on the samples.
+- A teacher's formula needn't be a shortest one. If a piece, or the text beside a blank, would contain a right answer, the hint is taken from that shorter answer. So for `x % 10 * y + 0`, the student sees `(x % 10) * ?`, and not `(x % 10) * y` or `((x % 10) * y) + ?`.
+- A piece that gives the outputs on the samples gets a blank for its last operand, even if it's wrong on one of the puzzle's inputs. So a blank needn't be the last step.
+- A piece that's wrong on a sample isn't an answer, and can be shown even if it's right on every input.
+- An attempt that shifts by a count outside 0 to 31, such as 33, is wrong, though Java takes the count modulo 32.
 - A piece doesn't give the requested outputs by itself. It's offered as part of an answer that was evaluated and gives them. A part's replacement gives that part's results.
 - If the bank has nothing shorter for a right attempt, the attempt's largest part that the bank can shorten is shown with its replacement, which is in parentheses unless it's one variable or number. On a puzzle's bank without `--outputs`, a part is passed over if its replacement lacks its results on an input.
 - A right attempt with no such part is called shortest if it's at most one larger than the size limit, since every smaller size has been ruled out.

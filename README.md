@@ -111,7 +111,9 @@ On a puzzle's bank without `--outputs`, an attempt only has a piece if some part
 
 A part of the formula may be a whole answer, as in `x % 10 * y + 0`. That part isn't shown in full, and the student gets `(x % 10) * ?`. A part that's wrong on a sample can be shown, even if it's right on every input.
 
-Setting a puzzle takes one build, and one more for each sample that's added. With 100000 inputs, a hint takes about 10 ms, or up to about 2 s if the answer and the attempt have size 1000.
+Setting a puzzle takes one build, and one more for each sample that's added. **A puzzle with three variables, a bit operator and several numbers can cost minutes and gigabytes,** since each number joins the language. With the default options, a pixel's brightness took 3 minutes, and a sepia filter took 8 GB of memory and wrote a bank of 3.9 GB. Try such a puzzle with a smaller `--size` first.
+
+With 100000 inputs, a hint takes about 10 ms, or up to about 2 s if the answer and the attempt have size 1000.
 
 ## The language
 Values are 32-bit integers that wrap, and operators work and bind as Java's do. An expression that divides by zero, or shifts by a count outside 0 to 31, on any sample has no behavior. Each variable, constant and operator counts 1 toward the size, so `-1` has size 2.

@@ -36,7 +36,6 @@ pub fn of_parts(formula: Formula, samples: [Sample], inputs: Inputs?) -> List<Ki
   var kinds = divided(List.filled(formula.size(), 0), formula, samples), done = 0
   all = inputs else return kinds
   while done < all.count and is_in_doubt(kinds, formula) {
-    invariant kinds.size == formula.size() and done >= 0
     invariant every i, one in formula.expression.parts() {
       every j, other in formula.expression.parts() {
         if i != j and kinds[i] == kinds[j] {

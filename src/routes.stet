@@ -100,8 +100,6 @@ pub fn Route.next(self, known: Known) -> Size {
 
   var goal = @whole()
   loop {
-    invariant goal < @parts.size and @is_right(goal)
-
     at = @first_missing(goal, known)
     start = @parts[at].start
     goal = start + (@kinds[start..@shown_end(at)].find(@kinds[@whole()]) else return at)

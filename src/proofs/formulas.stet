@@ -78,7 +78,6 @@ pub proof fn parts_lie_together(whole: Expression, at: Int) {
   claim part.size() <= at + 1 and whole.parts()[at + 1 - part.size()..at + 1] == part.parts()
   claim if part is :binary(_, _, right) { whole.parts()[at - 1] == right }
 
-  layout_of_part(whole, at)
   if at == whole.size() - 1 { return }
   if whole is :unary(_, operand) { parts_lie_together(operand, at) }
   if whole is :binary(_, left, right) {

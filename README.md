@@ -178,11 +178,11 @@ The proofs are about runs that finish. They don't rule out a panic, or running o
 
 **Of pieces:**
 - A piece is a part of an answer and less than all of it, or else that answer's last step with a blank for its last operand.
+- When parts are compared, one that has an operator matches another exactly when both give the same results, on the samples and on any ranges that they're compared on. That the right parts and ranges are compared, and how a piece is chosen from the matches, is only tested.
 - If the lookup finds an answer, the piece is from one that's in the bank's language and is right. On a puzzle's bank without `--outputs`, it leads to the teacher's formula, unless that's outside the language or longer.
 - A hint only says that it's from the teacher's formula if there's no `--outputs` and the lookup finds nothing.
 - Such a *teacher's piece* leads to the teacher's formula, or to a part of it that gives the outputs on the samples. That part may be wrong on an input, so filling in a blank doesn't always finish the puzzle.
 - The results that are listed for a teacher's piece are the ones that it gives on the samples, and they aren't the outputs.
-- A part of the answer that has an operator is taken to match another part, or a part of the attempt, exactly when both give the same results on the samples, and on a puzzle's inputs if there's no `--outputs`. How the piece is chosen from those matches is only tested.
 - Neither a teacher's piece nor the operand beside its blank contains a right formula.
 
 **Of the rest:**

@@ -172,6 +172,9 @@ fn sized(bank: Bank, formula: Formula) -> Text {
 }
 
 fn to_paste(bank: Bank, replacement: Formula) -> Text {
+  claim result
+    == "{as_operand(replacement, bank.language.names)}   (size {replacement.expression.size()})"
+
   "{as_operand(replacement, bank.language.names)}   (size {replacement.size()})"
 }
 

@@ -10,6 +10,7 @@ pub type Route { pub readonly parts: List<Part>, pub readonly kinds: List<Kind> 
 // The kinds that a student counts as having.
 pub type Known = Set<Kind>
 
+// Compares the attempt with the answer, on the samples and on any of a puzzle's inputs.
 pub fn plan(
   answer: Formula,
   attempt: Formula?,

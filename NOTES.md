@@ -19,7 +19,7 @@ None.
 13. Making a bank never destroys the contents of a file that isn't a bank.
 14. If I type each piece as my next attempt, I never get the same piece twice.
 
-Rules 1 to 9 hold for a puzzle's bank too.
+Rules 1 to 9 and 12 to 14 hold for a puzzle's bank too.
 
 ## Other rules
 - An attempt may use any operator, and any number up to 2147483647, even if the bank's language doesn't. "Nothing shorter" is only ever said of the bank's language.

@@ -1,7 +1,7 @@
 import io
 import splitmix
 import system { FakeDisk }
-import ./builder
+import ./fixtures { bank_from, bank_of, content_of }
 import ./model { Setting }
 import ./plain
 import ./search { Tuning }
@@ -10,15 +10,6 @@ import ./segments
 with Fs, Disk, FileInfo, FileControl = FakeDisk.new()
 
 const samples = "x y\n3 5\n-7 2\n12 0\n100 31"
-
-fn content_of(language: Language, size_limit: Size) -> List<u8> {
-  builder.build(language, size_limit, (_, _) => {}).flatten()
-}
-
-fn bank_of(language: Language, size_limit: Size) -> Bank {
-  pages.save("bank", [content_of(language, size_limit)])
-  open("bank")
-}
 
 fn is_in_language(formula: Formula, language: Language) -> Bool {
   formula.steps.all(step => match step {
@@ -74,8 +65,7 @@ test "a lookup finds every entry of a level that has several segments" {
   language = model.full_language(samples)
   tuning = Tuning { candidates_per_bucket: each(1, 2000), fewest_tasks: 0 }
   expect search.find_levels(language, 7, 0, tuning, (_, _) => {})[6].size > 1
-  pages.save("bank", builder.build(language, 7, (_, _) => {}, tuning))
-  bank = open("bank")
+  bank = bank_of(language, 7, tuning: tuning)
   for level in bank.levels {
     for slot in 0..level.span.count() {
       outputs = bank.formula_at(level, slot).results(language.samples) else panic("it has results")
@@ -94,8 +84,7 @@ test "a code of any width is read from any slot" (values: List<u64>, code_bits: 
   header = content[Int(ending.load_le64(0))..].list()
   section = Section { start: content.size - 2 * directory_pair_size, entry_count: 0, word_count: 0 }
   plain.add_codes(edit content, codes, code_bits)
-  pages.save("bank", [content, header, u64(content.size).le_bytes().list()])
-  bank = open("bank")
+  bank = bank_from(concat([content, header, u64(content.size).le_bytes()]))
   for slot, code in codes { expect u64(bank.read_code(section, slot, code_bits)) == code }
 }
 
@@ -112,7 +101,7 @@ test "a variable is written before a constant or a later variable" {
 }
 
 test "plain arithmetic wins a tie with a bit trick" {
-  bank = bank_of(model.full_language("x y\n3 5\n12 4\n7 7\n0 9\n-6 2\n40 3"), 7)
+  bank = bank_of(fixtures.lesson_language(), 7)
   names = bank.language.names
 
   // (~x * x) / -2 has the same size.
@@ -165,8 +154,7 @@ test "forged content never causes a panic or a wrong answer" (changes: List<(u16
   language = Language.parse("x y\n3 5\n-7 2", "1", "+ neg /")
   var content = content_of(language, 4)
   for (position, byte) in changes { content[Int(position) % content.size] = byte }
-  pages.save("bank", [content])
-  bank = open("bank") catch BadFile(_) { return }
+  bank = bank_from(content) catch BadFile(_) { return }
   if bank.language.samples.size != 2 { return }
   for outputs, _ in model.smallest_sizes(language, 4) {
     found = bank.shortest(outputs) catch BadFile(_) { continue }
@@ -181,13 +169,11 @@ test "a bank whose variables can't be told apart in text is refused" {
     names: ["x", each("x", "1", "x + 1", "")],
   }
 
-  pages.save("bank", [content_of(language, 3)])
-  expect open("bank") fails BadFile.damaged
+  expect bank_of(language, 3) fails BadFile.damaged
 }
 
 fn puzzle_content(language: Language, answer: Str, ranges: Str) -> List<u8> {
-  puzzle = Puzzle.parse(answer, ranges, language.names)
-  builder.build(language, 3, (_, _) => {}, puzzle: puzzle).flatten()
+  content_of(language, 3, Puzzle.parse(answer, ranges, language.names))
 }
 
 test "a bank keeps its puzzle, in bytes that don't grow with the samples or the inputs" {
@@ -195,8 +181,7 @@ test "a bank keeps its puzzle, in bytes that don't grow with the samples or the 
   content = puzzle_content(language, "- -x - (y - ((1)))", "y=1..100,x=-500..499")
   expect content.size - content_of(language, 3).size < 50
 
-  pages.save("bank", [content])
-  bank = open("bank")
+  bank = bank_from(content)
   expect bank.puzzle is some(puzzle)
     and puzzle.answer.text(language.names) == "-(-x) - (y - 1)"
     and puzzle.inputs.text(language.names) == "x=-500..499 y=1..100"
@@ -204,11 +189,10 @@ test "a bank keeps its puzzle, in bytes that don't grow with the samples or the 
   expect bank_of(language, 3).puzzle_outputs() is none
 }
 
-fn saved_outputs() -> List<i32>? { open("bank").puzzle_outputs() }
+fn saved_outputs(content: [u8]) -> List<i32>? { bank_from(content).puzzle_outputs() }
 
 test "a bank whose puzzle can't be used is refused" {
   var content = puzzle_content(model.full_language(samples), "x + y", "x=1..5 y=1..5")
   (good, bad) = each(("x + y", "x + z"), ("x + y", "x / y"), ("x=1..5", "x=6..5"))
-  pages.save("bank", [content.replace(good, bad)])
-  expect saved_outputs() fails BadFile.damaged
+  expect saved_outputs(content.replace(good, bad)) fails BadFile.damaged
 }

@@ -1,26 +1,13 @@
 import random
 import system { FakeDisk }
-import ./builder
+import ./fixtures { bank_of, lesson_language, names, outputs_of }
 import ./model
-import ./pages
 import ./parser
 
 with Fs, Disk, FileInfo, FileControl = FakeDisk.new()
 
-const names: List<Text> = ["x", "y"]
-
-fn bank_of_size(size_limit: Size) -> Bank {
-  language = model.full_language("x y\n3 5\n12 4\n7 7\n0 9\n-6 2\n40 3")
-  pages.save("bank", builder.build(language, size_limit, (_, _) => {}))
-  banks.open("bank")
-}
-
-fn outputs_of(bank: Bank, text: Str) -> List<i32> {
-  parser.parse(text, names).results(bank.language.samples) else panic("it has results")
-}
-
 fn reviewed(bank: Bank, attempt: Str) -> Text {
-  match review(bank, parser.parse(attempt, names), outputs_of(bank, attempt)) {
+  match review(bank, parser.parse(attempt, names), outputs_of(attempt, bank.language.samples)) {
     :shorter(offer) => offer.text(names)
     :already_shortest => "already shortest"
     :shorter_part(part, replacement) => "{part.text(names)} becomes {replacement.text(names)}"
@@ -29,13 +16,13 @@ fn reviewed(bank: Bank, attempt: Str) -> Text {
 }
 
 test "a long attempt gets a shortest equivalent" {
-  bank = bank_of_size(5)
+  bank = bank_of(lesson_language(), 5)
   expect reviewed(bank, "(x | y) - (x & y)") == "x ^ y"
   expect reviewed(bank, "~x + 1") == "-x"
 }
 
 test "an attempt is shortest if nothing in the language is smaller" {
-  bank = bank_of_size(5)
+  bank = bank_of(lesson_language(), 5)
   expect reviewed(bank, "y ^ x") == "already shortest"
   expect reviewed(bank, each("x * 3", "x * 1000")) == "already shortest"
 
@@ -45,12 +32,12 @@ test "an attempt is shortest if nothing in the language is smaller" {
 }
 
 test "an attempt that's beyond the bank has its largest wasteful part shortened" {
-  expect reviewed(bank_of_size(5), "(y + 0) * 1000 + ((x | y) - (x & y))")
+  expect reviewed(bank_of(lesson_language(), 5), "(y + 0) * 1000 + ((x | y) - (x & y))")
     == "(x | y) - (x & y) becomes x ^ y"
 }
 
 test "a small attempt with a number that the bank lacks has its wasteful part shortened too" {
-  bank = bank_of_size(each(3, 4, 5, 7))
+  bank = bank_of(lesson_language(), each(3, 4, 5, 7))
   expect reviewed(bank, "(x + 0) * 1000") == "x + 0 becomes x"
 
   // Here the bank has the whole attempt, as x * 2 + x, but that's no shorter.
@@ -61,7 +48,7 @@ test "a small attempt with a number that the bank lacks has its wasteful part sh
 fn reviewed_on_inputs(attempt: Str, ranges: Str) -> Text {
   language = Language.parse("x y\n3 5\n12 4\n7 7\n40 3", "0 1 10", "+ - * / %")
   puzzle = Puzzle.parse(attempt, ranges, names)
-  reviewed(banks.of_content(builder.build(language, 3, (_, _) => {}, puzzle: puzzle)), attempt)
+  reviewed(bank_of(language, 3, puzzle), attempt)
 }
 
 test "a part is passed over if its replacement is wrong on even one input" {
@@ -85,7 +72,7 @@ test "if no replacement is right on the inputs, none is offered" {
 
 fn piece_for(bank: Bank, goal: Str, attempt: Str?) -> Text {
   formula = attempt.map(text => parser.parse(text, names))
-  found = lead(bank, formula, outputs_of(bank, goal)) else return "none"
+  found = lead(bank, formula, outputs_of(goal, bank.language.samples)) else return "none"
   described(found.piece)
 }
 
@@ -98,7 +85,7 @@ fn described(piece: Piece) -> Text {
 }
 
 test "each hint builds on what the attempt already has" {
-  bank = bank_of_size(7)
+  bank = bank_of(lesson_language(), 7)
   goal = "(x * x + y) / 2"
   expect piece_for(bank, goal, each(none, "y + 1", "y / 0")) == "x * x"
   expect piece_for(bank, goal, each("x * x", "-x * -x + 1", "x * x / 0")) == "x * x + y"
@@ -106,7 +93,7 @@ test "each hint builds on what the attempt already has" {
 }
 
 test "a tiny answer isn't given away, and one beyond the bank gets no piece" {
-  bank = bank_of_size(5)
+  bank = bank_of(lesson_language(), 5)
   expect piece_for(bank, "y", none) == "a leaf"
   expect piece_for(bank, "-y", none) == " neg ?"
   expect piece_for(bank, "x - y", none) == "x - ?"
@@ -114,7 +101,7 @@ test "a tiny answer isn't given away, and one beyond the bank gets no piece" {
 }
 
 test "a student who follows the pieces reaches the last step of any answer" {
-  bank = bank_of_size(6)
+  bank = bank_of(lesson_language(), 6)
   samples = bank.language.samples
   for outputs, size in model.smallest_sizes(bank.language, 6) {
     var attempt = Formula.constant(1), hint_count = 0
@@ -132,11 +119,10 @@ test "a student who follows the pieces reaches the last step of any answer" {
 }
 
 fn taught(answer: Str, attempt: Str?, ranges: Str = "x=0..99 y=1..3") -> Text {
-  samples: List<Sample> = [[3, 5], [12, 4], [7, 7], [0, 9], [-6, 2], [40, 3]]
+  samples = lesson_language().samples
   formula = attempt.map(text => parser.parse(text, names))
   puzzle = Puzzle.parse(answer, ranges, names)
-  outputs = puzzle.answer.results(samples) else panic("it has results")
-  described(teachers_piece(puzzle, formula, samples, outputs))
+  described(teachers_piece(puzzle, formula, samples, outputs_of(answer, samples)))
 }
 
 test "a piece of the teacher's formula builds on the attempt, and keeps the teacher's order" {
@@ -238,7 +224,7 @@ test "typing each piece of a teacher's formula is as good as keeping them, and n
 
 test "typing each piece of an ordinary bank's answer is as good too" {
   var rng = random.new(1)
-  bank = bank_of_size(8)
+  bank = bank_of(lesson_language(), 8)
   for _ in 0..1000 {
     outputs = drawn_formula(edit rng, 8).results(bank.language.samples) else panic("it has results")
     answer = bank.shortest(outputs) else continue

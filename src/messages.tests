@@ -1,7 +1,6 @@
 import system { FakeDisk }
-import ./builder
+import ./fixtures { bank_of, lesson_language }
 import ./model
-import ./pages
 import ./parser
 import ./puzzles { Puzzle }
 
@@ -9,9 +8,8 @@ with Fs, Disk, FileInfo, FileControl = FakeDisk.new()
 
 // An expression with a blank is the only kind that isn't read back before it's shown.
 test "filling in the blank with the last operand gives the answer" {
-  language = model.full_language("x y\n3 5\n12 4\n7 7\n0 9\n-6 2\n40 3")
-  pages.save("bank", builder.build(language, 6, (_, _) => {}))
-  bank = banks.open("bank")
+  language = lesson_language()
+  bank = bank_of(language, 6)
   for outputs, _ in model.smallest_sizes(language, 6) {
     answer = bank.shortest(outputs) else panic("the bank has every behavior")
     (_, operands) = answer.split() else continue
@@ -28,7 +26,6 @@ test "filling in the blank with the last operand gives the answer" {
 test "a puzzle's description begins with its answer, inputs and outputs" {
   language = model.full_language("x y\n3 5\n12 4\n-26 2")
   puzzle = Puzzle.parse("x/10%10", "y=1..20,x=-9..999", language.names)
-  pages.save("bank", builder.build(language, 1, (_, _) => {}, puzzle: puzzle))
-  expect description(banks.open("bank")).lines()[..4]
+  expect description(bank_of(language, 1, puzzle)).lines()[..4]
     == ["answer: (x / 10) % 10", "inputs: x=-9..999 y=1..20", "outputs: 0,1,-2", "variables: x y"]
 }

@@ -14,8 +14,10 @@ import ./numbering { TooLarge }
 import ./operators { Operator }
 import ./pages { BadFile }
 import ./parser
+import ./pieces
 import ./puzzles { Puzzle }
 import ./setter
+import ./shortening
 import ./usual
 
 // A text only becomes a formula by being accepted as an attempt, which limits its size.
@@ -150,8 +152,8 @@ fn print_solution(bank: Bank, outputs: [i32]) -> u8 {
 
 fn hint(path: Path, attempt_text: Str?, outputs_text: Str?) -> u8 {
   claim never uses files except [files.read]
-  claim before hints.lead(bank, _, outputs) { are_wanted(outputs, bank, outputs_text) }
-  claim before hints.review(bank, attempt, outputs) {
+  claim before pieces.lead(bank, _, outputs) { are_wanted(outputs, bank, outputs_text) }
+  claim before shortening.review(bank, attempt, outputs) {
     are_wanted(outputs, bank, outputs_text)
       and last attempts.parse(text, _) returned parsed
       and text == attempt_text
@@ -161,9 +163,9 @@ fn hint(path: Path, attempt_text: Str?, outputs_text: Str?) -> u8 {
   }
 
   // A hint only names the teacher's formula without --outputs, and if the bank has no answer.
-  claim before hints.teachers_piece(puzzle, _, samples, outputs) {
+  claim before pieces.teachers_piece(puzzle, _, samples, outputs) {
     outputs_text is none
-      and last hints.lead(bank, _, wanted) returned none
+      and last pieces.lead(bank, _, wanted) returned none
       and identical(bank.puzzle, some(puzzle))
       and (samples, outputs) == (bank.language.samples, wanted)
   }
@@ -177,19 +179,19 @@ fn hint(path: Path, attempt_text: Str?, outputs_text: Str?) -> u8 {
   }
 
   claim before Console.print(message) {
-    every hints.review(bank, attempt, _) returned review {
+    every shortening.review(bank, attempt, _) returned review {
       message == messages.review(bank, attempt, review)
     }
   }
 
   claim before Console.print(message) {
-    every hints.lead(bank, _, _) returned found {
+    every pieces.lead(bank, _, _) returned found {
       if found is some(lead) {
         message == messages.lead(bank, lead)
       } else if bank.puzzle is none {
         message == messages.out_of_reach(bank)
       } else {
-        last hints.teachers_piece(_, _, _, _) returned piece
+        last pieces.teachers_piece(_, _, _, _) returned piece
           and message == messages.teachers_piece(bank, piece)
       }
     }
@@ -204,13 +206,13 @@ fn hint(path: Path, attempt_text: Str?, outputs_text: Str?) -> u8 {
       Console.print(messages.mismatch(bank.language, formula, sample, output))
     } else {
       if wanted is not none { Console.print(messages.correct(bank)) }
-      review = hints.review(bank, formula, outputs)
+      review = shortening.review(bank, formula, outputs)
       Console.print(messages.review(bank, formula, review))
       return if review is :beyond_bank { 1 } else { 0 }
     }
   }
 
-  if hints.lead(bank, attempt, outputs) is some(lead) {
+  if pieces.lead(bank, attempt, outputs) is some(lead) {
     Console.print(messages.lead(bank, lead))
     return 0
   }
@@ -220,7 +222,7 @@ fn hint(path: Path, attempt_text: Str?, outputs_text: Str?) -> u8 {
     return 1
   }
 
-  piece = hints.teachers_piece(puzzle, attempt, bank.language.samples, outputs)
+  piece = pieces.teachers_piece(puzzle, attempt, bank.language.samples, outputs)
   Console.print(messages.teachers_piece(bank, piece))
   0
 }

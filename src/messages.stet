@@ -4,9 +4,10 @@ import ./attempts
 import ./banks { Bank }
 import ./formulas { Formula }
 import ./grammar
-import ./hints { Lead, Piece, Review }
 import ./languages { Language }
 import ./operators { Operator }
+import ./pieces { Lead, Piece }
+import ./shortening { Review }
 
 pub fn level_line(size: Size, count: Size) -> Text { "size {size}: {behaviors(count)}" }
 

@@ -16,7 +16,7 @@ test "filling in the blank with the last operand gives the answer" {
 
     // This wrong attempt has all the answer's parts.
     attempt = Formula.unary(:bit_not, answer)
-    found = hints.lead(bank, attempt, outputs) else panic("the bank has every behavior")
+    found = pieces.lead(bank, attempt, outputs) else panic("the bank has every behavior")
     (_, some(outline)) = lead(bank, found).cut_text("blank:\n") else panic("it's the last step")
     filled = outline.replace("?", "({operands[operands.size - 1].text(language.names)})")
     expect outline.count("?") == 1 and parser.parse(filled, language.names).steps == answer.steps

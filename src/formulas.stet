@@ -162,6 +162,9 @@ pub fn Formula.parts(self, samples: [Sample]) -> List<Part> {
   parts
 }
 
+// Returns just where each part starts and ends. With no samples, nothing is evaluated.
+pub fn Formula.parts_without_results(self) -> List<Part> { @parts([]) }
+
 fn apply_to_parts(operator: Operator, left: Part, right: Part) -> List<i32>? {
   claim if left.results is some(lefts)
       and right.results is some(rights)
@@ -183,6 +186,16 @@ fn apply_to_parts(operator: Operator, left: Part, right: Part) -> List<i32>? {
 }
 
 pub fn Part.size(self) -> Int { @end - @start }
+
+// The positions of a part's operands, among the parts of its formula.
+pub type Operands = no_operands | one(Size) | two(left: Size, right: Size)
+
+// The last operand ends just before its operator, and any other ends just before that one starts.
+pub inline fn operands_of(parts: [Part], at: Size) -> Operands {
+  if parts[at].size() == 1 { return :no_operands }
+  last = at - 1
+  if parts[last].start == parts[at].start { :one(last) } else { :two(parts[last].start - 1, last) }
+}
 
 pub fn Formula.part(self, part: Part) -> Formula {
   proved require @has_part(part)
@@ -206,10 +219,12 @@ pub fn Formula.split(self) -> (Operator, List<Formula>)? {
   }
 
   some(:apply(operator)) = @steps.last() else return none
-  parts = @parts([])
-  right = parts[parts.size - 2]
-  if operator.is_unary { return (operator, [@part(right)]) }
-  (operator, [@part(parts[right.start - 1]), @part(right)])
+  parts = @parts_without_results()
+  match operands_of(parts, parts.size - 1) {
+    :no_operands => panic("an operator comes after its operands")
+    :one(operand) => (operator, [@part(parts[operand])])
+    :two(left, right) => (operator, [@part(parts[left]), @part(parts[right])])
+  }
 }
 
 // Of two operands of one size, one that starts with a variable goes before one that starts with a

@@ -40,3 +40,10 @@ test "each part has its own results, even if another has none" {
     == ["x", "-x", "x", "y", "x / y", "-x + x / y"]
   for part in parts { expect part.results == formula.part(part).results(samples) }
 }
+
+test "a part's operands are found from where the parts start" {
+  formula = Formula.binary(:add, Formula.unary(:negate, x()), Formula.binary(:divide, x(), y()))
+  parts = formula.parts_without_results()
+  expect List.filled_by(parts.size, at => operands_of(parts, at))
+    == [:no_operands, :one(0), :no_operands, :no_operands, :two(2, 3), :two(1, 4)]
+}

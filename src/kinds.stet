@@ -61,7 +61,7 @@ fn is_in_doubt(kinds: [Kind], formula: Formula) -> Bool {
     every j in 0..kinds.size { i == j or part.size() == 1 or kinds[i] != kinds[j] }
   }
 
-  formula.parts([])
+  formula.parts_without_results()
     .any(part => part.size() > 1 and kinds.count(kind => kind == kinds[part.end - 1]) > 1)
 }
 

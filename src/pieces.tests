@@ -138,7 +138,7 @@ fn expect_no_circle(answer: Formula, hint: fn(Formula?) -> Piece) {
     expect described(hint(piece)) == described(hint(kept))
   }
 
-  for start in answer.parts([]) {
+  for start in answer.parts_without_results() {
     var attempt = answer.part(start), seen = List<Text>()
     while hint(attempt) is :part(piece) {
       expect not seen.has(piece.text(names))

@@ -1,6 +1,6 @@
 // Chooses the part of an answer that a student should work out next. Here a part is named by the
 // position of its last step.
-import ./formulas { Formula, Part, Sample }
+import ./formulas { Formula, Part, Sample, operands_of }
 import ./inputs { Inputs }
 import ./kinds { Kind }
 
@@ -91,7 +91,7 @@ pub fn Route.has_blank(self, at: Size) -> Bool { @parts[at].results == @parts[@w
 // The steps that are written out run from the part's start up to here.
 pub fn Route.shown_end(self, at: Size) -> Size {
   if not @has_blank(at) { return at + 1 }
-  if @parts[at].size() == 1 { at } else { @parts[at - 1].start }
+  if operands_of(@parts, at) is :two(left, _) { left + 1 } else { @parts[at].start }
 }
 
 // The first missing part. If that would show a right answer, it's that answer's first instead.
@@ -117,18 +117,18 @@ pub fn Route.first_missing(self, goal: Size, known: Known) -> Size {
   at
 }
 
-// Returns this part's first operand that has an operator and isn't known.
+// Returns the first of this part's operands that's missing.
 fn Route.missing_operand(self, at: Size, known: Known) -> Size? {
   claim if result is some(operand) { operand < @parts.size and @parts[operand].size() > 1 }
 
-  if @parts[at].size() == 1 { return none }
-
-  // The last operand ends just before its operator, and any other just before that one starts.
-  last = at - 1
-  first = if @parts[last].start == @parts[at].start { last } else { @parts[last].start - 1 }
-  for operand in [first, last] {
-    if @parts[operand].size() > 1 and not known.has(@kinds[operand]) { return operand }
+  match operands_of(@parts, at) {
+    :one(operand) | :two(operand, _) if @is_missing(operand, known) => operand
+    :two(_, right) if @is_missing(right, known) => right
+    else => none
   }
+}
 
-  none
+// A variable or a constant is never missing.
+fn Route.is_missing(self, at: Size, known: Known) -> Bool {
+  @parts[at].size() > 1 and not known.has(@kinds[at])
 }

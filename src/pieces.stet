@@ -5,7 +5,7 @@ import ./formulas { Formula, Sample }
 import ./languages
 import ./operators { Operator }
 import ./puzzles { Puzzle }
-import ./routes
+import ./routes { Choice, Route }
 
 // A step toward an answer that never gives all of it away.
 pub type Piece =
@@ -82,9 +82,7 @@ pub fn lead(bank: Bank, attempt: Formula?, outputs: [i32]) -> Lead? {
 
   proof languages.has_every_part(bank.language, answer.expression)
   (route, known) = routes.plan(answer, attempt, bank.language.samples, bank.puzzle?.inputs)
-  at = route.first_missing(route.whole(), known)
-  if at == route.whole() { return Lead { piece: last_step_of(answer), answer } }
-  Lead { piece: :part(answer.part(route.parts[at])), answer }
+  Lead { piece: piece_of(answer, route, route.choose_toward(route.whole(), known)), answer }
 }
 
 // The first piece of a puzzle's own answer that the attempt doesn't work out yet. That answer may
@@ -110,12 +108,16 @@ pub fn teachers_piece(
   }
 
   (route, known) = routes.plan(puzzle.answer, attempt, samples, puzzle.inputs)
-  at = route.next(known)
-  part = puzzle.answer.part(route.parts[at])
-  proof formulas.parts_lie_together(puzzle.answer.expression, at)
-  spec shown = puzzle.answer.expression.parts()[route.parts[at].start..route.shown_end(at)]
-  prove every inner in shown { not is_right(puzzle, inner, samples, outputs) }
-  if route.has_blank(at) { last_step_of(part) } else { :part(part) }
+  choice = route.choose_safely(known)
+  proof formulas.parts_lie_together(puzzle.answer.expression, choice.at)
+  proof if route.written_out(choice) is some(shown) {
+    formulas.parts_lie_together(puzzle.answer.expression, shown)
+    prove every inner in puzzle.answer.expression.parts()[route.parts[shown].start..shown + 1] {
+      not is_right(puzzle, inner, samples, outputs)
+    }
+  }
+
+  piece_of(puzzle.answer, route, choice)
 }
 
 // It would be called right as an attempt.
@@ -123,7 +125,11 @@ spec fn is_right(puzzle: Puzzle, part: Expression, samples: [Sample], outputs: [
   part.gives(samples, outputs) and puzzle.is_met_by(part)
 }
 
-fn last_step_of(formula: Formula) -> Piece {
-  (operator, operands) = formula.split() else return :leaf
+fn piece_of(answer: Formula, route: Route, choice: Choice) -> Piece {
+  proved require route.parts.get(choice.at) is some(chosen) and answer.has_part(chosen)
+
+  part = answer.part(route.parts[choice.at])
+  if not choice.has_blank { return :part(part) }
+  (operator, operands) = part.split() else return :leaf
   :last_step(operator, if operator.is_unary { none } else { operands[0] })
 }

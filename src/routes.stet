@@ -44,11 +44,11 @@ fn Route.known_to(self, answer: Formula, attempt: Formula, own: [Kind]) -> Known
 
   // A part that's skipped on the way from nothing can still be someone's piece, and such pieces can
   // lead back to each other. An attempt that would come round again is put back on that way.
-  var at = @next(known)
+  var at = @choose_safely(known).at
   for _ in @parts {
     if @is_right(at) { break }
     if answer.steps[@parts[at].start..at + 1] == attempt.steps { return kept_up_to(own, kept) }
-    at = @next(known_from(@kinds_in(at), kept))
+    at = @choose_safely(known_from(@kinds_in(at), kept)).at
   }
 
   known
@@ -59,7 +59,7 @@ fn Route.known_to(self, answer: Formula, attempt: Formula, own: [Kind]) -> Known
 fn Route.kept_with_each_piece(self) -> Map<Kind, Known> {
   var kept = Map<Kind, Known>(), known = Set<Kind>()
   loop {
-    at = @next(known)
+    at = @choose_safely(known).at
     if @is_right(at) { return kept }
     known.extend(@kinds_in(at))
     kept[@kinds[at]] = known
@@ -85,36 +85,56 @@ pub fn Route.whole(self) -> Size { @parts.size - 1 }
 // It would be called right as an attempt.
 pub fn Route.is_right(self, at: Size) -> Bool { @kinds[at] == @kinds[@whole()] }
 
-// A part that gives the outputs on the samples is shown with a blank for its last operand.
-pub fn Route.has_blank(self, at: Size) -> Bool { @parts[at].results == @parts[@whole()].results }
+// It gives the outputs on the samples, though it may be wrong on one of a puzzle's inputs.
+fn Route.gives_outputs(self, at: Size) -> Bool { @parts[at].results == @parts[@whole()].results }
 
-// The steps that are written out run from the part's start up to here.
-pub fn Route.shown_end(self, at: Size) -> Size {
-  if not @has_blank(at) { return at + 1 }
-  if operands_of(@parts, at) is :two(left, _) { left + 1 } else { @parts[at].start }
-}
+// The part to work out next. With a blank, its last operand is left out.
+pub data Choice { at: Size, has_blank: Bool }
 
-// The first missing part. If that would show a right answer, it's that answer's first instead.
-pub fn Route.next(self, known: Known) -> Size {
-  claim result < @parts.size and (@parts[result].size() > 1 or @is_right(result))
-  claim every at in @parts[result].start..@shown_end(result) { not @is_right(at) }
-
-  var goal = @whole()
-  loop {
-    at = @first_missing(goal, known)
-    start = @parts[at].start
-    goal = start + (@kinds[start..@shown_end(at)].find(@kinds[@whole()]) else return at)
-  }
-}
-
-// Returns the first part inside the goal that isn't known, but whose own operands all are. If the
-// student has them all, that's the goal itself.
-pub fn Route.first_missing(self, goal: Size, known: Known) -> Size {
-  claim result == goal or (result < @parts.size and @parts[result].size() > 1)
+// Chooses the first part inside the goal that isn't known, but whose own operands all are. If the
+// student has them all, that's the goal itself, with a blank.
+pub fn Route.choose_toward(self, goal: Size, known: Known) -> Choice {
+  claim result.has_blank == (result.at == goal)
+  claim result.at == goal or (result.at < @parts.size and @parts[result.at].size() > 1)
 
   var at = goal
   while @missing_operand(at, known) is some(operand) { at = operand }
-  at
+  Choice { at, has_blank: at == goal }
+}
+
+// Unless the answer is a shortest one, a part of it can be an answer too. If the choice would give
+// such a part away, that part becomes the goal.
+pub fn Route.choose_safely(self, known: Known) -> Choice {
+  claim result.at < @parts.size and (@parts[result.at].size() > 1 or @is_right(result.at))
+  claim if result.has_blank {
+    @gives_outputs(result.at) or @is_right(result.at)
+  } else {
+    not @gives_outputs(result.at)
+  }
+
+  claim if @written_out(result) is some(shown) {
+    every at in @parts[shown].start..shown + 1 { not @is_right(at) }
+  }
+
+  var goal = @whole()
+  loop {
+    choice = @choose_toward(goal, known)
+    goal = @answer_given_away(choice) else return choice
+  }
+}
+
+// That's the chosen part, if it gives the outputs and has no blank, or else the first right answer
+// that could be copied out of what's written.
+fn Route.answer_given_away(self, choice: Choice) -> Size? {
+  if not choice.has_blank and @gives_outputs(choice.at) { return choice.at }
+  shown = try @written_out(choice)
+  @parts[shown].start + (try @kinds_in(shown).find(@kinds[@whole()]))
+}
+
+// The part that a student sees in full, which is the chosen one, or any that's beside its blank.
+pub fn Route.written_out(self, choice: Choice) -> Size? {
+  if not choice.has_blank { return choice.at }
+  if operands_of(@parts, choice.at) is :two(left, _) { left } else { none }
 }
 
 // Returns the first of this part's operands that's missing.

@@ -82,7 +82,10 @@ pub fn lead(bank: Bank, attempt: Formula?, outputs: [i32]) -> Lead? {
 
   proof languages.has_every_part(bank.language, answer.expression)
   (route, known) = routes.plan(answer, attempt, bank.language.samples, bank.puzzle?.inputs)
-  Lead { piece: piece_of(answer, route, route.choose_toward(route.whole(), known)), answer }
+
+  // No part of a shortest answer is an answer itself, so the goal is always the whole.
+  choice = route.choose_toward(route.whole(), known)
+  Lead { piece: piece_of(answer, route, choice), answer }
 }
 
 // The first piece of a puzzle's own answer that the attempt doesn't work out yet. That answer may

@@ -3,9 +3,11 @@
 import ./formulas { Formula, Part, Sample, operands_of }
 import ./inputs { Inputs }
 import ./kinds { Kind }
+import ./progress
 
 // The answer's parts, with their results on the samples, and their kinds.
 pub type Route { pub readonly parts: List<Part>, pub readonly kinds: List<Kind> }
+  claim @kinds.size == @parts.size
 
 // The kinds that a student counts as having.
 pub type Known = Set<Kind>
@@ -34,51 +36,12 @@ pub fn plan(
   all = kinds.of_parts(both, samples, inputs)
   found = Route { parts: answer.parts(samples), kinds: all[..answer.size()] }
   tried = attempt else return (found, Set())
-  known = found.known_to(answer, tried, all[answer.size()..all.size - 1])
+  known = progress.credit_for(tried, all[answer.size()..all.size - 1], answer, found)
   (found, known)
 }
 
-fn Route.known_to(self, answer: Formula, attempt: Formula, own: [Kind]) -> Known {
-  kept = @kept_with_each_piece()
-  known = known_from(own, kept)
-
-  // A part that's skipped on the way from nothing can still be someone's piece, and such pieces can
-  // lead back to each other. An attempt that would come round again is put back on that way.
-  var at = @choose_safely(known).at
-  for _ in @parts {
-    if @is_right(at) { break }
-    if answer.steps[@parts[at].start..at + 1] == attempt.steps { return kept_up_to(own, kept) }
-    at = @choose_safely(known_from(@kinds_in(at), kept)).at
-  }
-
-  known
-}
-
-// A student starts with nothing, keeps every piece and fills in each blank. This is what they have
-// once they've kept the piece of each kind.
-fn Route.kept_with_each_piece(self) -> Map<Kind, Known> {
-  var kept = Map<Kind, Known>(), known = Set<Kind>()
-  loop {
-    at = @choose_safely(known).at
-    if @is_right(at) { return kept }
-    known.extend(@kinds_in(at))
-    kept[@kinds[at]] = known
-  }
-}
-
-// An attempt has its own parts. If the whole of it is a piece, it has the earlier pieces too.
-fn known_from(own: [Kind], kept: Map<Kind, Known>) -> Known {
-  var known = kept_up_to(own, kept)
-  known.extend(own)
-  known
-}
-
-fn kept_up_to(own: [Kind], kept: Map<Kind, Known>) -> Known {
-  kept.get(own[own.size - 1]) else Set()
-}
-
 // The kinds of a part's own parts, of which it's the last.
-fn Route.kinds_in(self, at: Size) -> [Kind] { @kinds[@parts[at].start..at + 1] }
+pub fn Route.kinds_in(self, at: Size) -> [Kind] { @kinds[@parts[at].start..at + 1] }
 
 pub fn Route.whole(self) -> Size { @parts.size - 1 }
 
@@ -123,7 +86,7 @@ pub fn Route.choose_safely(self, known: Known) -> Choice {
   }
 }
 
-// That's the chosen part, if it gives the outputs and has no blank, or else the first right answer
+// Returns the chosen part, if it gives the outputs and has no blank, or else the first right answer
 // that could be copied out of what's written.
 fn Route.answer_given_away(self, choice: Choice) -> Size? {
   if not choice.has_blank and @gives_outputs(choice.at) { return choice.at }

@@ -6,7 +6,7 @@ import ./banks { Bank }
 import ./builder
 import ./formulas { Formula }
 import ./repeats { Collision }
-import ./hints
+import ./hints { Question, Verdict }
 import ./languages { Invalid, Language }
 import ./layout { SizeLimit }
 import ./messages
@@ -14,10 +14,8 @@ import ./numbering { TooLarge }
 import ./operators { Operator }
 import ./pages { BadFile }
 import ./parser
-import ./pieces
 import ./puzzles { Puzzle }
 import ./setter
-import ./shortening
 import ./usual
 
 // A text only becomes a formula by being accepted as an attempt, which limits its size.
@@ -152,79 +150,61 @@ fn print_solution(bank: Bank, outputs: [i32]) -> u8 {
 
 fn hint(path: Path, attempt_text: Str?, outputs_text: Str?) -> u8 {
   claim never uses files except [files.read]
-  claim before pieces.lead(bank, _, outputs) { are_wanted(outputs, bank, outputs_text) }
-  claim before shortening.review(bank, attempt, outputs) {
-    are_wanted(outputs, bank, outputs_text)
-      and last attempts.parse(text, _) returned parsed
-      and text == attempt_text
-      and parsed.steps == attempt.steps
-      and attempt.expression.gives(bank.language.samples, outputs)
-      and is_right_on_inputs(attempt, outputs_text)
-  }
 
-  // A hint only names the teacher's formula without --outputs, and if the bank has no answer.
-  claim before pieces.teachers_piece(puzzle, _, samples, outputs) {
-    outputs_text is none
-      and last pieces.lead(bank, _, wanted) returned none
-      and identical(bank.puzzle, some(puzzle))
-      and (samples, outputs) == (bank.language.samples, wanted)
-  }
-
+  // The help is for what was asked, and an attempt is only said to give outputs that it does give.
+  claim before hints.choose_help(question, _) { was_asked(question, attempt_text, outputs_text) }
   claim before messages.correct(bank) {
-    last attempts.parse(_, _) returned attempt
-      and last goal(_, _) returned some(outputs)
-      and are_wanted(outputs, bank, outputs_text)
-      and attempt.expression.gives(bank.language.samples, outputs)
-      and is_right_on_inputs(attempt, outputs_text)
+    last hints.judge(question) returned _
+      and question.has_right_attempt()
+      and was_asked(question, attempt_text, outputs_text)
+      and identical(bank, question.bank)
+      and last goal(_, _) returned some(_)
   }
 
+  // Once the help is chosen, only its message is printed.
   claim before Console.print(message) {
-    every shortening.review(bank, attempt, _) returned review {
-      message == messages.review(bank, attempt, review)
+    every hints.choose_help(question, _) returned help {
+      message == messages.help(question.bank, help)
     }
   }
 
-  claim before Console.print(message) {
-    every pieces.lead(bank, _, _) returned found {
-      if found is some(lead) {
-        message == messages.lead(bank, lead)
-      } else if bank.puzzle is none {
-        message == messages.out_of_reach(bank)
-      } else {
-        last pieces.teachers_piece(_, _, _, _) returned piece
-          and message == messages.teachers_piece(bank, piece)
-      }
-    }
-  }
+  question = read_question(path, attempt_text, outputs_text)
+  verdict = hints.judge(question)
+  print_verdict(question, verdict)
+  help = hints.choose_help(question, verdict)
+  Console.print(messages.help(question.bank, help))
+  if help.is_beyond_bank() { 1 } else { 0 }
+}
 
+fn read_question(path: Path, attempt_text: Str?, outputs_text: Str?) -> Question {
   bank = open_for(path, outputs_text)
   attempt = attempt_text.map(text => attempts.parse(text, bank.language.names))
   wanted = goal(bank, outputs_text)
+  has_goal = wanted is not none
   outputs = wanted else own_results(bank.language, attempt)
-  if attempt is some(formula) {
-    if hints.first_mistake(bank, formula, outputs) is some((sample, output)) {
-      Console.print(messages.mismatch(bank.language, formula, sample, output))
-    } else {
-      if wanted is not none { Console.print(messages.correct(bank)) }
-      review = shortening.review(bank, formula, outputs)
-      Console.print(messages.review(bank, formula, review))
-      return if review is :beyond_bank { 1 } else { 0 }
+  Question { bank, attempt, outputs, has_goal }
+}
+
+fn print_verdict(question: Question, verdict: Verdict) {
+  attempt = question.attempt else return
+  match verdict {
+    :no_attempt => {}
+    :right => if question.has_goal { Console.print(messages.correct(question.bank)) }
+    :wrong(sample, output) =>
+      Console.print(messages.mismatch(question.bank.language, attempt, sample, output))
+  }
+}
+
+// The question has the attempt and the outputs that the command line gave.
+spec fn was_asked(question: Question, attempt_text: Str?, outputs_text: Str?) -> Bool {
+  are_wanted(question.outputs, question.bank, outputs_text)
+    and (outputs_text is none or question.bank.puzzle is none)
+    and if question.attempt is some(attempt) {
+      last attempts.parse(text, _) returned parsed
+        and text == attempt_text
+        and parsed.steps == attempt.steps
+        and if question.has_right_attempt() { is_right_on_inputs(attempt, outputs_text) }
     }
-  }
-
-  if pieces.lead(bank, attempt, outputs) is some(lead) {
-    Console.print(messages.lead(bank, lead))
-    return 0
-  }
-
-  puzzle = bank.puzzle else {
-    Console.print(messages.out_of_reach(bank))
-    return 1
-  }
-
-  piece = pieces.teachers_piece(puzzle, attempt, bank.language.samples, outputs)
-  Console.print(messages.teachers_piece(bank, piece))
-  0
 }
 
 // These are the outputs that were read from the text, if there was one. Otherwise the bank still

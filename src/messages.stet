@@ -4,6 +4,7 @@ import ./attempts
 import ./banks { Bank }
 import ./formulas { Formula }
 import ./grammar
+import ./hints { Help }
 import ./languages { Language }
 import ./operators { Operator }
 import ./pieces { Lead, Piece }
@@ -56,7 +57,21 @@ pub fn solution(bank: Bank, answer: Formula) -> Text {
 
 pub fn out_of_reach(bank: Bank) -> Text { nothing_up_to_limit(bank, "these outputs") }
 
-pub fn review(bank: Bank, attempt: Formula, verdict: Review) -> Text {
+pub fn help(bank: Bank, chosen: Help) -> Text {
+  claim if chosen is :review(attempt, verdict) { result == review(bank, attempt, verdict) }
+  claim if chosen is :lead(found) { result == lead(bank, found) }
+  claim if chosen is :teachers_piece(piece) { result == teachers_piece(bank, piece) }
+  claim if chosen is :out_of_reach { result == out_of_reach(bank) }
+
+  match chosen {
+    :review(attempt, verdict) => review(bank, attempt, verdict)
+    :lead(found) => lead(bank, found)
+    :teachers_piece(piece) => teachers_piece(bank, piece)
+    :out_of_reach => out_of_reach(bank)
+  }
+}
+
+fn review(bank: Bank, attempt: Formula, verdict: Review) -> Text {
   claim if verdict is :shorter(offer) {
     result.contains("this is shorter:\n  {sized(bank, offer)}\n")
   }
@@ -98,7 +113,7 @@ pub fn mismatch(language: Language, attempt: Formula, sample: [i32], wanted: i32
   "For {language.describe_sample(sample)}, your attempt {outcome}, but the output is {wanted}."
 }
 
-pub fn lead(bank: Bank, found: Lead) -> Text {
+fn lead(bank: Bank, found: Lead) -> Text {
   claim if found.piece is :part(part) {
     result.contains("piece of it:\n  {written(part, bank.language.names)}\n")
   }
@@ -107,7 +122,7 @@ pub fn lead(bank: Bank, found: Lead) -> Text {
     + piece_lines(bank.language, found.piece, "a piece of it", "the blank")
 }
 
-pub fn teachers_piece(bank: Bank, piece: Piece) -> Text {
+fn teachers_piece(bank: Bank, piece: Piece) -> Text {
   claim result.starts_with("{out_of_reach(bank)}\n")
 
   // The results that are listed are the piece's own.

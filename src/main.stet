@@ -255,12 +255,11 @@ fn parse_outputs(language: Language, text: Str) -> List<i32> {
 
 fn run() -> u8 {
   arguments = Env.args()
-  if usual.lookup(arguments.map(argument => argument[..])) is some(lookup) {
-    if lookup.is_solve and lookup.outputs is some(outputs) {
-      return solve("{arguments[1]}", outputs)
+  if usual.lookup(arguments) is some(lookup) {
+    return match lookup {
+      :hint(bank, attempt, outputs) => hint("{bank}", attempt, outputs)
+      :solve(bank, outputs) => solve("{bank}", outputs)
     }
-
-    return hint("{arguments[1]}", lookup.attempt, lookup.outputs)
   }
 
   command = cli.read<Command>("bank") catch e { return cli.report(e) }

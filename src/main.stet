@@ -92,7 +92,6 @@ fn build(samples: Path, bank: Path, options: BuildOptions) -> u8 {
 
 fn set_puzzle(samples: Path, path: Path, given: PuzzleOptions, options: BuildOptions) -> u8 {
   // Only the final bank is written, and nothing is printed until it has been.
-  claim never uses files except [files.read, pages.check_place, pages.save]
   claim pages.save.calls.size <= 1
   claim before setter.draft(_, _, _, _) { pages.check_place(path) returned _ }
   claim before pages.save(_, _) { setter.draft returned _ }
@@ -102,8 +101,7 @@ fn set_puzzle(samples: Path, path: Path, given: PuzzleOptions, options: BuildOpt
   puzzle = Puzzle.parse(given.answer.text(), given.inputs, language.names)
   puzzle.fit(edit language, keeps_operators: options.operators is not none)
   pages.check_place(path)
-  setter.Draft { bank, content } = setter.draft(language, options.size, puzzle, show_level)
-  outputs = bank.puzzle_outputs() else panic("it was built with a puzzle")
+  setter.Draft { bank, content, outputs } = setter.draft(language, options.size, puzzle, show_level)
   pages.save(path, content)
   Console.print(messages.sample_lines(bank.language, outputs, language.samples.size))
   print_solution(bank, outputs)

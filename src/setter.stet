@@ -5,8 +5,8 @@ import ./languages { Language }
 import ./layout { SizeLimit }
 import ./puzzles { Puzzle }
 
-// A bank that hasn't been saved yet, and the content to save.
-pub data Draft { bank: Bank, content: List<List<u8>> }
+// A bank that hasn't been saved yet, the content to save, and the puzzle's outputs on its samples.
+pub data Draft { bank: Bank, content: List<List<u8>>, outputs: List<i32> }
 
 // Only the last bank may replace the teacher's file, so they're all kept in memory. An offer is
 // right on every sample, so no input is added twice, and this ends.
@@ -30,7 +30,7 @@ pub fn draft(
       // allow(slow-guard): the build that follows does far more for each sample.
       language.samples.push(input)
     } else {
-      return Draft { bank, content }
+      return Draft { bank, content, outputs }
     }
   }
 }

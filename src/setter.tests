@@ -5,8 +5,8 @@ fn set(samples: Str, answer: Str, ranges: Str, size_limit: SizeLimit) -> (List<S
   var language = Language.parse(samples, "1 2", "+ - * / % neg")
   puzzle = Puzzle.parse(answer, ranges, language.names)
   puzzle.fit(edit language, keeps_operators: true)
-  Draft { bank, .. } = draft(language, size_limit, puzzle, (_, _) => {})
-  offer = bank.shortest(bank.puzzle_outputs() else [])
+  Draft { bank, outputs, .. } = draft(language, size_limit, puzzle, (_, _) => {})
+  offer = bank.shortest(outputs)
   (bank.language.samples[language.samples.size..], offer?.text(language.names))
 }
 

@@ -36,7 +36,7 @@ pub spec fn is_due(recipe: Recipe, block: Block, known: Entries, losers: Losers)
 }
 
 pub spec fn losers_of(block: Block, known: Entries, pruning: Pruning) -> Losers {
-  pruning.losers_in(16 * (known.level_of(block.lefts.start) + 1) + Int(block.operator))
+  pruning.losers_in(known.shape_with(block.operator, block.lefts.start))
 }
 
 pub spec fn Job.has(self, recipe: Recipe, block: Block, known: Entries) -> Bool {

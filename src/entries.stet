@@ -117,9 +117,14 @@ pub fn Entries.size_of(self, entry: Entry) -> Size {
   @spans.partition_point(span => span.end <= entry) + 1
 }
 
+// The shape of a candidate that has this operator, and this entry as its left operand.
+pub spec fn Entries.shape_with(self, operator: Operator, left: Int) -> Int {
+  identities.block_shape(operator, @level_of(left) + 1)
+}
+
 // The shape of a block's candidates.
 pub fn Entries.shape_of(self, block: Block) -> Shape {
-  claim result == 16 * (@level_of(block.lefts.start) + 1) + Int(block.operator)
+  claim result == @shape_with(block.operator, block.lefts.start)
 
   identities.shape_of(block.operator, @size_of(block.lefts.start))
 }

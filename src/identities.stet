@@ -68,18 +68,27 @@ fn form_of(formula: Formula) -> Form {
 // leaf's shape is 0, unless it's one of the constants that the identities use.
 pub type Shape = u16 where it < 1 << 12
 
+// The 12 operators' numbers fit in a shape's lowest bits, and the size goes above them.
+const operator_bits = 4
+
+// The shape of what ends in this operator. Each size has 16 shapes, as `operator_bits` allows, and
+// no operand has size 0, which leaves the first 16 for the leaves.
+pub spec fn block_shape(operator: Operator, left_size: Int) -> Int {
+  16 * left_size + Int(operator)
+}
+
 pub spec fn shape(expression: Expression) -> Int {
   match expression {
     :variable(_) => 0
     :constant(value) => if 1 <= value <= 2 { Int(value) } else { 0 }
-    :unary(operator, left) | :binary(operator, left, _) => 16 * left.size() + Int(operator)
+    :unary(operator, left) | :binary(operator, left, _) => block_shape(operator, left.size())
   }
 }
 
 pub fn shape_of(operator: Operator, left_size: Size) -> Shape {
-  claim result == 16 * left_size + Int(operator)
+  claim result == block_shape(operator, left_size)
 
-  u16(left_size << 4) | u16(Int(operator))
+  u16(left_size << operator_bits) | u16(Int(operator))
 }
 
 pub fn shape_of_leaf(leaf: Step) -> Shape {
@@ -89,7 +98,7 @@ pub fn shape_of_leaf(leaf: Step) -> Shape {
 }
 
 // Every shape of an expression that's smaller than `size` is less than this.
-fn shape_count(size: Size) -> Size { size << 4 }
+fn shape_count(size: Size) -> Size { size << operator_bits }
 
 // For each shape, whether a candidate with such a left or right operand can't win.
 pub data Losers { lefts: List<Bool>, rights: List<Bool> }

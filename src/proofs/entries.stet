@@ -87,7 +87,7 @@ pub spec fn Entries.reads_as(
 ) -> Bool {
   recipe = recipes.unpacked(packed)
   numbering.recipe_of(code) == recipe
-    and is_new_with(traits, 16 * (@level_of(recipe.left) + 1) + Int(recipe.operator))
+    and is_new_with(traits, @shape_with(recipe.operator, recipe.left))
 }
 
 spec fn LevelReader.is_for(self, known: Entries, numbering: Numbering, level: [Segment]) -> Bool {
@@ -98,7 +98,7 @@ spec fn LevelReader.is_for(self, known: Entries, numbering: Numbering, level: [S
     and @shapes.size == numbering.blocks.size
     and every i, block in numbering.blocks {
       @decoders[i].block == block
-        and @shapes[i] == 16 * (known.level_of(block.lefts.start) + 1) + Int(block.operator)
+        and @shapes[i] == known.shape_with(block.operator, block.lefts.start)
     }
 }
 
@@ -116,7 +116,7 @@ proof fn code_is_read(
     block.is_over(known.spans),
     block.has(recipe),
     block.code(recipe) == code
-  require is_new_with(traits, 16 * (known.level_of(block.lefts.start) + 1) + Int(block.operator))
+  require is_new_with(traits, known.shape_with(block.operator, block.lefts.start))
 
   claim known.reads_as(codes, code, packed, traits)
 

@@ -81,7 +81,7 @@ proof fn candidate_is_described(known: Entries, catalog: Catalog, recipe: Recipe
   claim recipe.left < known.count()
     and (recipe.operator.is_unary or recipe.right < known.newest_start())
   claim catalog.language.has(candidate) and candidate.size() == catalog.spans.size + 1
-  claim identities.shape(candidate) == 16 * (known.level_of(recipe.left) + 1) + Int(recipe.operator)
+  claim identities.shape(candidate) == known.shape_with(recipe.operator, recipe.left)
   claim known.outcome(recipe) == rows.all_words(rows_for(recipe, known))
   claim known.allows(recipe) == candidate.has_behavior(samples)
   claim if known.allows(recipe) { holds(rows_for(recipe, known), candidate, samples) }

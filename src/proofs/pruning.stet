@@ -86,9 +86,9 @@ spec fn Form.takes(self, sizes: Sizes) -> Bool {
 spec fn Form.has_shape(self, shape: Int, sizes: Sizes) -> Bool {
   match @ordered(sizes) {
     :constant(value) => 1 <= value <= 2 and shape == value
-    :unary(operator, :letter(a)) => operator.is_unary and shape == 16 * sizes[a] + Int(operator)
+    :unary(operator, :letter(a)) => operator.is_unary and shape == block_shape(operator, sizes[a])
     :binary(operator, :letter(a), :letter(b)) =>
-      not operator.is_unary and a != b and shape == 16 * sizes[a] + Int(operator)
+      not operator.is_unary and a != b and shape == block_shape(operator, sizes[a])
     else => false
   }
 }
@@ -101,14 +101,14 @@ spec fn are_shape_and_letter(shaped: Form, bare: Form, shape: Int, sizes: Sizes)
 spec fn Form.has_pattern(self, pattern: Pattern, sizes: Sizes) -> Bool {
   match @ordered(sizes) {
     :unary(operator, operand) => operator.is_unary
-      and pattern.block == 16 * operand.exact_size(sizes) + Int(operator)
+      and pattern.block == block_shape(operator, operand.exact_size(sizes))
       and operand.has_shape(pattern.operand, sizes)
     :binary(operator, left, right) => {
       is_symmetric = operator.commutes and left.exact_size(sizes) == right.exact_size(sizes)
       on_left = are_shape_and_letter(left, right, pattern.operand, sizes)
       on_right = are_shape_and_letter(right, left, pattern.operand, sizes)
       not operator.is_unary
-        and pattern.block == 16 * left.exact_size(sizes) + Int(operator)
+        and pattern.block == block_shape(operator, left.exact_size(sizes))
         and ((on_left and (is_symmetric or not pattern.on_right))
           or (on_right and (is_symmetric or not pattern.on_left)))
     }

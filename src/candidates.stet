@@ -1,9 +1,8 @@
 // The search's first phase, which fingerprints candidates and packs their numbers into parcels.
 //
-// The first candidate for a behavior is kept, and plain arithmetic makes the better hint. So a
-// candidate's number is its code if it's all arithmetic, and otherwise that plus the count of
-// codes. This phase may leave out any candidate whose behavior an earlier one has, or an entry.
+// It may leave out any candidate whose behavior an earlier one has, or an entry.
 import masks
+import ./candidate_numbers
 import ./entries { Entries, Label }
 import ./identities { Losers, Pruning }
 import ./numbering { Block, Code, Entry, Numbering, Recipe, Span }
@@ -93,8 +92,8 @@ pub fn Job.run(
   proved require every block in numbering.blocks { block.is_over(known.spans) }
   claim @is_done_by(result, known, numbering, pruning)
 
-  first_number = if @wants_arithmetic { 0 } else { numbering.count }
-  var batch = Batch.new(known.width, hasher, Packer.new(sorting, first_number + @start))
+  first_number = candidate_numbers.offset(@wants_arithmetic, numbering.count) + @start
+  var batch = Batch.new(known.width, hasher, Packer.new(sorting, first_number))
   for i, block in numbering.blocks {
     invariant batch.is_sound(known, numbering)
     invariant every done in numbering.blocks[..i] {
@@ -153,7 +152,7 @@ fn Batch.add_block(
       losers,
       lefts,
       rights,
-      first_number: if job.wants_arithmetic { 0 } else { numbering.count },
+      offset: candidate_numbers.offset(job.wants_arithmetic, numbering.count),
       wants_arithmetic: job.wants_arithmetic,
     }
 
@@ -197,19 +196,16 @@ type Sweep {
   losers: read Losers,
   lefts: Span,
   rights: Span,
-  first_number: Int,
+  offset: Int,
   wants_arithmetic: Bool,
 }
-  claim @numbering.blocks.has(@block) and (@first_number == 0 or @first_number == @numbering.count)
+  claim @numbering.blocks.has(@block) and (@offset == 0 or @offset == @numbering.count)
   claim is_within(@lefts, @block.lefts) and is_within(@rights, @block.rights)
   claim if @block.operator.is_unary { @block.rights == Span { start: 0, end: 1 } }
 
 // A candidate's number is this plus its right operand.
 inline fn Sweep.number_base(self, left: Int) -> Int {
-  @first_number
-    + @block.first
-    + (left - @block.lefts.start) * @block.rights.count()
-    - @block.rights.start
+  @offset + @block.first + (left - @block.lefts.start) * @block.rights.count() - @block.rights.start
 }
 
 // An operand's entry number, and below it a bit that says whether it's all arithmetic.

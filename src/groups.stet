@@ -2,10 +2,11 @@
 //
 // Equal behaviors have equal fingerprints, and so are in one bucket. Its entries and candidates are
 // evaluated again and compared, in lists that are small enough for a core's cache.
+import ./candidate_numbers { Number }
 import ./entries { Entries }
 import ./numbering { Entry, Numbering, Recipe }
 import ./operators { Operator }
-import ./parcels { Number, Parcel, Sorting, max_buckets }
+import ./parcels { Parcel, Sorting, max_buckets }
 import ./perfect_hash { Key }
 import ./recipes { Decoder, Packed }
 import ./repeats { Matcher }
@@ -291,12 +292,12 @@ fn stretches_of(numbering: Numbering) -> List<Stretch> {
 
   var stretches = List<Stretch>()
   for wants_arithmetic in [true, false] {
-    first_number = if wants_arithmetic { 0 } else { numbering.count }
+    offset = candidate_numbers.offset(wants_arithmetic, numbering.count)
     for block in numbering.blocks {
       if wants_arithmetic and not block.operator.is_arithmetic() { continue }
       stretches.push(Stretch {
-        start: first_number + block.first,
-        end: first_number + block.end(),
+        start: offset + block.first,
+        end: offset + block.end(),
         decoder: Decoder.new(block),
         then: if block.operator.is_unary { block.operator } else { none },
       })

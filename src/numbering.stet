@@ -3,6 +3,7 @@
 // Entries are numbered in order of size, and the operands' sizes have to add up, so a large operand
 // goes with a small one. One code for the operator and both entry numbers therefore takes about
 // half the bits that three separate fields would.
+import ./candidate_numbers
 import ./operators { Operator }
 
 part proofs/numbering
@@ -80,7 +81,7 @@ pub spec fn encodes(operators: [Operator], spans: [Span], code: Int, recipe: Rec
   any i in 0..operators.size {
     any left in 0..spans.size {
       is_made_of(recipe, operators[i], spans, left)
-        and code == code_of(recipe, operators, spans, i, left)
+        and code == code_for(recipe, operators, spans, i, left)
     }
   }
 }
@@ -104,7 +105,7 @@ pub spec fn partners(operator: Operator, spans: [Span], left: Int) -> Span {
   if is_tried { spans[right] } else { Span { start: 0, end: 0 } }
 }
 
-pub spec fn code_of(
+pub spec fn code_for(
   recipe: Recipe,
   operators: [Operator],
   spans: [Span],
@@ -252,18 +253,18 @@ pub fn Numbering.recipe(self, code: Code) -> Recipe? {
   (try @blocks.get(@block_of(code))).recipe(code)
 }
 
-// The recipe of a candidate's number, which is its code, or that plus the count of codes.
+// The recipe of the candidate that has this number.
 pub spec fn Numbering.recipe_of(self, number: Int) -> Recipe? {
   opaque
 
   claim (result is not none) == (0 <= number < 2 * @count)
 
   if not 0 <= number < 2 * @count { return none }
-  @recipe(Code(if number < @count { number } else { number - @count }))
+  @recipe(Code(@code_in(number)))
 }
 
-pub spec fn Numbering.code_of(self, number: Int) -> Int {
-  if number >= @count { number - @count } else { number }
+pub spec fn Numbering.code_in(self, number: Int) -> Int {
+  candidate_numbers.code_in(number, @count)
 }
 
 // The position of the block that has the code, or the number of blocks if none does.

@@ -3,7 +3,7 @@
 // The top bits choose a group, and the next few a bucket in that group. A parcel has some of one
 // group's candidates, as ascending numbers. Those are divided into laps, and a candidate's word has
 // its place in its lap, and then its bucket. A word of all ones starts the next lap.
-import ./numbering { max_codes }
+import ./candidate_numbers { Number }
 
 part proofs/parcels
 
@@ -18,9 +18,6 @@ const lap_size = Int(next_lap) >> max_bucket_bits
 pub const max_groups = 1 << max_group_bits
 pub const max_buckets = 1 << max_bucket_bits
 pub const prefix_bits = max_group_bits + max_bucket_bits
-
-// A candidate's place in the order of its level, which has two for each code.
-pub type Number = Int where 0 <= it <= 2 * max_codes
 
 // As many of a fingerprint's top bits as any sorting uses.
 pub type Prefix = u16 where it < 1 << prefix_bits

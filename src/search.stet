@@ -430,7 +430,7 @@ fn Search.write_segment(self, edit found: [Group], plan: Plan, expected_keys: Si
       count = sifter.sift(bucket)
       writer.add(sifter.winners[..count])
       prove every key in sifter.winners[..count] {
-        have(old found, key.value) and writer.has(plan.code_of(key))
+        have(old found, key.value) and writer.has(plan.code_in(key))
       }
 
       buckets_done += 1

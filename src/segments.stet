@@ -1,4 +1,5 @@
 // A level's perfect hash and codes are made in segments, which each have some consecutive parts.
+import ./candidate_numbers
 import ./parcels { Prefix }
 import ./perfect_hash { Arranger, Key }
 
@@ -50,16 +51,15 @@ pub spec fn codes_of(level: [Segment]) -> [Int] {
   codes_of(level[..level.size - 1]) + range_list(0, last.count).map(slot => last.code_at(slot))
 }
 
-// How a level's keys are saved. A key's value is its code if its expression is all arithmetic, and
-// otherwise its code plus `code_count`.
+// How a level's keys are saved. A key's value is its candidate's number.
 pub data Plan { part_count: Size, code_count: Size, keeps_marks: Bool }
 
-pub spec fn Plan.code_of(self, key: Key) -> Int {
-  key.value - if key.value >= @code_count { @code_count } else { 0 }
+pub spec fn Plan.code_in(self, key: Key) -> Int {
+  candidate_numbers.code_in(key.value, @code_count)
 }
 
 pub spec fn Plan.is_among(self, code: Int, keys: [Key]) -> Bool {
-  any key in keys { @code_of(key) == code }
+  any key in keys { @code_in(key) == code }
 }
 
 // Takes keys in about the order of their parts.
@@ -132,7 +132,7 @@ simd fn Segment.add_keys(edit self, keys: [Key], order: [u32], plan: Plan) {
   claim @is_padded() and @count == old @count + keys.size
   claim every slot in 0..old @count { @code_at(slot) == (old self).code_at(slot) }
   claim every j, i in order {
-    i < keys.size and @code_at(old @count + j) == plan.code_of(keys[i])
+    i < keys.size and @code_at(old @count + j) == plan.code_in(keys[i])
   }
 
   (code_bits, code_count) = (@code_bits, u64(plan.code_count))
@@ -150,26 +150,19 @@ simd fn Segment.add_keys(edit self, keys: [Key], order: [u32], plan: Plan) {
 
     invariant every k in 0..j {
       order[k] < keys.size
-        and field_at(codes, (first_slot + k) * code_bits, code_bits) == plan.code_of(keys[order[k]])
+        and field_at(codes, (first_slot + k) * code_bits, code_bits) == plan.code_in(keys[order[k]])
     }
 
-    value = keys[i].value
-    put_field(
-      edit codes,
-      bit,
-      code_bits,
-      value - code_count * u64(value >= code_count),
-      edit pending,
-    )
+    code = candidate_numbers.without_offset(keys[i].value, code_count)
+    put_field(edit codes, bit, code_bits, code, edit pending)
     bit += code_bits
   }
 
   if not plan.keeps_marks { return }
   for i in order {
     key = keys[i]
-    @marks.push(Mark {
-      bits: (parcels.prefix_of(key.fingerprint) << 1) | u16(key.value < code_count),
-    })
+    is_arithmetic = candidate_numbers.is_arithmetic(key.value, code_count)
+    @marks.push(Mark { bits: (parcels.prefix_of(key.fingerprint) << 1) | u16(is_arithmetic) })
   }
 }
 

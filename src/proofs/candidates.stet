@@ -82,7 +82,7 @@ spec fn Sweep.recipe(self, left: Int, right: Int) -> Recipe {
 }
 
 spec fn Sweep.number(self, left: Int, right: Int) -> Int {
-  @first_number
+  @offset
     + @block.first
     + (left - @block.lefts.start) * @block.rights.count()
     + right

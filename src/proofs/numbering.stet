@@ -31,7 +31,7 @@ pub proof fn code_gives_recipe(
   prove every i in 0..operators.size {
     every left in 0..spans.size {
       if is_made_of(recipe, operators[i], spans, left)
-          and code == code_of(recipe, operators, spans, i, left) {
+          and code == code_for(recipe, operators, spans, i, left) {
         0 <= code < numbering.count and numbering.recipe(Code(code)) == recipe
       }
     }
@@ -50,7 +50,7 @@ proof fn code_is_in_its_block(
 ) {
   require numbering.is_for(operators, spans), 0 <= i < operators.size, 0 <= left < spans.size
 
-  spec code = code_of(recipe, operators, spans, i, left)
+  spec code = code_for(recipe, operators, spans, i, left)
   claim if is_made_of(recipe, operators[i], spans, left) {
     0 <= code < numbering.count and numbering.recipe(Code(code)) == recipe
   }
@@ -100,7 +100,7 @@ pub proof fn numbers_give_recipe(numbering: Numbering, block: Block, recipe: Rec
 
 pub proof fn codes_give_the_same_recipes(numbering: Numbering) {
   claim every number in 0..2 * numbering.count {
-    numbering.recipe_of(numbering.code_of(number)) == numbering.recipe_of(number)
+    numbering.recipe_of(numbering.code_in(number)) == numbering.recipe_of(number)
   }
 }
 

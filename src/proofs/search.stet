@@ -106,7 +106,7 @@ proof fn jobs_are_enough(search: Search, found: [Group], jobs: [Job]) {
 }
 
 spec fn Search.is_code_of(self, code: Int, found: [Group]) -> Bool {
-  any number: Int { have(found, number) and @numbering.code_of(number) == code }
+  any number: Int { have(found, number) and @numbering.code_in(number) == code }
 }
 
 spec fn Search.only_has_codes_of(self, writer: Writer, found: [Group]) -> Bool {
@@ -117,7 +117,7 @@ spec fn Search.only_has_codes_of(self, writer: Writer, found: [Group]) -> Bool {
 
 spec fn Search.is_given(self, writer: Writer, number: Int) -> Bool {
   @known.has(@outcome_of(number)) or any winner: Int {
-    writer.has(@numbering.code_of(winner)) and @outcome_of(winner) == @outcome_of(number)
+    writer.has(@numbering.code_in(winner)) and @outcome_of(winner) == @outcome_of(number)
   }
 }
 
@@ -129,7 +129,7 @@ spec fn Search.is_written_to(self, found: [Group], segment: Segment) -> Bool {
     and every number: Int {
       if have(found, number) {
         @known.has(@outcome_of(number)) or any winner: Int {
-          segment.has(@numbering.code_of(winner)) and @outcome_of(winner) == @outcome_of(number)
+          segment.has(@numbering.code_in(winner)) and @outcome_of(winner) == @outcome_of(number)
         }
       }
     }
@@ -183,7 +183,7 @@ proof fn segments_finish(search: Search, found: [Group], bounds: [Int], level: [
     prove found[bounds[i]..bounds[i + 1]][at - bounds[i]] == group
     prove have(found[bounds[i]..bounds[i + 1]], number)
     prove every winner: Int {
-      if level[i].has(search.numbering.code_of(winner)) {
+      if level[i].has(search.numbering.code_in(winner)) {
         search.are_covering(codes, search.outcome_of(winner))
       }
     }

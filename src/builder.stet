@@ -55,7 +55,7 @@ fn append_section(edit content: List<List<u8>>, take level: List<Segment>) -> Se
   var directory = List<u8>(), entry_count = 0, word_count: u32 = 0
   directory.put_le64(0)
   for segment in level {
-    for part in segment.parts {
+    for part in segment.part_sizes {
       entry_count += part.key_count
       word_count += u32(part.word_count)
       directory.put_le32(u32(entry_count))

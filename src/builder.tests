@@ -23,7 +23,7 @@ test "a lesson's bank is the plain version's" {
 
 type Few = Int where 1 <= it <= 100
 
-test "the same expressions are kept however the work is divided" (
+test "a build writes what the plain version does, however the work is divided" (
   setting: Setting,
   job: Few,
   bucket: Few,

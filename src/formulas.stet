@@ -84,9 +84,6 @@ pub fn Formula.results(self, samples: [Sample]) -> List<i32>? {
 }
 
 pub fn Formula.gives(self, samples: [Sample], outputs: [i32]) -> Bool {
-  claim result
-    == (samples.size == outputs.size
-      and every i in 0..samples.size { @evaluate(samples[i]) == outputs[i] })
   claim result == @expression.gives(samples, outputs)
 
   samples.size == outputs.size and @first_mismatch(samples, outputs) is none
@@ -255,13 +252,13 @@ pub fn Formula.text(self, names: [Text]) -> Text {
       :variable(position) => Printed { text: names[position] }
       :constant(number) => Printed { text: "{number}" }
       :apply(operator) if operator.is_unary => {
-        operand = pop_operand(edit stack).as_operand(operator, is_left: false)
+        operand = pop_operand(edit stack).text_beside(operator, is_left: false)
         proof prints_a_prefix(before[before.size - 1], operand.bytes, operator, part, names)
         Printed { text: "{operator.symbol}{operand}", operator }
       }
       :apply(operator) => {
-        right = pop_operand(edit stack).as_operand(operator, is_left: false)
-        left = pop_operand(edit stack).as_operand(operator, is_left: true)
+        right = pop_operand(edit stack).text_beside(operator, is_left: false)
+        left = pop_operand(edit stack).text_beside(operator, is_left: true)
         proof prints_an_infix(
           before[before.size - 2],
           before[before.size - 1],
@@ -281,7 +278,8 @@ pub fn Formula.text(self, names: [Text]) -> Text {
   pop_operand(edit stack).text
 }
 
-fn Printed.as_operand(take self, outer: Operator, is_left: Bool) -> Text {
+// The text as an operand of this operator, with parentheses if it needs them there.
+fn Printed.text_beside(take self, outer: Operator, is_left: Bool) -> Text {
   claim result.bytes == @operand_text(outer, is_left)
 
   if @operator is some(inner) and needs_parentheses(outer, inner, is_left) { return "({@text})" }
@@ -289,7 +287,7 @@ fn Printed.as_operand(take self, outer: Operator, is_left: Bool) -> Text {
 }
 
 // A student knows the precedence of arithmetic, but maybe not that of bit operators, so those get
-// parentheses that C wouldn't need.
+// parentheses that Java wouldn't need.
 fn needs_parentheses(outer: Operator, inner: Operator, is_left: Bool) -> Bool {
   if outer.is_unary { return true }
   if inner.is_unary { return false }

@@ -35,7 +35,7 @@ test "there may be 100000 inputs, and no more" {
     == "the ranges have over 100000 combinations"
 }
 
-test "mistakes are refused" {
+test "a mistake in the ranges is refused" {
   expect problem(each("", "y=1..2")) == "x has no range"
   expect problem("x=1..2 y=1..2 x=1..2") == "x has two ranges"
   expect problem("x=1..2 y=1..2 z=1..2") == "z isn't one of the variables: x y"

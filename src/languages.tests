@@ -18,7 +18,7 @@ test "the leaves are the variables and then the constants" {
   expect leaves == ["a", "b", "7"]
 }
 
-test "mistakes are refused" {
+test "a mistake in the samples, constants or operators is refused" {
   expect problem(each("", "x"))
     == "the samples need a line of names and at least one line of values"
   expect problem("1 2\n3 4") == "line 1 of the samples: 1 can't be a variable's name"

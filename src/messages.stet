@@ -189,12 +189,13 @@ fn sized(bank: Bank, formula: Formula) -> Text {
 
 fn to_paste(bank: Bank, replacement: Formula) -> Text {
   claim result
-    == "{as_operand(replacement, bank.language.names)}   (size {replacement.expression.size()})"
+    == "{self_contained(replacement, bank.language.names)}   (size {replacement.expression.size()})"
 
-  "{as_operand(replacement, bank.language.names)}   (size {replacement.size()})"
+  "{self_contained(replacement, bank.language.names)}   (size {replacement.size()})"
 }
 
-fn as_operand(formula: Formula, names: [Text]) -> Text {
+// The text has parentheses unless it's one variable or number.
+fn self_contained(formula: Formula, names: [Text]) -> Text {
   // Whatever operator is beside it, it's still read as one operand, which is this formula.
   claim every outer: Operator {
     grammar.spells(result.bytes, formula.expression, names, grammar.tightness(outer) + 1)

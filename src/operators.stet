@@ -1,7 +1,7 @@
 // The operators, and what they mean. Values are 32-bit integers that wrap, as Java's int does.
 
 // `word` is how an operator is listed in a language, where negation and subtraction have to differ.
-// A higher precedence binds tighter, as in C and Java.
+// A higher precedence binds tighter, as in Java.
 pub table Operator | word: Str | symbol: Str | precedence: Int | is_unary: Bool | commutes: Bool {
   add              | "+"       | "+"         | 5               | false          | true
   subtract         | "-"       | "-"         | 5               | false          | false

@@ -1,4 +1,4 @@
-// Reads an expression with C's precedence, by the shunting-yard method.
+// Reads an expression with Java's precedence, by the shunting-yard method.
 must only panic explicitly
 
 import scan

@@ -10,7 +10,7 @@ fn problem(text: Str) -> Text {
   "none"
 }
 
-test "operators bind as they do in C" {
+test "operators bind as they do in Java" {
   expect reprinted("x|y^1&2<<3+4*-x") == "x | (y ^ (1 & (2 << (3 + 4 * -x))))"
   expect reprinted("~x%4-3>>2&1^y|x") == "((((~x % 4 - 3) >> 2) & 1) ^ y) | x"
   expect reprinted("x / y * 2") == "(x / y) * 2"

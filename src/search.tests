@@ -59,7 +59,7 @@ test "every operator, with jobs that end inside blocks and many batches" {
   )
 }
 
-test "the same expressions are kept however the work is divided" {
+test "small jobs give the same levels as large ones" {
   language = model.full_language("x y\n3 5\n-7 2")
   expect levels_of(language, 5, Tuning { candidates_per_job: 7 }) == levels_of(language, 5)
 }
@@ -125,7 +125,7 @@ test "a level is sifted again if its estimate gives the wrong number of parts" {
 
     level = search.find_level(keeps_marks: false)
     expect level.sum(segment => segment.count) == count
-    expect level.sum(segment => segment.parts.size) == parts
+    expect level.sum(segment => segment.part_sizes.size) == parts
   }
 
   expect misled > 0

@@ -7,7 +7,8 @@ part proofs/segments
 
 pub type CodeBits = Int where 0 <= it <= 56
 
-pub data Part { key_count: Size, word_count: Size }
+// How much one part of the perfect hash holds.
+pub data PartSize { key_count: Size, word_count: Size }
 
 // What the next levels need to know of an entry, apart from its code.
 pub type Mark { bits: u16 }
@@ -19,7 +20,7 @@ pub inline fn Mark.is_arithmetic(self) -> Bool { @bits & 1 == 1 }
 pub type Segment {
   pub readonly code_bits: CodeBits,
   pub readonly count: Size = 0,
-  pub readonly parts: List<Part> = [],
+  pub readonly part_sizes: List<PartSize> = [],
   // The perfect hash's words, as they're saved.
   pub words: List<u8> = [],
   // The codes in the order of their slots, from the lowest bit up, and then `padding` zeros.
@@ -109,7 +110,7 @@ pub fn Writer.close_parts(edit self) {
 
     words_before = @segment.words.size
     @arranger.arrange(keys, edit @segment.words)
-    @segment.parts.push(Part {
+    @segment.part_sizes.push(PartSize {
       key_count: keys.size,
       word_count: (@segment.words.size - words_before) / 8,
     })

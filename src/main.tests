@@ -1,41 +1,21 @@
 // These tests run the real main on a simulated machine.
 import system { FakeDisk }
 import server/scenarios { CommandResult, check_all_or_nothing, check_concurrent, run_command }
+import ./commands/scenes {
+  beyond, build_bank, caveat, four_samples, lesson, look_alikes, printed, printed_after_lesson,
+  puzzle_caveat, ranges, refused, run_search, build_puzzle, squares, tens, text_of, with_samples,
+}
+import ./fixtures
 
-const samples = "x y\n3 5\n12 4\n7 7\n0 9\n"
-
-// Starts with a bank of size 5 in the file b.
-fn with_bank(scene: fn()) {
-  scenarios.run(main, autostart: false, files: [("samples", samples), ("bad", "x\n1 2")], () => {
-    expect run_command("build samples b --size 5").exit_code == 0
-    scene()
+test "a bank of the lesson's samples takes two bytes for each behavior" with scenarios {
+  with_samples(lesson, () => {
+    expect run_search("build samples b --size 5")
+      == printed(["1,466 behaviors up to size 5, in 2,908 bytes (1.98 each)"])
   })
 }
-
-const lesson = "x y\n3 5\n12 4\n7 7\n0 9\n-6 2\n40 3\n21 -8\n1 1\n"
-
-// The same, with the samples of README.md.
-fn with_example_bank(scene: fn()) {
-  scenarios.run(main, autostart: false, files: [("samples", lesson)], () => {
-    built = run_command("build samples b --size 5")
-    expect built.exit_code == 0
-    expect built.stdout == "1,466 behaviors up to size 5, in 2,908 bytes (1.98 each)\n"
-    scene()
-  })
-}
-
-fn printed(lines: [Str], exit_code: u8 = 0) -> CommandResult {
-  CommandResult { exit_code, stdout: "{lines.join("\n")}\n" }
-}
-
-fn refused(message: Str) -> CommandResult {
-  CommandResult { exit_code: 2, stderr: "bank: {message}\n" }
-}
-
-const caveat = "Other inputs weren't tried, and may give other results."
 
 test "build reports each size, and info shows what it saved" with scenarios {
-  with_bank(() => {
+  with_samples(four_samples, () => {
     built = run_command("build samples small --size 3 --constants 7 --operators 'neg +'")
     counts = "size 1: 3 behaviors\nsize 2: 3 behaviors\nsize 3: 6 behaviors\n"
     size = scenarios.read_file_bytes("small")?.size else 0
@@ -51,7 +31,8 @@ test "build reports each size, and info shows what it saved" with scenarios {
 }
 
 test "solve prints a shortest expression, or says that there's none" with scenarios {
-  with_bank(() => {
+  with_samples(four_samples, () => {
+    build_bank()
     expect run_command("solve b --outputs 14,148,56,9") == printed([
       "x * x + y   (size 5)",
       "It gives these outputs on the 4 samples, and nothing shorter in the bank's language does.",
@@ -64,7 +45,8 @@ test "solve prints a shortest expression, or says that there's none" with scenar
 }
 
 test "hint shortens an attempt, or a part of one, or says that it can't" with scenarios {
-  with_bank(() => {
+  with_samples(four_samples, () => {
+    build_bank()
     expect run_command("hint b --attempt '(x | y) - (x & y)'") == printed([
       "Your attempt has size 7, and this is shorter:",
       "  x ^ y   (size 3)",
@@ -94,7 +76,8 @@ test "hint shortens an attempt, or a part of one, or says that it can't" with sc
 }
 
 test "hint shortens a part, even if the bank has nothing shorter for the whole" with scenarios {
-  with_bank(() => {
+  with_samples(four_samples, () => {
+    build_bank()
     expect run_command("hint b --attempt '(x + 0) * {each(3, 1000)}'") == printed([
       "Your attempt has size 5. Nothing shorter in the bank's language gives the same results.",
       "But this part of it:",
@@ -108,7 +91,8 @@ test "hint shortens a part, even if the bank has nothing shorter for the whole" 
 }
 
 test "hint leads from no attempt, through wrong ones, to a right one" with scenarios {
-  with_bank(() => {
+  with_samples(four_samples, () => {
+    build_bank()
     hint = "hint b --outputs 14,148,56,9"
     piece = [
       "A shortest answer for the 4 samples has size 5. Here's a piece of it:",
@@ -117,9 +101,11 @@ test "hint leads from no attempt, through wrong ones, to a right one" with scena
     ]
 
     expect run_command(hint) == printed(piece)
-    expect run_command("{hint} --attempt 'y / (x - 3)'").stdout
-      == "For x = 3, y = 5, your attempt divides by zero or shifts out of range, but the output is 14.\n"
-        + printed(piece).stdout
+    expect run_command("{hint} --attempt 'y / (x - 3)'") == printed(
+      [
+        "For x = 3, y = 5, your attempt divides by zero or shifts out of range, but the output is 14.",
+      ] + piece
+    )
     expect run_command("{hint} --attempt 'x * x + 5'") == printed([
       "For x = 12, y = 4, your attempt gives 149, but the output is 148.",
       "A shortest answer for the 4 samples has size 5. Fill in the blank:",
@@ -133,7 +119,8 @@ test "hint leads from no attempt, through wrong ones, to a right one" with scena
 }
 
 test "hint for outputs that are tiny, or beyond the bank" with scenarios {
-  with_bank(() => {
+  with_samples(four_samples, () => {
+    build_bank()
     expect run_command("hint b --outputs 5,4,7,9") == printed([
       "A shortest answer for the 4 samples has size 1. One variable or constant is enough.",
     ])
@@ -145,7 +132,8 @@ test "hint for outputs that are tiny, or beyond the bank" with scenarios {
 }
 
 test "mistakes exit with 2" with scenarios {
-  with_bank(() => {
+  with_samples(four_samples, () => {
+    build_bank()
     expect run_command("solve b --outputs 1,2")
       == refused("--outputs: expected 4 values, but got 2")
     expect run_command("hint b --attempt 'x +'")
@@ -155,6 +143,7 @@ test "mistakes exit with 2" with scenarios {
     expect run_command("hint b") == refused("a hint needs --attempt, --outputs or both")
     expect run_command("info samples") == refused("this isn't a bank")
     expect run_command("info missing") == refused("\"missing\": no such file or folder")
+    scenarios.write_file("bad", "x\n1 2")
     expect run_command("build bad b")
       == refused("line 2 of the samples: expected 1 value, but got 2")
     expect run_command("build samples ./samples") == refused("the bank would replace the samples")
@@ -163,14 +152,15 @@ test "mistakes exit with 2" with scenarios {
 }
 
 test "an attempt with a leading zero is refused" with scenarios {
-  with_example_bank(() => {
+  with_samples(lesson, () => {
+    build_bank()
     expect run_command("hint b '--attempt=x * 010' --outputs=30,120,70,0,-60,400,210,10")
       == refused("--attempt, at column 5: a leading 0 makes a number octal, so leave it out")
   })
 }
 
 test "samples, constants and outputs are decimal, even with a leading zero" with scenarios {
-  with_bank(() => {
+  with_samples(four_samples, () => {
     scenarios.write_file("padded", "x01\n010\n-09\n00")
     expect run_command("build padded b --size 3 --constants 010").exit_code == 0
     expect run_command("solve b --outputs 0100,-090,00").stdout.starts_with("x01 * 10   (size 3)\n")
@@ -182,7 +172,8 @@ test "samples, constants and outputs are decimal, even with a leading zero" with
 }
 
 test "an attempt's minus signs may not touch" with scenarios {
-  with_example_bank(() => {
+  with_samples(lesson, () => {
+    build_bank()
     problem = "-- is a decrement, so put a space between the minus signs"
     expect run_command("hint b --attempt=--x --outputs=3,12,7,0,-6,40,21,1")
       == refused("--attempt, at column 1: {problem}")
@@ -199,7 +190,8 @@ test "an attempt's minus signs may not touch" with scenarios {
 }
 
 test "an attempt may have size 1000, however many parentheses and spaces it has" with scenarios {
-  with_example_bank(() => {
+  with_samples(lesson, () => {
+    build_bank()
     attempt = "(".repeat(600) + "-x" + ")".repeat(600) + " + 0".repeat(499)
     expect run_command("hint b '--attempt={attempt}'") == printed([
       "Your attempt has size 1000, and this is shorter:",
@@ -211,7 +203,8 @@ test "an attempt may have size 1000, however many parentheses and spaces it has"
 }
 
 test "a larger attempt is refused, whether it's right, wrong or has no results" with scenarios {
-  with_example_bank(() => {
+  with_samples(lesson, () => {
+    build_bank()
     attempt = "x" + each("+0", "+1", "/0").repeat(500)
     for outputs in ["", "--outputs=3,12,7,0,-6,40,21,1", "--outputs=8,16,14,9,-4,43,13,2"] {
       expect run_command("hint b --attempt={attempt} {outputs}")
@@ -221,18 +214,20 @@ test "a larger attempt is refused, whether it's right, wrong or has no results" 
 }
 
 test "the largest part that can be shown is accepted as an attempt" with scenarios {
-  with_example_bank(() => {
+  with_samples(lesson, () => {
     // A bank of size 1 has x but not ~x, so the part is all of the attempt but its ~.
     expect run_command("build samples b --size 1").exit_code == 0
-    lines = run_command("hint b '--attempt=~(- -x{"- -0".repeat(332)})'").stdout.lines()
-    (part, size) = lines[2].cut_text("   ")
+    done = run_command("hint b '--attempt=~(- -x{"- -0".repeat(332)})'")
+    [_verdict, _heading, part_line, ..] = done.stdout.lines() else panic("a part is shown")
+    (part, size) = part_line.cut_text("   ")
     expect size == "(size 999)"
     expect run_command("hint b '--attempt={part}'").stdout.starts_with("Your attempt has size 999,")
   })
 }
 
 test "a damaged bank is refused" with scenarios {
-  with_bank(() => {
+  with_samples(four_samples, () => {
+    build_bank()
     var file = scenarios.read_file_bytes("b") else []
     file[100] ^= 1
     scenarios.write_file("b", file)
@@ -242,16 +237,23 @@ test "a damaged bank is refused" with scenarios {
 }
 
 test "whatever fails during a build, the bank is the old one or the new one" with scenarios {
-  with_bank(() => check_all_or_nothing("build samples b --size 2", reads: ["info b"]))
+  with_samples(four_samples, () => {
+    build_bank()
+    check_all_or_nothing("build samples b --size 2", reads: ["info b"])
+  })
 }
 
 test "a lookup during a build sees the old bank or the new one" with scenarios {
-  with_bank(() => check_concurrent("solve b --outputs 14,148,56,9", "build samples b --size 2"))
+  with_samples(four_samples, () => {
+    build_bank()
+    check_concurrent("solve b --outputs 14,148,56,9", "build samples b --size 2")
+  })
 }
 
 // Commands in which std/cli reads the same options, since they come before the bank.
 test "the usual form of a lookup means what std/cli says it does" with scenarios {
-  with_bank(() => {
+  with_samples(four_samples, () => {
+    build_bank()
     for options in [
       "--outputs 14,148,56,9",
       "--outputs=-3,-12,-7,0",
@@ -277,87 +279,70 @@ test "the usual form of a lookup means what std/cli says it does" with scenarios
   })
 }
 
-const tens = "'--answer=x / 10 % 10' '--inputs=y=1..20 x=0..999'"
-const puzzle_caveat = "Other inputs may give other results."
-
-// Starts with the puzzle of the tens digit in the file b.
-fn with_puzzle(scene: fn()) {
-  scenarios.run(main, autostart: false, files: [("samples", lesson)], () => {
-    expect run_command("puzzle samples b {tens} --size 5").exit_code == 0
-    scene()
-  })
-}
-
-// The exit code and the lines of standard output.
-fn outcome(command: Str) -> (Int, List<Text>) {
-  done = run_command(command)
-  (done.exit_code, done.stdout.lines().map(line => "{line}"))
-}
-
-fn lesson_lines(outputs: [Int]) -> List<Text> {
-  List.filled_by(outputs.size, i => {
-    "x = {lesson.lines()[i + 1].replace(" ", ", y = ")} gives {outputs[i]}"
-  })
-}
-
 test "puzzle adds a sample where the offer is wrong, and solve needs no outputs" with scenarios {
-  with_puzzle(() => {
-    solution: List<Text> = [
+  with_samples(lesson, () => {
+    solution = [
       "(x / 10) % 10   (size 5)",
       "It gives these outputs on the 9 samples, and nothing shorter in the bank's language does.",
       puzzle_caveat,
     ]
 
-    added: List<Text> = ["x = 100, y = 1 gives 0   (added)"]
-    expect outcome("puzzle samples b {tens}")
-      == (0, lesson_lines([0, 1, 0, 0, 0, 4, 2, 0]) + added + solution)
+    added = ["x = 100, y = 1 gives 0   (added)"]
+    expect run_search("puzzle samples b {tens}")
+      == printed_after_lesson([0, 1, 0, 0, 0, 4, 2, 0], added[..] + solution)
     expect scenarios.read_file("samples") == lesson
-    expect outcome("solve b") == (0, solution)
-    expect outcome("info b").1[..6] == [
+    expect run_command("solve b") == printed(solution)
+    expect run_command("info b").stdout.starts_with(text_of([
       "answer: (x / 10) % 10",
       "inputs: x=0..999 y=1..20",
       "outputs: 0,1,0,0,0,4,2,0,0",
       "variables: x y",
       "constants: 1 2 10",
       "operators: + - * / % neg",
-    ]
+    ]))
   })
 }
 
 test "puzzle offers its own answer, and takes 100000 inputs" with scenarios {
-  with_puzzle(() => {
-    solution: List<Text> = [
+  with_samples(lesson, () => {
+    solution = [
       "x + x + 1   (size 5)",
       "It gives these outputs on the 8 samples, and nothing shorter in the bank's language does.",
       puzzle_caveat,
     ]
 
-    expect outcome("puzzle samples d '--answer=2 * x + 1' '--inputs=x=-50..49 y=1..1000'")
-      == (0, lesson_lines([7, 25, 15, 1, -11, 81, 43, 3]) + solution)
+    expect run_search("puzzle samples b '--answer=2 * x + 1' '--inputs=x=-50..49 y=1..1000'")
+      == printed_after_lesson([7, 25, 15, 1, -11, 81, 43, 3], solution)
   })
 }
 
-const beyond = "'--answer=x / 10 % 10 * y + 1' --inputs=x=0..999,y=1..20 --size=5"
-
 test "a puzzle that's out of reach is written too" with scenarios {
-  with_puzzle(() => {
-    nothing: List<Text> = ["Nothing of size 5 or less in the bank's language gives these outputs."]
-    expect outcome("puzzle samples c {beyond}")
-      == (1, lesson_lines([1, 5, 1, 1, 1, 13, -15, 1]) + nothing)
-    expect outcome("solve c") == (1, nothing)
+  with_samples(lesson, () => {
+    nothing = ["Nothing of size 5 or less in the bank's language gives these outputs."]
+    expect run_search("puzzle samples b {beyond}")
+      == printed_after_lesson([1, 5, 1, 1, 1, 13, -15, 1], nothing, 1)
+    expect run_command("solve b") == printed(nothing, 1)
   })
 }
 
 test "puzzle takes build's options" with scenarios {
-  with_puzzle(() => {
+  with_samples(lesson, () => {
     options = "--answer -x*7 --inputs x=0..9,y=0..0 --size 2 --constants 9 --operators '~ +'"
-    expect run_command("puzzle samples b {options}").exit_code == 1
-    expect outcome("info b").1[4..6] == ["constants: 9 7", "operators: ~ +"]
+    build_puzzle(options, exit_code: 1)
+    expect run_command("info b").stdout.starts_with(text_of([
+      "answer: -x * 7",
+      "inputs: x=0..9 y=0..0",
+      "outputs: -21,-84,-49,0,42,-280,-147,-7",
+      "variables: x y",
+      "constants: 9 7",
+      "operators: ~ +",
+    ]))
   })
 }
 
 test "a puzzle that's refused prints nothing, and leaves the old bank" with scenarios {
-  with_puzzle(() => {
+  with_samples(lesson, () => {
+    build_puzzle("{tens} --size 5")
     before = scenarios.read_file_bytes("b")
     expect run_command("puzzle samples b '--answer=x / y' '--inputs=x=2..9 y=-3..3'")
       == refused("for x = 2, y = 0, the answer divides by zero or shifts out of range")
@@ -368,7 +353,7 @@ test "a puzzle that's refused prints nothing, and leaves the old bank" with scen
     expect run_command("puzzle samples ./samples {tens}")
       == refused("the bank would replace the samples")
     for rest in ["b --answer x", "b --inputs x=0..1,y=0..1", "missing/b {tens} --size 2"] {
-      expect outcome("puzzle samples {rest}") == (2, [])
+      expect run_command("puzzle samples {rest}") is CommandResult { exit_code: 2, stdout: "", .. }
     }
 
     expect scenarios.read_file_bytes("b") == before and scenarios.read_file("samples") == lesson
@@ -376,26 +361,26 @@ test "a puzzle that's refused prints nothing, and leaves the old bank" with scen
 }
 
 test "solve still needs outputs on an ordinary bank" with scenarios {
-  with_bank(() => {
+  with_samples(four_samples, () => {
+    build_bank()
     expect run_command("solve b") == refused("--outputs is needed (see --help)")
   })
 }
 
 test "a bank whose offer is wrong on an input is refused, whatever its checksums say"
     with scenarios {
-  with_puzzle(() => {
+  with_samples(lesson, () => {
     language = Language.parse(lesson, "10", "/")
     puzzle = Puzzle.parse("x / 10 % 10", "x=0..999 y=1..20", language.names)
-    content = builder.build(language, 3, (_, _) => {}, puzzle: puzzle)
     with Fs, Disk, FileInfo, FileControl = FakeDisk.new() {
-      pages.save("weak", content)
+      pages.save("weak", [fixtures.content_of(language, 3, puzzle)])
       scenarios.write_file("b", io.read("weak"))
     }
 
-    expect run_command("solve b") == refused("the bank is damaged, so build it again")
-    expect run_command("hint b") == refused("the bank is damaged, so build it again")
-    expect outcome("hint b --attempt x/10%10")
-      == (2, ["Your attempt gives the outputs on the 8 samples."])
+    damaged = refused("the bank is damaged, so build it again")
+    expect run_command("solve b") == damaged and run_command("hint b") == damaged
+    expect run_command("hint b --attempt x/10%10")
+      == CommandResult { ..damaged, stdout: "Your attempt gives the outputs on the 8 samples.\n" }
   })
 }
 
@@ -404,15 +389,22 @@ const small_puzzle = "puzzle samples b --answer x%100 --inputs x=99..100,y=0..0 
 
 test "whatever fails while a puzzle is set, the bank is the old one or the final one"
     with scenarios {
-  with_puzzle(() => check_all_or_nothing(small_puzzle, reads: ["info b"]))
+  with_samples(lesson, () => {
+    build_puzzle("{tens} --size 5")
+    check_all_or_nothing(small_puzzle, reads: ["info b"])
+  })
 }
 
 test "a lookup while a puzzle is set sees the old bank or the final one" with scenarios {
-  with_puzzle(() => check_concurrent("info b", small_puzzle))
+  with_samples(lesson, () => {
+    build_puzzle("{tens} --size 5")
+    check_concurrent("info b", small_puzzle)
+  })
 }
 
 test "an attempt that's right on the samples is tried on a puzzle's inputs" with scenarios {
-  with_puzzle(() => {
+  with_samples(lesson, () => {
+    build_puzzle("{tens} --size 5")
     blank = ["A shortest answer for the 9 samples has size 5. Fill in the blank:", "  (x / 10) % ?"]
     expect run_command("hint b '--attempt=x / 10 % 5'")
       == printed(["For x = 50, y = 1, your attempt gives 0, but the output is 5."] + blank)
@@ -436,7 +428,8 @@ test "an attempt that's right on the samples is tried on a puzzle's inputs" with
 }
 
 test "hint acts as if it had a puzzle's outputs" with scenarios {
-  with_puzzle(() => {
+  with_samples(lesson, () => {
+    build_puzzle("{tens} --size 5")
     for attempt in ["", "--attempt y/x", "--attempt x+1", "--attempt x%100/10", "--attempt 010"] {
       expect run_command("hint b {attempt}")
         == run_command("hint b {attempt} --outputs 0,1,0,0,0,4,2,0,0")
@@ -445,7 +438,8 @@ test "hint acts as if it had a puzzle's outputs" with scenarios {
 }
 
 test "with --outputs, a puzzle's bank is an ordinary one" with scenarios {
-  with_puzzle(() => {
+  with_samples(lesson, () => {
+    build_puzzle("{tens} --size 5")
     outputs = "--outputs=0,1,0,0,0,4,2,0,0"
     expect run_command("hint b '--attempt=x / 10 % 5' {outputs}") == printed([
       "Your attempt gives the outputs on the 9 samples.",
@@ -468,9 +462,9 @@ test "with --outputs, a puzzle's bank is an ordinary one" with scenarios {
 }
 
 test "on a puzzle that's out of reach, an attempt is still tried on the inputs" with scenarios {
-  with_puzzle(() => {
-    expect run_command("puzzle samples c {beyond}").exit_code == 1
-    expect run_command("hint c '--attempt=x / 10 * y + 1'") == printed([
+  with_samples(lesson, () => {
+    build_puzzle(beyond, exit_code: 1)
+    expect run_command("hint b '--attempt=x / 10 * y + 1'") == printed([
       "For x = 100, y = 1, your attempt gives 11, but the output is 1.",
       "Nothing of size 5 or less in the bank's language gives these outputs.",
       "Here's a piece of the teacher's formula:",
@@ -482,9 +476,9 @@ test "on a puzzle that's out of reach, an attempt is still tried on the inputs" 
 
 test "a puzzle's hint only replaces a part with what has its results on every input"
     with scenarios {
-  with_puzzle(() => {
-    expect run_command("puzzle samples c {beyond}").exit_code == 1
-    expect run_command("hint c '--attempt=x / 10 % 10 * (y + 0) + 1'") == printed([
+  with_samples(lesson, () => {
+    build_puzzle(beyond, exit_code: 1)
+    expect run_command("hint b '--attempt=x / 10 % 10 * (y + 0) + 1'") == printed([
       "Your attempt gives the outputs on the 8 samples.",
       "Your attempt has size 11. Nothing of size 5 or less in the bank's language gives the same results.",
       "But this part of it:",
@@ -496,24 +490,25 @@ test "a puzzle's hint only replaces a part with what has its results on every in
     ])
 
     // The samples alone allow a larger part to go.
-    expect outcome(
-      "hint c '--attempt=x / 10 % 10 * (y + 0) + 1' --outputs 1,5,1,1,1,13,-15,1"
-    ).1[3..6]
-      == [
-        "  ((x / 10) % 10) * (y + 0)   (size 9)",
-        "can be written as:",
-        "  ((x / 10) * y)   (size 5)",
-      ]
+    outputs = "--outputs 1,5,1,1,1,13,-15,1"
+    expect run_command("hint b '--attempt=x / 10 % 10 * (y + 0) + 1' {outputs}") == printed([
+      "Your attempt gives the outputs on the 8 samples.",
+      "Your attempt has size 11. Nothing of size 5 or less in the bank's language gives the same results.",
+      "But this part of it:",
+      "  ((x / 10) % 10) * (y + 0)   (size 9)",
+      "can be written as:",
+      "  ((x / 10) * y)   (size 5)",
+      "It gives the part's results on the 8 samples, and nothing shorter in the bank's language does.",
+      caveat,
+    ])
   })
 }
 
-const ranges = "'--inputs=x=0..999 y=1..20'"
-
 test "a puzzle that's out of reach gets its hints from the teacher's formula" with scenarios {
-  with_puzzle(() => {
+  with_samples(lesson, () => {
     nothing = "Nothing of size 9 or less in the bank's language gives these outputs."
-    expect outcome("puzzle samples b '--answer=x * (x + 1) * (2 * x + 1) / 6' {ranges}")
-      == (1, lesson_lines([14, 650, 140, 0, -55, 22140, 3311, 1]) + [nothing])
+    expect run_search("puzzle samples b '--answer=x * (x + 1) * (2 * x + 1) / 6' {ranges}")
+      == printed_after_lesson([14, 650, 140, 0, -55, 22140, 3311, 1], [nothing], 1)
     expect run_command("hint b") == printed([
       nothing,
       "Here's a piece of the teacher's formula:",
@@ -546,11 +541,12 @@ test "a puzzle that's out of reach gets its hints from the teacher's formula" wi
 }
 
 test "a piece of the teacher's formula may have an operator that was left out" with scenarios {
-  with_puzzle(() => {
+  with_samples(lesson, () => {
     nothing = "Nothing of size 5 or less in the bank's language gives these outputs."
-    expect outcome("puzzle samples c '--answer=x % 10 * y' {ranges} --size=5 '--operators=+ - *'")
-      == (1, lesson_lines([15, 8, 49, 0, -12, 0, -8, 1]) + [nothing])
-    expect run_command("hint c '--attempt=x / (y - 5)'") == printed([
+    expect run_search(
+      "puzzle samples b '--answer=x % 10 * y' {ranges} --size=5 '--operators=+ - *'"
+    ) == printed_after_lesson([15, 8, 49, 0, -12, 0, -8, 1], [nothing], 1)
+    expect run_command("hint b '--attempt=x / (y - 5)'") == printed([
       "For x = 3, y = 5, your attempt divides by zero or shifts out of range, but the output is 15.",
       nothing,
       "Here's a piece of the teacher's formula:",
@@ -561,28 +557,38 @@ test "a piece of the teacher's formula may have an operator that was left out" w
 }
 
 test "a teacher's formula with a needless last step doesn't give the answer away" with scenarios {
-  with_puzzle(() => {
-    expect outcome("puzzle samples c '--answer=x % 10 * y % 1000' {ranges} --size=3").0 == 1
-    for attempt in ["x%10", "x%10*y+1"] {
-      (exit_code, lines) = outcome("hint c --attempt={attempt}")
-      expect exit_code == 0
-      expect lines[2..] == ["Fill in the blank from the teacher's formula:", "  (x % 10) * ?"]
+  with_samples(lesson, () => {
+    build_puzzle("'--answer=x % 10 * y % 1000' {ranges} --size=3", exit_code: 1)
+    for (attempt, result) in [("x%10", 3), ("x%10*y+1", 16)] {
+      expect run_command("hint b --attempt={attempt}") == printed([
+        "For x = 3, y = 5, your attempt gives {result}, but the output is 15.",
+        "Nothing of size 3 or less in the bank's language gives these outputs.",
+        "Fill in the blank from the teacher's formula:",
+        "  (x % 10) * ?",
+      ])
     }
   })
 }
 
-const squares = "x * (x + 1) * (2 * x + 1) / 6"
-
 test "a replacement is shown in parentheses, so that it can be pasted over its part"
     with scenarios {
-  with_puzzle(() => {
-    expect outcome("puzzle samples b '--answer=2 * x / (y * y * y + 7)' {ranges} --size=5").0 == 1
-    (replacement, _) =
-      outcome("hint b '--attempt=x * 2 * 1 / (y * y * y + 7)'").1[5].cut_text("   ")
-    expect outcome("hint b '--attempt={replacement} / (y * y * y + 7)'").1[0]
-      == "Your attempt gives the outputs on the 8 samples."
+  with_samples(lesson, () => {
+    build_puzzle("'--answer=2 * x / (y * y * y + 7)' {ranges} --size=5", exit_code: 1)
+    replacement = "(x + x)"
+    expect run_command("hint b '--attempt=x * 2 * 1 / (y * y * y + 7)'") == printed([
+      "Your attempt gives the outputs on the 8 samples.",
+      "Your attempt has size 13. Nothing of size 5 or less in the bank's language gives the same results.",
+      "But this part of it:",
+      "  x * 2 * 1   (size 5)",
+      "can be written as:",
+      "  {replacement}   (size 3)",
+      "It gives the part's results on the 8 samples, and nothing shorter in the bank's language does.",
+      puzzle_caveat,
+    ])
+    expect run_command("hint b '--attempt={replacement} / (y * y * y + 7)'").stdout
+      .starts_with("Your attempt gives the outputs on the 8 samples.\n")
 
-    expect outcome("puzzle samples b '--answer={squares} + (x / 100 - x / 400)' {ranges}").0 == 1
+    build_puzzle(look_alikes, exit_code: 1)
     expect run_command("hint b '--attempt={squares} + x / 100 - x * 2 * 1 / 800'") == printed([
       "Your attempt gives the outputs on the 8 samples.",
       "Your attempt has size 25. Nothing of size 9 or less in the bank's language gives the same results.",
@@ -597,7 +603,7 @@ test "a replacement is shown in parentheses, so that it can be pasted over its p
 }
 
 test "a slip in the bank's name is refused before the search, and changes nothing" with scenarios {
-  with_bank(() => {
+  with_samples(four_samples, () => {
     scenarios.write_file("other", "n\n1\n2\n3\n")
     scenarios.write_file("folder/notes", "kept")
     for (name, message) in [
@@ -622,7 +628,8 @@ test "a file is only replaced if it's empty, or info takes it for a bank" (
   rest: List<u8>,
   is_puzzle: Bool,
 ) with scenarios {
-  with_bank(() => {
+  with_samples(four_samples, () => {
+    build_bank()
     file = concat([(scenarios.read_file_bytes("b") else []).first_items(kept), rest])
     scenarios.write_file("c", file)
     is_other = not file.is_empty() and run_command("info c") == refused("this isn't a bank")
@@ -643,52 +650,71 @@ test "a file is only replaced if it's empty, or info takes it for a bank" (
 }
 
 test "a teacher's formula that's as short as the bank's answer gives the hints" with scenarios {
-  with_puzzle(() => {
-    solution: List<Text> = [
+  with_samples(lesson, () => {
+    solution = [
       "x / (1000 - y)   (size 5)",
       "It gives these outputs on the 11 samples, and nothing shorter in the bank's language does.",
       puzzle_caveat,
     ]
 
-    added: List<Text> = [
+    added = [
       "x = 980, y = 20 gives 1   (added)",
       "x = 990, y = 20 gives 1   (added)",
       "x = 500, y = 1 gives 0   (added)",
     ]
 
-    expect outcome("puzzle samples b '--answer=(x + y) / 1000' {ranges}")
-      == (0, lesson_lines([0; 8]) + added + solution)
+    expect run_search("puzzle samples b '--answer=(x + y) / 1000' {ranges}")
+      == printed_after_lesson([0; 8], added[..] + solution)
     expect run_command("hint b '--attempt=x + y'") == printed([
       "For x = 3, y = 5, your attempt gives 8, but the output is 0.",
       "A shortest answer for the 11 samples has size 5. Fill in the blank:",
       "  (x + y) / ?",
     ])
-    expect outcome("hint b").1[1] == "  x + y"
+    heading = "A shortest answer for the 11 samples has size 5. Here's a piece of it:"
+    expect run_command("hint b") == printed([
+      heading,
+      "  x + y",
+      "That piece gives 8, 16, 14, 9, -4, 43, 13, 2, 1000, 1010, 501.",
+    ])
 
     // Everything else still comes from the bank's answer.
-    expect outcome("solve b") == (0, solution)
-    expect outcome("hint b '--attempt=(x + y + 0) / 1000'").1[2] == "  x / (1000 - y)   (size 5)"
-    expect outcome("hint b --outputs=0,0,0,0,0,0,0,0,1,1,0").1[1] == "  1000 - y"
+    expect run_command("solve b") == printed(solution)
+    expect run_command("hint b '--attempt=(x + y + 0) / 1000'") == printed([
+      "Your attempt gives the outputs on the 11 samples.",
+      "Your attempt has size 7, and this is shorter:",
+      "  x / (1000 - y)   (size 5)",
+      "It gives the same results on the 11 samples, and nothing shorter in the bank's language does.",
+      puzzle_caveat,
+    ])
+    expect run_command("hint b --outputs=0,0,0,0,0,0,0,0,1,1,0") == printed([
+      heading,
+      "  1000 - y",
+      "That piece gives 995, 996, 993, 991, 998, 997, 1008, 999, 980, 980, 999.",
+    ])
   })
 }
 
 test "a teacher's formula that's longer, or outside the language, isn't used" with scenarios {
-  with_puzzle(() => {
+  with_samples(lesson, () => {
     for answer in ["'(x + y) / 1000 * 1'", "'(x + y) / 1000' '--operators=- /'"] {
-      expect outcome("puzzle samples b --answer {answer} {ranges} --size=5").0 == 0
-      expect outcome("hint b '--attempt=x + y'").1[2] == "  1000 - y"
+      build_puzzle("--answer {answer} {ranges} --size=5")
+      expect run_command("hint b '--attempt=x + y'") == printed([
+        "For x = 3, y = 5, your attempt gives 8, but the output is 0.",
+        "A shortest answer for the 11 samples has size 5. Here's a piece of it:",
+        "  1000 - y",
+        "That piece gives 995, 996, 993, 991, 998, 997, 1008, 999, 980, 980, 999.",
+      ])
     }
   })
 }
 
 test "a part that only matches a piece on the samples doesn't count as that piece" with scenarios {
-  with_puzzle(() => {
-    expect outcome("puzzle samples b '--answer={squares} + (x / 100 - x / 400)' {ranges}")
-      == (
-        1,
-        lesson_lines([14, 650, 140, 0, -55, 22140, 3311, 1])
-          + ["Nothing of size 9 or less in the bank's language gives these outputs."],
-      )
+  with_samples(lesson, () => {
+    expect run_search("puzzle samples b {look_alikes}") == printed_after_lesson(
+      [14, 650, 140, 0, -55, 22140, 3311, 1],
+      ["Nothing of size 9 or less in the bank's language gives these outputs."],
+      1,
+    )
     expect run_command("hint b '--attempt={squares} + x / 100'") == printed([
       "For x = 400, y = 1, your attempt gives 21413404, but the output is 21413403.",
       "Nothing of size 9 or less in the bank's language gives these outputs.",
@@ -701,16 +727,27 @@ test "a part that only matches a piece on the samples doesn't count as that piec
 
 test "a piece of a shortest answer is compared on the inputs too, unless there's --outputs"
     with scenarios {
-  with_puzzle(() => {
+  with_samples(lesson, () => {
+    build_puzzle("{tens} --size 5")
     hint = "hint b '--attempt=x / (10 + x / 500)'"
-    expect outcome(hint).1[2] == "  x / 10"
-    expect outcome("{hint} --outputs=0,1,0,0,0,4,2,0,0").1[2] == "  (x / 10) % ?"
+    mistake = "For x = 100, y = 1, your attempt gives 10, but the output is 0."
+    expect run_command(hint) == printed([
+      mistake,
+      "A shortest answer for the 9 samples has size 5. Here's a piece of it:",
+      "  x / 10",
+      "That piece gives 0, 1, 0, 0, 0, 4, 2, 0, 10.",
+    ])
+    expect run_command("{hint} --outputs=0,1,0,0,0,4,2,0,0") == printed([
+      mistake,
+      "A shortest answer for the 9 samples has size 5. Fill in the blank:",
+      "  (x / 10) % ?",
+    ])
   })
 }
 
 test "a student who types each piece as the next attempt gets to the last step" with scenarios {
-  with_puzzle(() => {
-    expect outcome("puzzle samples b '--answer={squares} + (x / 100 - x / 400)' {ranges}").0 == 1
+  with_samples(lesson, () => {
+    build_puzzle(look_alikes, exit_code: 1)
     expect run_command("hint b '--attempt=2 * x'") == printed([
       "For x = 3, y = 5, your attempt gives 6, but the output is 14.",
       "Nothing of size 9 or less in the bank's language gives these outputs.",
@@ -731,7 +768,9 @@ test "a student who types each piece as the next attempt gets to the last step" 
       "x / 100 - x / 400",
       "(x * (x + 1) * (2 * x + 1)) / 6 + ?",
     ] {
-      expect outcome("hint b '--attempt={attempt}'").1[3] == "  {piece}"
+      done = run_command("hint b '--attempt={attempt}'")
+      expect done.stdout.lines() is [_mistake, _out_of_reach, _heading, shown, ..]
+        and shown == "  {piece}"
       attempt = piece.replace("?", "6")
     }
   })

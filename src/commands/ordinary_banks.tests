@@ -40,3 +40,18 @@ test "solve prints a shortest expression, or says that there's none" {
       == printed(["Nothing of size 5 or less in the bank's language gives these outputs."], 1)
   })
 }
+
+test "samples may have comments and commas, and options may come before the bank" {
+  with_samples("# Week 3\nx, y\n3, 5\n12, 4\n7, 7   # a tie\n0, 9\n", () => {
+    scenarios.write_file("b", "")
+    expect run_search("build samples b --size=3 --constants=7 '--operators=neg +'")
+      == printed(["12 behaviors up to size 3, in 172 bytes (14.33 each)"])
+    expect run_command("solve b --outputs=10,19,14,7") == printed([
+      "x + 7   (size 3)",
+      "It gives these outputs on the 4 samples, and nothing shorter in the bank's language does.",
+      caveat,
+    ])
+    expect run_command("hint --outputs=-5,-4,-7,-9 b")
+      == printed(["A shortest answer for the 4 samples has size 2. Fill in the blank:", "  -?"])
+  })
+}

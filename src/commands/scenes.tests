@@ -2,10 +2,11 @@
 import server/scenarios { CommandResult, run_command }
 import ../main
 
-pub const four_samples = "x y\n3 5\n12 4\n7 7\n0 9\n"
-
 // These are the samples of examples/samples.txt.
 pub const lesson = "x y\n3 5\n12 4\n7 7\n0 9\n-6 2\n40 3\n21 -8\n1 1\n"
+
+// These are the first four of the lesson's.
+pub const four_samples = "x y\n3 5\n12 4\n7 7\n0 9\n"
 
 pub const ranges = "'--inputs=x=0..999 y=1..20'"
 
@@ -56,7 +57,7 @@ pub fn refused(message: Str) -> CommandResult {
   CommandResult { exit_code: 2, stderr: "bank: {message}\n" }
 }
 
-// What `puzzle` prints: a line for each of the lesson's samples with its output, and then the rest.
+// What `puzzle` prints: a line for each output, with its sample from the lesson, and then the rest.
 pub fn printed_after_lesson(outputs: [Int], rest: [Str], exit_code: u8 = 0) -> CommandResult {
   samples = List.filled_by(outputs.size, i => {
     "x = {lesson.lines()[i + 1].replace(" ", ", y = ")} gives {outputs[i]}\n"

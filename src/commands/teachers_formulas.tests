@@ -1,8 +1,8 @@
 // When the pieces come from the teacher's formula, and what's shown of it.
 import server/scenarios { run_command }
 import ./scenes {
-  build_puzzle, lesson, printed, printed_after_lesson, puzzle_caveat, ranges, run_search,
-  with_samples,
+  build_puzzle, four_samples, lesson, printed, printed_after_lesson, puzzle_caveat, ranges,
+  run_search, with_samples,
 }
 
 with scenarios
@@ -129,5 +129,35 @@ test "a teacher's formula with a needless last step doesn't give the answer away
         "  (x % 10) * ?",
       ])
     }
+  })
+}
+
+test "a needless last step is kept back from the student, but info shows it" {
+  with_samples(four_samples, () => {
+    options = "'--answer=x % 10 * y + 0' '--inputs=x=0..99 y=1..3' --size=2"
+    nothing = "Nothing of size 2 or less in the bank's language gives these outputs."
+    expect run_search("puzzle samples b {options}")
+      == printed_after_lesson([15, 8, 49, 0], [nothing], 1)
+    expect run_command("hint b '--attempt=x % 10'") == printed([
+      "For x = 3, y = 5, your attempt gives 3, but the output is 15.",
+      nothing,
+      "Fill in the blank from the teacher's formula:",
+      "  (x % 10) * ?",
+    ])
+    expect run_command("info b") == printed([
+      "answer: (x % 10) * y + 0",
+      "inputs: x=0..99 y=1..3",
+      "outputs: 15,8,49,0",
+      "variables: x y",
+      "constants: 1 2 10 0",
+      "operators: + - * / % neg",
+      "sample 1: x = 3, y = 5",
+      "sample 2: x = 12, y = 4",
+      "sample 3: x = 7, y = 7",
+      "sample 4: x = 0, y = 9",
+      "size 1: 6 behaviors",
+      "size 2: 5 behaviors",
+      "11 behaviors up to size 2, in 204 bytes (18.55 each)",
+    ])
   })
 }

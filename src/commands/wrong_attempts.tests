@@ -114,3 +114,19 @@ test "a student who types each piece as the next attempt gets to the last step" 
     }
   })
 }
+
+test "an attempt that would lead back to itself gets the first piece" {
+  with_samples(four_samples, () => {
+    answer = "'--answer=(y + 0) * (0 * (y * y * -y)) + x * 7'"
+    nothing = "Nothing of size 2 or less in the bank's language gives these outputs."
+    expect run_search("puzzle samples b {answer} '--inputs=x=0..99 y=1..3' --size=2")
+      == printed_after_lesson([21, 84, 49, 0], [nothing], 1)
+    expect run_command("hint b --attempt=-y") == printed([
+      "For x = 3, y = 5, your attempt gives -5, but the output is 21.",
+      nothing,
+      "Here's a piece of the teacher's formula:",
+      "  y + 0",
+      "That piece gives 5, 4, 7, 9.",
+    ])
+  })
+}

@@ -159,7 +159,7 @@ The proofs are about runs that finish. They don't rule out a panic, or running o
 1. *Proved: the search misses nothing.* For any samples, language and size limit, every expression up to the limit that has a behavior shares it with an entry that's no larger. Every entry is an expression in the language. This is a claim on `search.find_levels`, and so covers the tuned code itself.
 2. *Only tested: a lookup gets back the entry that the search kept.* That takes the fingerprint, finding a slot in the perfect hash, and writing and reading the file's layout. The claims call it `banks.nothing_was_lost`. One step of it is proved: a build and a lookup read a stored code as the same operator and operands.
    - Banks up to size 7 are compared with a plain model, and every entry of one is looked up again.
-   - Small banks are compared byte for byte with src/plain.tests, and test/term.py checks the digests of eight others, of up to 41 million behaviors.
+   - Small banks are compared byte for byte with src/plain.tests, and test/bank_digests.py checks the digests of eight others, of up to 41 million behaviors.
    - At size 10, a script checks the counts and 500 random expressions with an evaluator of its own.
 3. *Proved, given link 2: what's called shortest is.*
    - Nothing smaller in the bank's language gives the results of an answer, a shorter equivalent, a part's replacement or an attempt that's called shortest.

@@ -1,8 +1,13 @@
-"""An evaluator that shares nothing with the program, and a way to run $PROGRAM."""
+"""What the scripts share: an evaluator that has nothing in common with the program, the example's
+samples, and a way to run $PROGRAM."""
 import ast
+import functools
 import os
 import random
 import subprocess
+
+# These are the samples of examples/samples.txt.
+LESSON = [(3, 5), (12, 4), (7, 7), (0, 9), (-6, 2), (40, 3), (21, -8), (1, 1)]
 
 
 def quotient(a, b):
@@ -41,9 +46,24 @@ def evaluate(node, sample):
     return (exact + 2**31) % 2**32 - 2**31
 
 
+def tree_of(text):
+    return ast.parse(text, mode="eval").body
+
+
 def results(text, samples):
-    tree = ast.parse(text, mode="eval").body
-    return [evaluate(tree, sample) for sample in samples]
+    """Has None for a sample on which the expression has no value."""
+    return cached_results(text, tuple(samples))
+
+
+@functools.lru_cache(1000)
+def cached_results(text, samples):
+    tree, found = tree_of(text), []
+    for sample in samples:
+        try:
+            found.append(evaluate(tree, sample))
+        except ArithmeticError:
+            found.append(None)
+    return found
 
 
 def size_of(text):
@@ -60,7 +80,13 @@ def random_expression(size):
     return f"({random_expression(left_size)}) {symbol} ({random_expression(size - 1 - left_size)})"
 
 
+def write_samples(path, samples, names=("x", "y")):
+    with open(path, "w") as file:
+        file.writelines(" ".join(map(str, line)) + "\n" for line in [names, *samples])
+
+
 def run(*arguments, exit_code=0):
+    """With None for the exit code, it's left to the caller to check."""
     done = subprocess.run([os.environ["PROGRAM"], *arguments], capture_output=True, text=True)
-    assert done.returncode == exit_code, (done.returncode, done.stdout[:500], done.stderr[:500])
+    assert exit_code in (None, done.returncode), (done.returncode, done.stdout[:500], done.stderr[:500])
     return done

@@ -4,17 +4,14 @@ shares nothing with it. Then tries the largest inputs of other kinds."""
 import os
 import random
 
-from helpers import random_expression, results, run, size_of
-
-SAMPLES = [(3, 5), (12, 4), (7, 7), (0, 9), (-6, 2), (40, 3), (21, -8), (1, 1)]
+from helpers import LESSON, random_expression, results, run, size_of, write_samples
 
 # A plain C++ program that kept every list of results in a hash set gave these counts.
 COUNTS = [4, 7, 51, 167, 1237, 5388, 36022, 177553, 1101078, 5746427]
 
 
 def build(samples, *options):
-    with open("samples", "w") as file:
-        file.write("x y\n" + "".join(f"{x} {y}\n" for x, y in samples))
+    write_samples("samples", samples)
     return run("build", "samples", "bank", *options)
 
 
@@ -23,18 +20,17 @@ def solve(outputs):
 
 
 def check_large_bank():
-    lines = build(SAMPLES, "--size", "10").stderr.splitlines()
+    lines = build(LESSON, "--size", "10").stderr.splitlines()
     assert [int(line.split()[2].replace(",", "")) for line in lines] == COUNTS, lines
     assert os.path.getsize("bank") < 3.5 * sum(COUNTS)
     checked = 0
     while checked < 500:
         attempt = random_expression(random.randint(7, 10))
-        try:
-            outputs = results(attempt, SAMPLES)
-        except ArithmeticError:
+        outputs = results(attempt, LESSON)
+        if None in outputs:
             continue
         answer = solve(outputs)
-        assert results(answer, SAMPLES) == outputs, (attempt, answer)
+        assert results(answer, LESSON) == outputs, (attempt, answer)
         assert size_of(answer) <= size_of(attempt), (attempt, answer)
         checked += 1
 

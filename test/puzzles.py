@@ -4,45 +4,30 @@ lookups. Then tries the largest puzzles."""
 import ast
 import collections
 import functools
-import os
 import random
 import re
-import subprocess
 
-from helpers import evaluate, random_expression, run, size_of
+from helpers import LESSON, random_expression, results, run, size_of, tree_of, write_samples
 
 CAVEAT = "Other inputs weren't tried, and may give other results."
 PUZZLE_CAVEAT = "Other inputs may give other results."
 seen = collections.Counter()
 
-
-def outcome(*arguments):
-    done = subprocess.run([os.environ["PROGRAM"], *arguments], capture_output=True, text=True)
-    return done.returncode, done.stdout
-
-
-def values(text, samples):
-    """Has None where there's no value."""
-    return cached_values(text, tuple(samples))
-
-
-@functools.lru_cache(1000)
-def cached_values(text, samples):
-    tree, found = ast.parse(text, mode="eval").body, []
-    for sample in samples:
-        try:
-            found.append(evaluate(tree, sample))
-        except ArithmeticError:
-            found.append(None)
-    return found
+# The random puzzles have to reach each of these several times, or the comparison would show little.
+CASES = {
+    "refused", "added sample", "wrong on a sample", "wrong on an input",
+    "shorter", "replacement", "part passed over", "no offer",
+    "bank's piece", "shortest teacher's piece", "teacher's piece", "attempt is a piece",
+    "bank's blank", "shortest teacher's blank", "teacher's blank", "answer kept back",
+}
 
 
 def first_difference(text, other, samples):
-    return next((s for s, a, b in zip(samples, values(text, samples), values(other, samples)) if a != b), None)
+    return next((s for s, a, b in zip(samples, results(text, samples), results(other, samples)) if a != b), None)
 
 
 def outputs_of(text, samples):
-    return "--outputs=" + ",".join(map(str, values(text, samples)))
+    return "--outputs=" + ",".join(map(str, results(text, samples)))
 
 
 def offer_for(text, samples):
@@ -51,13 +36,8 @@ def offer_for(text, samples):
 
 @functools.cache
 def offer_for_outputs(outputs):
-    exit_code, printed = outcome("solve", "plain.bank", outputs)
-    return None if exit_code == 1 else printed.split("   ")[0]
-
-
-def write_samples(path, samples):
-    with open(path, "w") as file:
-        file.write("x y\n" + "".join(f"{x} {y}\n" for x, y in samples))
+    done = run("solve", "plain.bank", outputs, exit_code=None)
+    return None if done.returncode == 1 else done.stdout.split("   ")[0]
 
 
 def parts_of(node):
@@ -87,17 +67,13 @@ def strengthened(answer, given, inputs):
         samples.append(miss)
 
 
-def tree_of(text):
-    return ast.parse(text, mode="eval").body
-
-
 def operands_of(text):
     return [ast.unparse(child) for child in ast.iter_child_nodes(tree_of(text)) if isinstance(child, ast.expr)]
 
 
 def first_missing(text, known, samples):
     for operand in operands_of(text):
-        if size_of(operand) > 1 and values(operand, samples) not in known:
+        if size_of(operand) > 1 and results(operand, samples) not in known:
             return first_missing(operand, known, samples) or operand
 
 
@@ -118,16 +94,16 @@ def known_to(attempt, answer, samples, inputs):
     if not attempt:
         return []
     points, kept = samples + inputs, []
-    own = [values(part, points) for part in parts_of(tree_of(attempt))]
+    own = [results(part, points) for part in parts_of(tree_of(attempt))]
     while first_difference(piece := next_piece(answer, kept, samples, inputs)[0], answer, points):
-        if values(piece, points) == own[-1]:
+        if results(piece, points) == own[-1]:
             seen["attempt is a piece"] += 1
             return kept + own
-        kept += [values(part, points) for part in parts_of(tree_of(piece))]
+        kept += [results(part, points) for part in parts_of(tree_of(piece))]
     return own
 
 
-def check_lead(exit_code, printed, attempt, answer, samples, inputs):
+def check_lead(printed, attempt, answer, samples, inputs):
     """Returns the part that the hint is about."""
     offer = offer_for(answer, samples)
     if offer is None:
@@ -139,7 +115,7 @@ def check_lead(exit_code, printed, attempt, answer, samples, inputs):
         opening = f"A shortest answer for the {len(samples)} sample{'s' * (len(samples) > 1)} has size {size_of(offer)}. "
         a_piece, the_blank = "a piece of it", "the blank"
 
-    assert exit_code == 0 and printed.startswith(opening), (answer, attempt, printed)
+    assert printed.startswith(opening), (answer, attempt, printed)
     if size_of(source) == 1:
         assert printed == opening + "One variable or constant is enough.\n", (answer, attempt, printed)
         return source
@@ -153,22 +129,24 @@ def check_lead(exit_code, printed, attempt, answer, samples, inputs):
         lines = [f"Fill in {the_blank}:"]
     else:
         seen[f"{kind} piece"] += 1
-        results = ", ".join(map(str, values(part, samples)))
-        lines = [f"Here's {a_piece}:", f"That piece gives {results}."]
+        listed = ", ".join(map(str, results(part, samples)))
+        lines = [f"Here's {a_piece}:", f"That piece gives {listed}."]
     assert [first, *rest] == lines, (answer, attempt, printed)
     assert ast.dump(tree_of(shown.strip().replace("?", "blank"))) == ast.dump(expected), (answer, attempt, printed)
     return part
 
 
 def check_hint(attempt, answer, samples, inputs):
-    exit_code, printed = outcome("hint", "puzzle.bank", "--attempt", attempt.replace("-", "- "))
+    # The model writes -(-x) as --x, which an attempt may not have, since Java reads it as a decrement.
+    done = run("hint", "puzzle.bank", "--attempt", attempt.replace("-", "- "), exit_code=None)
+    exit_code, printed = done.returncode, done.stdout
     if miss := first_difference(attempt, answer, samples + inputs):
         seen["wrong on a sample" if miss in samples else "wrong on an input"] += 1
-        [value], [wanted] = values(attempt, [miss]), values(answer, [miss])
+        [value], [wanted] = results(attempt, [miss]), results(answer, [miss])
         gives = "divides by zero or shifts out of range" if value is None else f"gives {value}"
         line = f"For x = {miss[0]}, y = {miss[1]}, your attempt {gives}, but the output is {wanted}.\n"
-        assert printed.startswith(line), (answer, attempt, printed)
-        return check_lead(exit_code, printed[len(line):], attempt, answer, samples, inputs)
+        assert exit_code == 0 and printed.startswith(line), (answer, attempt, printed)
+        return check_lead(printed[len(line):], attempt, answer, samples, inputs)
 
     assert printed.startswith("Your attempt gives the outputs"), (answer, attempt, printed)
     shown = re.findall(r"^  (.*)   \(size", printed, re.M)
@@ -188,15 +166,20 @@ def check_hint(attempt, answer, samples, inputs):
     assert (exit_code, shown) == (int(size_of(attempt) > 6), []), (answer, attempt, printed)
 
 
+def keeping(pieces):
+    """An attempt that has all the pieces. The 1 / 0 leaves it with no value, so that the sum can't
+    happen to be a right answer, or another piece."""
+    return " + ".join(f"({text})" for text in pieces) + " + 1 / 0"
+
+
 def follow_hints(answer, samples, inputs, keeps_pieces):
     """A student who works out each piece ends up with a right answer."""
-    part = check_lead(*outcome("hint", "puzzle.bank"), None, answer, samples, inputs)
+    part = check_lead(run("hint", "puzzle.bank").stdout, None, answer, samples, inputs)
     done = []
     while first_difference(part, answer, samples + inputs):
         assert part not in done, (answer, done)
         done.append(part)
-        attempt = " + ".join(f"({text})" for text in done) + " + 1 / 0" if keeps_pieces else part
-        part = check_hint(attempt, answer, samples, inputs)
+        part = check_hint(keeping(done) if keeps_pieces else part, answer, samples, inputs)
 
 
 def check_random_puzzle(answer):
@@ -206,7 +189,7 @@ def check_random_puzzle(answer):
     write_samples("samples", given)
     ranges = f"y={y}..{y + 3} x={x}..{x + 24}"
     arguments = ["puzzle", "samples", "puzzle.bank", "--size=5", "--answer", answer, "--inputs", ranges]
-    if None in (found := values(answer, given + inputs)):
+    if None in (found := results(answer, given + inputs)):
         seen["refused"] += 1
         done = run(*arguments, exit_code=2)
         assert done.stdout == "" and "x = {}, y = {},".format(*(given + inputs)[found.index(None)]) in done.stderr
@@ -215,12 +198,12 @@ def check_random_puzzle(answer):
     samples = strengthened(answer, given, inputs)
     lines = [
         f"x = {x}, y = {y} gives {output}{'   (added)' * (i >= len(given))}\n"
-        for i, ((x, y), output) in enumerate(zip(samples, values(answer, samples)))
+        for i, ((x, y), output) in enumerate(zip(samples, results(answer, samples)))
     ]
-    exit_code, solution = outcome("solve", "plain.bank", outputs_of(answer, samples))
-    solution = solution.replace(CAVEAT, PUZZLE_CAVEAT)
-    assert outcome(*arguments) == (exit_code, "".join(lines) + solution), (answer, given)
-    assert outcome("solve", "puzzle.bank") == (exit_code, solution), (answer, given)
+    plain = run("solve", "plain.bank", outputs_of(answer, samples), exit_code=None)
+    solution = plain.stdout.replace(CAVEAT, PUZZLE_CAVEAT)
+    assert run(*arguments, exit_code=plain.returncode).stdout == "".join(lines) + solution, (answer, given)
+    assert run("solve", "puzzle.bank", exit_code=plain.returncode).stdout == solution, (answer, given)
     follow_hints(answer, samples, inputs, keeps_pieces=True)
     follow_hints(answer, samples, inputs, keeps_pieces=False)
     check_hint(expression(1, 7), answer, samples, inputs)
@@ -229,7 +212,7 @@ def check_random_puzzle(answer):
 
 
 def check_largest_puzzles():
-    write_samples("samples", [(3, 5), (12, 4), (7, 7), (0, 9), (-6, 2), (40, 3), (21, -8), (1, 1)])
+    write_samples("samples", LESSON)
     puzzle = ["puzzle", "samples", "puzzle.bank", "--inputs=x=0..99999 y=1..1", "--answer"]
     longest = "-x" + "+0" * 497 + "+x/99999"
     assert "x = 99999, y = 1 gives -99998   (added)\n" in run(*puzzle, longest).stdout
@@ -261,8 +244,7 @@ def check_largest_puzzles():
     assert run("hint", "puzzle.bank").stdout.endswith(f"\n  x * x\nThat piece gives {squares}.\n")
 
     names = [f"v{i}" for i in range(1000)]
-    with open("samples", "w") as file:
-        file.write(" ".join(names) + "\n" + " 0" * 1000)
+    write_samples("samples", [[0] * 1000], names)
     ranges = "v0=0..99999 " + " ".join(f"{name}=7..7" for name in names[1:])
     printed = run("puzzle", "samples", "puzzle.bank", "--size=2", "--answer=-v0", "--inputs", ranges).stdout
     assert "\n-v0   (size 2)\n" in printed, printed[-500:]
@@ -270,8 +252,8 @@ def check_largest_puzzles():
 
 def check_missing_folder():
     """This puzzle's search takes minutes."""
-    with open("colors", "w") as file:
-        file.write("r g b\n0 0 0\n31 31 31\n12 4 20\n7 25 9\n18 0 1\n9 15 0\n1 1 1\n13 20 30\n")
+    colors = [(0, 0, 0), (31, 31, 31), (12, 4, 20), (7, 25, 9), (18, 0, 1), (9, 15, 0), (1, 1, 1), (13, 20, 30)]
+    write_samples("colors", colors, names=["r", "g", "b"])
     answer = "--answer=(r * 299 + g * 587 + b * 114 + 500) / 1000 >> 4"
     done = run("puzzle", "colors", "missing/b", answer, "--inputs=r=0..31 g=0..31 b=0..31", exit_code=2)
     assert (done.stdout, done.stderr) == ("", 'bank: "missing/b": no such file or folder\n'), done
@@ -287,6 +269,6 @@ for _ in range(40):
     # These two parts are often 0 on every sample, but not on every input.
     first, second = (f"x / {random.randint(12, 33)}" for _ in range(2))
     check_random_puzzle(f"({expression(1, 5)}) + ({first} - {second})")
-assert len(seen) == 16 and min(seen.values()) >= 10, seen
+assert set(seen) == CASES and min(seen.values()) >= 10, seen
 check_largest_puzzles()
 check_missing_folder()

@@ -205,7 +205,7 @@ The proofs are about runs that finish. They don't rule out a panic, or running o
 - The rest of what's printed. That includes the line that says where an attempt is wrong, a blank, the results listed for a piece of a shortest answer, how any list of results is written, all of `info`, and that agreement is only claimed on the samples.
 - Which of several shortest expressions is kept, and that no behavior is kept twice.
 - Which piece or part is chosen, that following the pieces ends in a right answer, and that a student who types each piece as the next attempt never gets one twice.
-- A puzzle's constants and operators, the order of its inputs, which samples are added and that they're enough, and that its answer and ranges come back from the file. test/puzzles.py compares 440 random puzzles and their hints with a plain model.
+- A puzzle's constants and operators, the order of its inputs, which samples are added and that they're enough, and that its answer and ranges come back from the file. test/random_puzzles.py compares 440 random puzzles and their hints with a plain model.
 - That a file is taken for a bank just when `info` takes it for one, and that the first check finds a missing folder.
 - That the checksums catch damage, and that a crash during a build leaves the old bank or the new one. They only catch accidents. Someone who forges a bank can make it miss an answer or offer a longer one.
 - That a behavior takes only a few bytes.

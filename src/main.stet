@@ -255,8 +255,8 @@ fn run() -> u8 {
   arguments = Env.args()
   if usual.lookup(arguments) is some(lookup) {
     return match lookup {
-      :hint(bank, attempt, outputs) => hint("{bank}", attempt, outputs)
-      :solve(bank, outputs) => solve("{bank}", outputs)
+      :hint(bank, attempt, outputs) => hint(bank, attempt, outputs)
+      :solve(bank, outputs) => solve(bank, outputs)
     }
   }
 

@@ -2,17 +2,15 @@
 // Anything else, and so every mistake, is left to std/cli.
 import system { Setting }
 
-pub type Lookup =
-  | hint(bank: Setting, attempt: Str?, outputs: Str?)
-  | solve(bank: Setting, outputs: Str)
+pub type Lookup = hint(bank: Path, attempt: Str?, outputs: Str?) | solve(bank: Path, outputs: Str)
 
 // The form is `hint` or `solve`, then the bank, and then each option at most once.
 pub fn lookup(words: [Setting]) -> Lookup? {
   [command, bank, ..] = words else return none
   if bank.is_empty() or bank.starts_with("-") { return none }
   Options { attempt, outputs } = try read_options(words[2..])
-  if command == "hint" { return :hint(bank, attempt, outputs) }
-  if command == "solve" and attempt is none { return :solve(bank, try outputs) }
+  if command == "hint" { return :hint("{bank}", attempt, outputs) }
+  if command == "solve" and attempt is none { return :solve("{bank}", try outputs) }
   none
 }
 

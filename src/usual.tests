@@ -1,5 +1,10 @@
-expect lookup(["solve", "b", "--outputs", "-1,2"]) == :solve("b", "-1,2")
-expect lookup(["hint", "b", "--outputs=1", "--attempt", "-x"]) == :hint("b", "-x", "1")
+test "the usual form gives the bank and the options" {
+  expect lookup(["solve", "b", "--outputs", "-1,2"]) is some(:solve(bank, "-1,2"))
+    and "{bank}" == "b"
+  expect lookup(["hint", "b", "--outputs=1", "--attempt", "-x"])
+      is some(:hint(bank, some("-x"), some("1")))
+    and "{bank}" == "b"
+}
 
 test "any other form is left alone" {
   forms: List<List<Setting>> = [

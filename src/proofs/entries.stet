@@ -121,7 +121,6 @@ proof fn code_is_read(
   claim known.reads_as(codes, code, packed, traits)
 
   numbering.numbers_give_recipe(codes, block, recipe)
-  levels_are_spans(known)
 }
 
 pub proof fn levels_are_spans(known: Entries) {
